@@ -1,0 +1,70 @@
+// Reduces a report's call stack to the few frames that say where the fault is.
+
+pub const max_depth = 6
+
+// The innermost functions that aren't generic, starting with the one that crashed.
+pub type Stack = List<Text> where 1 <= it.size <= max_depth
+
+// Stands for a stack that had nothing but generic frames, so that its crash is still counted.
+const no_frames = "(no usable frames)"
+
+// Functions that report a crash, or that are on the stack whatever the fault is. A final `*`
+// matches any ending.
+const generic_frames: List<Text> = [
+  // Frames that have no symbol.
+  "", "??", "<unknown>", "0x*", "@0x*",
+  // Aborting and throwing.
+  "abort", "raise", "pthread_kill", "__pthread_kill*", "__GI_*", "__assert*", "_sigtramp",
+  "__restore_rt", "__cxa_*", "std::terminate", "__stack_chk_fail", "RaiseException",
+  "_CxxThrowException", "KiUserExceptionDispatcher", "core::panicking::*", "std::panicking::*",
+  "rust_panic*", "rust_begin_unwind", "MOZ_Crash*", "mozalloc_*", "base::ImmediateCrash",
+  "logging::*",
+  // Memory and strings, which fail because of what their caller gave them.
+  "malloc", "calloc", "realloc", "free", "operator new*", "operator delete*", "memcpy", "memmove",
+  "memset", "memcmp", "strlen", "strcmp", "__mem*", "__str*",
+  // The start of a process or a thread.
+  "main", "_start", "__libc_start*", "start_thread", "clone", "clone3", "BaseThreadInitThunk",
+  "RtlUserThreadStart",
+]
+
+// `skipped` has the user's own generic frames, written like those above.
+pub fn reduce(frames: [Text], skipped: [Text]) -> Stack {
+  var kept = List<Text>()
+  for frame in frames {
+    if kept.size == max_depth { break }
+    name = function_name(frame)
+
+    // A function is kept once, so that it doesn't matter how deep a recursion went.
+    if not matches_any(name, generic_frames) and not matches_any(name, skipped) {
+      kept.push_unique(name)
+    }
+  }
+
+  if kept.is_empty() { kept.push(no_frames) }
+  kept
+}
+
+fn matches_any(name: Str, patterns: [Text]) -> Bool {
+  patterns.any(pattern => {
+    if pattern.strip_suffix("*") is some(start) { name.starts_with(start) } else { name == pattern }
+  })
+}
+
+// Drops the offset and the parameters, which can change with each build.
+fn function_name(frame: Str) -> Str {
+  name = frame.cut_text("+0x").0.cut_text(" + 0x").0.trim()
+  without_parameters(name.trim_suffix(" const")).trim()
+}
+
+// Parentheses may nest, and may also be a part of the name, as in `(anonymous namespace)::f(int)`.
+fn without_parameters(name: Str) -> Str {
+  if not name.ends_with(")") { return name }
+  var depth = 0
+  for at, byte in reverse name.bytes {
+    if byte == ')' { depth += 1 }
+    if byte == '(' { depth -= 1 }
+    if depth == 0 { return name.first_bytes(at) }
+  }
+
+  name
+}

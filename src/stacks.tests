@@ -1,0 +1,41 @@
+test "generic frames are skipped wherever they are" {
+  frames: List<Text> = ["raise", "abort", "paint", "__memcpy_avx", "0x7ffe12", "draw", "main"]
+  expect reduce(frames, []) == ["paint", "draw"]
+}
+
+test "a name that only begins like a generic one is kept" {
+  expect reduce(["abort_download", "free_tile"], []) == ["abort_download", "free_tile"]
+}
+
+test "the user can name more generic frames" {
+  expect reduce(["Die", "log::Fatal", "paint", "Diet"], ["Die", "log::*"]) == ["paint", "Diet"]
+}
+
+test "offsets and parameters don't make a function different" {
+  frame = each("a::f", "a::f+0x1c", "a::f + 0x1c", " a::f(int) const", "a::f(void (*)(int))+0x4")
+  expect reduce(["abort()+0x10", frame], []) == ["a::f"]
+}
+
+test "parentheses inside a name are kept" {
+  expect function_name("(anonymous namespace)::f(int)") == "(anonymous namespace)::f"
+  expect function_name("unbalanced)") == "unbalanced)"
+}
+
+test "the depth of a recursion doesn't matter" {
+  expect reduce(["f", "g", "f", "g", "f", "g", "f", "start"], []) == ["f", "g", "start"]
+}
+
+test "generic frames don't use up the six that are kept" {
+  frames: List<Text> = ["abort", "a", "b", "free", "c", "d", "e", "f", "g"]
+  expect reduce(frames, []) == ["a", "b", "c", "d", "e", "f"]
+}
+
+test "a crash with no usable frames still has a stack" {
+  expect reduce([], []) == [no_frames] and reduce(["abort", "??", " "], []) == [no_frames]
+}
+
+test "adding a generic frame changes nothing" (frames: List<Text>, position: u8) {
+  var padded = copy frames
+  padded.insert(position % (frames.size + 1), "abort")
+  expect reduce(padded, []) == reduce(frames, [])
+}
