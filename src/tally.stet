@@ -1,0 +1,49 @@
+// Counts crashes by installation, so that how far a fault reaches is kept apart from how often it
+// happens.
+
+// One installation's crashes.
+pub data Hits { crashes: Size = 0 }
+
+pub type Tally { pub readonly by_install: Map<Text, Hits> = Map() }
+
+// What a tally adds up to.
+pub data Impact {
+  reach: Size,  // The number of installations that crashed.
+  crashes: Size,
+  most_by_one: Size,  // The crashes of the installation that had the most.
+}
+
+pub fn Tally.new() -> Tally { Tally {} }
+
+pub fn Tally.reach(self) -> Size { @by_install.size }
+
+pub fn Tally.has(self, install: Str) -> Bool { @by_install.has(install) }
+
+pub fn Tally.add(edit self, install: Str, hits: Hits) {
+  // An installation counts once, however often it crashes.
+  claim @reach() == (old self).reach() + if (old self).has(install) { 0 } else { 1 }
+  claim every other: Text { @has(other) == ((old self).has(other) or other == install) }
+
+  edit total = @by_install.get_or_insert(install, Hits {})
+  total.crashes += hits.crashes
+}
+
+pub fn Tally.add_all(edit self, more: Tally) {
+  claim every install: Text {
+    @has(install) == ((old self).has(install) or more.has(install))
+  }
+
+  for install, hits in more.by_install { @add(install, hits) }
+}
+
+pub fn Tally.impact(self) -> Impact {
+  claim result.reach == @reach()
+
+  var crashes = 0, most_by_one = 0
+  for _, hits in @by_install {
+    crashes += hits.crashes
+    most_by_one = max(most_by_one, hits.crashes)
+  }
+
+  Impact { reach: @reach(), crashes, most_by_one }
+}
