@@ -1,0 +1,91 @@
+// What the feed has said so far about the two versions. Reading a line again changes nothing.
+import json { Json }
+import ./stacks { Stack }
+import ./tally { Hits, Tally }
+
+pub type Name = Text where not it.is_empty(), "can't be empty"
+
+// One line of the feed.
+pub type Entry = crash(Crash) | usage(Usage)
+
+pub data Crash {
+  id: Name,
+  version: Name,
+  install: Name,
+  uptime: Size,       // Seconds from the launch to the crash.
+  stack: List<Text>,  // The innermost frame is first.
+}
+
+// The hours of use in one period, over all of a version's installations.
+pub data Usage { version: Name, period: Name, hours: Size }
+
+pub Entry is Json { tag = :member("type") }
+
+pub data BadLine { reason: Text }
+
+pub type Version {
+  pub readonly name: Text,
+  pub readonly hours: Size = 0,
+  pub readonly crashes: Map<Stack, Tally> = Map(),
+  hours_by_period: Map<Text, Size> = Map(),
+  report_ids: Set<Text> = Set(),
+}
+  // A total that's sent again can't make a version look more used than it is.
+  claim @hours == @hours_by_period.values().sum()
+
+// A report that's sent again is ignored, or one crash could look like a repeated failure.
+fn Version.add_crash(edit self, crash: Crash, skipped: [Text]) {
+  claim @report_ids.has(crash.id)
+  claim if (old @report_ids).has(crash.id) { identical(@crashes, old @crashes) }
+
+  if @report_ids.has(crash.id) { return }
+  @report_ids.add(crash.id)
+  edit tally = @crashes.get_or_insert(stacks.reduce(crash.stack, skipped), Tally.new())
+  tally.add(crash.install, Hits { crashes: 1 })
+}
+
+// A later total for a period replaces the earlier one.
+fn Version.set_usage(edit self, usage: Usage) {
+  claim if succeeds { @hours_by_period.get(usage.period) == usage.hours }
+
+  replaced = @hours_by_period.get(usage.period) else 0
+  @hours = Size.of(@hours - replaced + usage.hours)
+    else fail BadLine { reason: "the version's hours are too many to add up" }
+
+  @hours_by_period[usage.period] = usage.hours
+}
+
+pub type Ledger {
+  pub readonly older: Version,
+  pub readonly newer: Version,
+  // Kept so that a misspelled version can be noticed.
+  pub readonly other_versions: Set<Text> = Set(),
+  skipped_frames: List<Text>,
+}
+
+pub fn Ledger.new(older: Str, newer: Str, skipped_frames: [Text] = []) -> Ledger {
+  Ledger { older: Version { name: older }, newer: Version { name: newer }, skipped_frames }
+}
+
+pub fn Ledger.add_line(edit self, line: [u8]) {
+  if line.trim().is_empty() { return }
+  @add(json.decode<Entry>(line) catch e { fail BadLine { reason: "{e}" } })
+}
+
+pub fn Ledger.add(edit self, entry: Entry) {
+  name = match entry {
+    :crash(crash) => crash.version
+    :usage(usage) => usage.version
+  }
+
+  if name != @older.name and name != @newer.name {
+    @other_versions.add(name)
+    return
+  }
+
+  edit version = if name == @older.name { @older } else { @newer }
+  match entry {
+    :crash(crash) => version.add_crash(crash, @skipped_frames)
+    :usage(usage) => version.set_usage(usage)
+  }
+}
