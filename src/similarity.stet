@@ -1,0 +1,88 @@
+// How alike two stacks are, allowing for functions that were renamed between the versions.
+import ./stacks { Stack, max_depth }
+
+// Stacks are sufficiently similar if they score this many percent.
+pub const threshold = 70
+
+// What a frame is worth at each depth. The function that crashed counts most, so two stacks aren't
+// similar just because they have the same callers.
+const weights = [7, 4, 3, 2, 2, 2]
+
+// How a function in one stack relates to a function in another.
+pub table Likeness | percent: u8 {
+  same             | 100
+  moved            | 90  // Renamed, but only its namespace, its class or its style of spelling.
+  renamed          | 55  // This is too little for a stack to match by renames alone.
+  different        | 0
+}
+
+pub type SeenIn = older | newer | both
+
+// A function, with its names as numbers. The short name leaves out what a move changes.
+pub data Frame { name: Size, short_name: Size, seen_in: SeenIn }
+
+// A stack in the form that's compared.
+pub type Chain = List<Frame> where 1 <= it.size <= max_depth
+
+// The functions in both versions' stacks.
+pub type Functions { frames: Map<Text, Frame> = Map(), short_names: Set<Text> = Set() }
+
+pub fn Functions.new(older: [Stack], newer: [Stack]) -> Functions {
+  var functions = Functions {}
+  for stack in older {
+    for name in stack { functions.add(name, :older) }
+  }
+
+  for stack in newer {
+    for name in stack { functions.add(name, :newer) }
+  }
+
+  functions
+}
+
+fn Functions.add(edit self, name: Str, seen_in: SeenIn) {
+  if edit @frames.get(name) is some(frame) {
+    if frame.seen_in != seen_in { frame.seen_in = :both }
+    return
+  }
+
+  short = short_name_of(name)
+  @short_names.add(short)
+  short_name = @short_names.position(short) else panic("the short name was just added")
+  @frames[name] = Frame { name: @frames.size, short_name, seen_in }
+}
+
+// The stack has to be one of those that were passed to `new`.
+pub fn Functions.chain(self, stack: Stack) -> Chain { stack.map(name => @frames[name]) }
+
+// Both `gfx::Tiles::FlushAll` and `render.flush_all` are `flushall`.
+fn short_name_of(name: Str) -> Text {
+  in_namespace = name.cut_last(':').1 else name
+  in_class = in_namespace.cut_last('.').1 else in_namespace
+  in_class.replace("_", "").lower_ascii()
+}
+
+// A rename makes the old name vanish and a new one appear. If either version has both names, they
+// are two functions, however alike they look.
+pub fn likeness(a: Frame, b: Frame) -> Likeness {
+  if a.name == b.name { return :same }
+  if a.seen_in == b.seen_in or a.seen_in is :both or b.seen_in is :both { return :different }
+  if a.short_name == b.short_name { :moved } else { :renamed }
+}
+
+// Pairs up the frames of two chains in order, in the way that matches the most weight, and returns
+// that as a percentage of all their weight. A frame that was added or inlined is left unpaired.
+pub fn score(a: Chain, b: Chain) -> Int {
+  // best[j] is the most that the frames of `a` so far can match with the first j frames of `b`.
+  var best = [0; max_depth + 1]
+  for i, frame in a {
+    var without_either = 0
+    for j, other in b {
+      paired = without_either + (weights[i] + weights[j]) * likeness(frame, other).percent
+      without_either = best[j + 1]
+      best[j + 1] = max(paired, max(best[j], best[j + 1]))
+    }
+  }
+
+  best[b.size] / (weights[..a.size].sum() + weights[..b.size].sum())
+}
