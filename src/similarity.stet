@@ -65,19 +65,55 @@ fn short_name_of(name: Str) -> Text {
 // A rename makes the old name vanish and a new one appear. If either version has both names, they
 // are two functions, however alike they look.
 pub fn likeness(a: Frame, b: Frame) -> Likeness {
-  if a.name == b.name { return :same }
+  if a == b { return :same }
   if a.seen_in == b.seen_in or a.seen_in is :both or b.seen_in is :both { return :different }
   if a.short_name == b.short_name { :moved } else { :renamed }
 }
 
+// Similar chains always have a short name in common that's this near the top of one of them. A
+// search uses that to pass over most chains without scoring them.
+pub const anchor_depth = 3
+
+pub spec fn is_anchor(a: [Frame], i: Int, b: [Frame], j: Int) -> Bool {
+  0 <= i < a.size
+    and 0 <= j < b.size
+    and min(i, j) < anchor_depth
+    and a[i].short_name == b[j].short_name
+}
+
+pub spec fn has_anchor(a: [Frame], b: [Frame]) -> Bool {
+  any i in 0..a.size {
+    any j in 0..b.size { is_anchor(a, i, b, j) }
+  }
+}
+
+// The most that a chain's first frames can match if there's no anchor.
+spec fn most_without_anchor(frames: Int) -> Int {
+  weight_of(min(frames, anchor_depth)) * Likeness.renamed.percent
+    + (weight_of(frames) - weight_of(min(frames, anchor_depth))) * 100
+}
+
+spec fn weight_of(frames: Int) -> Int { weights[..frames.clamp(0, max_depth)].sum() }
+
 // Pairs up the frames of two chains in order, in the way that matches the most weight, and returns
 // that as a percentage of all their weight. A frame that was added or inlined is left unpaired.
 pub fn score(a: Chain, b: Chain) -> Int {
+  claim if result >= threshold { has_anchor(a, b) }
+
   // best[j] is the most that the frames of `a` so far can match with the first j frames of `b`.
   var best = [0; max_depth + 1]
   for i, frame in a {
+    invariant has_anchor(a, b)
+      or every k in 0..=max_depth { best[k] <= most_without_anchor(i) + most_without_anchor(k) }
+
     var without_either = 0
     for j, other in b {
+      invariant has_anchor(a, b)
+        or without_either <= most_without_anchor(i) + most_without_anchor(j)
+      invariant has_anchor(a, b) or every k in 0..=max_depth {
+        best[k] <= most_without_anchor(if k <= j { i + 1 } else { i }) + most_without_anchor(k)
+      }
+
       paired = without_either + (weights[i] + weights[j]) * likeness(frame, other).percent
       without_either = best[j + 1]
       best[j + 1] = max(paired, max(best[j], best[j + 1]))
