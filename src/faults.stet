@@ -1,0 +1,167 @@
+// Groups the newer version's stacks into faults, and looks for each fault in the older version.
+import ./ledger { Ledger, Version }
+import ./search { Index }
+import ./similarity { Functions, likeness, score, threshold }
+import ./stacks { Stack }
+import ./tally { Impact, Tally }
+
+pub type Stacks = List<Stack> where not it.is_empty()
+
+pub data Fault {
+  stacks: Stacks,  // The one that reached the most installations is first.
+  newer: Impact,
+  older: Impact,
+  precedent: Precedent?,
+}
+
+// Why a fault isn't new: one of its stacks, and a similar one from the older version.
+pub data Precedent { newer: Stack, older: Stack, percent: Int, is_renamed: Bool }
+
+// The function that crashed.
+pub fn Fault.site(self) -> Str { @stacks[0][0] }
+
+pub fn functions_in(ledger: Ledger) -> Functions {
+  Functions.new(ledger.older.crashes.keys(), ledger.newer.crashes.keys())
+}
+
+// Whether the older version has no stack that's sufficiently similar to any of these.
+pub spec fn is_unprecedented(stacks: [Stack], older: [Stack], functions: Functions) -> Bool {
+  every stack in stacks {
+    every other in older {
+      score(functions.chain(stack), functions.chain(other)) < threshold
+    }
+  }
+}
+
+pub fn find(ledger: Ledger) -> List<Fault> {
+  claim every fault in result {
+    (fault.precedent is none)
+      == is_unprecedented(fault.stacks, ledger.older.crashes.keys(), functions_in(ledger))
+  }
+
+  claim every fault in result {
+    fault.newer.reach == combine(ledger.newer, fault.stacks).reach()
+  }
+
+  functions = functions_in(ledger)
+  older = by_reach(ledger.older)
+  older_index = index_of(older, functions)
+  groups = group(by_reach(ledger.newer), functions)
+  baselines = share_out(older, groups, functions)
+
+  var faults = List<Fault>()
+  for at, stacks in groups {
+    faults.push(Fault {
+      stacks,
+      newer: combine(ledger.newer, stacks).impact(),
+      older: combine(ledger.older, baselines[at]).impact(),
+      precedent: find_precedent(stacks, older, older_index, functions),
+    })
+  }
+
+  faults
+}
+
+// Ties go by name, so that the order in which reports arrived makes no difference.
+fn by_reach(version: Version) -> List<Stack> {
+  claim is_permutation(result, version.crashes.keys())
+
+  version.crashes.keys().sorted_by(stack => (-version.crashes[stack].reach(), stack[..]))
+}
+
+spec fn is_index_of(index: Index, stacks: [Stack], functions: Functions) -> Bool {
+  index.chains.size == stacks.size
+    and every at, stack in stacks { index.chains[at] == functions.chain(stack) }
+}
+
+fn index_of(stacks: [Stack], functions: Functions) -> Index {
+  claim is_index_of(result, stacks, functions)
+
+  var index = Index.new()
+  for at, stack in stacks {
+    invariant is_index_of(index, stacks[..at], functions)
+
+    index.add(functions.chain(stack))
+  }
+
+  index
+}
+
+// The groups whose stacks crash in one function: the first stack of each, and where the group is.
+data Leaders { index: Index, groups: List<Size> }
+
+// A stack joins the group whose first stack it's most like. It isn't compared with the others,
+// since a series of small differences could then join two faults that have nothing in common.
+fn group(stacks: [Stack], functions: Functions) -> List<Stacks> {
+  var groups = List<Stacks>(), by_site = Map<Text, Leaders>()
+  for stack in stacks {
+    chain = functions.chain(stack)
+    edit leaders = by_site.get_or_insert(stack[0], Leaders { index: Index.new(), groups: [] })
+    if leaders.index.closest(chain) is some(found) {
+      groups[leaders.groups[found.at]].push(stack)
+    } else {
+      leaders.index.add(chain)
+      leaders.groups.push(groups.size)
+      groups.push([stack])
+    }
+  }
+
+  groups
+}
+
+// Gives each old stack to the one group that it's most like. If every similar group had it, a fresh
+// fault could pass for steady by leaning on the record of its neighbor.
+fn share_out(older: [Stack], groups: [Stacks], functions: Functions) -> List<List<Stack>> {
+  var index = Index.new(), group_of = List<Size>()
+  for at, stacks in groups {
+    for stack in stacks {
+      index.add(functions.chain(stack))
+      group_of.push(at)
+    }
+  }
+
+  var shares = List.filled(groups.size, List<Stack>())
+  for stack in older {
+    if index.closest(functions.chain(stack)) is some(found) {
+      shares[group_of[found.at]].push(stack)
+    }
+  }
+
+  shares
+}
+
+fn find_precedent(
+  stacks: [Stack],
+  older: [Stack],
+  older_index: Index,
+  functions: Functions,
+) -> Precedent? {
+  proved require is_index_of(older_index, older, functions)
+  claim (result is none) == is_unprecedented(stacks, older, functions)
+
+  for stack in stacks {
+    chain = functions.chain(stack)
+    found = older_index.closest(chain) else continue
+    return Precedent {
+      newer: stack,
+      older: older[found.at],
+      percent: found.percent,
+      is_renamed: likeness(chain[0], older_index.chains[found.at][0]) is :moved | :renamed,
+    }
+  }
+
+  none
+}
+
+pub fn combine(version: Version, stacks: [Stack]) -> Tally {
+  // An installation that crashed by several of the stacks is in the result once.
+  claim every install: Text {
+    result.has(install) == any stack in stacks {
+      version.crashes.get(stack) is some(part) and part.has(install)
+    }
+  }
+
+  var total = Tally.new()
+  for stack in stacks { total.add_all(version.crashes[stack]) }
+  total
+}

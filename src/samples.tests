@@ -1,0 +1,23 @@
+// Builds ledgers for the tests. The older version is "1" and the newer is "2".
+import ./ledger { Crash, Ledger, Usage }
+
+pub type Sample { pub ledger: Ledger = Ledger.new("1", "2"), reports: Size = 0 }
+
+pub fn new() -> Sample { Sample {} }
+
+// `frames` has the function names, with spaces between them.
+pub fn Sample.crash(edit self, version: Str, install: Str, frames: Str, uptime: Size = 600) {
+  @reports += 1
+  stack = frames.words().map(name => Text(name))
+  @ledger.add(:crash(Crash { id: "{@reports}", version, install, uptime, stack }))
+}
+
+// Crashes once on each of this many installations, which are the same ones for the same stack.
+pub fn Sample.spread(edit self, version: Str, installs: Int, frames: Str) {
+  for number in 0..installs { @crash(version, "{frames} {number}", frames) }
+}
+
+pub fn Sample.set_hours(edit self, older: Size, newer: Size) {
+  @ledger.add(:usage(Usage { version: "1", period: "today", hours: older }))
+  @ledger.add(:usage(Usage { version: "2", period: "today", hours: newer }))
+}
