@@ -17,9 +17,6 @@ pub data Fault {
 // Why a fault isn't new: one of its stacks, and a similar one from the older version.
 pub data Precedent { newer: Stack, older: Stack, percent: Int, is_renamed: Bool }
 
-// The function that crashed.
-pub fn Fault.site(self) -> Str { @stacks[0][0] }
-
 pub fn functions_in(ledger: Ledger) -> Functions {
   Functions.new(ledger.older.crashes.keys(), ledger.newer.crashes.keys())
 }

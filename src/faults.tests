@@ -6,7 +6,7 @@ import ./stacks { reduce }
 fn summary(sample: samples.Sample) -> List<Text> {
   find(sample.ledger).map(fault => {
     origin = if fault.precedent is some(found) { "was {found.older[0]}" } else { "new" }
-    "{fault.site()} {fault.newer.reach} {fault.older.reach} {origin}"
+    "{fault.stacks[0][0]} {fault.newer.reach} {fault.older.reach} {origin}"
   })
 }
 

@@ -1,0 +1,168 @@
+// Ranks the faults, compares them with the older version, and advises whether to hold the release.
+import ./faults { Fault, Precedent, Stacks, combine, functions_in, is_unprecedented }
+import ./ledger { Ledger, Version }
+import ./tally { Impact }
+
+// Rates are installations for this many hours of use.
+pub const rate_hours = 10_000
+
+// Fewer installations than this are only a few, however little use there has been.
+pub const many_installs = 20
+
+// The use that each version needs before it's compared.
+pub type MinHours = Size where it >= 1
+
+pub type Verdict = new | worse | known
+pub type Advice = wait | hold | carry_on
+
+// Everything about a fault that depends on the older version or on the amount of use.
+pub data Comparison { verdict: Verdict, is_widespread: Bool, older: Impact, precedent: Precedent? }
+
+pub data Row { stacks: Stacks, impact: Impact, comparison: Comparison? }
+
+// The comparison of all crashes together. It shows a fault that's scattered over many stacks, as
+// memory corruption is.
+pub data Overall { older: Impact, is_worse: Bool }
+
+pub data Hours { older: Size, newer: Size }
+
+pub data Report {
+  hours: Hours,
+  impact: Impact,  // Of all the newer version's crashes.
+  overall: Overall?,
+  rows: List<Row>,
+}
+
+pub fn assess(ledger: Ledger, min_hours: MinHours) -> Report {
+  spec has_enough_use = ledger.older.hours >= min_hours and ledger.newer.hours >= min_hours
+  claim (result.overall is not none) == has_enough_use
+  claim every row in result.rows { (row.comparison is not none) == has_enough_use }
+
+  claim every row in result.rows {
+    if row.comparison is some(comparison) {
+      (comparison.verdict is :new)
+        == is_unprecedented(row.stacks, ledger.older.crashes.keys(), functions_in(ledger))
+    }
+  }
+
+  claim every row in result.rows {
+    row.impact.reach == combine(ledger.newer, row.stacks).reach()
+  }
+
+  claim every at in 1..result.rows.size {
+    result.rows[at - 1].impact.reach >= result.rows[at].impact.reach
+  }
+
+  claim result.impact.reach == combine(ledger.newer, ledger.newer.crashes.keys()).reach()
+  claim every row in result.rows {
+    if row.comparison is some(comparison) {
+      comparison.is_widespread == is_widespread(row.impact.reach, ledger.newer.hours)
+    }
+  }
+
+  hours = Hours { older: ledger.older.hours, newer: ledger.newer.hours }
+  can_compare = min(hours.older, hours.newer) >= min_hours
+
+  // All the rows share one amount of use, so to rank by reach is to rank by rate.
+  var ranked = faults.find(ledger)
+  ranked.sort_by(fault => -fault.newer.reach)
+
+  var rows = List<Row>()
+  for fault in ranked {
+    comparison: Comparison? = if can_compare { compare(fault, hours) } else { none }
+    rows.push(Row { stacks: fault.stacks, impact: fault.newer, comparison })
+  }
+
+  impact = total_impact(ledger.newer)
+  overall: Overall? = if can_compare {
+    compare_all(impact, total_impact(ledger.older), hours)
+  } else {
+    none
+  }
+
+  Report { hours, impact, overall, rows }
+}
+
+fn total_impact(version: Version) -> Impact { combine(version, version.crashes.keys()).impact() }
+
+fn compare(fault: Fault, hours: Hours) -> Comparison {
+  verdict: Verdict = if fault.precedent is none {
+    :new
+  } else if is_worse(fault.newer.reach, fault.older.reach, hours) {
+    :worse
+  } else {
+    :known
+  }
+
+  Comparison {
+    verdict,
+    is_widespread: is_widespread(fault.newer.reach, hours.newer),
+    older: fault.older,
+    precedent: fault.precedent,
+  }
+}
+
+fn compare_all(newer: Impact, older: Impact, hours: Hours) -> Overall {
+  Overall { older, is_worse: is_worse(newer.reach, older.reach, hours) }
+}
+
+// Many installations, and at least one for every 10,000 hours of use.
+fn is_widespread(reach: Size, hours: Size) -> Bool {
+  reach >= many_installs and i128(reach) * rate_hours >= hours
+}
+
+// Many installations, at twice the older rate or more, and by more than chance would explain.
+fn is_worse(newer: Size, older: Size, hours: Hours) -> Bool {
+  // More use isn't mistaken for a worse fault.
+  claim if result { newer * hours.older > older * hours.newer }
+
+  newer >= many_installs
+    and i128(newer) * hours.older >= 2 * i128(older) * hours.newer
+    and i128(newer - margin(newer)) * hours.older > i128(older + margin(older)) * hours.newer
+}
+
+// How far chance may have moved a count: about two standard deviations, and a little more so that
+// a count of 0 isn't taken as certain.
+fn margin(count: Size) -> Int { 2 * count.isqrt() + 3 }
+
+// The function that crashed.
+pub fn Row.site(self) -> Str { @stacks[0][0] }
+
+pub fn Row.is_widespread_and(self, verdict: Verdict) -> Bool {
+  @comparison is some(comparison) and comparison.verdict == verdict and comparison.is_widespread
+}
+
+// A few installations, which have crashed three times each or more on average.
+pub fn Row.is_repeating(self) -> Bool {
+  @impact.reach < many_installs and @impact.crashes >= 3 * @impact.reach
+}
+
+pub fn Report.is_worse_overall(self) -> Bool {
+  @overall is some(overall) and overall.is_worse and is_widespread(@impact.reach, @hours.newer)
+}
+
+pub fn Report.advice(self) -> Advice {
+  if @overall is none { return :wait }
+  has_cause = @rows.any(row => row.is_widespread_and(:new) or row.is_widespread_and(:worse))
+  if has_cause or @is_worse_overall() { :hold } else { :carry_on }
+}
+
+pub proof fn a_few_installations_never_hold_a_release(ledger: Ledger, min_hours: MinHours) {
+  claim if assess(ledger, min_hours) returns report {
+    if report.impact.reach < 20 and report.rows.all(row => row.impact.reach < 20) {
+      report.advice() is not :hold
+    }
+  }
+}
+
+pub proof fn a_widespread_new_fault_holds_the_release(ledger: Ledger, min_hours: MinHours) {
+  claim if assess(ledger, min_hours) returns report {
+    every row in report.rows {
+      if row.comparison?.verdict == :new
+          and row.impact.reach >= 20
+          and row.impact.reach * 10_000 >= ledger.newer.hours {
+        report.advice() is :hold
+      }
+    }
+  }
+}

@@ -1,0 +1,83 @@
+import ./samples { Sample }
+
+fn Sample.report(self) -> Report { assess(@ledger, 10_000) }
+
+fn verdict(older: Int, older_hours: Size, newer: Int, newer_hours: Size) -> Verdict? {
+  var sample = samples.new()
+  sample.set_hours(older_hours, newer_hours)
+  sample.spread("1", older, "a b c")
+  sample.spread("2", newer, "a b c")
+  sample.report().rows[0].comparison?.verdict
+}
+
+test "nothing is compared until both versions have enough use" {
+  (older, newer) = each((9_999, 50_000), (50_000, 9_999), (0, 0))
+  var sample = samples.new()
+  sample.spread("2", 100, "a b c")
+  sample.set_hours(older, newer)
+  report = sample.report()
+  expect report.advice() is :wait and report.rows[0].comparison is none
+  expect report.rows[0].impact.reach == 100
+
+  sample.set_hours(10_000, 10_000)
+  expect sample.report().advice() is :hold
+}
+
+test "a few installations that keep crashing rank below a wider fault, and hold nothing" {
+  var sample = samples.new()
+  sample.set_hours(10_000, 10_000)
+  for number in 0..600 { sample.crash("2", "{number % 3}", "loop") }
+  sample.spread("2", 4, "wider")
+  report = sample.report()
+  expect report.rows.map(row => (row.site(), row.is_repeating()))
+    == [("wider", false), ("loop", true)]
+  expect report.advice() is :carry_on
+}
+
+test "a new fault holds the release from 20 installations and 1 in 10,000 hours" {
+  (installs, hours, advice) =
+    each((20, 200_000, Advice.hold), (20, 200_001, Advice.carry_on), (19, 10_000, Advice.carry_on))
+  var sample = samples.new()
+  sample.set_hours(hours, hours)
+  sample.spread("1", 30, "fixed")
+  sample.spread("2", installs, "fresh")
+  expect sample.report().advice() == advice
+}
+
+test "an old fault is judged by its rate, and not by its count" {
+  expect verdict(30, 10_000, 300, 100_000) == :known
+  expect verdict(300, 1_000_000, 30, 10_000) == :worse
+  expect verdict(100, 10_000, 199, 10_000) == :known
+  expect verdict(100, 10_000, 200, 10_000) == :worse
+}
+
+test "a rise that could be chance isn't called worse" {
+  expect verdict(1, 10_000, 300, 1_000_000) == :known
+  expect verdict(1, 1_000_000, 19, 10_000) == :known
+}
+
+test "an old fault that's much worse holds the release, even if the total is steady" {
+  var sample = samples.new()
+  sample.set_hours(10_000, 10_000)
+  sample.spread("1", 5, "a")
+  sample.spread("1", 60, "fixed")
+  sample.spread("2", 60, "a")
+  expect sample.report().advice() is :hold and not sample.report().is_worse_overall()
+}
+
+test "many small faults hold the release together" {
+  var sample = samples.new()
+  sample.set_hours(10_000, 10_000)
+  for number in 0..30 { sample.spread("2", 1, "site{number}") }
+  expect sample.report().is_worse_overall() and sample.report().advice() is :hold
+}
+
+test "no crashes and the most hours are no cause to hold" {
+  var sample = samples.new()
+  sample.set_hours(Size.largest(), Size.largest())
+  expect sample.report().advice() is :carry_on
+}
+
+test "no counts are too large to compare" (newer: Size, older: Size, hours: Hours) {
+  _ = is_worse(newer, older, hours) or is_widespread(newer, hours.newer)
+}
