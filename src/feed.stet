@@ -1,0 +1,116 @@
+// Follows a file that another program is writing, and puts its lines in a ledger.
+import fnv
+import io
+import tasks
+import ./ledger { Ledger }
+
+// This many of the last bytes that were read are looked at again, to notice a rewritten file.
+const tail_size = 256
+
+// What the screen has to admit about the data.
+pub data Trouble {
+  bad_lines: Size = 0,
+  last_bad_line: Text = "",  // Its number, and what's wrong with it.
+  has_half_line: Bool = false,
+  read_error: Text? = none,
+}
+
+// Splits bytes into lines, however they were cut into chunks.
+pub type Lines {
+  pub readonly ledger: Ledger,
+  pub readonly trouble: Trouble = Trouble {},
+  pub readonly bytes_read: Size = 0,
+  unfinished: List<u8> = [],
+  line_number: Size = 0,
+  bad_line_hashes: Set<u64> = Set(),  // A file may be read again, and its bad lines count once.
+}
+
+pub fn Lines.new(take ledger: Ledger) -> Lines { Lines { ledger } }
+
+pub fn Lines.push(edit self, chunk: [u8]) {
+  @bytes_read += chunk.size
+  for at, piece in chunk.split('\n').list() {
+    if at > 0 { @end_line() }
+    @unfinished.extend(piece)
+  }
+}
+
+fn Lines.end_line(edit self) {
+  line = replace(edit @unfinished, [])
+  @line_number += 1
+  @ledger.add_line(line) catch bad {
+    @bad_line_hashes.add(fnv.hash_64(line))
+    @trouble.bad_lines = @bad_line_hashes.size
+    @trouble.last_bad_line = "line {@line_number}: {bad.reason}"
+  }
+}
+
+// A file's last line may never get its newline, so it counts as soon as it's whole. If it can't be
+// read, it may be half written, and is judged when it ends.
+fn Lines.try_unfinished(edit self) {
+  @trouble.has_half_line = false
+  @ledger.add_line(@unfinished) catch _ { @trouble.has_half_line = true }
+}
+
+fn Lines.start_again(edit self) {
+  if not @unfinished.is_empty() { @end_line() }
+  @line_number = 0
+}
+
+pub type Follower {
+  pub readonly lines: Lines,
+  path: Path,
+  file: io.File,
+  at: Size = 0,
+  tail: List<u8> = [],
+}
+
+pub fn Follower.open(path: Path, take ledger: Ledger) -> Follower {
+  file = io.open(path)
+  kind = file.stat().kind
+  if kind is not :file {
+    fail file.error(if kind is :folder { :is_folder } else { :not_file })
+  }
+
+  Follower { lines: Lines.new(ledger), path, file }
+}
+
+// Reads all that has been written since the last call. A failure is kept as trouble until a later
+// call succeeds.
+pub fn Follower.catch_up(edit self) {
+  @lines.trouble.read_error = none
+  @read_files() catch e { @lines.trouble.read_error = "{e}" }
+}
+
+// When a log is rotated, the old file is finished before the new one is begun.
+fn Follower.read_files(edit self) {
+  @read_to_end()
+  named = io.stat(@path) else fail io.error(@path, :missing)
+  if not named.is_same_file(@file.stat()) {
+    @file = io.open(@path)
+    @start_again()
+    @read_to_end()
+  }
+}
+
+fn Follower.read_to_end(edit self) {
+  if @file.read_exact(@at - @tail.size, @tail.size) != @tail { @start_again() }
+
+  var chunk = List<u8>()
+  while @file.read_more(@at, edit chunk) {
+    @lines.push(chunk)
+    @at += chunk.size
+    @tail = copy (@tail + chunk.last_items(tail_size)).last_items(tail_size)
+    chunk.clear()
+    if not tasks.yield_now() { return }
+  }
+
+  @lines.try_unfinished()
+}
+
+// What was read stays in the ledger, which ignores any line that it has had before.
+fn Follower.start_again(edit self) {
+  @lines.start_again()
+  @at = 0
+  @tail.clear()
+}

@@ -1,0 +1,74 @@
+import system { FakeDisk }
+
+with Fs, Disk, FileInfo = FakeDisk.new()
+
+fn crash(id: Int) -> Text {
+  `{"type":"crash","id":"ID","version":"2","install":"é","uptime":9,"stack":["f"]}`.replace(
+    "ID",
+    "{id}",
+  )
+}
+
+fn Lines.crashes(self) -> Int {
+  @ledger.newer.crashes.values().sum(tally => tally.impact().crashes)
+}
+
+fn follow(contents: Str) -> Follower {
+  io.save("feed", contents)
+  var follower = Follower.open("feed", Ledger.new("1", "2"))
+  follower.catch_up()
+  follower
+}
+
+fn Follower.after_adding(edit self, contents: Str) -> Int {
+  io.open_to_write("feed").add(contents)
+  @catch_up()
+  @lines.crashes()
+}
+
+test "it doesn't matter where the chunks are cut" {
+  text = "{crash(1)}\r\n\noops\n{crash(2)}\n"
+  cut = each(0..=text.size)
+  var lines = Lines.new(Ledger.new("1", "2"))
+  lines.push(text.bytes[..cut])
+  lines.try_unfinished()
+  lines.push(text.bytes[cut..])
+  expect lines.crashes() == 2 and lines.trouble.bad_lines == 1
+  expect lines.trouble.last_bad_line.starts_with("line 3: ")
+}
+
+test "a half-written line waits, and a whole one counts once without its newline" {
+  var follower = follow(crash(1).trim_suffix("]}"))
+  expect follower.lines.crashes() == 0 and follower.lines.trouble == Trouble { has_half_line: true }
+  expect follower.after_adding("]}") == 1
+  expect follower.after_adding("\n{crash(2)}\n") == 2
+  expect follower.lines.trouble == Trouble {}
+}
+
+test "nothing is lost when the file is rotated" {
+  var follower = follow("{crash(1)}\n")
+  io.open_to_write("feed").add("{crash(2)}\n")
+  io.rename("feed", "feed.1")
+  follower.catch_up()
+  expect follower.lines.crashes() == 2 and follower.lines.trouble.read_error is not none
+  expect follower.after_adding("{crash(3)}\n") == 3 and follower.lines.trouble == Trouble {}
+}
+
+test "a file that's emptied and refilled is read from its start, even if it has grown" {
+  var follower = follow("{crash(1)}\n")
+  io.open_to_write("feed").resize(0)
+  expect follower.after_adding("{crash(2)}\n{crash(3)}\n") == 3
+  expect follower.lines.trouble == Trouble {}
+}
+
+test "a longer copy of the file counts nothing twice" {
+  var follower = follow("{crash(1)}\noops\n")
+  io.save("feed", "{crash(1)}\noops\n{crash(2)}\n")
+  follower.catch_up()
+  expect follower.lines.crashes() == 2 and follower.lines.trouble.bad_lines == 1
+}
+
+test "a folder isn't a feed" {
+  io.make_folders("feeds")
+  expect Follower.open("feeds", Ledger.new("1", "2")) fails io.Error { reason: :is_folder, .. }
+}
