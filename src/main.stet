@@ -1,23 +1,52 @@
-// crashwatch
+// crashwatch FEED --old VERSION --new VERSION
 //
 // Shows how widespread the crashes of a new release are, until the user quits.
 import cli
 import io
 import screen_io { ScreenIo }
+import tasks
 import terminal
 import extra/term_ui as ui
+import ./feed { Follower }
+import ./ledger { Ledger, Name }
+import ./monitor { Board, Latest }
+import ./report { MinHours }
+import ./status { Release }
 import ./view
 
-// Compares the crashes of two versions.
-data Options is cli.Cli {}
+// Follows the crash reports and usage totals in FEED, and compares two versions.
+data Options {
+  feed: cli.File,                // a file of JSON lines, which may still be growing
+  older: Name,                   // the version to compare with
+  newer: Name,                   // the version that's being distributed
+  min_hours: MinHours = 10_000,  // the use that each version needs before they're compared
+  skip: List<Name>,              // another generic frame to skip. A final * matches any ending
+} where older != newer, "--old and --new are the same version"
+
+Options is cli.Cli {
+  feed as "FEED",
+  older as "--old VERSION",
+  newer as "--new VERSION",
+  min_hours as "--min-hours HOURS",
+  skip as "--skip FRAME"
+}
 
 // How long the program has to finish after a signal such as SIGTERM.
 const time_to_stop = 5s
 
 // Takes over the terminal, runs the view until it ends, and then puts the terminal back.
-fn run_on_screen() -> ui.Ending {
-  (ending, received) = terminal.full_screen(time_to_stop, screen => with ScreenIo = screen.io() {
-    ui.run_without_undo(view: (edit provider) => with ui.View = edit provider { view.show() })
+fn run_on_screen(release: Release, take follower: Follower) -> ui.Ending {
+  changes = tasks.Notify.new()
+  (ending, received) = terminal.full_screen(time_to_stop, screen => {
+    with ScreenIo = screen.io(), Board = Latest.new(changes) {
+      tasks.cancel_when_with(
+        edit follower,
+        () => ui.run_without_undo(ui.Options { redraw_on: changes }, (edit provider) => {
+          with ui.View = edit provider { view.show(release, Board.status(), Clock.now()) }
+        }),
+        lent => monitor.follow(edit lent, release.min_hours),
+      )
+    }
   })
 
   // If a signal stopped the program, it exits by that signal once main has returned.
@@ -26,8 +55,14 @@ fn run_on_screen() -> ui.Ending {
 }
 
 fn main() -> u8 {
-  _ = cli.read<Options>("crashwatch") catch e { return cli.report(e) }
-  ending = run_on_screen() catch e {
+  options = cli.read<Options>("crashwatch") catch e { return cli.report(e) }
+  Options { feed, older, newer, min_hours, skip } = options
+  follower = Follower.open(feed.path(), Ledger.new(older, newer, skip)) catch e {
+    return io.report(1, "crashwatch: can't read {e}")
+  }
+
+  release = Release { source: feed.text(), older, newer, min_hours }
+  ending = run_on_screen(release, follower) catch e {
     return io.report(1, "crashwatch: can't use the terminal: {e}")
   }
 

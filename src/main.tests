@@ -1,37 +1,124 @@
-// These tests run the real main on a fake terminal. Time is simulated, so waiting takes no time.
+// These tests run the real main on a fake terminal and disk. Time is simulated.
+import json
 import sockets { FakeSignals }
-import system { FakeEnv, FakeLog, FakeStdin, FakeStdout }
+import system { FakeDisk, FakeEnv, FakeLog, FakeStdin, FakeStdout }
 import unix { FakeTerminal }
+import extra/tui
+import ./ledger { Crash, Entry, Usage }
 
-with Env = FakeEnv.new(),
+with Env = FakeEnv { vars: Map(), arguments: ["feed", "--old", "1", "--new", "2"] },
+  Fs, Disk, FileInfo = FakeDisk.new(),
   Log = FakeLog.new(),
   Signals = FakeSignals.new(),
   Stdin = FakeStdin { input: [], stays_open: true },
   Stdout, Console = FakeStdout.new(),
   Terminal = FakeTerminal.new()
 
-test "q quits, and the terminal is put back" {
-  // If the q were lost, the program would rightly keep running.
-  run_as_written()
-  Stdin.after(2s, "q")
-  expect main() == 0 and Terminal.mode is :normal
-  expect Stdout.out.contains("crashwatch")
+fn usage(version: Str, hours: Size) -> Text {
+  json.encode(Entry.usage(Usage { version, period: "mon", hours })) + "\n"
+}
+
+fn crashes(version: Str, installs: Int, stack: [Text]) -> Text {
+  var lines = ""
+  for number in 0..installs {
+    crash = Crash { id: "{number}", version, install: "{number}", uptime: 600, stack }
+    lines.add(json.encode(Entry.crash(crash)) + "\n")
+  }
+
+  lines
+}
+
+fn append(lines: Str) { io.open_to_write("feed").add(lines) }
+
+// What the terminal shows two seconds from now.
+fn screen() -> Text {
+  _ = tasks.sleep(2s)
+  var pane = tui.Pane.new(80, 24, 0)
+  _ = pane.push(Stdout.out)
+  pane.frame(0).text()
+}
+
+// Runs the program beside these steps, and then quits it.
+fn watch<E: Copy + Owned>(feed: Str, steps: concurrent fn() fails E) {
+  run_as_written()  // If the q were lost, the program would rightly keep running.
+  append(feed)
+  (exit_code, _) = tasks.all(
+    () => main(),
+    () => {
+      steps()
+      Stdin.after(1s, "q")
+    },
+  )
+  expect exit_code == 0 and Terminal.mode is :normal
+}
+
+test "the advice follows the feed as it grows" {
+  watch(usage("1", 50_000) + usage("2", 9_999), () => {
+    expect screen().contains("No comparison yet: 2 needs 1 more hour.")
+    append(usage("2", 10_000))
+    expect screen().contains("CARRY ON")
+    append(crashes("2", 25, ["paint"]))
+    expect screen().contains("HOLD  1 widespread new fault")
+  })
+}
+
+test "no fault is called new while the older version's reports are still being read" {
+  old_crashes = crashes("1", 500, ["paint"])
+  watch(
+    usage("1", 50_000) + usage("2", 50_000) + crashes("2", 500, ["paint"]) + old_crashes,
+    () => {
+      expect screen().contains("CARRY ON") and not Stdout.out.contains("HOLD")
+    },
+  )
+}
+
+test "the options set the use that's needed, and more generic frames" {
+  Env.arguments += ["--min-hours", "5", "--skip", "Die*"]
+  feed = usage("1", 5)
+    + usage("2", 5)
+    + crashes("1", 25, ["paint"])
+    + crashes("2", 25, ["DieNow", "Die", "paint"])
+  watch(feed, () => { expect screen().contains("CARRY ON") })
+}
+
+test "trouble with the feed is on the screen" {
+  watch("oops\n" + usage("2.0", 5) + `{"ty`, () => {
+    expect screen().contains("Skipped 1 bad line, last at line 1: ")
+    expect screen().contains("not counted: 2.0") and screen().contains("last line is unfinished")
+    io.remove("feed")
+    expect screen().contains("Not up to date") and screen().contains("WAIT")
+    append(usage("2", 1234))
+    expect screen().contains("1,234") and not screen().contains("Not up to date")
+  })
 }
 
 test "Ctrl-C isn't a success" {
   run_as_written()
+  append("")
   Stdin.after(1s, "\x03")
   expect main() == 130
 }
 
 test "the terminal is put back after SIGTERM" {
   run_as_written()  // If the signal were lost, the program would rightly keep running.
+  append("")
   Signals.after(1s, :term)
   _ = main()
   expect Terminal.mode is :normal and Signals.exit_signal == :term
 }
 
 test "it says so if there's no terminal" {
+  append("")
   Terminal.attached = false
   expect main() == 1 and Log.lines.any(line => line.contains("can't use the terminal"))
+}
+
+test "it says so if there's no feed" {
+  expect main() == 1 and Log.lines.any(line => line.contains("can't read"))
+}
+
+test "a version can't be compared with itself, or on no use" {
+  Env.arguments =
+    each(["f", "--old", "1", "--new", "1"], ["f", "--old=1", "--new=2", "--min-hours=0"])
+  expect main() == 2
 }

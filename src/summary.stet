@@ -1,0 +1,119 @@
+// The top of the screen: each version's totals, the advice, and any trouble with the feed.
+import extra/term_ui as ui
+import extra/tui { Color, Run, Style }
+import ./report { Report, rate_hours }
+import ./status { Release, Status }
+import ./tally { Impact }
+
+pub const muted = Style { dim: true }
+
+// Installations for each 10,000 hours. A rate is only shown once there's use to divide by.
+pub fn rate(reach: Size, hours: Size) -> Text {
+  require hours > 0
+
+  value = F64(reach) * F64(rate_hours) / F64(hours)
+  if 0.0 < value < 0.05 { "<0.1" } else { value.to_fixed(1) }
+}
+
+pub fn count(number: Int, noun: Str) -> Text {
+  "{number.with_commas()} {noun}{if number == 1 { "" } else { "s" }}"
+}
+
+pub fn title(release: Release, status: Status, now: Moment) {
+  // The timer's only job is to keep the age fresh.
+  _ = ui.every("age", 1s)
+  age = if status.last_data is some(then) {
+    "last data {ago(now - then)} ago"
+  } else {
+    "no data yet"
+  }
+
+  ui.row(gap: 2, () => {
+    ui.label("crashwatch", style: Style { bold: true })
+    ui.label(release.source, style: muted, width: :fill)
+    ui.label(age, style: muted)
+  })
+}
+
+fn ago(age: Duration) -> Text {
+  if age < 1m { "{age.seconds()}s" } else if age < 1h { "{age / 1m}m" } else { "{age / 1h}h" }
+}
+
+pub fn totals(release: Release, report: Report) {
+  totals_row(["Version", "Hours of use", "Installs hit", "Per 10,000 h", "Crashes"], muted)
+  can_compare = report.overall is not none
+  version_row("old {release.older}", report.hours.older, report.overall?.older, can_compare)
+  version_row("new {release.newer}", report.hours.newer, report.impact, can_compare)
+}
+
+fn version_row(name: Str, hours: Size, impact: Impact?, has_rate: Bool) {
+  shown = impact else return totals_row([name, hours.with_commas(), "-", "-", "-"], Style {})
+  per_use = if has_rate { rate(shown.reach, hours) } else { "-" }
+  cells = [
+    name,
+    hours.with_commas(),
+    shown.reach.with_commas(),
+    per_use,
+    shown.crashes.with_commas(),
+  ]
+  totals_row(cells, Style {})
+}
+
+fn totals_row(cells: [Text], style: Style) {
+  ui.row(style: style, () => {
+    ui.label(cells[0], width: :fixed(22))
+    for cell in cells[1..] { ui.label(cell, align: :right, width: :fixed(14)) }
+  })
+}
+
+pub fn advice(release: Release, report: Report) {
+  match report.advice() {
+    :wait => banner("WAIT", :cyan, missing_use(release, report))
+    :hold => banner("HOLD", :red, causes(report))
+    :carry_on => banner("CARRY ON", :green, "No widespread fault is new or much worse.")
+  }
+}
+
+pub fn banner(word: Str, color: Color, reason: Str) {
+  ui.styled_text([
+    Run { text: " {word} ", style: Style { color, bold: true, reverse: true } },
+    Run { text: " {reason}", style: Style { bold: true } },
+  ])
+}
+
+fn missing_use(release: Release, report: Report) -> Text {
+  needs = [(release.older, report.hours.older), (release.newer, report.hours.newer)]
+    .filter(((_, hours)) => hours < release.min_hours)
+    .map(((name, hours)) => "{name} needs {count(release.min_hours - hours, "more hour")}")
+  "No comparison yet: {needs.join(", and ")}."
+}
+
+fn causes(report: Report) -> Text {
+  new = report.rows.count(row => row.is_widespread_and(:new))
+  worse = report.rows.count(row => row.is_widespread_and(:worse))
+  var parts = List<Text>()
+  if new > 0 { parts.push(count(new, "widespread new fault")) }
+  if worse > 0 { parts.push("{count(worse, "old fault")} much worse") }
+  if report.is_worse_overall() { parts.push("crashes overall much worse") }
+  parts.join(", ")
+}
+
+pub fn warnings(status: Status) {
+  trouble = status.trouble
+  if trouble.read_error is some(error) {
+    ui.text("Not up to date. Can't read {error}", style: Style { color: :red, bold: true })
+  }
+
+  if trouble.bad_lines > 0 {
+    message = "Skipped {count(trouble.bad_lines, "bad line")}, last at {trouble.last_bad_line}"
+    ui.label(message, style: Style { color: :yellow })
+  }
+
+  if not status.other_versions.is_empty() {
+    ui.label("Other versions, not counted: {status.other_versions.join(", ")}", style: muted)
+  }
+
+  if trouble.has_half_line {
+    ui.label("The feed's last line is unfinished.", style: muted)
+  }
+}
