@@ -7,6 +7,7 @@ import screen_io { ScreenIo }
 import tasks
 import terminal
 import extra/term_ui as ui
+import ./app { App }
 import ./feed { Follower }
 import ./ledger { Ledger, Name }
 import ./monitor { Board, Latest }
@@ -36,13 +37,16 @@ const time_to_stop = 5s
 
 // Takes over the terminal, runs the view until it ends, and then puts the terminal back.
 fn run_on_screen(release: Release, take follower: Follower) -> ui.Ending {
+  var app = App.new()
   changes = tasks.Notify.new()
   (ending, received) = terminal.full_screen(time_to_stop, screen => {
     with ScreenIo = screen.io(), Board = Latest.new(changes) {
       tasks.cancel_when_with(
         edit follower,
-        () => ui.run_without_undo(ui.Options { redraw_on: changes }, (edit provider) => {
-          with ui.View = edit provider { view.show(release, Board.status(), Clock.now()) }
+        () => ui.run(edit app, ui.Options { redraw_on: changes }, (edit draft, edit provider) => {
+          with ui.View = edit provider {
+            view.show(edit draft, release, Board.status(), Clock.now())
+          }
         }),
         lent => monitor.follow(edit lent, release.min_hours),
       )

@@ -132,6 +132,8 @@ pub fn Row.is_widespread_and(self, verdict: Verdict) -> Bool {
   @comparison is some(comparison) and comparison.verdict == verdict and comparison.is_widespread
 }
 
+pub fn Row.holds_release(self) -> Bool { @is_widespread_and(:new) or @is_widespread_and(:worse) }
+
 // A few installations, which have crashed three times each or more on average.
 pub fn Row.is_repeating(self) -> Bool {
   @impact.reach < many_installs and @impact.crashes >= 3 * @impact.reach
@@ -143,8 +145,7 @@ pub fn Report.is_worse_overall(self) -> Bool {
 
 pub fn Report.advice(self) -> Advice {
   if @overall is none { return :wait }
-  has_cause = @rows.any(row => row.is_widespread_and(:new) or row.is_widespread_and(:worse))
-  if has_cause or @is_worse_overall() { :hold } else { :carry_on }
+  if @rows.any(row => row.holds_release()) or @is_worse_overall() { :hold } else { :carry_on }
 }
 
 pub proof fn a_few_installations_never_hold_a_release(ledger: Ledger, min_hours: MinHours) {

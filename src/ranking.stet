@@ -1,0 +1,78 @@
+// The table of faults.
+import extra/term_ui as ui
+import extra/tui { Style }
+import ./report { Report, Row, Verdict }
+import ./summary { rate }
+
+table Column | title: Str   | width: ui.Length | align: ui.Align {
+  verdict    | "Fault"      | :fixed(5)        | :left
+  site       | "Crashes in" | :fill            | :left
+  installs   | "Installs"   | :fit             | :right
+  rate       | "Rate"       | :fit             | :right
+  old_rate   | "Was"        | :fit             | :right
+  crashes    | "Crashes"    | :fit             | :right
+  pattern    | "Pattern"    | :fixed(10)       | :left
+}
+
+table word(verdict: Verdict) -> Str {
+  :new   => "NEW"
+  :worse => "WORSE"
+  :known => "known"
+}
+
+// Draws the rows at these positions in the report, and returns which of them is selected.
+pub fn show(report: Report, positions: [Size], selected: Size) -> Size {
+  columns = Column.all.map(column => ui.TableColumn {
+    title: column.title,
+    width: column.width,
+    align: column.align,
+  })
+
+  ui.table_list("faults", columns, positions.size, selected, (at, column_at) => {
+    row = report.rows[positions[at]]
+    column = Column.all[column_at]
+    text = cell(report, row, column)
+    if column is :site { return name_label(text, style(row)) }
+    ui.label(text, style: style(row), align: column.align)
+  })
+}
+
+fn cell(report: Report, row: Row, column: Column) -> Text {
+  match column {
+    :verdict => if row.comparison is some(comparison) { word(comparison.verdict) } else { "-" }
+    :site => row.site()
+    :installs => row.impact.reach.with_commas()
+    :rate => if row.comparison is none { "-" } else { rate(row.impact.reach, report.hours.newer) }
+    :old_rate => if row.comparison is some(comparison) and comparison.verdict is not :new {
+      rate(comparison.older.reach, report.hours.older)
+    } else {
+      "-"
+    }
+    :crashes => row.impact.crashes.with_commas()
+    :pattern => if row.comparison?.is_widespread == true {
+      "widespread"
+    } else if row.is_repeating() {
+      "repeating"
+    } else {
+      ""
+    }
+  }
+}
+
+// Red is kept for the faults that hold the release.
+pub fn style(row: Row) -> Style {
+  if row.holds_release() { return Style { color: :red, bold: true } }
+  if row.comparison?.verdict is some(:new | :worse) { return Style { color: :yellow } }
+  Style {}
+}
+
+// A function's name that doesn't fit loses its start, since its end says the most.
+pub fn name_label(name: Str, style: Style) {
+  ui.with_size(height: :fixed(1), (columns, _) => {
+    chars = name.char_list()
+    if chars.size <= columns or columns == 0 { return ui.label(name, style: style) }
+    var shown = "…"
+    for char in chars.last_items(columns - 1) { shown.push_char(char) }
+    ui.label(shown, style: style)
+  })
+}

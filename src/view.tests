@@ -1,0 +1,92 @@
+// A Session runs the view with no terminal.
+import extra/tui { Frame }
+import ./report { assess }
+import ./samples { Sample }
+
+const down = "\x1b[B"
+const release = Release { source: "feed", older: "1", newer: "2", min_hours: 10_000 }
+
+type Tester { app: App = App.new(), session: ui.Session, status: Status = Status {} }
+
+fn Tester.new(sample: Sample, size: (Int, Int) = (80, 24)) -> Tester {
+  var tester = Tester { session: ui.Session.new(size) }
+  tester.update(sample)
+  tester
+}
+
+fn Tester.update(edit self, sample: Sample) {
+  @status.report = Frozen.of(assess(sample.ledger, release.min_hours))
+}
+
+fn Tester.press(edit self, keys: Str) -> Frame {
+  @session.send_keys(keys)
+  @session.render((edit provider) => with ui.View = edit provider {
+    show(edit @app, release, @status, Moment.epoch())
+  })
+}
+
+// The screen after these keys, with each run of spaces made into one.
+fn Tester.text(edit self, keys: Str = "") -> Text {
+  @press(keys).text().lines().map(line => line.words().list().join(" ")).join("\n")
+}
+
+fn rollout() -> Sample {
+  var sample = samples.new()
+  sample.set_hours(100_000, 20_000)
+  sample.spread("1", 100, "Flush Paint Tick")
+  sample.spread("2", 21, "Submit Paint Tick")
+  sample.spread("1", 10, "Parse Load")
+  sample.spread("2", 30, "Parse Load")
+  sample.spread("2", 40, "Decode Play")
+  for number in 0..90 { sample.crash("2", "{number % 2}", "Migrate Open", uptime: 2) }
+  sample
+}
+
+test "faults are ranked by installations, with each version's rate" {
+  var tester = Tester.new(rollout())
+  expect tester.text().contains("old 1 100,000 110 11.0 110\nnew 2 20,000 93 46.5 181")
+  expect tester.text().contains("HOLD 1 widespread new fault, 1 old fault much worse")
+  expect tester.text().contains("""
+    NEW Decode 40 20.0 - 40 widespread
+    WORSE Parse 30 15.0 1.0 30 widespread
+    known Submit 21 10.5 10.0 21 widespread
+    NEW Migrate 2 1.0 - 90 repeating
+    """)
+}
+
+test "before there's enough use, the screen has counts and no comparison" {
+  (older, newer) = each((100_000, 0), (0, 100_000))
+  var sample = rollout()
+  sample.set_hours(older, newer)
+  var tester = Tester.new(sample)
+  text = tester.text()
+  expect text.contains("- Parse 30 - - 30") and text.contains("old 1 {older.with_commas()} - - -")
+  for word in ["NEW", "WORSE", "known", "widespread", "HOLD", "CARRY"] {
+    expect not text.contains(word)
+  }
+}
+
+test "the selection stays on its fault when the ranking changes" {
+  var sample = rollout(), tester = Tester.new(sample)
+  expect ui.highlighted_text(tester.press(down)).contains("Parse")
+  sample.spread("2", 99, "Submit Paint Tick")
+  tester.update(sample)
+  expect ui.highlighted_text(tester.press("")).contains("Parse")
+}
+
+test "a long name keeps its end, and control characters aren't sent on" {
+  var sample = samples.new()
+  sample.crash("2", "ann", "{"space::".repeat(20)}\x1b[2JFlush")
+  var tester = Tester.new(sample)
+  expect tester.text().contains("- …") and tester.text().contains("space::?[2JFlush 1")
+}
+
+test "any keys and clicks work on a screen of any size" (columns: u8, rows: u8, choices: List<u8>) {
+  var tester = Tester.new(rollout(), (Int(columns), Int(rows)))
+  _ = tester.press("")
+  for choice in choices.first_items(30) {
+    events = tester.session.active_events()
+    tester.session.send_event(events[choice % events.size])
+    _ = tester.press("")
+  }
+}
