@@ -41,7 +41,7 @@ fn Version.add_crash(edit self, crash: Crash, skipped: [Text]) {
   if @report_ids.has(crash.id) { return }
   @report_ids.add(crash.id)
   edit tally = @crashes.get_or_insert(stacks.reduce(crash.stack, skipped), Tally.new())
-  tally.add(crash.install, Hits { crashes: 1 })
+  tally.add(crash.install, Hits.of_crash(crash.uptime))
 }
 
 // A later total for a period replaces the earlier one.

@@ -11,6 +11,7 @@ table Column | title: Str   | width: ui.Length | align: ui.Align {
   rate       | "Rate"       | :fit             | :right
   old_rate   | "Was"        | :fit             | :right
   crashes    | "Crashes"    | :fit             | :right
+  stuck      | "Stuck"      | :fit             | :right
   pattern    | "Pattern"    | :fixed(10)       | :left
 }
 
@@ -49,6 +50,7 @@ fn cell(report: Report, row: Row, column: Column) -> Text {
       "-"
     }
     :crashes => row.impact.crashes.with_commas()
+    :stuck => if row.impact.stuck == 0 { "" } else { row.impact.stuck.with_commas() }
     :pattern => if row.comparison?.is_widespread == true {
       "widespread"
     } else if row.is_repeating() {
@@ -62,7 +64,7 @@ fn cell(report: Report, row: Row, column: Column) -> Text {
 // Red is kept for the faults that hold the release.
 pub fn style(row: Row) -> Style {
   if row.holds_release() { return Style { color: :red, bold: true } }
-  if row.comparison?.verdict is some(:new | :worse) { return Style { color: :yellow } }
+  if row.is_new_or_worse() { return Style { color: :yellow } }
   Style {}
 }
 

@@ -132,6 +132,8 @@ pub fn Row.is_widespread_and(self, verdict: Verdict) -> Bool {
   @comparison is some(comparison) and comparison.verdict == verdict and comparison.is_widespread
 }
 
+pub fn Row.is_new_or_worse(self) -> Bool { @comparison?.verdict is some(:new | :worse) }
+
 pub fn Row.holds_release(self) -> Bool { @is_widespread_and(:new) or @is_widespread_and(:worse) }
 
 // A few installations, which have crashed three times each or more on average.

@@ -74,7 +74,7 @@ pub fn advice(release: Release, report: Report) {
   }
 }
 
-pub fn banner(word: Str, color: Color, reason: Str) {
+fn banner(word: Str, color: Color, reason: Str) {
   ui.styled_text([
     Run { text: " {word} ", style: Style { color, bold: true, reverse: true } },
     Run { text: " {reason}", style: Style { bold: true } },
@@ -96,6 +96,16 @@ fn causes(report: Report) -> Text {
   if worse > 0 { parts.push("{count(worse, "old fault")} much worse") }
   if report.is_worse_overall() { parts.push("crashes overall much worse") }
   parts.join(", ")
+}
+
+// This needs no comparison, so it's shown from the first report on.
+pub fn startup(report: Report) {
+  if report.impact.stuck == 0 { return }
+  banner(
+    "STUCK",
+    :magenta,
+    "{count(report.impact.stuck, "installation")} crashed repeatedly at startup.",
+  )
 }
 
 pub fn warnings(status: Status) {

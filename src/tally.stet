@@ -1,8 +1,15 @@
 // Counts crashes by installation, so that how far a fault reaches is kept apart from how often it
 // happens.
 
+// A crash this many seconds after the launch, or sooner, is a crash at startup.
+pub const startup_seconds = 60
+
 // One installation's crashes.
-pub data Hits { crashes: Size = 0 }
+pub data Hits { crashes: Size = 0, at_startup: Size = 0 }
+
+pub fn Hits.of_crash(uptime: Size) -> Hits {
+  Hits { crashes: 1, at_startup: if uptime <= startup_seconds { 1 } else { 0 } }
+}
 
 pub type Tally { pub readonly by_install: Map<Text, Hits> = Map() }
 
@@ -11,6 +18,7 @@ pub data Impact {
   reach: Size,  // The number of installations that crashed.
   crashes: Size,
   most_by_one: Size,  // The crashes of the installation that had the most.
+  stuck: Size,        // The installations that crashed at startup more than once.
 }
 
 pub fn Tally.new() -> Tally { Tally {} }
@@ -26,6 +34,7 @@ pub fn Tally.add(edit self, install: Str, hits: Hits) {
 
   edit total = @by_install.get_or_insert(install, Hits {})
   total.crashes += hits.crashes
+  total.at_startup += hits.at_startup
 }
 
 pub fn Tally.add_all(edit self, more: Tally) {
@@ -45,5 +54,6 @@ pub fn Tally.impact(self) -> Impact {
     most_by_one = max(most_by_one, hits.crashes)
   }
 
-  Impact { reach: @reach(), crashes, most_by_one }
+  stuck = @by_install.count((_, hits) => hits.at_startup > 1)
+  Impact { reach: @reach(), crashes, most_by_one, stuck }
 }

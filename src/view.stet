@@ -1,6 +1,6 @@
 // What the screen shows, and what each key does.
 import extra/term_ui as ui
-import ./app { App }
+import ./app { App, Tab }
 import ./ranking
 import ./report { Report }
 import ./status { Release, Status }
@@ -14,7 +14,9 @@ pub fn show(edit app: App, release: Release, status: Status, now: Moment) {
       summary.totals(release, report.value)
       ui.separator()
       summary.advice(release, report.value)
+      summary.startup(report.value)
       ui.separator()
+      tabs(edit app, report.value)
       faults(edit app, report.value)
     } else {
       ui.spinner(title: "Reading the feed")
@@ -28,10 +30,41 @@ pub fn show(edit app: App, release: Release, status: Status, now: Moment) {
   if ui.is_pressed(:char('q'), help: "quit") { ui.quit() }
 }
 
+table title(tab: Tab) -> Str {
+  :everything   => "All"
+  :new_or_worse => "New or worse"
+  :startup      => "Stuck at startup"
+}
+
+fn tabs(edit app: App, report: Report) {
+  titles = Tab.all.map(tab => {
+    is_withheld = tab is :new_or_worse and report.overall is none
+    if is_withheld {
+      Text(title(tab))
+    } else {
+      "{title(tab)} ({tab.listed(report).size.with_commas()})"
+    }
+  })
+
+  var at: Size = Int(app.tab)
+  ui.tabs("tabs", titles.map(text => text[..]), edit at, takes_focus: false)
+  if ui.is_pressed(:tab, help: "next list") { at = (at + 1) % Tab.all.size }
+  app.switch_to(Tab.all[at])
+}
+
+fn why_empty(tab: Tab, report: Report) -> Str {
+  match tab {
+    :everything => "No crashes have been reported in the new version."
+    :new_or_worse if report.overall is none => "This waits until both versions have enough use."
+    :new_or_worse => "No fault is new or much worse."
+    :startup => "No one fault has crashed an installation twice at startup."
+  }
+}
+
 fn faults(edit app: App, report: Report) {
-  listed = app.listed(report)
+  listed = app.tab.listed(report)
   if listed.is_empty() {
-    ui.label("No crashes have been reported in the new version.", style: summary.muted)
+    ui.label(why_empty(app.tab, report), style: summary.muted)
     return ui.spacer()
   }
 

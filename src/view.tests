@@ -50,7 +50,7 @@ test "faults are ranked by installations, with each version's rate" {
     NEW Decode 40 20.0 - 40 widespread
     WORSE Parse 30 15.0 1.0 30 widespread
     known Submit 21 10.5 10.0 21 widespread
-    NEW Migrate 2 1.0 - 90 repeating
+    NEW Migrate 2 1.0 - 90 2 repeating
     """)
 }
 
@@ -89,4 +89,30 @@ test "any keys and clicks work on a screen of any size" (columns: u8, rows: u8, 
     tester.session.send_event(events[choice % events.size])
     _ = tester.press("")
   }
+}
+
+test "repeated failures at startup are called out, even before there's enough use" {
+  var sample = rollout()
+  sample.set_hours(0, 0)
+  sample.crash("2", "once", "Parse Load", uptime: 1)
+  for _ in 0..2 { sample.crash("2", "twice", "Decode Play", uptime: 1) }
+  var tester = Tester.new(sample)
+  expect tester.text().contains("STUCK 3 installations crashed repeatedly at startup.")
+  expect tester.text("\t").contains("This waits until")
+  expect tester.text("\t").contains("- Migrate 2 - - 90 2 repeating\n- Decode 41 - - 42 1\n\n")
+}
+
+test "an installation that fails at startup in two different ways is stuck too" {
+  var sample = samples.new()
+  for frames in ["a", "b"] { sample.crash("2", "ann", frames, uptime: 1) }
+  var tester = Tester.new(sample)
+  expect tester.text().contains("STUCK 1 installation crashed")
+}
+
+test "the second list leaves out known faults" {
+  var tester = Tester.new(rollout())
+  text = tester.text("\x1b[C")
+  expect text.contains("New or worse (3)")
+    and text.contains("Parse")
+    and not text.contains("Submit")
 }
