@@ -1,4 +1,5 @@
-// crashwatch FEED --old VERSION --new VERSION
+// crashwatch watch FEED --old VERSION --new VERSION
+// crashwatch demo
 //
 // Shows how widespread the crashes of a new release are, until the user quits.
 import cli
@@ -8,24 +9,33 @@ import tasks
 import terminal
 import extra/term_ui as ui
 import ./app { App }
+import ./demo
 import ./feed { Follower }
 import ./ledger { Ledger, Name }
-import ./monitor { Board, Latest }
+import ./monitor { Board, Latest, Source }
 import ./report { MinHours }
 import ./status { Release }
 import ./view
 
-// Follows the crash reports and usage totals in FEED, and compares two versions.
-data Options {
-  feed: cli.File,                // a file of JSON lines, which may still be growing
-  older: Name,                   // the version to compare with
-  newer: Name,                   // the version that's being distributed
-  min_hours: MinHours = 10_000,  // the use that each version needs before they're compared
-  skip: List<Name>,              // another generic frame to skip. A final * matches any ending
+const usual_min_hours = 10_000
+
+// Shows whether a new version's crashes are widespread enough to stop distributing it.
+data Options { command: Command }
+
+type Command =
+  | watch(feed: cli.File, Watch)  // follow the crash reports and usage totals in a file
+  | demo                          // play the first day of a made-up release
+
+data Watch {
+  older: Name,  // the version to compare with
+  newer: Name,  // the version that's being distributed
+  min_hours: MinHours = usual_min_hours,  // the use that each version needs before they're compared
+  skip: List<Name>,  // another generic frame to skip, where a final * matches any ending
 } where older != newer, "--old and --new are the same version"
 
-Options is cli.Cli {
-  feed as "FEED",
+Options is cli.Cli { command as "COMMAND" }
+
+Watch is cli.Cli {
   older as "--old VERSION",
   newer as "--new VERSION",
   min_hours as "--min-hours HOURS",
@@ -36,13 +46,13 @@ Options is cli.Cli {
 const time_to_stop = 5s
 
 // Takes over the terminal, runs the view until it ends, and then puts the terminal back.
-fn run_on_screen(release: Release, take follower: Follower) -> ui.Ending {
+fn run_on_screen(release: Release, take source: Source) -> ui.Ending {
   var app = App.new()
   changes = tasks.Notify.new()
   (ending, received) = terminal.full_screen(time_to_stop, screen => {
     with ScreenIo = screen.io(), Board = Latest.new(changes) {
       tasks.cancel_when_with(
-        edit follower,
+        edit source,
         () => ui.run(edit app, ui.Options { redraw_on: changes }, (edit draft, edit provider) => {
           with ui.View = edit provider {
             view.show(edit draft, release, Board.status(), Clock.now())
@@ -58,15 +68,31 @@ fn run_on_screen(release: Release, take follower: Follower) -> ui.Ending {
   ending
 }
 
+fn open(command: Command) -> (Release, Source) {
+  match command {
+    :watch(feed, Watch { older, newer, min_hours, skip }) => (
+      Release { source: feed.text(), older, newer, min_hours },
+      :file(Follower.open(feed.path(), Ledger.new(older, newer, skip))),
+    )
+    :demo => (
+      Release {
+        source: "demo, with made-up reports",
+        older: demo.older,
+        newer: demo.newer,
+        min_hours: usual_min_hours,
+      },
+      :demo(demo.Rollout.new()),
+    )
+  }
+}
+
 fn main() -> u8 {
   options = cli.read<Options>("crashwatch") catch e { return cli.report(e) }
-  Options { feed, older, newer, min_hours, skip } = options
-  follower = Follower.open(feed.path(), Ledger.new(older, newer, skip)) catch e {
+  (release, source) = open(options.command) catch e {
     return io.report(1, "crashwatch: can't read {e}")
   }
 
-  release = Release { source: feed.text(), older, newer, min_hours }
-  ending = run_on_screen(release, follower) catch e {
+  ending = run_on_screen(release, source) catch e {
     return io.report(1, "crashwatch: can't use the terminal: {e}")
   }
 

@@ -6,7 +6,7 @@ import unix { FakeTerminal }
 import extra/tui
 import ./ledger { Crash, Entry, Usage }
 
-with Env = FakeEnv { vars: Map(), arguments: ["feed", "--old", "1", "--new", "2"] },
+with Env = FakeEnv { vars: Map(), arguments: ["watch", "feed", "--old", "1", "--new", "2"] },
   Fs, Disk, FileInfo = FakeDisk.new(),
   Log = FakeLog.new(),
   Signals = FakeSignals.new(),
@@ -92,6 +92,15 @@ test "trouble with the feed is on the screen" {
   })
 }
 
+test "the demo plays by itself" {
+  Env.arguments = ["demo"]
+  watch("", () => {
+    expect screen().contains("WAIT")
+    _ = tasks.sleep(25s)
+    expect screen().contains("HOLD")
+  })
+}
+
 test "Ctrl-C isn't a success" {
   run_as_written()
   append("")
@@ -118,7 +127,9 @@ test "it says so if there's no feed" {
 }
 
 test "a version can't be compared with itself, or on no use" {
-  Env.arguments =
-    each(["f", "--old", "1", "--new", "1"], ["f", "--old=1", "--new=2", "--min-hours=0"])
+  Env.arguments = each(
+    ["watch", "f", "--old", "1", "--new", "1"],
+    ["watch", "f", "--old=1", "--new=2", "--min-hours=0"],
+  )
   expect main() == 2
 }

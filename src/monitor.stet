@@ -1,6 +1,7 @@
 // Keeps the status up to date, in a task beside the screen's.
 import cores
 import tasks
+import ./demo { Rollout }
 import ./feed { Follower, Lines }
 import ./report { MinHours, assess }
 import ./status { Status }
@@ -20,12 +21,23 @@ fn Latest.post(edit self, take status: Status) {
   @changes.wake_all()
 }
 
+pub type Source = file(Follower) | demo(Rollout)
+
 // Runs until it's canceled.
-pub fn follow(edit follower: Follower, min_hours: MinHours) {
+pub fn follow(edit source: Source, min_hours: MinHours) {
   var assessed_bytes: Size? = none
   loop {
-    follower.catch_up()
-    publish(follower.lines, min_hours, edit assessed_bytes)
+    match edit source {
+      :file(follower) => {
+        follower.catch_up()
+        publish(follower.lines, min_hours, edit assessed_bytes)
+      }
+      :demo(rollout) => {
+        rollout.advance()
+        publish(rollout.lines, min_hours, edit assessed_bytes)
+      }
+    }
+
     if tasks.sleep(poll_interval) is not :woke { return }
   }
 }

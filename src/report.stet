@@ -10,7 +10,7 @@ pub const rate_hours = 10_000
 pub const many_installs = 20
 
 // The use that each version needs before it's compared.
-pub type MinHours = Size where it >= 1
+pub type MinHours = Int where it >= 1
 
 pub type Verdict = new | worse | known
 pub type Advice = wait | hold | carry_on

@@ -12,7 +12,7 @@ def append(**entry):
 
 
 append(type="usage", version="1", period="mon", hours=50_000)
-with Screen("feed", "--old", "1", "--new", "2") as screen:
+with Screen("watch", "feed", "--old", "1", "--new", "2") as screen:
     screen.wait_for("WAIT")
     append(type="usage", version="2", period="mon", hours=10_000)
     screen.wait_for("CARRY")
