@@ -9,6 +9,7 @@ pub type App {
   // The selection is a stack and not a position, so that it stays on its fault as the ranking
   // changes. Until the user moves it, it's on whichever fault is first.
   selected: Stack? = none,
+  is_open: Bool = false,
 }
 
 pub fn App.new() -> App { App {} }
@@ -44,4 +45,19 @@ pub fn App.selection(self, report: Report, listed: [Size]) -> Size {
 
 pub fn App.select(edit self, report: Report, position: Size) {
   @selected = report.rows[position].stacks[0]
+}
+
+pub fn App.open(edit self, report: Report, position: Size) {
+  @select(report, position)
+  @is_open = true
+}
+
+pub fn App.close(edit self) { @is_open = false }
+
+// The position in the report of the fault whose details are open. It stays open even if a later
+// report takes it off this tab.
+pub fn App.opened(self, report: Report) -> Size? {
+  if not @is_open { return none }
+  stack = try @selected
+  report.rows.find_where(row => row.stacks.has(stack))
 }

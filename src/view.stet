@@ -1,6 +1,7 @@
 // What the screen shows, and what each key does.
 import extra/term_ui as ui
 import ./app { App, Tab }
+import ./details
 import ./ranking
 import ./report { Report }
 import ./status { Release, Status }
@@ -16,8 +17,7 @@ pub fn show(edit app: App, release: Release, status: Status, now: Moment) {
       summary.advice(release, report.value)
       summary.startup(report.value)
       ui.separator()
-      tabs(edit app, report.value)
-      faults(edit app, report.value)
+      body(edit app, release, report.value)
     } else {
       ui.spinner(title: "Reading the feed")
       ui.spacer()
@@ -28,6 +28,16 @@ pub fn show(edit app: App, release: Release, status: Status, now: Moment) {
   })
 
   if ui.is_pressed(:char('q'), help: "quit") { ui.quit() }
+}
+
+fn body(edit app: App, release: Release, report: Report) {
+  if app.opened(report) is some(position) {
+    details.show(release, report.hours, report.rows[position])
+    if ui.is_pressed(:escape, help: "back") or ui.is_pressed(:enter) { app.close() }
+  } else {
+    tabs(edit app, report)
+    faults(edit app, report)
+  }
 }
 
 table title(tab: Tab) -> Str {
@@ -71,4 +81,5 @@ fn faults(edit app: App, report: Report) {
   before = app.selection(report, listed)
   after = ranking.show(report, listed, before)
   if after != before { app.select(report, listed[after]) }
+  if ui.is_pressed(:enter, help: "details") { app.open(report, listed[after]) }
 }

@@ -116,3 +116,29 @@ test "the second list leaves out known faults" {
     and text.contains("Parse")
     and not text.contains("Submit")
 }
+
+test "the details of a renamed fault have both stacks side by side" {
+  var tester = Tester.new(rollout())
+  text = tester.text("{down}{down}\r")
+  expect text.contains("Known: 10.5 for each 10,000 hours, and was 10.0 (100 installations).")
+  expect text.contains("77% similar. The function that crashed was probably renamed.")
+  expect text.contains("In 2 In 1\n* Submit * Flush\nPaint Paint")
+  expect ui.highlighted_text(tester.press("\x1b")).contains("Submit")
+}
+
+test "the details stay on their fault when another overtakes it" {
+  var sample = rollout(), tester = Tester.new(sample)
+  expect tester.text("\r").contains("New: no stack in 1 is 70% similar or more.")
+  sample.spread("2", 99, "Parse Load")
+  tester.update(sample)
+  expect tester.text().contains("1. Decode < Play")
+}
+
+test "the details compare nothing before there's enough use" {
+  var sample = rollout()
+  sample.set_hours(100_000, 0)
+  var tester = Tester.new(sample)
+  text = tester.text("{down}{down}\r")
+  expect text.contains("21 crashes on 21 installations, at most 1 on any one.\n\n1 stack in 2")
+  expect not text.contains("Flush")
+}
