@@ -10,6 +10,7 @@ pub type App {
   // changes. Until the user moves it, it's on whichever fault is first.
   selected: Stack? = none,
   is_open: Bool = false,
+  pub shows_help: Bool = false,
 }
 
 pub fn App.new() -> App { App {} }

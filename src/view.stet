@@ -2,6 +2,7 @@
 import extra/term_ui as ui
 import ./app { App, Tab }
 import ./details
+import ./help
 import ./ranking
 import ./report { Report }
 import ./status { Release, Status }
@@ -27,7 +28,18 @@ pub fn show(edit app: App, release: Release, status: Status, now: Moment) {
     ui.key_help()
   })
 
+  if ui.is_pressed(:char('?'), help: "help") { app.shows_help = true }
   if ui.is_pressed(:char('q'), help: "quit") { ui.quit() }
+  if app.shows_help { help_dialog(edit app) }
+}
+
+fn help_dialog(edit app: App) {
+  ui.dialog("help", "What the words mean", width: :at_most(76), gap: 1, () => {
+    ui.column(() => help.show())
+    if ui.is_pressed(:escape, help: "back") or ui.is_pressed(:char('?')) { app.shows_help = false }
+    if ui.is_pressed(:char('q'), help: "quit") { ui.quit() }
+    ui.key_help()
+  })
 }
 
 fn body(edit app: App, release: Release, report: Report) {

@@ -142,3 +142,11 @@ test "the details compare nothing before there's enough use" {
   expect text.contains("21 crashes on 21 installations, at most 1 on any one.\n\n1 stack in 2")
   expect not text.contains("Flush")
 }
+
+test "? explains the words, and q quits from there too" {
+  var tester = Tester.new(rollout())
+  expect tester.text("?").contains("Each counts once")
+  expect not tester.text("\x1b").contains("Each counts once")
+  _ = tester.press("?q")
+  expect tester.session.has_quit()
+}

@@ -1,0 +1,33 @@
+// What the words on the screen mean.
+import extra/term_ui as ui
+import extra/tui { Style }
+import ./report { many_installs }
+import ./similarity { threshold }
+import ./tally { startup_seconds }
+
+const terms: List<(Text, Text)> = [
+  ("Installs", "Installations that crashed. Each counts once, however often it did."),
+  ("Rate, Was", "Installations for each 10,000 hours of use, in the new and the old version."),
+  ("NEW", "No stack in the old version is {threshold}% similar or more."),
+  (
+    "WORSE",
+    "An old fault on {many_installs} installations or more, at twice its old rate or more, and by more than chance.",
+  ),
+  ("widespread", "{many_installs} installations or more, and a rate of at least 1."),
+  ("repeating", "Fewer installations than that, with 3 crashes each or more on average."),
+  (
+    "Stuck",
+    "Installations that crashed more than once within {startup_seconds} seconds of a launch.",
+  ),
+  ("HOLD", "A widespread fault is NEW or WORSE, or all crashes together are WORSE."),
+  ("Arrows", "Up and Down choose a fault or scroll. Left and Right choose a list."),
+]
+
+pub fn show() {
+  for (term, meaning) in terms {
+    ui.row(() => {
+      ui.label(term, style: Style { bold: true }, width: :fixed(12))
+      ui.text(meaning, width: :fill)
+    })
+  }
+}
