@@ -9,7 +9,9 @@ pub type Index {
   pub readonly chains: List<Chain> = [],
   // For a short name and a depth, the positions of the chains that have that name there.
   holders: Map<(Size, Int), List<Size>> = Map(),
+  first_at: Map<Chain, Size> = Map(),
 }
+  claim every _, at in @first_at { at < @chains.size }
   claim every at, chain in @chains {
     every depth, frame in chain { lists(@holders, (frame.short_name, depth), at) }
   }
@@ -40,6 +42,7 @@ pub fn Index.add(edit self, chain: Chain) {
     @holders.get_or_insert((frame.short_name, depth), []).push(at)
   }
 
+  if not @first_at.has(chain) { @first_at[chain] = at }
   @chains.push(chain)
 }
 
@@ -48,6 +51,11 @@ pub fn Index.closest(self, chain: Chain) -> Match? {
   claim (result is none) == every other in @chains { score(chain, other) < threshold }
   claim if result is some(found) {
     found.at < @chains.size and found.percent == score(chain, @chains[found.at]) >= threshold
+  }
+
+  // Most stacks are in both versions unchanged, and nothing beats a perfect score.
+  if @first_at.get(chain) is some(twin) and score(chain, @chains[twin]) == 100 {
+    return Match { at: twin, percent: 100 }
   }
 
   var best: Match? = none
