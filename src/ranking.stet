@@ -23,7 +23,18 @@ table word(verdict: Verdict) -> Str {
 
 // Draws the rows at these positions in the report, and returns which of them is selected.
 pub fn show(report: Report, positions: [Size], selected: Size) -> Size {
-  columns = Column.all.map(column => ui.TableColumn {
+  var after = selected
+  ui.with_size((width, _) => {
+    // On a narrow screen, the room goes to the function's name.
+    shown = Column.all.filter(column => width >= 76 or column is not :pattern)
+    after = table_of(shown, report, positions, selected)
+  })
+
+  after
+}
+
+fn table_of(shown: [Column], report: Report, positions: [Size], selected: Size) -> Size {
+  columns = shown.map(column => ui.TableColumn {
     title: column.title,
     width: column.width,
     align: column.align,
@@ -31,7 +42,7 @@ pub fn show(report: Report, positions: [Size], selected: Size) -> Size {
 
   ui.table_list("faults", columns, positions.size, selected, (at, column_at) => {
     row = report.rows[positions[at]]
-    column = Column.all[column_at]
+    column = shown[column_at]
     text = cell(report, row, column)
     if column is :site { return name_label(text, style(row)) }
     ui.label(text, style: style(row), align: column.align)

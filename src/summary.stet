@@ -61,8 +61,8 @@ fn version_row(name: Str, hours: Size, impact: Impact?, has_rate: Bool) {
 
 fn totals_row(cells: [Text], style: Style) {
   ui.row(style: style, () => {
-    ui.label(cells[0], width: :fixed(22))
-    for cell in cells[1..] { ui.label(cell, align: :right, width: :fixed(14)) }
+    ui.label(cells[0], width: :fill)
+    for cell in cells[1..] { ui.label(cell, align: :right, width: :fixed(13)) }
   })
 }
 

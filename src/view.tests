@@ -150,3 +150,9 @@ test "? explains the words, and q quits from there too" {
   _ = tester.press("?q")
   expect tester.session.has_quit()
 }
+
+test "a narrow screen keeps all the numbers" {
+  var tester = Tester.new(rollout(), (62, 20))
+  expect tester.text().contains("old 1 100,000 110 11.0 110\n")
+  expect tester.text().contains("WORSE Parse 30 15.0 1.0 30\n")
+}
