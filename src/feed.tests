@@ -1,4 +1,5 @@
 import system { FakeDisk }
+import tasks
 
 with Fs, Disk, FileInfo = FakeDisk.new()
 
@@ -71,4 +72,24 @@ test "a longer copy of the file counts nothing twice" {
 test "a folder isn't a feed" {
   io.make_folders("feeds")
   expect Follower.open("feeds", Ledger.new("1", "2")) fails io.Error { reason: :is_folder, .. }
+}
+
+test "every report counts once, though reads fail and the writer is at work" {
+  var follower = follow("")
+  text = List.filled_by(6, id => "{crash(id)}\n").join("")
+  simulate(
+    () => tasks.all(
+      () => for _ in 0..8 {
+        follower.catch_up()
+        _ = tasks.sleep(70ms)
+      },
+      () => for piece in text.bytes.chunks(50) {
+        Fs.files["feed"].extend(piece)
+        _ = tasks.sleep(50ms)
+      },
+    )
+  )
+
+  follower.catch_up()
+  expect follower.lines.crashes() == 6 and follower.lines.trouble == Trouble {}
 }
