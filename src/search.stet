@@ -20,13 +20,7 @@ spec fn lists(holders: Map<(Size, Int), List<Size>>, key: (Size, Int), at: Int) 
   holders.get(key) is some(positions) and positions.has(at)
 }
 
-pub fn Index.new(chains: [Chain] = []) -> Index {
-  claim result.chains == chains
-
-  var index = Index {}
-  for chain in chains { index.add(chain) }
-  index
-}
+pub fn Index.new() -> Index { Index {} }
 
 pub fn Index.add(edit self, chain: Chain) {
   claim @chains == old @chains + [chain]

@@ -14,11 +14,12 @@ test "the index finds what scoring every chain would" (seed: Int) {
   chains = List.filled_by(rng.below(20), _ => random_chain(edit rng))
   wanted = random_chain(edit rng)
 
-  var best: Match? = none
+  var index = Index.new(), best: Match? = none
   for at, chain in chains {
+    index.add(chain)
     percent = score(wanted, chain)
     if percent > (best?.percent else threshold - 1) { best = Match { at, percent } }
   }
 
-  expect Index.new(chains).closest(wanted) == best
+  expect index.closest(wanted) == best
 }
