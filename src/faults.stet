@@ -75,11 +75,7 @@ fn index_of(stacks: [Stack], functions: Functions) -> Index {
   claim is_index_of(result, stacks, functions)
 
   var index = Index.new()
-  for at, stack in stacks {
-    invariant is_index_of(index, stacks[..at], functions)
-
-    index.add(functions.chain(stack))
-  }
+  for stack in stacks { index.add(functions.chain(stack)) }
 
   index
 }

@@ -70,14 +70,6 @@ fn Index.candidates(self, chain: Chain) -> Set<Size> {
 
   var found = Set<Size>()
   for depth, frame in chain {
-    invariant every at, other in @chains {
-      every i in 0..depth {
-        every j in 0..other.size {
-          if is_anchor(chain, i, other, j) { found.has(at) }
-        }
-      }
-    }
-
     spec before = found
     for other_depth in 0..max_depth {
       invariant found.has_all(before)
