@@ -2,13 +2,27 @@
 
 ## Open questions
 - **Where do the reports come from?** The spec doesn't say. They come from one file of JSON lines that another program appends to.
-- **What are "enough use", "sufficiently similar", "widespread" and "repeated failures at startup"?** The spec gives no numbers. Ours are judgments, and haven't been tuned on a real browser's crashes.
+- **What are "enough use", "sufficiently similar", "widespread" and "repeated failures at startup"?** The spec gives no numbers. Ours, in README.md, are judgments, and haven't been tuned on a real browser's crashes.
 - **Should both versions be measured over the same stretch of time?** An installation counts once while its hours keep adding up, so months of the old version beside hours of the new make the old one look better than it is. The program compares whatever the feed holds.
+- **Is there a list of renames to go by?** We assume not, and infer them from the stacks. So a new fault under the same callers as one that was fixed can pass for a rename, and is then flagged only if it's much worse. And one report of the old name in the new version is enough to rule a rename out.
 
 ## Rules that must always hold
 1. One installation counts once toward a fault's reach, however often it crashes, and by however many of the fault's stacks.
 2. A fault is called new only when no sufficiently similar stack exists in the older version. Generic frames and renamed functions don't make an old fault new.
 3. No comparison is offered until both versions have enough recorded use.
 4. Faults are ranked by installations affected for the amount of use, and never by how many reports they sent.
-5. A few installations can't get a release held, however often they crash. If they keep failing at startup, that's called out separately.
+5. A few installations' crashes are never cause to hold a release, however many there are. If they keep failing at startup, that's called out separately.
 6. No report is lost or counted twice. If part of the feed can't be read, the screen says so.
+
+## Other rules
+- Offsets, parameters and repeats of a function are dropped from a stack. Crashes with nothing but generic frames are one fault, "(no usable frames)".
+- Only faults that the new version has are listed. The order of the crash reports makes no difference to them.
+- An old stack counts toward the old rate of one fault only, the one that it's most like. Another fault that resembles it isn't new, but may have an old rate of 0.
+- An installation that fails at startup in two different faults is in the STUCK line, but in neither fault's own count.
+- The list of stuck faults is ordered by stuck installations.
+- Nothing is assessed until the feed has been read to its end. While it can't be read, the last report stays up, with a warning.
+- If the feed is rotated, replaced or emptied, what was already read still counts until the program is restarted.
+- A report's id needs to be unique only within its version. Other versions' lines are named on the screen, and not counted.
+- A bad line is skipped, and counted on the screen. Identical bad lines count once.
+- The selection stays on its fault as the ranking changes.
+- The exit code is 0 after q, 130 after Ctrl-C, 2 for a wrong command line, and 1 if the feed or the terminal can't be opened.
