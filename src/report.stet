@@ -60,6 +60,12 @@ pub fn assess(ledger: Ledger, min_hours: MinHours) -> Report {
     }
   }
 
+  claim every row in result.rows {
+    if row.comparison is some(comparison) and comparison.verdict is :worse {
+      row.impact.reach * ledger.older.hours > comparison.older.reach * ledger.newer.hours
+    }
+  }
+
   hours = Hours { older: ledger.older.hours, newer: ledger.newer.hours }
   can_compare = min(hours.older, hours.newer) >= min_hours
 
