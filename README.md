@@ -58,7 +58,7 @@ These hold of the report that the screen is drawn from.
 Only tested: reading the feed, filing each report under its version and stack, that each report ends up in exactly one fault, which old crashes make up a fault's old rate, the startup counts, and the screen.
 
 ## Size
-Everything is kept in memory, and is assessed again when the feed grows, while the keys keep working. On test/large.py's feed, the first screen took 1.4 s for 200,000 reports drawn from 20,000 stacks, and 32 s for a million drawn from 100,000. The time depends mostly on the number of different stacks.
+Everything is kept in memory, and is assessed again when the feed grows, while the keys keep working. On test/large.py's feed, the first screen took 1.4 s for 200,000 reports drawn from 20,000 stacks, and 30 to 40 s and over 400 MB for a million drawn from 100,000. The time depends mostly on the number of different stacks.
 
 ## The code
 | In src/ | What it does |
