@@ -18,10 +18,12 @@ fn usage(version: Str, hours: Size) -> Text {
   json.encode(Entry.usage(Usage { version, period: "mon", hours })) + "\n"
 }
 
+// Each report is from a different installation.
 fn crashes(version: Str, installs: Int, stack: [Text]) -> Text {
   var lines = ""
   for number in 0..installs {
-    crash = Crash { id: "{number}", version, install: "{number}", uptime: 600, stack }
+    id = "{version} {stack.join(" ")} {number}"
+    crash = Crash { id, version, install: id, uptime: 900, stack }
     lines.add(json.encode(Entry.crash(crash)) + "\n")
   }
 
@@ -36,6 +38,12 @@ fn screen() -> Text {
   var pane = tui.Pane.new(80, 24, 0)
   _ = pane.push(Stdout.out)
   pane.frame(0).text()
+}
+
+// The screen after these keys, with each run of spaces made into one.
+fn screen_words(keys: Str = "") -> Text {
+  if not keys.is_empty() { Stdin.after(1s, keys) }
+  screen().lines().map(line => line.words().list().join(" ")).join("\n")
 }
 
 // Runs the program beside these steps, and then quits it.
@@ -79,6 +87,47 @@ test "the options set the use that's needed, and more generic frames" {
     + crashes("1", 25, ["paint"])
     + crashes("2", 25, ["DieNow", "Die", "paint"])
   watch(feed, () => { expect screen().contains("CARRY ON") })
+}
+
+fn ample_use() -> Text { usage("1", 100_000) + usage("2", 100_000) }
+
+test "a new fault isn't hidden under generic frames that name their libraries" {
+  top: List<Text> = ["ntdll.dll!RaiseException", "ucrtbase.dll!abort", "mozglue.dll!mozalloc_abort"]
+  paint = top + ["xul.dll!Paint", "xul.dll!Tick", "xul.dll!Run"]
+  video = top + ["xul.dll!Av1", "xul.dll!Decode", "xul.dll!Pump"]
+  feed = crashes("1", 100, paint) + crashes("2", 40, paint) + crashes("2", 90, video)
+  watch(ample_use() + feed, () => {
+    expect screen_words().contains("HOLD 1 widespread new fault\n")
+    expect screen_words().contains("NEW Av1 90 9.0 - 90 widespread\nknown Paint 40 4.0 10.0 40 ")
+  })
+}
+
+test "a fault is one fault, whatever its library is called on each system" {
+  feed = crashes("1", 30, ["Other"])
+    + crashes("2", 12, ["xul.dll!Av1", "xul.dll!Decode", "xul.dll!Pump"])
+    + crashes("2", 12, ["libxul.so!Av1", "libxul.so!Decode", "libxul.so!Pump"])
+  watch(ample_use() + feed, () => {
+    expect screen_words().contains("HOLD") and screen_words().contains("All (1)")
+    expect screen_words().contains("NEW Av1 24 2.4 - 24 ")
+    expect screen_words("\r").contains("1 stack in 2")
+  })
+}
+
+test "what only looks like a library or a build's ending stays in the name" {
+  stack: List<Text> = [
+    "operator!=(A, B)", "xul!Vec::operator!()", "cache::h264", "libstdc++.so.6!Sort(int)+0x1c",
+  ]
+  watch(ample_use() + crashes("2", 1, stack), () => {
+    expect screen_words("\r").contains("1. operator!= < Vec::operator! < cache::h264 < Sort\n")
+  })
+}
+
+test "--skip matches a frame with its library or without" {
+  (pattern, site) = each(("", "Die"), ("ucrtbase.dll!*", "Av1"), ("Die", "Av1"))
+  if not pattern.is_empty() { Env.arguments += ["--skip", pattern] }
+  watch(ample_use() + crashes("2", 1, ["ucrtbase.dll!Die", "xul.dll!Av1"]), () => {
+    expect screen_words().contains("NEW {site} 1 ")
+  })
 }
 
 test "trouble with the feed is on the screen" {
