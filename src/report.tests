@@ -1,4 +1,7 @@
+import random
+import ./ledger { Crash }
 import ./samples { Sample }
+import ./spellings
 
 fn Sample.report(self) -> Report { assess(@ledger, 10_000) }
 
@@ -80,4 +83,26 @@ test "no crashes and the most hours are no cause to hold" {
 
 test "no counts are too large to compare" (newer: Size, older: Size, hours: Hours) {
   _ = is_worse(newer, older, hours) or is_widespread(newer, hours.newer)
+}
+
+test "how the frames are written changes no count, verdict or advice" (seed: Int) {
+  var rng = random.new(seed), plain = samples.new()
+  plain.set_hours(10_000, 10_000)
+  var written = copy plain
+  names = spellings.functions + ["abort", "memcpy", "0x7ffe", "main"]
+  for fault in 0..4 {
+    stack = rng.sample(names, rng.below(9))
+    for version in ["1", "2"] {
+      for number in 0..[0, 3, 25][rng.below(3)] {
+        id = "{fault} {number}"
+        crash = Crash { id, version, install: id, uptime: 900, stack }
+        frames = stack.map(name => spellings.frame(edit rng, name))
+        plain.ledger.add(:crash(crash))
+        written.ledger.add(:crash(Crash { ..crash, stack: frames }))
+      }
+    }
+  }
+
+  expect written.report() == plain.report()
+  expect written.report().advice() == plain.report().advice()
 }

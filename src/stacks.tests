@@ -1,3 +1,6 @@
+import random
+import ./spellings
+
 test "generic frames are skipped wherever they are" {
   frames: List<Text> = ["raise", "abort", "paint", "__memcpy_avx", "0x7ffe12", "draw", "main"]
   expect reduce(frames, []) == ["paint", "draw"]
@@ -38,4 +41,35 @@ test "adding a generic frame changes nothing" (frames: List<Text>, position: u8)
   var padded = copy frames
   padded.insert(position % (frames.size + 1), "abort")
   expect reduce(padded, []) == reduce(frames, [])
+}
+
+test "a frame is its function, however it's written" (seed: Int) {
+  var rng = random.new(seed)
+  for function in spellings.functions {
+    expect reduce([spellings.frame(edit rng, function)], []) == [function]
+  }
+}
+
+test "every generic frame is skipped, however it's written" (seed: Int) {
+  var rng = random.new(seed)
+  for pattern in generic_frames {
+    frame = spellings.frame(edit rng, pattern.replace("*", "1f"))
+    expect reduce([frame, "paint"], []) == ["paint"]
+  }
+}
+
+test "the user's pattern skips the function or the library that it names, and no other" (
+  seed: Int,
+) {
+  var rng = random.new(seed)
+  library = spellings.library(edit rng)
+  function = spellings.pick(edit rng, spellings.functions)
+  frame = "{library}!{spellings.without_library(edit rng, function)}"
+  for pattern in [function, "{function}*", "{library}!{function}", "{library}!*"] {
+    expect reduce([frame], [pattern]) == [no_frames]
+  }
+
+  for pattern in ["{function}x", "x{library}!{function}", "x{library}!*", library] {
+    expect reduce([frame], [pattern]) == [function]
+  }
 }

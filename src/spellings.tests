@@ -1,0 +1,44 @@
+// Draws the ways in which a report may write a function, for the tests.
+import random { Rng }
+
+// None is generic, though some have what looks like a library or an offset in their names.
+pub const functions: List<Text> = [
+  "Paint", "gfx::Paint", "abort_download", "app.Main.run", "(anonymous namespace)::Tick",
+  "operator!", "operator!=", "operator !=", "Vec::operator!", "Vec::operator+", "Map<!T>::get",
+  "!odd", "café!open", "-[View draw:]",
+]
+
+// Some begin like a generic frame, an operator or an offset.
+const odd_libraries: List<Text> = [
+  "xul.dll", "libstdc++.so.6", "mozalloc_hooks.dll", "0x.dll", "main", "operators", "a+0x1.so",
+]
+
+pub fn library(edit rng: Rng) -> Text {
+  if rng.chance(0.5) { return pick(edit rng, odd_libraries) }
+  characters(edit rng, "azAZ09._-+", rng.between(1, 8))
+}
+
+// The function, with or without each thing that can be written around it.
+pub fn frame(edit rng: Rng, function: Str) -> Text {
+  start = if rng.chance(0.5) { "{library(edit rng)}!" } else { "" }
+  pick(edit rng, ["", " "]) + start + without_library(edit rng, function)
+}
+
+pub fn without_library(edit rng: Rng, function: Str) -> Text {
+  function + pick(edit rng, parameters) + offset(edit rng)
+}
+
+const parameters: List<Text> = ["", "", "()", "(int) const", "(A, void (*)(int))", "(If<!B>)"]
+
+fn offset(edit rng: Rng) -> Text {
+  if rng.chance(0.5) { return "" }
+  pick(edit rng, ["+0x", " + 0x"]) + characters(edit rng, "019afAF", rng.between(1, 16))
+}
+
+pub fn pick(edit rng: Rng, choices: [Text]) -> Text { choices[rng.below(choices.size)] }
+
+fn characters(edit rng: Rng, alphabet: Str, size: Int) -> Text {
+  var text = ""
+  for _ in 0..size { text.push_char(Char(alphabet[rng.below(alphabet.size)])) }
+  text
+}
