@@ -13,9 +13,12 @@
 4. Faults are ranked by installations affected for the amount of use, and never by how many reports they sent.
 5. A few installations' crashes are never cause to hold a release, however many there are. If they keep failing at startup, that's called out separately.
 6. No report is lost or counted twice. If part of the feed can't be read, the screen says so.
+7. Writing a function with its library, an offset or its parameters changes no count, verdict or advice, unless the user's own `--skip` names that library.
+8. A generic frame is skipped, whichever library it's in.
 
 ## Other rules
 - Offsets, parameters and repeats of a function are dropped from a stack. Crashes with nothing but generic frames are one fault, "(no usable frames)".
+- A library with nothing after its `!` is a frame with no symbol, and is skipped.
 - Only faults that the new version has are listed. The order of the crash reports makes no difference to them.
 - An old stack counts toward the old rate of one fault only, the one that it's most like. Another fault that resembles it isn't new, but may have an old rate of 0.
 - An installation that fails at startup in two different faults is in the STUCK line, but in neither fault's own count.

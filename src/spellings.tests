@@ -3,9 +3,20 @@ import random { Rng }
 
 // None is generic, though some have what looks like a library or an offset in their names.
 pub const functions: List<Text> = [
-  "Paint", "gfx::Paint", "abort_download", "app.Main.run", "(anonymous namespace)::Tick",
-  "operator!", "operator!=", "operator !=", "Vec::operator!", "Vec::operator+", "Map<!T>::get",
-  "!odd", "café!open", "-[View draw:]",
+  "Paint",
+  "gfx::Paint",
+  "abort_download",
+  "app.Main.run",
+  "(anonymous namespace)::Tick",
+  "operator!",
+  "operator!=",
+  "operator !=",
+  "Vec::operator!",
+  "Vec::operator+",
+  "Map<!T>::get",
+  "!odd",
+  "café!open",
+  "-[View draw:]",
 ]
 
 // Some begin like a generic frame, an operator or an offset.

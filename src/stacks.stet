@@ -32,22 +32,41 @@ pub fn reduce(frames: [Text], skipped: [Text]) -> Stack {
   var kept = List<Text>()
   for frame in frames {
     if kept.size == max_depth { break }
-    name = function_name(frame)
+    (library, function) = split_library(frame)
+    name = function_name(function)
 
     // A function is kept once, so that it doesn't matter how deep a recursion went.
-    if not matches_any(name, generic_frames) and not matches_any(name, skipped) {
-      kept.push_unique(name)
-    }
+    if not is_skipped(library, name, skipped) { kept.push_unique(name) }
   }
 
   if kept.is_empty() { kept.push(no_frames) }
   kept
 }
 
+// Only the user's patterns see the library, or `mozalloc_*` would skip all of `mozalloc_hooks.dll`.
+fn is_skipped(library: Str?, name: Str, skipped: [Text]) -> Bool {
+  matches_any(name, generic_frames)
+    or matches_any(name, skipped)
+    or (library is some(file) and matches_any("{file}!{name}", skipped))
+}
+
 fn matches_any(name: Str, patterns: [Text]) -> Bool {
   patterns.any(pattern => {
     if pattern.strip_suffix("*") is some(start) { name.starts_with(start) } else { name == pattern }
   })
+}
+
+const library_characters =
+  ascii_set_where(c => c is 'a'..='z' | 'A'..='Z' | '0'..='9' | '.' | '_' | '-' | '+')
+
+// Splits `library!function`. In `operator!=` and `Vec::operator!`, the `!` is a part of the name.
+fn split_library(frame: Str) -> (Str?, Str) {
+  (library, some(function)) = frame.trim_start().cut('!') else return (none, frame)
+  if library is "" | "operator" or not library.bytes.all(c => library_characters.has(c)) {
+    return (none, frame)
+  }
+
+  (library, function)
 }
 
 // Drops the offset and the parameters, which can change with each build.

@@ -24,6 +24,11 @@ test "parentheses inside a name are kept" {
   expect function_name("unbalanced)") == "unbalanced)"
 }
 
+test "a frame with no symbol is generic, even if it has a library or an offset" {
+  frame = each(" + 0x1c", "xul.dll!", "xul.dll!+0x1c", "xul.dll!0x1c")
+  expect reduce([frame, "paint"], []) == ["paint"]
+}
+
 test "the depth of a recursion doesn't matter" {
   expect reduce(["f", "g", "f", "g", "f", "g", "f", "start"], []) == ["f", "g", "start"]
 }
