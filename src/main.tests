@@ -113,6 +113,15 @@ test "a fault is one fault, whatever its library is called on each system" {
   })
 }
 
+test "a crash in a library that never crashed before is new" {
+  (older, newer) = each(("oldscan.dll", "newgpu.dll"), ("liba.so.1", "libb.so.1"))
+  feed = crashes("1", 100, ["{older}+0x10", "BaseThreadInitThunk"])
+    + crashes("2", 100, ["{newer}+0x20", "BaseThreadInitThunk"])
+  watch(ample_use() + feed, () => {
+    expect screen_words().contains("HOLD") and screen_words().contains("NEW {newer} 100 ")
+  })
+}
+
 test "what only looks like a library or a build's ending stays in the name" {
   stack: List<Text> = [
     "operator!=(A, B)", "xul!Vec::operator!()", "cache::h264", "libstdc++.so.6!Sort(int)+0x1c",
