@@ -1,3 +1,6 @@
+import random
+import ./spellings
+
 fn stack(names: Str) -> Stack { names.words().map(name => Text(name)) }
 
 // The first stack of each version is scored. The others only add to the names that it has.
@@ -38,6 +41,32 @@ test "it isn't a rename if either version has both names" {
 test "renames alone aren't enough, even with the outer callers in common" {
   expect score_of(["a b c d e f"], ["u v w x y z"]) == 55
   expect score_of(["a b c d e f"], ["x y z d e f"]) == 68
+}
+
+// They differ by little, and their endings may be the same.
+fn two_libraries(edit rng: random.Rng) -> List<Text> {
+  stems: List<Text> = ["gpu", "g_pu", "libgpu", "a.gpu", "b.gpu", "a:gpu", "gpu.so.1"]
+  endings: List<Text> = [".dll", ".DLL", ".exe", ".Exe", ".dylib", ".so", ".SO.6", ".so.1.20.6"]
+  rng.sample(stems, 2).map(stem => stem + spellings.pick(edit rng, endings))
+}
+
+test "two libraries are only as alike as two unrelated functions, at any depth" (seed: Int) {
+  var rng = random.new(seed)
+  libraries = two_libraries(edit rng)
+  inner = ["a", "b", "c"].first_items(rng.below(4)).join(" ")
+  outer = ["d", "e"].first_items(rng.below(3)).join(" ")
+  expect score_of(["{inner} {libraries[0]} {outer}"], ["{inner} {libraries[1]} {outer}"])
+    == score_of(["{inner} one {outer}"], ["{inner} other {outer}"])
+}
+
+test "a library is still recognized in another folder or in capitals" {
+  newer = each("NV.DLL", "/opt/2/nv.dll", `C:\2\nv.dll`)
+  expect score_of(["nv.dll"], [newer]) == 90
+}
+
+test "a function whose name only resembles a library's may still move" {
+  ending = each("solve", "also", "so6", "so.x", "so.6x", "so..6", "dll.6", "6")
+  expect score_of(["a.{ending}"], ["b.{ending}"]) == 90
 }
 
 // Tries every way to pair the frames from depths i and j on.
