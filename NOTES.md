@@ -19,6 +19,7 @@
 ## Other rules
 - Offsets, parameters and repeats of a function are dropped from a stack. Crashes with nothing but generic frames are one fault, "(no usable frames)".
 - A library with nothing after its `!` is a frame with no symbol, and is skipped.
+- A library in another folder, or in other capitals, is as alike as a function that moved to another namespace. `libc.so.6` and `libc.so.7` are different libraries.
 - Only faults that the new version has are listed. The order of the crash reports makes no difference to them.
 - An old stack counts toward the old rate of one fault only, the one that it's most like. Another fault that resembles it isn't new, but may have an old rate of 0.
 - An installation that fails at startup in two different faults is in the STUCK line, but in neither fault's own count.

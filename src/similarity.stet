@@ -55,11 +55,25 @@ fn Functions.add(edit self, name: Str, seen_in: SeenIn) {
 // The stack has to be one of those that were passed to `new`.
 pub fn Functions.chain(self, stack: Stack) -> Chain { stack.map(name => @frames[name]) }
 
-// Both `gfx::Tiles::FlushAll` and `render.flush_all` are `flushall`.
+// Both `gfx::Tiles::FlushAll` and `render.flush_all` are `flushall`. A library's is the whole name
+// of its file, since what follows its last dot is only an extension.
 fn short_name_of(name: Str) -> Text {
-  in_namespace = name.cut_last(':').1 else name
+  lower = name.lower_ascii()
+  if is_library(lower) {
+    in_folder = lower.cut_last('/').1 else lower
+    return in_folder.cut_last('\\').1 else in_folder
+  }
+
+  in_namespace = lower.cut_last(':').1 else lower
   in_class = in_namespace.cut_last('.').1 else in_namespace
-  in_class.replace("_", "").lower_ascii()
+  in_class.replace("_", "")
+}
+
+// Whether a name in lower case is like `nv.dll` or `libc.so.6`.
+fn is_library(name: Str) -> Bool {
+  if [".dll", ".exe", ".dylib", ".so"].any(ending => name.ends_with(ending)) { return true }
+  version = name.cut_last_text(".so.").1 else return false
+  version.split('.').all(number => not number.is_empty() and number.bytes.all(c => c.is_digit()))
 }
 
 // A rename makes the old name vanish and a new one appear. If either version has both names, they
