@@ -122,6 +122,16 @@ test "a crash in a library that never crashed before is new" {
   })
 }
 
+test "an old fault is known after its addresses move" {
+  mark = each("@", "+")
+  older = ["11", "22", "33"].map(at => "nv.dll{mark}0x{at}") + ["Draw", "Paint", "Run"]
+  newer = ["51", "62", "73"].map(at => "nv.dll{mark}0x{at}") + ["Draw", "Paint", "Run"]
+  watch(ample_use() + crashes("1", 100, older) + crashes("2", 100, newer), () => {
+    expect screen_words().contains("CARRY ON")
+    expect screen_words().contains("known nv.dll 100 10.0 10.0 ")
+  })
+}
+
 test "what only looks like a library or a build's ending stays in the name" {
   stack: List<Text> = [
     "operator!=(A, B)", "xul!Vec::operator!()", "cache::h264", "libstdc++.so.6!Sort(int)+0x1c",
