@@ -1,7 +1,7 @@
 // Draws the ways in which a report may write a function, for the tests.
 import random { Rng }
 
-// None is generic, though some have what looks like a library or an offset in their names.
+// None is generic. Some only look as if they had a library or an offset, and some are libraries.
 pub const functions: List<Text> = [
   "Paint",
   "gfx::Paint",
@@ -17,6 +17,10 @@ pub const functions: List<Text> = [
   "!odd",
   "café!open",
   "-[View draw:]",
+  "nv.dll",
+  "libc.so.6",
+  "_WinMain@16",
+  "Task<lambda@0x10>::Run",
 ]
 
 // Some begin like a generic frame, an operator or an offset.
@@ -39,11 +43,13 @@ pub fn without_library(edit rng: Rng, function: Str) -> Text {
   function + pick(edit rng, parameters) + offset(edit rng)
 }
 
-const parameters: List<Text> = ["", "", "()", "(int) const", "(A, void (*)(int))", "(If<!B>)"]
+const parameters: List<Text> = ["", "", "()", "(int) const", "(A, void (*)(int))", "(If<!B>)", "(tile=@0x7ffe)"]
 
 fn offset(edit rng: Rng) -> Text {
   if rng.chance(0.5) { return "" }
-  pick(edit rng, ["+0x", " + 0x"]) + characters(edit rng, "019afAF", rng.between(1, 16))
+  mark = pick(edit rng, ["+0x", " + 0x", "@0x"])
+  digits = characters(edit rng, "019afAF", rng.between(1, 16))
+  mark + digits + pick(edit rng, ["", "", " ", " (inlined)"])
 }
 
 pub fn pick(edit rng: Rng, choices: [Text]) -> Text { choices[rng.below(choices.size)] }
