@@ -43,7 +43,9 @@ pub fn without_library(edit rng: Rng, function: Str) -> Text {
   function + pick(edit rng, parameters) + offset(edit rng)
 }
 
-const parameters: List<Text> = ["", "", "()", "(int) const", "(A, void (*)(int))", "(If<!B>)", "(tile=@0x7ffe)"]
+const parameters: List<Text> = [
+  "", "", "()", "(int) const", "(A, void (*)(int))", "(If<!B>)", "(tile=@0x7ffe)",
+]
 
 fn offset(edit rng: Rng) -> Text {
   if rng.chance(0.5) { return "" }

@@ -71,8 +71,30 @@ fn split_library(frame: Str) -> (Str?, Str) {
 
 // Drops the offset and the parameters, which can change with each build.
 fn function_name(frame: Str) -> Str {
-  name = frame.cut_text("+0x").0.cut_text(" + 0x").0.trim()
+  name = without_offset(frame).trim()
   without_parameters(name.trim_suffix(" const")).trim()
+}
+
+// Whatever follows an offset is dropped with it.
+fn without_offset(frame: Str) -> Str {
+  for at, byte in frame.bytes {
+    if byte is ' ' | '+' | '@' and starts_with_offset(frame.bytes[at..]) {
+      return frame.first_bytes(at)
+    }
+  }
+
+  frame
+}
+
+const hex_digits = ascii_set("0123456789abcdefABCDEF")
+
+// One with `@` has to end a word, since `Task<lambda@0x10>::Run` has none.
+fn starts_with_offset(text: [u8]) -> Bool {
+  if text.strip_prefix("@0x") is some(address) {
+    return address.get(address.skip(0, hex_digits)) is none | some(' ')
+  }
+
+  text.starts_with("+0x") or text.starts_with(" + 0x")
 }
 
 // Parentheses may nest, and may also be a part of the name, as in `(anonymous namespace)::f(int)`.
