@@ -132,6 +132,16 @@ test "an old fault is known after its addresses move" {
   })
 }
 
+test "an old fault is known after the build's endings change" {
+  feed = crashes("1", 100, ["wr::draw::h0123456789abcdef", "wr::frame::h1111111111111111"])
+    + crashes("2", 100, ["wr::draw::hfedcba9876543210", "wr::frame::h2222222222222222"])
+  watch(ample_use() + feed, () => {
+    expect screen_words().contains("CARRY ON")
+    expect screen_words().contains("known wr::draw 100 10.0 10.0 ")
+    expect screen_words("\r").contains("An old stack is 100% similar.\n")
+  })
+}
+
 test "what only looks like a library or a build's ending stays in the name" {
   stack: List<Text> = [
     "operator!=(A, B)", "xul!Vec::operator!()", "cache::h264", "libstdc++.so.6!Sort(int)+0x1c",
