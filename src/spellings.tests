@@ -1,7 +1,8 @@
 // Draws the ways in which a report may write a function, for the tests.
 import random { Rng }
 
-// None is generic. Some only look as if they had a library or an offset, and some are libraries.
+// None is generic. Some are libraries, and some only seem to have a library, an offset or a
+// build's ending.
 pub const functions: List<Text> = [
   "Paint",
   "gfx::Paint",
@@ -21,6 +22,13 @@ pub const functions: List<Text> = [
   "libc.so.6",
   "_WinMain@16",
   "Task<lambda@0x10>::Run",
+  "cache::h264",
+  "short::h0123456789abcde",
+  "long::h0123456789abcdef0",
+  "upper::h0123456789ABCDEF",
+  "letter::h0123456789abcdeg",
+  "path0123456789abcdef",
+  "inner::h0123456789abcdef::f",
 ]
 
 // Some begin like a generic frame, an operator or an offset.
@@ -40,7 +48,10 @@ pub fn frame(edit rng: Rng, function: Str) -> Text {
 }
 
 pub fn without_library(edit rng: Rng, function: Str) -> Text {
-  function + pick(edit rng, parameters) + offset(edit rng)
+  ending = if rng.chance(0.5) { "::h" + characters(edit rng, "09af", 16) } else { "" }
+  var parts: List<Text> = [ending, pick(edit rng, parameters)]
+  rng.shuffle(edit parts)
+  function + parts.join("") + offset(edit rng)
 }
 
 const parameters: List<Text> = [
