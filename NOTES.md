@@ -13,7 +13,7 @@
 4. Faults are ranked by installations affected for the amount of use, and never by how many reports they sent.
 5. A few installations' crashes are never cause to hold a release, however many there are. If they keep failing at startup, that's called out separately.
 6. No report is lost or counted twice. If part of the feed can't be read, the screen says so.
-7. Writing a function with its library, an offset or its parameters changes no count, verdict or advice, unless the user's own `--skip` names that library.
+7. Writing a function with its library, an offset, its parameters or a build's ending changes no count, verdict or advice, unless the user's own `--skip` names that library.
 8. A generic frame is skipped, whichever library it's in.
 
 ## Other rules

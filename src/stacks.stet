@@ -69,10 +69,16 @@ fn split_library(frame: Str) -> (Str?, Str) {
   (library, function)
 }
 
-// Drops the offset and the parameters, which can change with each build.
+// Drops all that can change with each build. A hash may come before the parameters or after them.
 fn function_name(frame: Str) -> Str {
-  name = without_offset(frame).trim()
-  without_parameters(name.trim_suffix(" const")).trim()
+  name = without_hash(without_offset(frame).trim())
+  without_hash(without_parameters(name.trim_suffix(" const")).trim())
+}
+
+// A build's ending, as in `wr::draw::h0123456789abcdef`.
+fn without_hash(name: Str) -> Str {
+  (function, some(hash)) = name.cut_last_text("::h") else return name
+  if hash.size == 16 and hash.bytes.all(c => c is '0'..='9' | 'a'..='f') { function } else { name }
 }
 
 // Whatever follows an offset is dropped with it.
