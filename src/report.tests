@@ -85,6 +85,16 @@ test "no counts are too large to compare" (newer: Size, older: Size, hours: Hour
   _ = is_worse(newer, older, hours) or is_widespread(newer, hours.newer)
 }
 
+test "an old fault is known when its parameters are written out" {
+  (older, newer) =
+    each(("Task::operator()", "Task::operator()(int)"), ("Fill", "Fill(Row<N+0x10>)"))
+  var sample = samples.new()
+  sample.set_hours(10_000, 10_000)
+  sample.spread("1", 30, older)
+  sample.spread("2", 30, newer)
+  expect sample.report().advice() is :carry_on and sample.report().rows[0].site() == older
+}
+
 test "how the frames are written changes no count, verdict or advice" (seed: Int) {
   var rng = random.new(seed), plain = samples.new()
   plain.set_hours(10_000, 10_000)
