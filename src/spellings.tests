@@ -14,6 +14,11 @@ pub const functions: List<Text> = [
   "operator !=",
   "Vec::operator!",
   "Vec::operator+",
+  "operator()",
+  "Task::operator()",
+  "Task::operator ()",
+  "Task.operator",
+  "Task::cooperator",
   "Map<!T>::get",
   "!odd",
   "café!open",
@@ -55,7 +60,7 @@ pub fn without_library(edit rng: Rng, function: Str) -> Text {
 }
 
 const parameters: List<Text> = [
-  "", "", "()", "(int) const", "(A, void (*)(int))", "(If<!B>)", "(tile=@0x7ffe)",
+  "", "", "()", "(int) const", "(A, void (*)(int))", "(If<!B>)", "(tile=@0x7ffe)", "(tile@0x7ffe = 1)", "(Row<N+0x10>, f(int))", "(char (&)[N + 0x10 * 2])",
 ]
 
 fn offset(edit rng: Rng) -> Text {
