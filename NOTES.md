@@ -18,6 +18,7 @@
 
 ## Other rules
 - Offsets, parameters and repeats of a function are dropped from a stack. Crashes with nothing but generic frames are one fault, "(no usable frames)".
+- A `+0x` offset that ends its parentheses, as in glibc's `libxul.so(f+0x1c)`, is dropped with all that follows it. Anywhere else in parentheses, it's a part of the parameters.
 - A library with nothing after its `!` is a frame with no symbol, and is skipped.
 - A library in another folder, or in other capitals, is as alike as a function that moved to another namespace. `libc.so.6` and `libc.so.7` are different libraries.
 - Only faults that the new version has are listed. The order of the crash reports makes no difference to them.

@@ -60,7 +60,16 @@ pub fn without_library(edit rng: Rng, function: Str) -> Text {
 }
 
 const parameters: List<Text> = [
-  "", "", "()", "(int) const", "(A, void (*)(int))", "(If<!B>)", "(tile=@0x7ffe)", "(tile@0x7ffe = 1)", "(Row<N+0x10>, f(int))", "(char (&)[N + 0x10 * 2])",
+  "",
+  "",
+  "()",
+  "(int) const",
+  "(A, void (*)(int))",
+  "(If<!B>)",
+  "(tile=@0x7ffe)",
+  "(tile@0x7ffe = 1)",
+  "(Row<N+0x10>, f(int))",
+  "(char (&)[N + 0x10 * 2])",
 ]
 
 fn offset(edit rng: Rng) -> Text {

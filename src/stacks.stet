@@ -83,29 +83,43 @@ fn without_hash(name: Str) -> Str {
 
 // Whatever follows an offset is dropped with it.
 fn without_offset(frame: Str) -> Str {
+  last_close = frame.find_last(')') else 0
+  var depth = 0
   for at, byte in frame.bytes {
-    if byte is ' ' | '+' | '@' and starts_with_offset(frame.bytes[at..]) {
-      return frame.first_bytes(at)
+    match byte {
+      '(' => depth += 1
+      ')' => depth -= 1
+      ' ' | '+' | '@' => {
+        in_parentheses = depth > 0 and at < last_close
+        if starts_with_offset(frame.bytes[at..], in_parentheses) { return frame.first_bytes(at) }
+      }
+      else => {}
     }
   }
 
   frame
 }
 
-const hex_digits = ascii_set("0123456789abcdefABCDEF")
-
-// One with `@` has to end a word, since `Task<lambda@0x10>::Run` has none.
-fn starts_with_offset(text: [u8]) -> Bool {
-  if text.strip_prefix("@0x") is some(address) {
-    return address.get(address.skip(0, hex_digits)) is none | some(' ')
+fn starts_with_offset(text: [u8], in_parentheses: Bool) -> Bool {
+  // `f(tile=@0x7ffe)` and `Task<lambda@0x10>::Run` have no offset.
+  if text.strip_prefix("@0x") is some(digits) {
+    return not in_parentheses and byte_after_hex(digits) is none | some(' ')
   }
 
-  text.starts_with("+0x") or text.starts_with(" + 0x")
+  // `f(Row<N+0x10>)` has none either, but glibc's `libxul.so(f+0x1c)` does.
+  address = text.strip_prefix("+0x") else text.strip_prefix(" + 0x") else return false
+  not in_parentheses or byte_after_hex(address) is some(')')
 }
 
-// Parentheses may nest, and may also be a part of the name, as in `(anonymous namespace)::f(int)`.
+const hex_digits = ascii_set("0123456789abcdefABCDEF")
+
+fn byte_after_hex(text: [u8]) -> u8? { text.get(text.skip(0, hex_digits)) }
+
+// Parentheses may nest, and may also be a part of the name, as in `(anonymous namespace)::f(int)`
+// and `Task::operator()`.
 fn without_parameters(name: Str) -> Str {
   if not name.ends_with(")") { return name }
+  if (name.cut_last(':').1 else name) is "operator()" | "operator ()" { return name }
   var depth = 0
   for at, byte in reverse name.bytes {
     if byte == ')' { depth += 1 }
