@@ -1,10 +1,7 @@
 # Notes
 
 ## Open questions
-- **Where do the reports come from?** The spec doesn't say. They come from one file of JSON lines that another program appends to.
-- **What are "enough use", "sufficiently similar", "widespread" and "repeated failures at startup"?** The spec gives no numbers. Ours, in README.md, are judgments, and haven't been tuned on a real browser's crashes.
-- **Should both versions be measured over the same stretch of time?** An installation counts once while its hours keep adding up, so months of the old version beside hours of the new make the old one look better than it is. The program compares whatever the feed holds.
-- **Is there a list of renames to go by?** We assume not, and infer them from the stacks. So a new fault under the same callers as one that was fixed can pass for a rename, and is then flagged only if it's much worse. And one report of the old name in the new version is enough to rule a rename out.
+None.
 
 ## Rules that must always hold
 1. One installation counts once toward a fault's reach, however often it crashes, and by however many of the fault's stacks.
@@ -17,7 +14,7 @@
 8. A generic frame is skipped, whichever library it's in.
 
 ## Other rules
-- Offsets, parameters and repeats of a function are dropped from a stack. Crashes with nothing but generic frames are one fault, "(no usable frames)".
+- Repeats of a function are dropped from a stack. Crashes with nothing but generic frames are one fault, "(no usable frames)".
 - A `+0x` offset that ends its parentheses, as in glibc's `libxul.so(f+0x1c)`, is dropped with all that follows it. Anywhere else in parentheses, it's a part of the parameters.
 - A library with nothing after its `!` is a frame with no symbol, and is skipped.
 - A library in another folder, or in other capitals, is as alike as a function that moved to another namespace. `libc.so.6` and `libc.so.7` are different libraries.

@@ -28,7 +28,7 @@ A release monitor for the terminal. It groups crash reports by their call stacks
 
 Up and Down choose a fault, Enter shows its stacks beside the old version's, and Esc goes back. Tab, Left and Right choose a list. `?` explains the words, and `q` quits.
 
-The feed has a JSON object on each line, in any order:
+The feed is one file, with a JSON object on each line, in any order:
 
 ```json
 {"type":"usage","version":"128.0","period":"09:00","hours":48000}
@@ -38,6 +38,23 @@ The feed has a JSON object on each line, in any order:
 
 `hours` is the whole hours of use in that period, over all installations. `install` is any anonymous token that stays the same for an installation, `uptime` is the whole seconds from launch to crash, and `stack` starts with the innermost function. A report whose `id` was seen before is ignored, and a later total for a period replaces the earlier one.
 
+**Give both versions a like stretch of time.** The program compares whatever the feed holds, and an installation counts once while its hours keep adding up. So weeks of the old version beside hours of the new can make an unchanged fault look WORSE.
+
+## Forms of frame
+| Form | Written | Read as |
+|-|-|-|
+| With an offset | `Paint+0x1c`, `Paint + 0x1c`, `Paint@0x1c` | `Paint` |
+| With parameters | `Paint(int)`, `Paint(int) const` | `Paint` |
+| With its library | `xul.dll!Paint` | `Paint` |
+| With a build's ending | `wr::draw::h0123456789abcdef` | `wr::draw` |
+| A library with no function | `nv.dll`, `nv.dll+0x51`, `nv.dll@0x51` | the library `nv.dll` |
+
+The forms may come together, as in `libstdc++.so.6!Sort(int)+0x1c`.
+- The library is what stands before the first `!`, if that's one or more ASCII letters, digits, `.`, `_`, `-` or `+`, and isn't the word `operator`. So `operator!=` and `Vec::operator!` are functions.
+- A build's ending is `::h` and exactly 16 lower-case hexadecimal digits.
+- A name stands for a library if it ends in `.dll`, `.exe`, `.dylib` or `.so` in either case, or in `.so` and numbers, as `libc.so.6` does. Two different libraries are no more alike than two unrelated functions.
+- A generic frame is skipped whichever library it's in. A `--skip` pattern is matched against the name as it's read, with its library and without. So `Die` and `'ucrtbase.dll!*'` both skip `ucrtbase.dll!Die(int)+0x1c`.
+
 ## How it decides
 - **A stack** is its six innermost functions that aren't generic, as `abort`, `memcpy` and bare addresses are. **A fault** is a group of similar stacks that crash in the same function.
 - **Similar** means that 70% of two stacks line up, with the inner frames counting most. A name that only the old version's stacks have can line up with one that only the new version's have, for part of the credit. That's how a renamed function is recognized.
@@ -45,6 +62,13 @@ The feed has a JSON object on each line, in any order:
 - **NEW** means that the old version has no similar stack. **WORSE** means an old fault on 20 installations or more, at twice its old rate or more, and by more than chance would explain.
 - **Widespread** means 20 installations or more, and a rate of at least 1. The advice is **HOLD** if a widespread fault is NEW or WORSE, or if all crashes together are widespread and WORSE.
 - **Stuck** counts installations that crashed more than once within 60 seconds of a launch. It's called out by itself, and doesn't change the advice.
+
+These thresholds weren't tuned on real crashes.
+
+Renames are inferred from the stacks, which has its limits:
+- A new fault under a fixed one's callers can pass for a rename, and is then flagged only if it's much worse.
+- One report of the old name in the new version rules a rename out.
+- A fault that resembles another can be WORSE against an old rate of 0, since an old stack counts only toward the fault that it's most like.
 
 ## What's proved
 These hold of the report that the screen is drawn from.
@@ -55,7 +79,7 @@ These hold of the report that the screen is drawn from.
 - A widespread new fault always gives HOLD. There's no HOLD unless a fault, or all crashes together, reached 20 installations. A fault whose rate hasn't risen isn't judged worse.
 - A report that's sent again changes no count, and a version's hours are the sum of its periods' latest totals.
 
-Only tested: reading the feed, filing each report under its version and stack, that each report ends up in exactly one fault, which old crashes make up a fault's old rate, the startup counts, and the screen.
+Only tested: reading the feed, reading each form of frame, telling libraries apart, filing each report under its version and stack, that each report ends up in exactly one fault, which old crashes make up a fault's old rate, the startup counts, and the screen.
 
 ## Size
 Everything is kept in memory, and is assessed again when the feed grows, while the keys keep working. On test/large.py's feed, the first screen took 1.4 s for 200,000 reports drawn from 20,000 stacks, and 30 to 40 s and over 400 MB for a million drawn from 100,000. The time depends mostly on the number of different stacks.
