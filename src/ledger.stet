@@ -33,6 +33,48 @@ pub type Version {
   // A total that's sent again can't make a version look more used than it is.
   claim @hours == @hours_by_period.values().sum()
 
+  // No report is lost or counted twice.
+  claim @crashes.values().sum(tally => tally.crashes()) == @report_ids.size
+
+pub spec fn Version.reports(self) -> Int { @report_ids.size }
+
+// The crashes by this stack, of which there may be none.
+pub spec fn Version.tally(self, stack: Stack) -> Tally { @crashes.get(stack) else Tally.new() }
+
+// Whether `after` counts this crash under this stack, and otherwise has just what `before` had.
+spec fn is_filed(crash: Crash, stack: Stack, before: Version, after: Version) -> Bool {
+  every other: Stack {
+    (was, now) = (before.tally(other), after.tally(other))
+    after.crashes.has(other) == (before.crashes.has(other) or other == stack)
+      and every install: Text {
+        is_here = other == stack and install == crash.install
+        now.has(install) == (was.has(install) or is_here)
+          and now.crashes_of(install) == was.crashes_of(install) + Int(is_here)
+          and now.startup_crashes_of(install)
+            == was.startup_crashes_of(install) + Int(is_here and crash.uptime <= 60)
+      }
+  }
+}
+
+// Whether `after` is what this entry should make of `before`.
+spec fn is_updated(before: Version, after: Version, entry: Entry, skipped: [Text]) -> Bool {
+  match entry {
+    :crash(crash) if crash.version == before.name and not before.report_ids.has(crash.id) =>
+      after.name == before.name
+        and identical(after.hours_by_period, before.hours_by_period)
+        and after.report_ids.keys() == before.report_ids.keys() + [crash.id]
+        and is_filed(crash, stacks.reduce(crash.stack, skipped), before, after)
+    :usage(usage) if usage.version == before.name => after.name == before.name
+      and identical(after.crashes, before.crashes)
+      and identical(after.report_ids, before.report_ids)
+      and every period: Text {
+        after.hours_by_period.get(period)
+          == if period == usage.period { usage.hours } else { before.hours_by_period.get(period) }
+      }
+    else => identical(after, before)
+  }
+}
+
 // A report that's sent again is ignored, or one crash could look like a repeated failure.
 fn Version.add_crash(edit self, crash: Crash, skipped: [Text]) {
   claim @report_ids.has(crash.id)
@@ -73,6 +115,20 @@ pub fn Ledger.add_line(edit self, line: [u8]) {
 }
 
 pub fn Ledger.add(edit self, entry: Entry) {
+  // An entry changes only the version that it names. The command line refuses two equal names.
+  claim if succeeds and @older.name != @newer.name {
+    is_updated(old @older, @older, entry, @skipped_frames)
+      and is_updated(old @newer, @newer, entry, @skipped_frames)
+  }
+
+  claim @skipped_frames == old @skipped_frames
+  claim if fails { identical(self, old self) }
+
+  // Only more hours than can be added up are refused.
+  claim if fails {
+    entry is :usage(usage) and max(@older.hours, @newer.hours) + usage.hours > Size.largest()
+  }
+
   name = match entry {
     :crash(crash) => crash.version
     :usage(usage) => usage.version
