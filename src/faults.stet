@@ -1,9 +1,10 @@
 // Groups the newer version's stacks into faults, and looks for each fault in the older version.
+import ./impact { impact_of, is_impact_of }
 import ./ledger { Ledger, Version }
 import ./search { Index }
 import ./similarity { Functions, likeness, score, threshold }
 import ./stacks { Stack }
-import ./tally { Impact, Tally }
+import ./tally { Impact }
 
 pub type Stacks = List<Stack> where not it.is_empty()
 
@@ -36,9 +37,7 @@ pub fn find(ledger: Ledger) -> List<Fault> {
       == is_unprecedented(fault.stacks, ledger.older.crashes.keys(), functions_in(ledger))
   }
 
-  claim every fault in result {
-    fault.newer.reach == combine(ledger.newer, fault.stacks).reach()
-  }
+  claim every fault in result { is_impact_of(fault.newer, ledger.newer, fault.stacks) }
 
   functions = functions_in(ledger)
   older = by_reach(ledger.older)
@@ -50,8 +49,8 @@ pub fn find(ledger: Ledger) -> List<Fault> {
   for at, stacks in groups {
     faults.push(Fault {
       stacks,
-      newer: combine(ledger.newer, stacks).impact(),
-      older: combine(ledger.older, baselines[at]).impact(),
+      newer: impact_of(ledger.newer, stacks),
+      older: impact_of(ledger.older, baselines[at]),
       precedent: find_precedent(stacks, older, older_index, functions),
     })
   }
@@ -144,17 +143,4 @@ fn find_precedent(
   }
 
   none
-}
-
-pub fn combine(version: Version, stacks: [Stack]) -> Tally {
-  // An installation that crashed by several of the stacks is in the result once.
-  claim every install: Text {
-    result.has(install) == any stack in stacks {
-      version.crashes.get(stack) is some(part) and part.has(install)
-    }
-  }
-
-  var total = Tally.new()
-  for stack in stacks { total.add_all(version.crashes[stack]) }
-  total
 }

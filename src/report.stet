@@ -1,5 +1,6 @@
 // Ranks the faults, compares them with the older version, and advises whether to hold the release.
-import ./faults { Fault, Precedent, Stacks, combine, functions_in, is_unprecedented }
+import ./faults { Fault, Precedent, Stacks, functions_in, is_unprecedented }
+import ./impact { impact_of, is_impact_of }
 import ./ledger { Ledger, Version }
 import ./tally { Impact }
 
@@ -45,15 +46,17 @@ pub fn assess(ledger: Ledger, min_hours: MinHours) -> Report {
     }
   }
 
-  claim every row in result.rows {
-    row.impact.reach == combine(ledger.newer, row.stacks).reach()
-  }
+  claim every row in result.rows { is_impact_of(row.impact, ledger.newer, row.stacks) }
 
   claim every at in 1..result.rows.size {
     result.rows[at - 1].impact.reach >= result.rows[at].impact.reach
   }
 
-  claim result.impact.reach == combine(ledger.newer, ledger.newer.crashes.keys()).reach()
+  claim is_impact_of(result.impact, ledger.newer, ledger.newer.crashes.keys())
+  claim if result.overall is some(overall) {
+    is_impact_of(overall.older, ledger.older, ledger.older.crashes.keys())
+  }
+
   claim every row in result.rows {
     if row.comparison is some(comparison) {
       comparison.is_widespread == is_widespread(row.impact.reach, ledger.newer.hours)
@@ -89,7 +92,7 @@ pub fn assess(ledger: Ledger, min_hours: MinHours) -> Report {
   Report { hours, impact, overall, rows }
 }
 
-fn total_impact(version: Version) -> Impact { combine(version, version.crashes.keys()).impact() }
+fn total_impact(version: Version) -> Impact { impact_of(version, version.crashes.keys()) }
 
 fn compare(fault: Fault, hours: Hours) -> Comparison {
   verdict: Verdict = if fault.precedent is none {

@@ -1,0 +1,76 @@
+// Adds up a version's crashes by several stacks.
+import ./ledger { Version }
+import ./stacks { Stack }
+import ./tally { Impact, Tally }
+
+// The installations that crashed by any of these stacks, each of them once.
+pub spec fn installs_hit(version: Version, stacks: [Stack]) -> [Text] {
+  claim result.all_distinct(install => install)
+  claim every install: Text {
+    result.has(install) == any stack in stacks { version.tally(stack).has(install) }
+  }
+
+  without_repeats(stacks.flat_map(stack => version.tally(stack).by_install.keys()))
+}
+
+spec fn without_repeats(installs: [Text]) -> [Text] {
+  claim result.all_distinct(install => install)
+  claim every install: Text { result.has(install) == installs.has(install) }
+
+  last = installs.last() else return []
+  earlier = without_repeats(installs[..installs.size - 1])
+  if earlier.has(last) { earlier } else { earlier + [last] }
+}
+
+pub spec fn crashes_by(version: Version, stacks: [Stack]) -> Int {
+  stacks.sum(stack => version.tally(stack).crashes())
+}
+
+pub spec fn startup_crashes_by(version: Version, stacks: [Stack], install: Str) -> Int {
+  stacks.sum(stack => version.tally(stack).startup_crashes_of(install))
+}
+
+pub spec fn is_impact_of(impact: Impact, version: Version, stacks: [Stack]) -> Bool {
+  opaque
+  installs = installs_hit(version, stacks)
+  impact.reach == installs.size
+    and impact.crashes == crashes_by(version, stacks)
+    and impact.stuck == installs.count(install => startup_crashes_by(version, stacks, install) >= 2)
+}
+
+// The version has to have each of these stacks.
+pub fn impact_of(version: Version, stacks: [Stack]) -> Impact {
+  claim is_impact_of(result, version, stacks)
+
+  total = combine(version, stacks)
+  proof same_counts(
+    total.by_install.keys(),
+    installs_hit(version, stacks),
+    install => startup_crashes_by(version, stacks, install) >= 2,
+  )
+  total.impact()
+}
+
+proof fn same_counts<T: Exact>(a: [T], b: [T], f: fn(T) -> Bool) {
+  require a.all_distinct(item => item), b.all_distinct(item => item)
+  require a.all(item => b.has(item)), b.all(item => a.has(item))
+  claim a.size == b.size and a.count(f) == b.count(f)
+
+  prove is_permutation(a, b)
+}
+
+fn combine(version: Version, stacks: [Stack]) -> Tally {
+  // An installation that crashed by several of the stacks is in the result once.
+  claim every install: Text {
+    result.has(install) == any stack in stacks { version.tally(stack).has(install) }
+  }
+
+  claim result.crashes() == crashes_by(version, stacks)
+  claim every install: Text {
+    result.startup_crashes_of(install) == startup_crashes_by(version, stacks, install)
+  }
+
+  var total = Tally.new()
+  for stack in stacks { total.add_all(version.crashes[stack]) }
+  total
+}
