@@ -1,5 +1,7 @@
 // Groups the newer version's stacks into faults, and looks for each fault in the older version.
-import ./impact { impact_of, is_impact_of }
+part proofs/faults
+
+import ./impact { all_stacks_have_every_report, crashes_by, impact_of, is_impact_of }
 import ./ledger { Ledger, Version }
 import ./search { Index }
 import ./similarity { Functions, likeness, score, threshold }
@@ -32,6 +34,12 @@ pub spec fn is_unprecedented(stacks: [Stack], older: [Stack], functions: Functio
 }
 
 pub fn find(ledger: Ledger) -> List<Fault> {
+  claim every stack: Stack {
+    result.sum(fault => fault.stacks.count_of(stack)) == Int(ledger.newer.crashes.has(stack))
+  }
+
+  claim result.sum(fault => fault.newer.crashes) == ledger.newer.reports()
+
   claim every fault in result {
     (fault.precedent is none)
       == is_unprecedented(fault.stacks, ledger.older.crashes.keys(), functions_in(ledger))
@@ -42,11 +50,22 @@ pub fn find(ledger: Ledger) -> List<Fault> {
   functions = functions_in(ledger)
   older = by_reach(ledger.older)
   older_index = index_of(older, functions)
-  groups = group(by_reach(ledger.newer), functions)
+  newer = by_reach(ledger.newer)
+  groups = group(newer, functions)
+  proof groups_have_every_report(groups, newer, ledger.newer)
   baselines = share_out(older, groups, functions)
 
   var faults = List<Fault>()
   for at, stacks in groups {
+    invariant faults.size == at
+    invariant every stack: Stack {
+      faults.sum(fault => fault.stacks.count_of(stack))
+        == groups[..at].sum(group => group.count_of(stack))
+    }
+
+    invariant faults.sum(fault => fault.newer.crashes)
+      == groups[..at].sum(group => crashes_by(ledger.newer, group))
+
     faults.push(Fault {
       stacks,
       newer: impact_of(ledger.newer, stacks),
@@ -85,6 +104,10 @@ data Leaders { index: Index, groups: List<Size> }
 // A stack joins the group whose first stack it's most like. It isn't compared with the others,
 // since a series of small differences could then join two faults that have nothing in common.
 fn group(stacks: [Stack], functions: Functions) -> List<Stacks> {
+  claim every stack: Stack {
+    result.sum(group => group.count_of(stack)) == stacks.count_of(stack)
+  }
+
   var groups = List<Stacks>(), by_site = Map<Text, Leaders>()
   for stack in stacks {
     chain = functions.chain(stack)

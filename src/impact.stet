@@ -74,3 +74,7 @@ fn combine(version: Version, stacks: [Stack]) -> Tally {
   for stack in stacks { total.add_all(version.crashes[stack]) }
   total
 }
+
+pub proof fn all_stacks_have_every_report(version: Version) {
+  claim crashes_by(version, version.crashes.keys()) == version.reports()
+}

@@ -1,7 +1,8 @@
 // Ranks the faults, compares them with the older version, and advises whether to hold the release.
 import ./faults { Fault, Precedent, Stacks, functions_in, is_unprecedented }
-import ./impact { impact_of, is_impact_of }
+import ./impact { all_stacks_have_every_report, impact_of, is_impact_of }
 import ./ledger { Ledger, Version }
+import ./stacks { Stack }
 import ./tally { Impact }
 
 // Rates are installations for this many hours of use.
@@ -46,6 +47,15 @@ pub fn assess(ledger: Ledger, min_hours: MinHours) -> Report {
     }
   }
 
+  // Each of the newer version's stacks is in exactly one fault, and so is each of its reports.
+  claim every stack: Stack {
+    result.rows.sum(row => row.stacks.count_of(stack)) == Int(ledger.newer.crashes.has(stack))
+  }
+
+  claim result.rows.sum(row => row.impact.crashes)
+    == result.impact.crashes
+    == ledger.newer.reports()
+
   claim every row in result.rows { is_impact_of(row.impact, ledger.newer, row.stacks) }
 
   claim every at in 1..result.rows.size {
@@ -76,11 +86,12 @@ pub fn assess(ledger: Ledger, min_hours: MinHours) -> Report {
   var ranked = faults.find(ledger)
   ranked.sort_by(fault => -fault.newer.reach)
 
-  var rows = List<Row>()
-  for fault in ranked {
+  rows = ranked.map(fault => {
     comparison: Comparison? = if can_compare { compare(fault, hours) } else { none }
-    rows.push(Row { stacks: fault.stacks, impact: fault.newer, comparison })
-  }
+    Row { stacks: fault.stacks, impact: fault.newer, comparison }
+  })
+
+  proof all_stacks_have_every_report(ledger.newer)
 
   impact = total_impact(ledger.newer)
   overall: Overall? = if can_compare {

@@ -1,0 +1,45 @@
+part of faults
+
+proof fn groups_have_every_report(groups: [Stacks], stacks: [Stack], version: Version) {
+  require is_permutation(stacks, version.crashes.keys())
+  require every stack: Stack {
+    groups.sum(group => group.count_of(stack)) == stacks.count_of(stack)
+  }
+
+  claim every stack: Stack {
+    groups.sum(group => group.count_of(stack)) == Int(version.crashes.has(stack))
+  }
+
+  claim groups.sum(group => crashes_by(version, group)) == version.reports()
+
+  joined = groups.flat_map(group => group)
+  prove every stack: Stack { joined.count_of(stack) == stacks.count_of(stack) } by {
+    count_in_groups(groups, stack)
+  }
+
+  prove every stack: Stack { stacks.count_of(stack) == Int(version.crashes.has(stack)) } by {
+    permutation_count_of(stacks, version.crashes.keys(), stack)
+    count_in_distinct(version.crashes.keys(), stack)
+  }
+
+  prove is_permutation(joined, stacks)
+  crashes_in_groups(groups, version)
+  prove crashes_by(version, joined) == crashes_by(version, stacks)
+  prove crashes_by(version, stacks) == crashes_by(version, version.crashes.keys())
+  all_stacks_have_every_report(version)
+}
+
+proof fn count_in_groups(groups: [Stacks], stack: Stack) {
+  claim groups.flat_map(group => group).count_of(stack)
+    == groups.sum(group => group.count_of(stack))
+}
+
+proof fn crashes_in_groups(groups: [Stacks], version: Version) {
+  claim crashes_by(version, groups.flat_map(group => group))
+    == groups.sum(group => crashes_by(version, group))
+}
+
+proof fn count_in_distinct(stacks: [Stack], stack: Stack) {
+  require stacks.all_distinct(each => each)
+  claim stacks.count_of(stack) == Int(stacks.has(stack))
+}
