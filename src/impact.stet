@@ -78,3 +78,10 @@ fn combine(version: Version, stacks: [Stack]) -> Tally {
 pub proof fn all_stacks_have_every_report(version: Version) {
   claim crashes_by(version, version.crashes.keys()) == version.reports()
 }
+
+pub proof fn more_stacks_hit_no_fewer(version: Version, some_stacks: [Stack], more: [Stack]) {
+  require every stack in some_stacks { more.has(stack) or not version.crashes.has(stack) }
+  claim installs_hit(version, some_stacks).size <= installs_hit(version, more).size
+
+  pigeonhole(installs_hit(version, some_stacks), install => install, installs_hit(version, more))
+}

@@ -1,6 +1,11 @@
 // Ranks the faults, compares them with the older version, and advises whether to hold the release.
+part promises
+
 import ./faults { Fault, Precedent, Stacks, functions_in, is_unprecedented }
-import ./impact { all_stacks_have_every_report, impact_of, is_impact_of }
+import ./impact {
+  all_stacks_have_every_report, impact_of, installs_hit, is_impact_of, more_stacks_hit_no_fewer,
+  startup_crashes_by,
+}
 import ./ledger { Ledger, Version }
 import ./stacks { Stack }
 import ./tally { Impact }
@@ -37,6 +42,7 @@ pub data Report {
 
 pub fn assess(ledger: Ledger, min_hours: MinHours) -> Report {
   spec has_enough_use = ledger.older.hours >= min_hours and ledger.newer.hours >= min_hours
+  claim result.hours.older == ledger.older.hours and result.hours.newer == ledger.newer.hours
   claim (result.overall is not none) == has_enough_use
   claim every row in result.rows { (row.comparison is not none) == has_enough_use }
 
@@ -168,24 +174,4 @@ pub fn Report.is_worse_overall(self) -> Bool {
 pub fn Report.advice(self) -> Advice {
   if @overall is none { return :wait }
   if @rows.any(row => row.holds_release()) or @is_worse_overall() { :hold } else { :carry_on }
-}
-
-pub proof fn a_few_installations_never_hold_a_release(ledger: Ledger, min_hours: MinHours) {
-  claim if assess(ledger, min_hours) returns report {
-    if report.impact.reach < 20 and report.rows.all(row => row.impact.reach < 20) {
-      report.advice() is not :hold
-    }
-  }
-}
-
-pub proof fn a_widespread_new_fault_holds_the_release(ledger: Ledger, min_hours: MinHours) {
-  claim if assess(ledger, min_hours) returns report {
-    every row in report.rows {
-      if row.comparison?.verdict == :new
-          and row.impact.reach >= 20
-          and row.impact.reach * 10_000 >= ledger.newer.hours {
-        report.advice() is :hold
-      }
-    }
-  }
 }
