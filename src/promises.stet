@@ -2,6 +2,54 @@
 // can't change the code and its claim together.
 part of report
 
+spec fn reaches_many(reach: Int, hours: Int) -> Bool { reach >= 20 and reach * 10_000 >= hours }
+
+// The rate has doubled, and is still higher if chance took the most from the older count and added
+// the most to the newer.
+spec fn has_doubled_beyond_chance(newer: Size, older: Size, hours: Hours) -> Bool {
+  opaque
+  least_newer = newer - 2 * newer.isqrt() - 3
+  most_older = older + 2 * older.isqrt() + 3
+  newer >= 20
+    and newer * hours.older >= 2 * older * hours.newer
+    and least_newer * hours.older > most_older * hours.newer
+}
+
+pub proof fn the_advice_follows_the_rule(ledger: Ledger, min_hours: MinHours) {
+  claim if assess(ledger, min_hours) returns report {
+    (report.advice() is :wait) == (min(ledger.older.hours, ledger.newer.hours) < min_hours)
+  }
+
+  claim if assess(ledger, min_hours) returns report {
+    if report.overall is some(overall) {
+      one_fault_holds = any row in report.rows {
+        reaches_many(row.impact.reach, ledger.newer.hours)
+          and row.comparison is some(comparison)
+          and (comparison.verdict is :new
+            or has_doubled_beyond_chance(row.impact.reach, comparison.older.reach, report.hours))
+      }
+
+      all_crashes_hold = reaches_many(report.impact.reach, ledger.newer.hours)
+        and has_doubled_beyond_chance(report.impact.reach, overall.older.reach, report.hours)
+      (report.advice() is :hold) == (one_fault_holds or all_crashes_hold)
+    }
+  }
+}
+
+// The allowance for chance can't grow until it hides a real rise.
+pub proof fn a_doubling_on_100_installations_is_never_chance(
+  newer: Size,
+  older: Size,
+  hours: Hours,
+) {
+  require newer >= 100, older >= 100, hours.newer > 0
+  require newer * hours.older >= 2 * older * hours.newer
+  claim has_doubled_beyond_chance(newer, older, hours)
+
+  prove 4 * (2 * newer.isqrt() + 3) <= newer
+  prove 4 * (2 * older.isqrt() + 3) <= older
+}
+
 pub proof fn a_few_installations_never_hold_a_release(ledger: Ledger, min_hours: MinHours) {
   claim if assess(ledger, min_hours) returns report {
     if report.impact.reach < 20 { report.advice() is not :hold }

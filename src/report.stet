@@ -75,8 +75,16 @@ pub fn assess(ledger: Ledger, min_hours: MinHours) -> Report {
 
   claim every row in result.rows {
     if row.comparison is some(comparison) {
-      comparison.is_widespread == is_widespread(row.impact.reach, ledger.newer.hours)
+      comparison.is_widespread == reaches_many(row.impact.reach, ledger.newer.hours)
+        and (comparison.verdict is :worse)
+          == (comparison.verdict is not :new
+            and has_doubled_beyond_chance(row.impact.reach, comparison.older.reach, result.hours))
     }
+  }
+
+  claim if result.overall is some(overall) {
+    overall.is_worse
+      == has_doubled_beyond_chance(result.impact.reach, overall.older.reach, result.hours)
   }
 
   claim every row in result.rows {
@@ -134,11 +142,15 @@ fn compare_all(newer: Impact, older: Impact, hours: Hours) -> Overall {
 
 // Many installations, and at least one for every 10,000 hours of use.
 fn is_widespread(reach: Size, hours: Size) -> Bool {
+  claim result == reaches_many(reach, hours)
+
   reach >= many_installs and i128(reach) * rate_hours >= hours
 }
 
 // Many installations, at twice the older rate or more, and by more than chance would explain.
 fn is_worse(newer: Size, older: Size, hours: Hours) -> Bool {
+  claim result == has_doubled_beyond_chance(newer, older, hours)
+
   // More use isn't mistaken for a worse fault.
   claim if result { newer * hours.older > older * hours.newer }
 
