@@ -1,4 +1,5 @@
 // How alike two stacks are, allowing for functions that were renamed between the versions.
+import ./resemblance { best_pairing, percent_paired, total_weight }
 import ./stacks { Stack, max_depth }
 
 // Stacks are sufficiently similar if they score this many percent.
@@ -109,19 +110,43 @@ spec fn most_without_anchor(frames: Int) -> Int {
 
 spec fn weight_of(frames: Int) -> Int { weights[..frames.clamp(0, max_depth)].sum() }
 
+spec fn credit_at(a: [Frame], i: Int, b: [Frame], j: Int) -> Int {
+  if a.get(i) is some(frame) and b.get(j) is some(other) {
+    likeness(frame, other).percent
+  } else {
+    0
+  }
+}
+
+spec fn best_of(a: [Frame], i: Int, b: [Frame], j: Int) -> Int {
+  best_pairing(i, j, (x, y) => credit_at(a, x, b, y))
+}
+
+pub spec fn plain_score(a: [Frame], b: [Frame]) -> Int {
+  opaque
+  percent_paired(a.size, b.size, (i, j) => credit_at(a, i, b, j))
+}
+
 // Pairs up the frames of two chains in order, in the way that matches the most weight, and returns
 // that as a percentage of all their weight. A frame that was added or inlined is left unpaired.
 pub fn score(a: Chain, b: Chain) -> Int {
+  claim result == plain_score(a, b)
   claim if result >= threshold { has_anchor(a, b) }
 
   // best[j] is the most that the frames of `a` so far can match with the first j frames of `b`.
   var best = [0; max_depth + 1]
   for i, frame in a {
+    invariant every k in 0..=b.size { best[k] == best_of(a, i, b, k) }
     invariant has_anchor(a, b)
       or every k in 0..=max_depth { best[k] <= most_without_anchor(i) + most_without_anchor(k) }
 
     var without_either = 0
     for j, other in b {
+      invariant without_either == best_of(a, i, b, j)
+      invariant every k in 0..=b.size {
+        best[k] == best_of(a, if k <= j { i + 1 } else { i }, b, k)
+      }
+
       invariant has_anchor(a, b)
         or without_either <= most_without_anchor(i) + most_without_anchor(j)
       invariant has_anchor(a, b) or every k in 0..=max_depth {
