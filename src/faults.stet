@@ -3,8 +3,9 @@ part proofs/faults
 
 import ./impact { all_stacks_have_every_report, crashes_by, impact_of, is_impact_of }
 import ./ledger { Ledger, Version }
+import ./resemblance { Seen }
 import ./search { Index }
-import ./similarity { Functions, likeness, score, threshold }
+import ./similarity { Chain, Functions, chains_score_as_their_stacks, likeness, plain_score }
 import ./stacks { Stack }
 import ./tally { Impact }
 
@@ -20,16 +21,14 @@ pub data Fault {
 // Why a fault isn't new: one of its stacks, and a similar one from the older version.
 pub data Precedent { newer: Stack, older: Stack, percent: Int, is_renamed: Bool }
 
-pub fn functions_in(ledger: Ledger) -> Functions {
-  Functions.new(ledger.older.crashes.keys(), ledger.newer.crashes.keys())
+pub spec fn seen_in(ledger: Ledger) -> Seen {
+  Seen { older: ledger.older.crashes.keys(), newer: ledger.newer.crashes.keys() }
 }
 
 // Whether the older version has no stack that's sufficiently similar to any of these.
-pub spec fn is_unprecedented(stacks: [Stack], older: [Stack], functions: Functions) -> Bool {
+pub spec fn is_unprecedented(stacks: [Stack], seen: Seen) -> Bool {
   every stack in stacks {
-    every other in older {
-      score(functions.chain(stack), functions.chain(other)) < threshold
-    }
+    every other in seen.older { seen.percent_alike(stack, other) < 70 }
   }
 }
 
@@ -41,13 +40,12 @@ pub fn find(ledger: Ledger) -> List<Fault> {
   claim result.sum(fault => fault.newer.crashes) == ledger.newer.reports()
 
   claim every fault in result {
-    (fault.precedent is none)
-      == is_unprecedented(fault.stacks, ledger.older.crashes.keys(), functions_in(ledger))
+    (fault.precedent is none) == is_unprecedented(fault.stacks, seen_in(ledger))
   }
 
   claim every fault in result { is_impact_of(fault.newer, ledger.newer, fault.stacks) }
 
-  functions = functions_in(ledger)
+  functions = Functions.new(ledger.older.crashes.keys(), ledger.newer.crashes.keys())
   older = by_reach(ledger.older)
   older_index = index_of(older, functions)
   newer = by_reach(ledger.newer)
@@ -86,7 +84,7 @@ fn by_reach(version: Version) -> List<Stack> {
 
 spec fn is_index_of(index: Index, stacks: [Stack], functions: Functions) -> Bool {
   index.chains.size == stacks.size
-    and every at, stack in stacks { index.chains[at] == functions.chain(stack) }
+    and every at, stack in stacks { functions.is_chain_of(index.chains[at], stack) }
 }
 
 fn index_of(stacks: [Stack], functions: Functions) -> Index {
@@ -152,10 +150,13 @@ fn find_precedent(
   functions: Functions,
 ) -> Precedent? {
   proved require is_index_of(older_index, older, functions)
-  claim (result is none) == is_unprecedented(stacks, older, functions)
+  claim (result is none) == every stack in stacks {
+    every other in older { functions.seen.percent_alike(stack, other) < 70 }
+  }
 
   for stack in stacks {
     chain = functions.chain(stack)
+    proof index_scores_as_its_stacks(older_index, older, functions, chain, stack)
     found = older_index.closest(chain) else continue
     return Precedent {
       newer: stack,

@@ -1,7 +1,7 @@
 // Ranks the faults, compares them with the older version, and advises whether to hold the release.
 part promises
 
-import ./faults { Fault, Precedent, Stacks, functions_in, is_unprecedented }
+import ./faults { Fault, Precedent, Stacks, is_unprecedented, seen_in }
 import ./impact {
   all_stacks_have_every_report, impact_of, installs_hit, is_impact_of, more_stacks_hit_no_fewer,
   startup_crashes_by,
@@ -48,8 +48,7 @@ pub fn assess(ledger: Ledger, min_hours: MinHours) -> Report {
 
   claim every row in result.rows {
     if row.comparison is some(comparison) {
-      (comparison.verdict is :new)
-        == is_unprecedented(row.stacks, ledger.older.crashes.keys(), functions_in(ledger))
+      (comparison.verdict is :new) == is_unprecedented(row.stacks, seen_in(ledger))
     }
   }
 

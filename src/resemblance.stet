@@ -1,5 +1,33 @@
 // What "similar" means in the claims: slow and plain, and with numbers of its own. It must stay
 // apart from the code in similarity.stet, which is proved to agree with it.
+import ./similarity { short_name_of }
+import ./stacks { Stack }
+
+// All the stacks of both versions, which decide what can pass for a rename.
+pub spec data Seen { older: [Stack], newer: [Stack] }
+
+pub spec fn has_name(stacks: [Stack], name: Str) -> Bool {
+  any stack in stacks { stack.has(name) }
+}
+
+spec fn Seen.could_be_renamed(self, from: Str, to: Str) -> Bool {
+  not has_name(@newer, from) and not has_name(@older, to)
+}
+
+pub spec fn Seen.credit(self, a: Str, b: Str) -> Int {
+  if a == b { return 100 }
+  if not @could_be_renamed(a, b) and not @could_be_renamed(b, a) { return 0 }
+  if short_name_of(a) == short_name_of(b) { 90 } else { 55 }
+}
+
+pub spec fn Seen.credit_at(self, a: Stack, i: Int, b: Stack, j: Int) -> Int {
+  if a.get(i) is some(name) and b.get(j) is some(other) { @credit(name, other) } else { 0 }
+}
+
+pub spec fn Seen.percent_alike(self, a: Stack, b: Stack) -> Int {
+  opaque
+  percent_paired(a.size, b.size, (i, j) => @credit_at(a, i, b, j))
+}
 
 spec fn weight(depth: Int) -> Int {
   if depth == 0 { 7 } else if depth == 1 { 4 } else if depth == 2 { 3 } else { 2 }
@@ -30,5 +58,20 @@ pub spec fn percent_paired(a: Int, b: Int, credit: fn(Int, Int) -> Int) -> Int {
     0
   } else {
     best_pairing(a, b, credit) / (total_weight(a) + total_weight(b))
+  }
+}
+
+pub proof fn same_credits(a: Int, b: Int, f: fn(Int, Int) -> Int, g: fn(Int, Int) -> Int) {
+  require every i in 0..a {
+    every j in 0..b { f(i, j) == g(i, j) }
+  }
+
+  claim best_pairing(a, b, f) == best_pairing(a, b, g)
+  decreases a + b
+
+  if a > 0 and b > 0 {
+    same_credits(a - 1, b - 1, f, g)
+    same_credits(a - 1, b, f, g)
+    same_credits(a, b - 1, f, g)
   }
 }

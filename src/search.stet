@@ -1,5 +1,5 @@
 // Finds the chain that's most like a given one, without scoring them all.
-import ./similarity { Chain, anchor_depth, has_anchor, is_anchor, score, threshold }
+import ./similarity { Chain, anchor_depth, has_anchor, is_anchor, plain_score, score, threshold }
 import ./stacks { max_depth }
 
 // `at` is a position in an Index's chains.
@@ -42,9 +42,9 @@ pub fn Index.add(edit self, chain: Chain) {
 
 // Returns the best of the chains that are sufficiently similar, and the earliest if there's a tie.
 pub fn Index.closest(self, chain: Chain) -> Match? {
-  claim (result is none) == every other in @chains { score(chain, other) < threshold }
+  claim (result is none) == every other in @chains { plain_score(chain, other) < threshold }
   claim if result is some(found) {
-    found.at < @chains.size and found.percent == score(chain, @chains[found.at]) >= threshold
+    found.at < @chains.size and found.percent == plain_score(chain, @chains[found.at]) >= threshold
   }
 
   // Most stacks are in both versions unchanged, and nothing beats a perfect score.
@@ -52,6 +52,7 @@ pub fn Index.closest(self, chain: Chain) -> Match? {
     return Match { at: twin, percent: 100 }
   }
 
+  prove every other in @chains { plain_score(chain, other) == score(chain, other) }
   var best: Match? = none
   for at in @candidates(chain) {
     percent = score(chain, @chains[at])

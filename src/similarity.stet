@@ -1,5 +1,5 @@
 // How alike two stacks are, allowing for functions that were renamed between the versions.
-import ./resemblance { best_pairing, percent_paired, total_weight }
+import ./resemblance { Seen, best_pairing, has_name, percent_paired, same_credits }
 import ./stacks { Stack, max_depth }
 
 // Stacks are sufficiently similar if they score this many percent.
@@ -26,22 +26,67 @@ pub data Frame { name: Size, short_name: Size, seen_in: SeenIn }
 pub type Chain = List<Frame> where 1 <= it.size <= max_depth
 
 // The functions in both versions' stacks.
-pub type Functions { frames: Map<Text, Frame> = Map(), short_names: Set<Text> = Set() }
-
-pub fn Functions.new(older: [Stack], newer: [Stack]) -> Functions {
-  var functions = Functions {}
-  for stack in older {
-    for name in stack { functions.add(name, :older) }
+pub type Functions { names: Names, pub readonly seen: ProofOnly<Seen> }
+  claim every name: Text {
+    @names.is_in(:older, name) == has_name(@seen.older, name)
+      and @names.is_in(:newer, name) == has_name(@seen.newer, name)
   }
 
-  for stack in newer {
-    for name in stack { functions.add(name, :newer) }
+// Gives each name and each short name a number of its own.
+type Names { frames: Map<Text, Frame> = Map(), short_names: Set<Text> = Set() }
+  claim every at, entry in @frames.entry_list() { entry.value.name == at }
+  claim every name, frame in @frames {
+    @short_names.keys().get(frame.short_name) == short_name_of(name)
   }
 
-  functions
+spec fn Names.is_in(self, version: SeenIn, name: Str) -> Bool {
+  @frames.get(name) is some(frame) and (frame.seen_in == version or frame.seen_in is :both)
 }
 
-fn Functions.add(edit self, name: Str, seen_in: SeenIn) {
+pub spec fn Functions.is_chain_of(self, chain: [Frame], stack: Stack) -> Bool {
+  chain.size == stack.size and every at, name in stack { @names.frames.get(name) == chain[at] }
+}
+
+pub fn Functions.new(older: [Stack], newer: [Stack]) -> Functions {
+  claim identical(result.seen, Seen { older, newer })
+
+  var names = Names {}
+  names.add_all(older, :older)
+  names.add_all(newer, :newer)
+  Functions { names, seen: proof_only(Seen { older, newer }) }
+}
+
+fn Names.add_all(edit self, stacks: [Stack], seen_in: SeenIn) {
+  claim every name: Text { @has_gained(old self, name, seen_in, has_name(stacks, name)) }
+
+  for at, stack in stacks {
+    invariant every name: Text {
+      @has_gained(old self, name, seen_in, has_name(stacks[..at], name))
+    }
+
+    for depth, name in stack {
+      invariant every other: Text {
+        @has_gained(
+          old self,
+          other,
+          seen_in,
+          has_name(stacks[..at], other) or stack[..depth].has(other),
+        )
+      }
+
+      @add(name, seen_in)
+    }
+  }
+}
+
+spec fn Names.has_gained(self, before: Names, name: Str, seen_in: SeenIn, is_added: Bool) -> Bool {
+  @is_in(:older, name) == (before.is_in(:older, name) or is_added and seen_in is not :newer)
+    and @is_in(:newer, name) == (before.is_in(:newer, name) or is_added and seen_in is not :older)
+}
+
+fn Names.add(edit self, name: Str, seen_in: SeenIn) {
+  claim every other: Text { @has_gained(old self, other, seen_in, other == name) }
+
   if edit @frames.get(name) is some(frame) {
     if frame.seen_in != seen_in { frame.seen_in = :both }
     return
@@ -54,11 +99,36 @@ fn Functions.add(edit self, name: Str, seen_in: SeenIn) {
 }
 
 // The stack has to be one of those that were passed to `new`.
-pub fn Functions.chain(self, stack: Stack) -> Chain { stack.map(name => @frames[name]) }
+pub fn Functions.chain(self, stack: Stack) -> Chain {
+  claim @is_chain_of(result, stack)
+
+  stack.map(name => @names.frames[name])
+}
+
+pub proof fn chains_score_as_their_stacks(
+  functions: Functions,
+  a: Stack,
+  b: Stack,
+  chain_a: [Frame],
+  chain_b: [Frame],
+) {
+  require functions.is_chain_of(chain_a, a), functions.is_chain_of(chain_b, b)
+  claim plain_score(chain_a, chain_b) == functions.seen.percent_alike(a, b)
+
+  same_credits(
+    a.size,
+    b.size,
+    (i, j) => credit_at(chain_a, i, chain_b, j),
+    (i, j) => functions.seen.credit_at(a, i, b, j),
+  )
+}
 
 // Both `gfx::Tiles::FlushAll` and `render.flush_all` are `flushall`. A library's is the whole name
 // of its file, since what follows its last dot is only an extension.
-fn short_name_of(name: Str) -> Text {
+pub fn short_name_of(name: Str) -> Text {
+  claim never panics
+  claim terminates
+
   lower = name.lower_ascii()
   if is_library(lower) {
     in_folder = lower.cut_last('/').1 else lower

@@ -43,3 +43,18 @@ proof fn count_in_distinct(stacks: [Stack], stack: Stack) {
   require stacks.all_distinct(each => each)
   claim stacks.count_of(stack) == Int(stacks.has(stack))
 }
+
+proof fn index_scores_as_its_stacks(
+  index: Index,
+  stacks: [Stack],
+  functions: Functions,
+  chain: Chain,
+  stack: Stack,
+) {
+  require is_index_of(index, stacks, functions), functions.is_chain_of(chain, stack)
+  claim every at, other in stacks {
+    plain_score(chain, index.chains[at]) == functions.seen.percent_alike(stack, other)
+  } by {
+    chains_score_as_their_stacks(functions, stack, other, chain, index.chains[at])
+  }
+}
