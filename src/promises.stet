@@ -92,3 +92,49 @@ pub proof fn a_widespread_new_fault_holds_the_release(ledger: Ledger, min_hours:
     }
   }
 }
+
+// Whether the report calls the fault that has this stack new.
+spec fn calls_new(report: Report, stack: Stack) -> Bool {
+  any row in report.rows { row.stacks.has(stack) and row.comparison?.verdict == :new }
+}
+
+pub proof fn an_unchanged_stack_is_never_new(ledger: Ledger, min_hours: MinHours, stack: Stack) {
+  require ledger.older.crashes.has(stack)
+  claim if assess(ledger, min_hours) returns report { not calls_new(report, stack) }
+
+  resemblance.equal_stacks_are_just_alike(seen_in(ledger), stack, stack)
+}
+
+pub proof fn one_renamed_function_makes_nothing_new(
+  ledger: Ledger,
+  min_hours: MinHours,
+  was: Stack,
+  now: Stack,
+  depth: Int,
+) {
+  require ledger.older.crashes.has(was), seen_in(ledger).is_one_rename(was, now, depth)
+  claim if assess(ledger, min_hours) returns report { not calls_new(report, now) }
+
+  resemblance.one_rename_leaves_a_stack_similar(seen_in(ledger), was, now, depth)
+}
+
+pub proof fn a_fault_in_unheard_of_functions_is_new(ledger: Ledger, min_hours: MinHours) {
+  claim if assess(ledger, min_hours) returns report {
+    every row in report.rows {
+      is_unheard_of = every stack in row.stacks {
+        every was, _ in ledger.older.crashes { share_no_short_name(stack, was) }
+      }
+
+      if is_unheard_of and row.comparison is some(comparison) { comparison.verdict is :new }
+    }
+  }
+
+  seen = seen_in(ledger)
+  prove every stack: Stack {
+    every was in seen.older {
+      if share_no_short_name(stack, was) { seen.percent_alike(stack, was) < 70 }
+    }
+  } by {
+    resemblance.renames_alone_make_nothing_similar(seen, stack, was)
+  }
+}

@@ -7,6 +7,7 @@ import ./impact {
   startup_crashes_by,
 }
 import ./ledger { Ledger, Version }
+import ./resemblance { share_no_short_name }
 import ./stacks { Stack }
 import ./tally { Impact }
 

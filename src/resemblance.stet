@@ -1,5 +1,7 @@
 // What "similar" means in the claims: slow and plain, and with numbers of its own. It must stay
 // apart from the code in similarity.stet, which is proved to agree with it.
+part proofs/resemblance
+
 import ./similarity { short_name_of }
 import ./stacks { Stack }
 
@@ -61,17 +63,38 @@ pub spec fn percent_paired(a: Int, b: Int, credit: fn(Int, Int) -> Int) -> Int {
   }
 }
 
-pub proof fn same_credits(a: Int, b: Int, f: fn(Int, Int) -> Int, g: fn(Int, Int) -> Int) {
-  require every i in 0..a {
-    every j in 0..b { f(i, j) == g(i, j) }
-  }
+pub proof fn equal_stacks_are_just_alike(seen: Seen, a: Stack, b: Stack) {
+  require a == b
+  claim seen.percent_alike(a, b) == 100
 
-  claim best_pairing(a, b, f) == best_pairing(a, b, g)
-  decreases a + b
+  all_in_step(a.size, (i, j) => seen.credit_at(a, i, b, j))
+}
 
-  if a > 0 and b > 0 {
-    same_credits(a - 1, b - 1, f, g)
-    same_credits(a - 1, b, f, g)
-    same_credits(a, b - 1, f, g)
+// Whether `now` is `was` with one function renamed, and at least one other left as it was.
+pub spec fn Seen.is_one_rename(self, was: Stack, now: Stack, depth: Int) -> Bool {
+  was.size == now.size >= 2
+    and 0 <= depth < was.size
+    and @could_be_renamed(was[depth], now[depth])
+    and every at, name in was { at == depth or now[at] == name }
+}
+
+pub proof fn one_rename_leaves_a_stack_similar(seen: Seen, was: Stack, now: Stack, depth: Int) {
+  require seen.is_one_rename(was, now, depth)
+  claim seen.percent_alike(now, was) >= 70
+
+  at_least_in_step(now.size, (i, j) => seen.credit_at(now, i, was, j), depth)
+  prove total_weight(now.size) >= 11
+}
+
+pub spec fn share_no_short_name(a: Stack, b: Stack) -> Bool {
+  every name in a {
+    every other in b { short_name_of(name) != short_name_of(other) }
   }
+}
+
+pub proof fn renames_alone_make_nothing_similar(seen: Seen, a: Stack, b: Stack) {
+  require share_no_short_name(a, b)
+  claim seen.percent_alike(a, b) < 70
+
+  at_most(a.size, b.size, (i, j) => seen.credit_at(a, i, b, j), 55)
 }
