@@ -15,6 +15,7 @@ pub data Fault {
   stacks: Stacks,  // The one that reached the most installations is first.
   newer: Impact,
   older: Impact,
+  older_stacks: List<Stack>,  // Those whose crashes make up `older`.
   precedent: Precedent?,
 }
 
@@ -32,6 +33,20 @@ pub spec fn is_unprecedented(stacks: [Stack], seen: Seen) -> Bool {
   }
 }
 
+// Whether one of these stacks is sufficiently similar to `was`, and no new stack is more like it.
+pub spec fn has_closest_to(was: Stack, stacks: [Stack], seen: Seen) -> Bool {
+  any now in stacks {
+    seen.percent_alike(was, now) >= 70 and every other in seen.newer {
+      seen.percent_alike(was, other) <= seen.percent_alike(was, now)
+    }
+  }
+}
+
+pub spec fn lives_on(was: Stack, seen: Seen) -> Bool {
+  opaque
+  any now in seen.newer { seen.percent_alike(was, now) >= 70 }
+}
+
 pub fn find(ledger: Ledger) -> List<Fault> {
   claim every stack: Stack {
     result.sum(fault => fault.stacks.count_of(stack)) == Int(ledger.newer.crashes.has(stack))
@@ -44,6 +59,15 @@ pub fn find(ledger: Ledger) -> List<Fault> {
   }
 
   claim every fault in result { is_impact_of(fault.newer, ledger.newer, fault.stacks) }
+  claim every fault in result { is_impact_of(fault.older, ledger.older, fault.older_stacks) }
+  claim every fault in result {
+    every was in fault.older_stacks { has_closest_to(was, fault.stacks, seen_in(ledger)) }
+  }
+
+  claim every was: Stack {
+    result.sum(fault => fault.older_stacks.count_of(was))
+      == Int(ledger.older.crashes.has(was) and lives_on(was, seen_in(ledger)))
+  }
 
   functions = Functions.new(ledger.older.crashes.keys(), ledger.newer.crashes.keys())
   older = by_reach(ledger.older)
@@ -52,10 +76,19 @@ pub fn find(ledger: Ledger) -> List<Fault> {
   groups = group(newer, functions)
   proof groups_have_every_report(groups, newer, ledger.newer)
   baselines = share_out(older, groups, functions)
+  prove every was: Stack { older.count_of(was) == Int(ledger.older.crashes.has(was)) } by {
+    permutation_count_of(older, ledger.older.crashes.keys(), was)
+    count_in_distinct(ledger.older.crashes.keys(), was)
+  }
 
   var faults = List<Fault>()
   for at, stacks in groups {
     invariant faults.size == at
+    invariant every was: Stack {
+      faults.sum(fault => fault.older_stacks.count_of(was))
+        == baselines[..at].sum(share => share.count_of(was))
+    }
+
     invariant every stack: Stack {
       faults.sum(fault => fault.stacks.count_of(stack))
         == groups[..at].sum(group => group.count_of(stack))
@@ -68,6 +101,7 @@ pub fn find(ledger: Ledger) -> List<Fault> {
       stacks,
       newer: impact_of(ledger.newer, stacks),
       older: impact_of(ledger.older, baselines[at]),
+      older_stacks: baselines[at],
       precedent: find_precedent(stacks, older, older_index, functions),
     })
   }
@@ -125,17 +159,61 @@ fn group(stacks: [Stack], functions: Functions) -> List<Stacks> {
 // Gives each old stack to the one group that it's most like. If every similar group had it, a fresh
 // fault could pass for steady by leaning on the record of its neighbor.
 fn share_out(older: [Stack], groups: [Stacks], functions: Functions) -> List<List<Stack>> {
+  spec seen = functions.seen
+  proved require every stack: Stack {
+    seen.newer.has(stack) == groups.any(group => group.has(stack))
+  }
+
+  claim result.size == groups.size
+  claim every at, share in result {
+    every was in share { has_closest_to(was, groups[at], seen) }
+  }
+
+  claim every was: Stack {
+    result.sum(share => share.count_of(was))
+      == if lives_on(was, seen) { older.count_of(was) } else { 0 }
+  }
+
   var index = Index.new(), group_of = List<Size>()
+  spec var indexed: [Stack] = []
   for at, stacks in groups {
-    for stack in stacks {
+    invariant is_index_of(index, indexed, functions) and is_in_groups(indexed, group_of, groups)
+    invariant every stack: Stack {
+      indexed.has(stack) == groups[..at].any(group => group.has(stack))
+    }
+
+    for done, stack in stacks {
+      invariant is_index_of(index, indexed, functions) and is_in_groups(indexed, group_of, groups)
+      invariant every other: Stack {
+        indexed.has(other)
+          == (groups[..at].any(group => group.has(other)) or stacks[..done].has(other))
+      }
+
       index.add(functions.chain(stack))
       group_of.push(at)
+      spec indexed = indexed + [stack]
     }
   }
 
+  prove every stack: Stack { indexed.has(stack) == seen.newer.has(stack) }
   var shares = List.filled(groups.size, List<Stack>())
-  for stack in older {
-    if index.closest(functions.chain(stack)) is some(found) {
+  for done, stack in older {
+    invariant shares.size == groups.size
+    invariant every at, share in shares {
+      every was in share { has_closest_to(was, groups[at], seen) }
+    }
+
+    invariant every was: Stack {
+      shares.sum(share => share.count_of(was))
+        == if lives_on(was, seen) { older[..done].count_of(was) } else { 0 }
+    }
+
+    chain = functions.chain(stack)
+    proof index_scores_as_its_stacks(index, indexed, functions, chain, stack)
+    closest = index.closest(chain)
+    prove (closest is not none) == lives_on(stack, seen)
+    if closest is some(found) {
+      proof best_of_the_index_is_closest(stack, indexed, found.at, groups[group_of[found.at]], seen)
       shares[group_of[found.at]].push(stack)
     }
   }

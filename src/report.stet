@@ -1,7 +1,7 @@
 // Ranks the faults, compares them with the older version, and advises whether to hold the release.
 part promises
 
-import ./faults { Fault, Precedent, Stacks, is_unprecedented, seen_in }
+import ./faults { Fault, Precedent, Stacks, has_closest_to, is_unprecedented, lives_on, seen_in }
 import ./impact {
   all_stacks_have_every_report, impact_of, installs_hit, is_impact_of, more_stacks_hit_no_fewer,
   startup_crashes_by,
@@ -26,7 +26,12 @@ pub type Advice = wait | hold | carry_on
 // Everything about a fault that depends on the older version or on the amount of use.
 pub data Comparison { verdict: Verdict, is_widespread: Bool, older: Impact, precedent: Precedent? }
 
-pub data Row { stacks: Stacks, impact: Impact, comparison: Comparison? }
+pub data Row {
+  stacks: Stacks,
+  impact: Impact,
+  comparison: Comparison?,
+  older_stacks: List<Stack>,  // Those whose crashes make up the old rate.
+}
 
 // The comparison of all crashes together. It shows a fault that's scattered over many stacks, as
 // memory corruption is.
@@ -63,6 +68,22 @@ pub fn assess(ledger: Ledger, min_hours: MinHours) -> Report {
     == ledger.newer.reports()
 
   claim every row in result.rows { is_impact_of(row.impact, ledger.newer, row.stacks) }
+
+  // An old stack that's similar to a new one counts toward one old rate, that of its closest fault.
+  claim every was: Stack {
+    result.rows.sum(row => row.older_stacks.count_of(was))
+      == Int(ledger.older.crashes.has(was) and lives_on(was, seen_in(ledger)))
+  }
+
+  claim every row in result.rows {
+    every was in row.older_stacks { has_closest_to(was, row.stacks, seen_in(ledger)) }
+  }
+
+  claim every row in result.rows {
+    if row.comparison is some(comparison) {
+      is_impact_of(comparison.older, ledger.older, row.older_stacks)
+    }
+  }
 
   claim every at in 1..result.rows.size {
     result.rows[at - 1].impact.reach >= result.rows[at].impact.reach
@@ -102,7 +123,7 @@ pub fn assess(ledger: Ledger, min_hours: MinHours) -> Report {
 
   rows = ranked.map(fault => {
     comparison: Comparison? = if can_compare { compare(fault, hours) } else { none }
-    Row { stacks: fault.stacks, impact: fault.newer, comparison }
+    Row { stacks: fault.stacks, impact: fault.newer, comparison, older_stacks: fault.older_stacks }
   })
 
   proof all_stacks_have_every_report(ledger.newer)

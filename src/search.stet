@@ -1,5 +1,7 @@
 // Finds the chain that's most like a given one, without scoring them all.
-import ./similarity { Chain, anchor_depth, has_anchor, is_anchor, plain_score, score, threshold }
+import ./similarity {
+  Chain, anchor_depth, has_anchor, is_anchor, no_score_is_above_100, plain_score, score, threshold,
+}
 import ./stacks { max_depth }
 
 // `at` is a position in an Index's chains.
@@ -45,6 +47,14 @@ pub fn Index.closest(self, chain: Chain) -> Match? {
   claim (result is none) == every other in @chains { plain_score(chain, other) < threshold }
   claim if result is some(found) {
     found.at < @chains.size and found.percent == plain_score(chain, @chains[found.at]) >= threshold
+  }
+
+  claim if result is some(found) {
+    every other in @chains { plain_score(chain, other) <= found.percent }
+  }
+
+  prove every other in @chains { plain_score(chain, other) <= 100 } by {
+    no_score_is_above_100(chain, other)
   }
 
   // Most stacks are in both versions unchanged, and nothing beats a perfect score.

@@ -197,6 +197,12 @@ pub spec fn plain_score(a: [Frame], b: [Frame]) -> Int {
   percent_paired(a.size, b.size, (i, j) => credit_at(a, i, b, j))
 }
 
+pub proof fn no_score_is_above_100(a: Chain, b: Chain) {
+  claim plain_score(a, b) <= 100
+
+  resemblance.at_most(a.size, b.size, (i, j) => credit_at(a, i, b, j), 100)
+}
+
 // Pairs up the frames of two chains in order, in the way that matches the most weight, and returns
 // that as a percentage of all their weight. A frame that was added or inlined is left unpaired.
 pub fn score(a: Chain, b: Chain) -> Int {

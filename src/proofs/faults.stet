@@ -58,3 +58,26 @@ proof fn index_scores_as_its_stacks(
     chains_score_as_their_stacks(functions, stack, other, chain, index.chains[at])
   }
 }
+
+spec fn is_in_groups(stacks: [Stack], group_of: [Size], groups: [Stacks]) -> Bool {
+  group_of.size == stacks.size and every at, stack in stacks {
+    group_of[at] < groups.size and groups[group_of[at]].has(stack)
+  }
+}
+
+proof fn best_of_the_index_is_closest(
+  was: Stack,
+  indexed: [Stack],
+  best: Int,
+  group: [Stack],
+  seen: Seen,
+) {
+  require 0 <= best < indexed.size, group.has(indexed[best])
+  require every stack: Stack { indexed.has(stack) == seen.newer.has(stack) }
+  require seen.percent_alike(was, indexed[best]) >= 70
+  require every other in indexed {
+    seen.percent_alike(was, other) <= seen.percent_alike(was, indexed[best])
+  }
+
+  claim has_closest_to(was, group, seen)
+}

@@ -28,7 +28,7 @@ proof fn at_least_in_step(frames: Int, credit: fn(Int, Int) -> Int, except: Int)
   if frames > 0 { at_least_in_step(frames - 1, credit, except) }
 }
 
-proof fn at_most(a: Int, b: Int, credit: fn(Int, Int) -> Int, most: Int) {
+pub proof fn at_most(a: Int, b: Int, credit: fn(Int, Int) -> Int, most: Int) {
   require most >= 0,
     every i in 0..a {
       every j in 0..b { credit(i, j) <= most }
