@@ -138,3 +138,66 @@ pub proof fn a_fault_in_unheard_of_functions_is_new(ledger: Ledger, min_hours: M
     resemblance.renames_alone_make_nothing_similar(seen, stack, was)
   }
 }
+
+// No other fault can take the record of a stack that's in both versions.
+pub proof fn an_unchanged_stack_keeps_its_record(
+  ledger: Ledger,
+  min_hours: MinHours,
+  stack: Stack,
+) {
+  require ledger.older.crashes.has(stack)
+  claim if assess(ledger, min_hours) returns report {
+    every row in report.rows {
+      if row.stacks.has(stack) { row.older_stacks.has(stack) }
+    }
+  }
+
+  seen = seen_in(ledger)
+  if assess(ledger, min_hours) returns report and ledger.newer.crashes.has(stack) {
+    resemblance.equal_stacks_are_just_alike(seen, stack, stack)
+    prove lives_on(stack, seen)
+    prove every row in report.rows {
+      if row.older_stacks.has(stack) { row.stacks.has(stack) }
+    } by {
+      faults.its_twin_is_closest(stack, row.stacks, seen)
+    }
+
+    prove every row in report.rows {
+      row.older_stacks.count_of(stack) <= row.stacks.count_of(stack)
+    } by {
+      count_of_positive(row.older_stacks, stack)
+      count_of_positive(row.stacks, stack)
+    }
+
+    prove every row in report.rows {
+      row.older_stacks.count_of(stack) == row.stacks.count_of(stack)
+    }
+  }
+}
+
+// However the old stacks are shared out, a fault is only WORSE if its own stacks' rate has doubled.
+pub proof fn a_steady_fault_is_never_worse(ledger: Ledger, min_hours: MinHours) {
+  claim if assess(ledger, min_hours) returns report {
+    every row in report.rows {
+      if row.comparison?.verdict == :worse {
+        installs_hit(ledger.newer, row.stacks).size * ledger.older.hours
+          >= 2 * installs_hit(ledger.older, row.stacks).size * ledger.newer.hours
+      }
+    }
+  }
+
+  if assess(ledger, min_hours) returns report {
+    prove every row in report.rows {
+      installs_hit(ledger.older, row.stacks).size
+        <= installs_hit(ledger.older, row.older_stacks).size
+    } by {
+      prove every stack in row.stacks {
+        if ledger.older.crashes.has(stack) { row.older_stacks.has(stack) }
+      } by {
+        an_unchanged_stack_keeps_its_record(ledger, min_hours, stack)
+      }
+
+      more_stacks_hit_no_fewer(ledger.older, row.stacks, row.older_stacks)
+    }
+  }
+}

@@ -70,6 +70,27 @@ pub proof fn equal_stacks_are_just_alike(seen: Seen, a: Stack, b: Stack) {
   all_in_step(a.size, (i, j) => seen.credit_at(a, i, b, j))
 }
 
+pub proof fn only_equal_stacks_are_just_alike(seen: Seen, a: Stack, b: Stack) {
+  require seen.percent_alike(a, b) >= 100
+  claim a == b
+
+  only_in_step(a.size, b.size, (i, j) => seen.credit_at(a, i, b, j))
+  prove a.size == b.size
+  prove every at in 0..a.size { seen.credit_at(a, at, b, at) == 100 }
+  prove every at in 0..a.size { a[at] == b[at] }
+}
+
+pub proof fn either_stack_may_come_first(seen: Seen, a: Stack, b: Stack) {
+  claim seen.percent_alike(a, b) == seen.percent_alike(b, a)
+
+  mirrored(
+    a.size,
+    b.size,
+    (i, j) => seen.credit_at(a, i, b, j),
+    (i, j) => seen.credit_at(b, i, a, j),
+  )
+}
+
 // Whether `now` is `was` with one function renamed, and at least one other left as it was.
 pub spec fn Seen.is_one_rename(self, was: Stack, now: Stack, depth: Int) -> Bool {
   was.size == now.size >= 2

@@ -81,3 +81,15 @@ proof fn best_of_the_index_is_closest(
 
   claim has_closest_to(was, group, seen)
 }
+
+pub proof fn its_twin_is_closest(was: Stack, stacks: [Stack], seen: Seen) {
+  require seen.newer.has(was), has_closest_to(was, stacks, seen)
+  claim stacks.has(was)
+
+  resemblance.equal_stacks_are_just_alike(seen, was, was)
+  prove every now in stacks {
+    if seen.percent_alike(was, now) >= 100 { now == was }
+  } by {
+    resemblance.only_equal_stacks_are_just_alike(seen, was, now)
+  }
+}

@@ -55,3 +55,39 @@ proof fn all_in_step(frames: Int, credit: fn(Int, Int) -> Int) {
   at_least_in_step(frames, credit, -1)
   at_most(frames, frames, credit, 100)
 }
+
+proof fn only_in_step(a: Int, b: Int, credit: fn(Int, Int) -> Int) {
+  require a >= 0,
+    b >= 0,
+    every i in 0..a {
+      every j in 0..b { credit(i, j) <= 100 }
+    }
+
+  claim if best_pairing(a, b, credit) >= 100 * (total_weight(a) + total_weight(b)) {
+    a == b and every depth in 0..a { credit(depth, depth) == 100 }
+  }
+
+  decreases a + b
+
+  if a > 0 and b > 0 {
+    only_in_step(a - 1, b - 1, credit)
+    at_most(a - 1, b - 1, credit, 100)
+    at_most(a - 1, b, credit, 100)
+    at_most(a, b - 1, credit, 100)
+  }
+}
+
+proof fn mirrored(a: Int, b: Int, f: fn(Int, Int) -> Int, g: fn(Int, Int) -> Int) {
+  require every i in 0..a {
+    every j in 0..b { f(i, j) == g(j, i) }
+  }
+
+  claim best_pairing(a, b, f) == best_pairing(b, a, g)
+  decreases a + b
+
+  if a > 0 and b > 0 {
+    mirrored(a - 1, b - 1, f, g)
+    mirrored(a - 1, b, f, g)
+    mirrored(a, b - 1, f, g)
+  }
+}
