@@ -33,6 +33,11 @@ pub spec fn is_unprecedented(stacks: [Stack], seen: Seen) -> Bool {
   }
 }
 
+// Whether a stack may be in the fault that `first` leads.
+pub spec fn belongs_with(stack: Stack, first: Stack, seen: Seen) -> Bool {
+  stack[0] == first[0] and seen.percent_alike(stack, first) >= 70
+}
+
 // Whether one of these stacks is sufficiently similar to `was`, and no new stack is more like it.
 pub spec fn has_closest_to(was: Stack, stacks: [Stack], seen: Seen) -> Bool {
   any now in stacks {
@@ -56,6 +61,16 @@ pub fn find(ledger: Ledger) -> List<Fault> {
 
   claim every fault in result {
     (fault.precedent is none) == is_unprecedented(fault.stacks, seen_in(ledger))
+  }
+
+  claim every fault in result {
+    every stack in fault.stacks { belongs_with(stack, fault.stacks[0], seen_in(ledger)) }
+  }
+
+  claim every a in result {
+    every b in result {
+      a.stacks[0] == b.stacks[0] or not belongs_with(a.stacks[0], b.stacks[0], seen_in(ledger))
+    }
   }
 
   claim every fault in result { is_impact_of(fault.newer, ledger.newer, fault.stacks) }
@@ -140,13 +155,35 @@ fn group(stacks: [Stack], functions: Functions) -> List<Stacks> {
     result.sum(group => group.count_of(stack)) == stacks.count_of(stack)
   }
 
+  claim every group in result {
+    every stack in group { belongs_with(stack, group[0], functions.seen) }
+  }
+
+  claim are_apart(result.map(group => group[0]), functions.seen)
+
   var groups = List<Stacks>(), by_site = Map<Text, Leaders>()
+  spec var firsts: [Stack] = []
   for stack in stacks {
+    invariant firsts.size == groups.size and every at, group in groups { group[0] == firsts[at] }
+    invariant every group in groups {
+      every member in group { belongs_with(member, group[0], functions.seen) }
+    }
+
+    invariant are_apart(firsts, functions.seen)
+    invariant every first in firsts { by_site.has(first[0]) }
+    invariant every site, leaders in by_site { leaders.are_those_at(site, firsts, functions) }
+
     chain = functions.chain(stack)
+    spec before = by_site
     edit leaders = by_site.get_or_insert(stack[0], Leaders { index: Index.new(), groups: [] })
+    prove leaders.are_those_at(stack[0], firsts, functions)
+    proof leaders_score_as_their_stacks(leaders, firsts, functions, chain, stack)
     if leaders.index.closest(chain) is some(found) {
+      prove belongs_with(stack, firsts[leaders.groups[found.at]], functions.seen)
       groups[leaders.groups[found.at]].push(stack)
     } else {
+      proof one_more_leader(firsts, stack, functions.seen)
+      spec firsts = firsts + [stack]
       leaders.index.add(chain)
       leaders.groups.push(groups.size)
       groups.push([stack])

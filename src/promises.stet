@@ -201,3 +201,50 @@ pub proof fn a_steady_fault_is_never_worse(ledger: Ledger, min_hours: MinHours) 
     }
   }
 }
+
+pub proof fn a_stack_is_listed_if_it_crashed(ledger: Ledger, min_hours: MinHours, stack: Stack) {
+  claim if assess(ledger, min_hours) returns report {
+    report.rows.any(row => row.stacks.has(stack)) == ledger.newer.crashes.has(stack)
+  }
+
+  if assess(ledger, min_hours) returns report {
+    prove every row in report.rows {
+      (row.stacks.count_of(stack) > 0) == row.stacks.has(stack)
+    } by {
+      count_of_positive(row.stacks, stack)
+    }
+  }
+}
+
+// This starts from the crashes and not from the rows, so a report can't meet it by leaving one out.
+pub proof fn a_widespread_crash_at_a_new_site_holds_the_release(
+  ledger: Ledger,
+  min_hours: MinHours,
+  stack: Stack,
+) {
+  require min(ledger.older.hours, ledger.newer.hours) >= min_hours
+  require reaches_many(installs_hit(ledger.newer, [stack]).size, ledger.newer.hours)
+  require every other, _ in ledger.newer.crashes {
+    if other[0] == stack[0] { is_unprecedented([other], seen_in(ledger)) }
+  }
+
+  claim if assess(ledger, min_hours) returns report { report.advice() is :hold }
+
+  prove ledger.newer.tally(stack).has(installs_hit(ledger.newer, [stack])[0])
+  prove ledger.newer.crashes.has(stack)
+
+  if assess(ledger, min_hours) returns report {
+    a_stack_is_listed_if_it_crashed(ledger, min_hours, stack)
+    if report.rows.first_where(row => row.stacks.has(stack)) is some(row) {
+      prove every other in row.stacks { ledger.newer.crashes.has(other) } by {
+        a_stack_is_listed_if_it_crashed(ledger, min_hours, other)
+      }
+
+      prove every other in row.stacks { other[0] == stack[0] }
+      prove every other in row.stacks { is_unprecedented([other], seen_in(ledger)) }
+      prove is_unprecedented(row.stacks, seen_in(ledger))
+      more_stacks_hit_no_fewer(ledger.newer, [stack], row.stacks)
+      prove row.holds_release()
+    }
+  }
+}

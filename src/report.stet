@@ -1,7 +1,9 @@
 // Ranks the faults, compares them with the older version, and advises whether to hold the release.
 part promises
 
-import ./faults { Fault, Precedent, Stacks, has_closest_to, is_unprecedented, lives_on, seen_in }
+import ./faults {
+  Fault, Precedent, Stacks, belongs_with, has_closest_to, is_unprecedented, lives_on, seen_in,
+}
 import ./impact {
   all_stacks_have_every_report, impact_of, installs_hit, is_impact_of, more_stacks_hit_no_fewer,
   startup_crashes_by,
@@ -66,6 +68,17 @@ pub fn assess(ledger: Ledger, min_hours: MinHours) -> Report {
   claim result.rows.sum(row => row.impact.crashes)
     == result.impact.crashes
     == ledger.newer.reports()
+
+  // Unlike stacks aren't joined, and no two faults should have been one.
+  claim every row in result.rows {
+    every stack in row.stacks { belongs_with(stack, row.stacks[0], seen_in(ledger)) }
+  }
+
+  claim every a in result.rows {
+    every b in result.rows {
+      a.stacks[0] == b.stacks[0] or not belongs_with(a.stacks[0], b.stacks[0], seen_in(ledger))
+    }
+  }
 
   claim every row in result.rows { is_impact_of(row.impact, ledger.newer, row.stacks) }
 

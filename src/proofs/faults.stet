@@ -93,3 +93,46 @@ pub proof fn its_twin_is_closest(was: Stack, stacks: [Stack], seen: Seen) {
     resemblance.only_equal_stacks_are_just_alike(seen, was, now)
   }
 }
+
+spec fn are_apart(firsts: [Stack], seen: Seen) -> Bool {
+  every a in firsts {
+    every b in firsts { a == b or not belongs_with(a, b, seen) }
+  }
+}
+
+proof fn one_more_leader(firsts: [Stack], stack: Stack, seen: Seen) {
+  require are_apart(firsts, seen), every first in firsts { not belongs_with(stack, first, seen) }
+  claim are_apart(firsts + [stack], seen) and belongs_with(stack, stack, seen)
+
+  resemblance.equal_stacks_are_just_alike(seen, stack, stack)
+  prove every first in firsts { not belongs_with(first, stack, seen) } by {
+    resemblance.either_stack_may_come_first(seen, first, stack)
+  }
+}
+
+// Whether these are the leaders of all the groups that crash in `site`, and of no others.
+spec fn Leaders.are_those_at(self, site: Str, firsts: [Stack], functions: Functions) -> Bool {
+  @groups.size == @index.chains.size
+    and (every at, group in @groups {
+      group < firsts.size
+        and firsts[group][0] == site
+        and functions.is_chain_of(@index.chains[at], firsts[group])
+    })
+    and every group, first in firsts { first[0] != site or @groups.has(group) }
+}
+
+proof fn leaders_score_as_their_stacks(
+  leaders: Leaders,
+  firsts: [Stack],
+  functions: Functions,
+  chain: Chain,
+  stack: Stack,
+) {
+  require leaders.are_those_at(stack[0], firsts, functions), functions.is_chain_of(chain, stack)
+  claim every at, group in leaders.groups {
+    plain_score(chain, leaders.index.chains[at])
+      == functions.seen.percent_alike(stack, firsts[group])
+  } by {
+    chains_score_as_their_stacks(functions, stack, firsts[group], chain, leaders.index.chains[at])
+  }
+}
