@@ -1,4 +1,5 @@
 // Reduces a report's call stack to the few frames that say where the fault is.
+part proofs/stacks
 
 pub const max_depth = 6
 
@@ -29,8 +30,14 @@ const generic_frames: List<Text> = [
 
 // `skipped` has the user's own generic frames, written like those above.
 pub fn reduce(frames: [Text], skipped: [Text]) -> Stack {
+  spec usable = usable_names(frames, skipped)
+  claim result == if usable.size == 0 { [no_frames] } else { usable[..min(usable.size, 6)] }
+
   var kept = List<Text>()
-  for frame in frames {
+  for at, frame in frames {
+    invariant kept == usable_names(frames[..at], skipped) and kept.size <= max_depth
+
+    proof later_frames_come_after(frames, at, skipped)
     if kept.size == max_depth { break }
     (library, function) = split_library(frame)
     name = function_name(function)
@@ -43,6 +50,80 @@ pub fn reduce(frames: [Text], skipped: [Text]) -> Stack {
   kept
 }
 
+// The names of the frames that aren't skipped, in order, each where it first appears.
+spec fn usable_names(frames: [Text], skipped: [Text]) -> [Text] {
+  last = frames.last() else return []
+  earlier = usable_names(frames[..frames.size - 1], skipped)
+  if is_usable(last, skipped) and not earlier.has(name_in(last)) {
+    earlier + [name_in(last)]
+  } else {
+    earlier
+  }
+}
+
+spec fn name_in(frame: Str) -> Text { function_name(split_library(frame).1) }
+
+spec fn is_usable(frame: Str, skipped: [Text]) -> Bool {
+  opaque
+  name = name_in(frame)
+  not is_named_by(name, generic_frames)
+    and not is_named_by(name, skipped)
+    and not (split_library(frame).0 is some(library) and is_named_by(library + "!" + name, skipped))
+}
+
+spec fn is_named_by(name: [u8], patterns: [Text]) -> Bool {
+  any pattern in patterns {
+    if pattern.ends_with("*") {
+      pattern.bytes[..pattern.size - 1].is_prefix_of(name)
+    } else {
+      pattern.bytes == name
+    }
+  }
+}
+
+// Whether `frame` is `library!function`.
+spec fn has_library(frame: Str, library: Str, function: Str) -> Bool {
+  frame == library + "!" + function
+    and library != ""
+    and library != "operator"
+    and every c in library.bytes {
+      c is 'a'..='z' | 'A'..='Z' | '0'..='9' | '.' | '_' | '-' | '+'
+    }
+}
+
+pub proof fn a_generic_frame_is_skipped_in_any_library(
+  frames: [Text],
+  at: Size,
+  library: Str,
+  function: Str,
+  skipped: [Text],
+) {
+  require at < frames.size, has_library(frames[at], library, function)
+  require is_named_by(function_name(function), generic_frames)
+    or is_named_by(function_name(function), skipped)
+  claim reduce(frames, skipped) == reduce(frames.without(at), skipped)
+
+  the_library_is_split_off(frames[at], library, function)
+  an_unusable_frame_is_left_out(frames, at, skipped)
+}
+
+pub proof fn a_library_changes_nothing_unless_it_is_skipped(
+  plain: [Text],
+  written: [Text],
+  at: Size,
+  library: Str,
+  skipped: [Text],
+) {
+  require at < plain.size == written.size,
+    every other in 0..plain.size { other == at or written[other] == plain[other] }
+  require has_library(written[at], library, plain[at]), split_library(plain[at]).0 is none
+  require not is_named_by(library + "!" + name_in(plain[at]), skipped)
+  claim reduce(written, skipped) == reduce(plain, skipped)
+
+  the_library_is_split_off(written[at], library, plain[at])
+  frames_that_read_alike(written, plain, skipped)
+}
+
 // Only the user's patterns see the library, or `mozalloc_*` would skip all of `mozalloc_hooks.dll`.
 fn is_skipped(library: Str?, name: Str, skipped: [Text]) -> Bool {
   matches_any(name, generic_frames)
@@ -51,6 +132,8 @@ fn is_skipped(library: Str?, name: Str, skipped: [Text]) -> Bool {
 }
 
 fn matches_any(name: Str, patterns: [Text]) -> Bool {
+  claim result == is_named_by(name, patterns)
+
   patterns.any(pattern => {
     if pattern.strip_suffix("*") is some(start) { name.starts_with(start) } else { name == pattern }
   })
@@ -61,6 +144,8 @@ const library_characters =
 
 // Splits `library!function`. In `operator!=` and `Vec::operator!`, the `!` is a part of the name.
 fn split_library(frame: Str) -> (Str?, Str) {
+  claim never panics
+
   (library, some(function)) = frame.trim_start().cut('!') else return (none, frame)
   if library is "" | "operator" or not library.bytes.all(c => library_characters.has(c)) {
     return (none, frame)
@@ -71,6 +156,8 @@ fn split_library(frame: Str) -> (Str?, Str) {
 
 // Drops all that can change with each build. A hash may come before the parameters or after them.
 fn function_name(frame: Str) -> Str {
+  claim never panics
+
   name = without_hash(without_offset(frame).trim())
   without_hash(without_parameters(name.trim_suffix(" const")).trim())
 }

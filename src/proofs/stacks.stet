@@ -1,0 +1,41 @@
+part of stacks
+
+proof fn later_frames_come_after(frames: [Text], at: Int, skipped: [Text]) {
+  require 0 <= at <= frames.size
+  claim usable_names(frames[..at], skipped).is_prefix_of(usable_names(frames, skipped))
+}
+
+proof fn the_library_is_split_off(frame: Str, library: Str, function: Str) {
+  require has_library(frame, library, function)
+  claim split_library(frame).0 == library and split_library(frame).1 == function
+
+  prove frame[0] == library[0]
+  prove frame.trim_start() == frame
+
+  cut_join(library, '!', function)
+}
+
+proof fn an_unusable_frame_is_left_out(frames: [Text], at: Int, skipped: [Text]) {
+  require 0 <= at < frames.size, not is_usable(frames[at], skipped)
+  claim usable_names(frames, skipped) == usable_names(frames.without(at), skipped)
+  decreases frames.size
+
+  if at < frames.size - 1 {
+    an_unusable_frame_is_left_out(frames[..frames.size - 1], at, skipped)
+    prove frames.without(at)[..frames.size - 2] == frames[..frames.size - 1].without(at)
+  }
+}
+
+proof fn frames_that_read_alike(a: [Text], b: [Text], skipped: [Text]) {
+  require a.size == b.size
+  require every at in 0..a.size {
+    name_in(a[at]) == name_in(b[at]) and is_usable(a[at], skipped) == is_usable(b[at], skipped)
+  }
+
+  claim usable_names(a, skipped) == usable_names(b, skipped)
+  decreases a.size
+
+  if a.size > 0 {
+    frames_that_read_alike(a[..a.size - 1], b[..b.size - 1], skipped)
+  }
+}
