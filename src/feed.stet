@@ -82,11 +82,14 @@ pub fn Follower.catch_up(edit self) {
   @read_files() catch e { @lines.trouble.read_error = "{e}" }
 }
 
-// When a log is rotated, the old file is finished before the new one is begun.
+// When a log is rotated, its writer may go on adding to the old file until it begins the new one.
+// So the old file is only left after a read that began once the new one had something in it.
 fn Follower.read_files(edit self) {
+  found = io.stat(@path)
   @read_to_end()
-  named = io.stat(@path) else fail io.error(@path, :missing)
-  if not named.is_same_file(@file.stat()) {
+  named = found else fail io.error(@path, :missing)
+  is_empty = named.kind is :file and named.size == 0
+  if not is_empty and not named.is_same_file(@file.stat()) {
     @file = io.open(@path)
     @start_again()
     @read_to_end()

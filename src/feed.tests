@@ -55,6 +55,14 @@ test "nothing is lost when the file is rotated" {
   expect follower.after_adding("{crash(3)}\n") == 3 and follower.lines.trouble == Trouble {}
 }
 
+test "nothing is lost if the writer stays on the old file for a while after a rotation" {
+  var follower = follow("{crash(1)}\n")
+  io.rename("feed", "feed.1")
+  expect follower.after_adding("") == 1
+  io.open_to_write("feed.1").add("{crash(2)}\n")
+  expect follower.after_adding("{crash(3)}\n") == 3 and follower.lines.trouble == Trouble {}
+}
+
 test "a file that's emptied and refilled is read from its start, even if it has grown" {
   var follower = follow("{crash(1)}\n")
   io.open_to_write("feed").resize(0)
@@ -92,4 +100,32 @@ test "every report counts once, though reads fail and the writer is at work" {
 
   follower.catch_up()
   expect follower.lines.crashes() == 6 and follower.lines.trouble == Trouble {}
+}
+
+// The writer may add to the old file after it's renamed, as it does until it's told to reopen it.
+test "every report counts once, whenever the file is rotated" {
+  (renamed_at, moved_at) = each((1, 1), (2, 2), (1, 3))
+  var follower = follow("")
+  simulate(
+    only: [],
+    () => tasks.all(
+      () => for _ in 0..6 {
+        follower.catch_up()
+        _ = tasks.sleep(50ms)
+      },
+      () => for id in 0..5 {
+        name = if renamed_at < id <= moved_at { "feed.1" } else { "feed" }
+        Fs.files[name].extend("{crash(id)}\n")
+        if id == renamed_at {
+          io.rename("feed", "feed.1", durable: false)
+          Fs.write_file("feed", "")
+        }
+
+        _ = tasks.sleep(50ms)
+      },
+    ),
+  )
+
+  follower.catch_up()
+  expect follower.lines.crashes() == 5 and follower.lines.trouble == Trouble {}
 }
