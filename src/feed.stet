@@ -4,8 +4,9 @@ import io
 import tasks
 import ./ledger { Ledger }
 
-// This many of the last bytes that were read are looked at again, to notice a rewritten file.
-const tail_size = 256
+// This many of the last bytes that were read are looked at again, to notice a rewritten file. They
+// have to reach back to a report's id, since many reports end in the same long stack.
+const tail_size = 64 * 1024
 
 // What the screen has to admit about the data.
 pub data Trouble {

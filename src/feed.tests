@@ -70,6 +70,14 @@ test "a file that's emptied and refilled is read from its start, even if it has 
   expect follower.lines.trouble == Trouble {}
 }
 
+test "a refilled file is noticed even if its reports end just as the earlier ones did" {
+  frames = `"Frame",`.repeat(each(40, 4000))
+  lines = [1, 2, 3].map(id => crash(id).replace("[", "[{frames}") + "\n")
+  var follower = follow(lines[0])
+  io.open_to_write("feed").resize(0)
+  expect follower.after_adding(lines[1] + lines[2]) == 3 and follower.lines.trouble == Trouble {}
+}
+
 test "a longer copy of the file counts nothing twice" {
   var follower = follow("{crash(1)}\noops\n")
   io.save("feed", "{crash(1)}\noops\n{crash(2)}\n")
