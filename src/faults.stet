@@ -87,21 +87,21 @@ pub fn find(ledger: Ledger) -> List<Fault> {
   functions = Functions.new(ledger.older.crashes.keys(), ledger.newer.crashes.keys())
   older = by_reach(ledger.older)
   older_index = index_of(older, functions)
-  newer = by_reach(ledger.newer)
-  groups = group(newer, functions)
-  proof groups_have_every_report(groups, newer, ledger.newer)
+  groups = group(by_reach(ledger.newer), functions)
+  proof groups_have_every_report(groups, by_reach(ledger.newer), ledger.newer)
   baselines = share_out(older, groups, functions)
   prove every was: Stack { older.count_of(was) == Int(ledger.older.crashes.has(was)) } by {
     permutation_count_of(older, ledger.older.crashes.keys(), was)
     count_in_distinct(ledger.older.crashes.keys(), was)
   }
 
+  spec shares = baselines
   var faults = List<Fault>()
-  for at, stacks in groups {
+  for at, older_stacks in take baselines {
     invariant faults.size == at
     invariant every was: Stack {
       faults.sum(fault => fault.older_stacks.count_of(was))
-        == baselines[..at].sum(share => share.count_of(was))
+        == shares[..at].sum(share => share.count_of(was))
     }
 
     invariant every stack: Stack {
@@ -112,11 +112,12 @@ pub fn find(ledger: Ledger) -> List<Fault> {
     invariant faults.sum(fault => fault.newer.crashes)
       == groups[..at].sum(group => crashes_by(ledger.newer, group))
 
+    stacks = groups[at]
     faults.push(Fault {
       stacks,
       newer: impact_of(ledger.newer, stacks),
-      older: impact_of(ledger.older, baselines[at]),
-      older_stacks: baselines[at],
+      older: impact_of(ledger.older, older_stacks),
+      older_stacks,
       precedent: find_precedent(stacks, older, older_index, functions),
     })
   }

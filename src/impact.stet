@@ -85,3 +85,16 @@ pub proof fn more_stacks_hit_no_fewer(version: Version, some_stacks: [Stack], mo
 
   pigeonhole(installs_hit(version, some_stacks), install => install, installs_hit(version, more))
 }
+
+pub proof fn a_stuck_installation_is_counted(
+  impact: Impact,
+  version: Version,
+  stacks: [Stack],
+  install: Text,
+) {
+  require is_impact_of(impact, version, stacks), startup_crashes_by(version, stacks, install) >= 2
+  claim 1 <= impact.stuck <= impact.reach
+
+  prove any stack in stacks { version.tally(stack).startup_crashes_of(install) > 0 }
+  prove installs_hit(version, stacks).has(install)
+}

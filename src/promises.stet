@@ -79,6 +79,15 @@ pub proof fn a_stuck_installation_is_always_called_out(
   claim if assess(ledger, min_hours) returns report {
     1 <= report.impact.stuck <= report.impact.reach
   }
+
+  if assess(ledger, min_hours) returns report {
+    a_stuck_installation_is_counted(
+      report.impact,
+      ledger.newer,
+      ledger.newer.crashes.keys(),
+      install,
+    )
+  }
 }
 
 pub proof fn a_widespread_new_fault_holds_the_release(ledger: Ledger, min_hours: MinHours) {

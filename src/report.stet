@@ -5,8 +5,8 @@ import ./faults {
   Fault, Precedent, Stacks, belongs_with, has_closest_to, is_unprecedented, lives_on, seen_in,
 }
 import ./impact {
-  all_stacks_have_every_report, impact_of, installs_hit, is_impact_of, more_stacks_hit_no_fewer,
-  startup_crashes_by,
+  a_stuck_installation_is_counted, all_stacks_have_every_report, impact_of, installs_hit,
+  is_impact_of, more_stacks_hit_no_fewer, startup_crashes_by,
 }
 import ./ledger { Ledger, Version }
 import ./resemblance { share_no_short_name }
@@ -134,10 +134,7 @@ pub fn assess(ledger: Ledger, min_hours: MinHours) -> Report {
   var ranked = faults.find(ledger)
   ranked.sort_by(fault => -fault.newer.reach)
 
-  rows = ranked.map(fault => {
-    comparison: Comparison? = if can_compare { compare(fault, hours) } else { none }
-    Row { stacks: fault.stacks, impact: fault.newer, comparison, older_stacks: fault.older_stacks }
-  })
+  rows = rows_of(ranked, hours, can_compare)
 
   proof all_stacks_have_every_report(ledger.newer)
 
@@ -149,6 +146,42 @@ pub fn assess(ledger: Ledger, min_hours: MinHours) -> Report {
   }
 
   Report { hours, impact, overall, rows }
+}
+
+// The stacks are moved and not copied, since they're most of a large report.
+fn rows_of(take ranked: List<Fault>, hours: Hours, can_compare: Bool) -> List<Row> {
+  spec all = old ranked
+  claim result.size == all.size
+    and every at, row in result { is_row_of(row, all[at], hours, can_compare) }
+  claim result.sum(row => row.impact.crashes) == all.sum(fault => fault.newer.crashes)
+  claim every stack: Stack {
+    result.sum(row => row.stacks.count_of(stack)) == all.sum(fault => fault.stacks.count_of(stack))
+      and result.sum(row => row.older_stacks.count_of(stack))
+        == all.sum(fault => fault.older_stacks.count_of(stack))
+  }
+
+  var rows = List<Row>()
+  for at, fault in take ranked {
+    invariant rows.size == at
+      and every done, row in rows { is_row_of(row, all[done], hours, can_compare) }
+
+    comparison: Comparison? = if can_compare { compare(fault, hours) } else { none }
+    rows.push(Row {
+      stacks: fault.stacks,
+      impact: fault.newer,
+      comparison,
+      older_stacks: fault.older_stacks,
+    })
+  }
+
+  rows
+}
+
+spec fn is_row_of(row: Row, fault: Fault, hours: Hours, can_compare: Bool) -> Bool {
+  row.stacks == fault.stacks
+    and row.older_stacks == fault.older_stacks
+    and row.impact == fault.newer
+    and row.comparison == if can_compare { compare(fault, hours) } else { none }
 }
 
 fn total_impact(version: Version) -> Impact { impact_of(version, version.crashes.keys()) }
