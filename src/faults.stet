@@ -33,6 +33,13 @@ pub spec fn is_unprecedented(stacks: [Stack], seen: Seen) -> Bool {
   }
 }
 
+// Whether a precedent names one of these stacks and a similar old one, with their true score.
+pub spec fn is_evidence(precedent: Precedent, stacks: [Stack], older: [Stack], seen: Seen) -> Bool {
+  stacks.has(precedent.newer)
+    and older.has(precedent.older)
+    and precedent.percent == seen.percent_alike(precedent.newer, precedent.older) >= 70
+}
+
 // Whether a stack may be in the fault that `first` leads.
 pub spec fn belongs_with(stack: Stack, first: Stack, seen: Seen) -> Bool {
   stack[0] == first[0] and seen.percent_alike(stack, first) >= 70
@@ -61,6 +68,12 @@ pub fn find(ledger: Ledger) -> List<Fault> {
 
   claim every fault in result {
     (fault.precedent is none) == is_unprecedented(fault.stacks, seen_in(ledger))
+  }
+
+  claim every fault in result {
+    if fault.precedent is some(found) {
+      is_evidence(found, fault.stacks, seen_in(ledger).older, seen_in(ledger))
+    }
   }
 
   claim every fault in result {
@@ -269,6 +282,8 @@ fn find_precedent(
   claim (result is none) == every stack in stacks {
     every other in older { functions.seen.percent_alike(stack, other) < 70 }
   }
+
+  claim if result is some(found) { is_evidence(found, stacks, older, functions.seen) }
 
   for stack in stacks {
     chain = functions.chain(stack)

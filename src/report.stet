@@ -2,7 +2,8 @@
 part promises
 
 import ./faults {
-  Fault, Precedent, Stacks, belongs_with, has_closest_to, is_unprecedented, lives_on, seen_in,
+  Fault, Precedent, Stacks, belongs_with, has_closest_to, is_evidence, is_unprecedented, lives_on,
+  seen_in,
 }
 import ./impact {
   a_stuck_installation_is_counted, all_stacks_have_every_report, impact_of, installs_hit,
@@ -57,6 +58,16 @@ pub fn assess(ledger: Ledger, min_hours: MinHours) -> Report {
   claim every row in result.rows {
     if row.comparison is some(comparison) {
       (comparison.verdict is :new) == is_unprecedented(row.stacks, seen_in(ledger))
+    }
+  }
+
+  claim every row in result.rows {
+    if row.comparison is some(comparison) {
+      if comparison.precedent is some(found) {
+        is_evidence(found, row.stacks, seen_in(ledger).older, seen_in(ledger))
+      } else {
+        comparison.verdict is :new
+      }
     }
   }
 
