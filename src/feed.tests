@@ -63,6 +63,15 @@ test "nothing is lost if the writer stays on the old file for a while after a ro
   expect follower.after_adding("{crash(3)}\n") == 3 and follower.lines.trouble == Trouble {}
 }
 
+test "a line that a rotation cuts short is admitted, and the new file's lines are counted from 1" {
+  var follower = follow("{crash(1)}\n{crash(2).trim_suffix("]}")}")
+  io.rename("feed", "feed.1")
+  expect follower.after_adding("{crash(3)}\n") == 2 and follower.lines.trouble.bad_lines == 1
+  expect follower.lines.trouble.last_bad_line.starts_with("line 2: ")
+  expect follower.after_adding("oops\n") == 2 and follower.lines.trouble.bad_lines == 2
+  expect follower.lines.trouble.last_bad_line.starts_with("line 2: ")
+}
+
 test "a file that's emptied and refilled is read from its start, even if it has grown" {
   var follower = follow("{crash(1)}\n")
   io.open_to_write("feed").resize(0)

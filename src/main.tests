@@ -80,6 +80,17 @@ test "no fault is called new while the older version's reports are still being r
   )
 }
 
+test "the last whole report stays up while the feed can't be read" {
+  watch(ample_use(), () => {
+    expect screen().contains("CARRY ON")
+    append(crashes("2", 25, ["paint"]))
+    io.rename("feed", "feed.1")
+    expect screen().contains("Not up to date") and screen().contains("All (0)")
+    append(crashes("1", 25, ["paint"]))
+    expect screen_words().contains("known paint 25 ") and not Stdout.out.contains("HOLD")
+  })
+}
+
 test "the options set the use that's needed, and more generic frames" {
   Env.arguments += ["--min-hours", "5", "--skip", "Die*"]
   feed = usage("1", 5)
