@@ -37,6 +37,13 @@ test "a few installations that keep crashing rank below a wider fault, and hold 
   expect report.advice() is :carry_on
 }
 
+test "a fault is repeating on under 20 installations, from three crashes each" {
+  (installs, crashes, is_repeating) = each((19, 57, true), (19, 56, false), (20, 200, false))
+  var sample = samples.new()
+  for number in 0..crashes { sample.crash("2", "{number % installs}", "loop") }
+  expect sample.report().rows[0].is_repeating() == is_repeating
+}
+
 test "a new fault holds the release from 20 installations and 1 in 10,000 hours" {
   (installs, hours, advice) =
     each((20, 200_000, Advice.hold), (20, 200_001, Advice.carry_on), (19, 10_000, Advice.carry_on))

@@ -6,6 +6,61 @@ test "generic frames are skipped wherever they are" {
   expect reduce(frames, []) == ["paint", "draw"]
 }
 
+// These are written as real reports have them, and not taken from the program's own list.
+test "the usual frames of each system and language are generic" {
+  frames: List<Text> = [
+    "??",
+    "<unknown>",
+    "0x00007f3a",
+    "@0x7f3a",
+    "abort",
+    "raise",
+    "pthread_kill",
+    "__pthread_kill_implementation",
+    "__GI_raise",
+    "__assert_fail",
+    "_sigtramp",
+    "__restore_rt",
+    "__cxa_throw",
+    "std::terminate()",
+    "__stack_chk_fail",
+    "RaiseException",
+    "_CxxThrowException",
+    "KiUserExceptionDispatcher",
+    "core::panicking::panic_fmt",
+    "std::panicking::begin_panic",
+    "rust_panic_with_hook",
+    "rust_begin_unwind",
+    "MOZ_CrashPrintf",
+    "mozalloc_handle_oom",
+    "base::ImmediateCrash()",
+    "logging::LogMessage::~LogMessage()",
+    "malloc",
+    "calloc",
+    "realloc",
+    "free",
+    "operator new[](unsigned long)",
+    "operator delete(void*)",
+    "memcpy",
+    "memmove",
+    "memset",
+    "memcmp",
+    "strlen",
+    "strcmp",
+    "__memmove_avx_unaligned_erms",
+    "__strlen_avx2",
+    "main",
+    "_start",
+    "__libc_start_call_main",
+    "start_thread",
+    "clone",
+    "clone3",
+    "BaseThreadInitThunk",
+    "RtlUserThreadStart",
+  ]
+  for frame in frames { expect reduce([frame, "paint"], []) == ["paint"] }
+}
+
 test "a name that only begins like a generic one is kept" {
   expect reduce(["abort_download", "free_tile"], []) == ["abort_download", "free_tile"]
 }

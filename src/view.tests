@@ -54,14 +54,44 @@ test "faults are ranked by installations, with each version's rate" {
     """)
 }
 
+test "a fault that's too rare for the amount of use isn't given as a cause to hold" {
+  var sample = samples.new()
+  sample.set_hours(1_000_000, 1_000_000)
+  sample.spread("1", 500, "Fixed")
+  sample.spread("1", 1, "Parse Load")
+  sample.spread("2", 100, "Decode Play")
+  sample.spread("2", 99, "Parse Load")
+  sample.spread("2", 98, "Scale Print")
+  sample.spread("2", 1, "Rare Once")
+  var tester = Tester.new(sample)
+  expect tester.text().contains("HOLD 1 widespread new fault\n")
+  expect tester.text().contains("""
+    NEW Decode 100 1.0 - 100 widespread
+    WORSE Parse 99 1.0 <0.1 99
+    NEW Scale 98 1.0 - 98
+    NEW Rare 1 <0.1 - 1
+    """)
+  expect assess(sample.ledger, 1).rows.map(row => ranking.style(row).color)
+    == [:red, :yellow, :yellow, :yellow]
+}
+
+test "a hold for many small faults says why" {
+  var sample = samples.new()
+  sample.set_hours(10_000, 10_000)
+  for number in 0..30 { sample.spread("2", 1, "site{number}") }
+  var tester = Tester.new(sample)
+  expect tester.text().contains("HOLD crashes overall much worse\n")
+}
+
 test "before there's enough use, the screen has counts and no comparison" {
-  (older, newer) = each((100_000, 0), (0, 100_000))
+  (older, newer) = each((100_000, 0), (0, 100_000), (100_000, 9_999), (9_999, 100_000))
   var sample = rollout()
   sample.set_hours(older, newer)
   var tester = Tester.new(sample)
   text = tester.text()
   expect text.contains("- Parse 30 - - 30") and text.contains("old 1 {older.with_commas()} - - -")
-  for word in ["NEW", "WORSE", "known", "widespread", "HOLD", "CARRY"] {
+  expect text.contains("new 2 {newer.with_commas()} 93 - 181")
+  for word in ["NEW", "WORSE", "known", "widespread", "HOLD", "CARRY", "New or worse ("] {
     expect not text.contains(word)
   }
 }
@@ -102,11 +132,24 @@ test "repeated failures at startup are called out, even before there's enough us
   expect tester.text("\t").contains("- Migrate 2 - - 90 2 repeating\n- Decode 41 - - 42 1\n\n")
 }
 
+test "the stuck faults are in order of stuck installations" {
+  var sample = rollout()
+  for number in 0..6 { sample.crash("2", "{number % 3}", "Load Start", uptime: 1) }
+  for number in 0..2 { sample.crash("2", "twice", "Decode Play", uptime: number) }
+  var tester = Tester.new(sample)
+  expect tester.text("\t\t").contains("""
+    NEW Load 3 1.5 - 6 3
+    NEW Migrate 2 1.0 - 90 2 repeating
+    NEW Decode 41 20.5 - 42 1 widespread
+    """)
+}
+
 test "an installation that fails at startup in two different ways is stuck too" {
   var sample = samples.new()
   for frames in ["a", "b"] { sample.crash("2", "ann", frames, uptime: 1) }
   var tester = Tester.new(sample)
   expect tester.text().contains("STUCK 1 installation crashed")
+  expect tester.text("\t\t").contains("No one fault has crashed an installation twice at startup.")
 }
 
 test "the second list leaves out known faults" {
@@ -124,6 +167,23 @@ test "the details of a renamed fault have both stacks side by side" {
   expect text.contains("77% similar. The function that crashed was probably renamed.")
   expect text.contains("In 2 In 1\n* Submit * Flush\nPaint Paint")
   expect ui.highlighted_text(tester.press("\x1b")).contains("Submit")
+}
+
+test "the details of a worse fault give both rates" {
+  var tester = Tester.new(rollout())
+  expect tester.text("{down}\r")
+    .contains("Much worse: 15.0 for each 10,000 hours, and was 1.0 (10 installations).")
+}
+
+test "the details explain an old rate of 0" {
+  var sample = samples.new()
+  sample.set_hours(10_000, 10_000)
+  sample.spread("1", 50, "Flush b c d e f")
+  sample.spread("2", 60, "Wrap Flush b c d e")
+  sample.spread("2", 50, "Flush b c d e f")
+  var tester = Tester.new(sample, (120, 24))
+  expect tester.text("\r")
+    .contains("Much worse: 60.0 for each 10,000 hours. The old stacks like it are closer")
 }
 
 test "the details stay on their fault when another overtakes it" {
