@@ -106,6 +106,12 @@ pub type Ledger {
 }
 
 pub fn Ledger.new(older: Str, newer: Str, skipped_frames: [Text] = []) -> Ledger {
+  claim result.older.name == older and result.newer.name == newer
+  claim result.skipped_frames == skipped_frames
+  claim every version in [result.older, result.newer] {
+    version.crashes.is_empty() and version.hours_by_period.is_empty()
+  }
+
   Ledger { older: Version { name: older }, newer: Version { name: newer }, skipped_frames }
 }
 
