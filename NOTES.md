@@ -1,7 +1,7 @@
 # Notes
 
 ## Open questions
-None.
+- Should one installation be able to rule a rename out? If `Flush` became `Submit`, a single report of `Flush` in the new version makes a steady, widespread `Submit` fault NEW, and the advice HOLD. That sits badly with rules 2 and 5. It's kept, since to ignore such reports could pass a new fault off as a rename, and a needless hold does less harm.
 
 ## Rules that must always hold
 1. One installation counts once toward a fault's reach, however often it crashes, and by however many of the fault's stacks.

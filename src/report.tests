@@ -75,6 +75,17 @@ test "an old fault that's much worse holds the release, even if the total is ste
   expect sample.report().advice() is :hold and not sample.report().is_worse_overall()
 }
 
+// See the open question in NOTES.md.
+test "one report of a renamed function's old name turns a steady fault into a cause to hold" {
+  var sample = samples.new()
+  sample.set_hours(10_000, 10_000)
+  sample.spread("1", 100, "Flush Paint Tick")
+  sample.spread("2", 100, "Submit Paint Tick")
+  expect sample.report().advice() is :carry_on
+  sample.spread("2", 1, "Flush Paint Tick")
+  expect sample.report().advice() is :hold and sample.report().rows[0].is_widespread_and(:new)
+}
+
 test "many small faults hold the release together" {
   var sample = samples.new()
   sample.set_hours(10_000, 10_000)
