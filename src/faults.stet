@@ -108,19 +108,9 @@ pub fn find(ledger: Ledger) -> List<Fault> {
     count_in_distinct(ledger.older.crashes.keys(), was)
   }
 
-  spec shares = baselines
   var faults = List<Fault>()
   for at, older_stacks in take baselines {
     invariant faults.size == at
-    invariant every was: Stack {
-      faults.sum(fault => fault.older_stacks.count_of(was))
-        == shares[..at].sum(share => share.count_of(was))
-    }
-
-    invariant every stack: Stack {
-      faults.sum(fault => fault.stacks.count_of(stack))
-        == groups[..at].sum(group => group.count_of(stack))
-    }
 
     invariant faults.sum(fault => fault.newer.crashes)
       == groups[..at].sum(group => crashes_by(ledger.newer, group))

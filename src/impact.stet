@@ -95,6 +95,5 @@ pub proof fn a_stuck_installation_is_counted(
   require is_impact_of(impact, version, stacks), startup_crashes_by(version, stacks, install) >= 2
   claim 1 <= impact.stuck <= impact.reach
 
-  prove any stack in stacks { version.tally(stack).startup_crashes_of(install) > 0 }
   prove installs_hit(version, stacks).has(install)
 }

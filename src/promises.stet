@@ -217,11 +217,7 @@ pub proof fn a_stack_is_listed_if_it_crashed(ledger: Ledger, min_hours: MinHours
   }
 
   if assess(ledger, min_hours) returns report {
-    prove every row in report.rows {
-      (row.stacks.count_of(stack) > 0) == row.stacks.has(stack)
-    } by {
-      count_of_positive(row.stacks, stack)
-    }
+    prove every row in report.rows { (row.stacks.count_of(stack) > 0) == row.stacks.has(stack) }
   }
 }
 
@@ -243,11 +239,8 @@ pub proof fn a_widespread_crash_at_a_new_site_holds_the_release(
   prove ledger.newer.crashes.has(stack)
 
   if assess(ledger, min_hours) returns report {
-    a_stack_is_listed_if_it_crashed(ledger, min_hours, stack)
     if report.rows.first_where(row => row.stacks.has(stack)) is some(row) {
-      prove every other in row.stacks { ledger.newer.crashes.has(other) } by {
-        a_stack_is_listed_if_it_crashed(ledger, min_hours, other)
-      }
+      prove every other in row.stacks { ledger.newer.crashes.has(other) }
 
       prove every other in row.stacks { other[0] == stack[0] }
       prove every other in row.stacks { is_unprecedented([other], seen_in(ledger)) }

@@ -77,7 +77,6 @@ pub proof fn only_equal_stacks_are_just_alike(seen: Seen, a: Stack, b: Stack) {
   only_in_step(a.size, b.size, (i, j) => seen.credit_at(a, i, b, j))
   prove a.size == b.size
   prove every at in 0..a.size { seen.credit_at(a, at, b, at) == 100 }
-  prove every at in 0..a.size { a[at] == b[at] }
 }
 
 pub proof fn either_stack_may_come_first(seen: Seen, a: Stack, b: Stack) {
@@ -104,7 +103,6 @@ pub proof fn one_rename_leaves_a_stack_similar(seen: Seen, was: Stack, now: Stac
   claim seen.percent_alike(now, was) >= 70
 
   at_least_in_step(now.size, (i, j) => seen.credit_at(now, i, was, j), depth)
-  prove total_weight(now.size) >= 11
 }
 
 pub spec fn share_no_short_name(a: Stack, b: Stack) -> Bool {

@@ -60,10 +60,6 @@ fn Names.add_all(edit self, stacks: [Stack], seen_in: SeenIn) {
   claim every name: Text { @has_gained(old self, name, seen_in, has_name(stacks, name)) }
 
   for at, stack in stacks {
-    invariant every name: Text {
-      @has_gained(old self, name, seen_in, has_name(stacks[..at], name))
-    }
-
     for depth, name in stack {
       invariant every other: Text {
         @has_gained(

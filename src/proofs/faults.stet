@@ -24,8 +24,6 @@ proof fn groups_have_every_report(groups: [Stacks], stacks: [Stack], version: Ve
 
   prove is_permutation(joined, stacks)
   crashes_in_groups(groups, version)
-  prove crashes_by(version, joined) == crashes_by(version, stacks)
-  prove crashes_by(version, stacks) == crashes_by(version, version.crashes.keys())
   all_stacks_have_every_report(version)
 }
 

@@ -8,11 +8,6 @@ proof fn later_frames_come_after(frames: [Text], at: Int, skipped: [Text]) {
 proof fn the_library_is_split_off(frame: Str, library: Str, function: Str) {
   require has_library(frame, library, function)
   claim split_library(frame).0 == library and split_library(frame).1 == function
-
-  prove frame[0] == library[0]
-  prove frame.trim_start() == frame
-
-  cut_join(library, '!', function)
 }
 
 proof fn an_unusable_frame_is_left_out(frames: [Text], at: Int, skipped: [Text]) {
@@ -22,7 +17,6 @@ proof fn an_unusable_frame_is_left_out(frames: [Text], at: Int, skipped: [Text])
 
   if at < frames.size - 1 {
     an_unusable_frame_is_left_out(frames[..frames.size - 1], at, skipped)
-    prove frames.without(at)[..frames.size - 2] == frames[..frames.size - 1].without(at)
   }
 }
 
