@@ -71,15 +71,43 @@ Renames are inferred from the stacks, which has its limits:
 - A fault that resembles another can be WORSE against an old rate of 0, since an old stack counts only toward the fault that it's most like.
 
 ## What's proved
-These hold of the report that the screen is drawn from.
-- A fault's reach is the number of different installations recorded for its stacks, however often each crashed.
-- A fault is called new exactly when none of its stacks scores 70% against any stack of the old version. The score itself, and the skipping of generic frames, are only tested.
-- The report has verdicts and the old version's crash figures exactly when both versions have enough hours.
-- Faults are in order of reach, which is also the order of their rates.
-- A widespread new fault always gives HOLD. There's no HOLD unless a fault, or all crashes together, reached 20 installations. A fault whose rate hasn't risen isn't judged worse.
-- A report that's sent again changes no count, and a version's hours are the sum of its periods' latest totals.
+The proofs start at a line of the feed that has been parsed, and end at the report that the screen is drawn from. They cover the calls that return, so they don't rule out a panic, such as an overflow, which is checked at run time.
 
-Only tested: reading the feed, reading each form of frame, telling libraries apart, filing each report under its version and stack, that each report ends up in exactly one fault, which old crashes make up a fault's old rate, the startup counts, and the screen.
+**Counting**
+- Each report is filed under its version, its stack and its installation, and changes no other count. One that's sent again, or that names another version, changes none. A version's hours are the sum of its periods' latest totals.
+- Each of the new version's stacks is in exactly one fault, and the faults' crashes add up to its reports.
+- A fault's reach is the number of different installations that crashed by its stacks, however often each did. Its stuck count is the number that did so twice or more within 60 seconds of a launch. The same goes for each version's totals, so a stuck installation of the new version is always in its total.
+- Faults are in order of reach, which is also the order of their rates.
+
+**Stacks**
+- A stack is the first six different functions that no generic or `--skip` pattern names. A frame that one names is skipped whichever library it's in.
+- Writing `library!` before a function that had none changes no stack, unless a `--skip` pattern matches it with that library.
+- A fault's stacks all crash in one function, and are similar to its first stack. No two faults' first stacks could have been joined by that rule.
+
+**NEW**
+- A fault is NEW exactly when none of its stacks is 70% similar to any of the old version's. The claims work that out from the stacks themselves, by the plain definition in src/resemblance.stet, and not by the program's score or its record of names.
+- A stack that the old version had, unchanged, is never in a NEW fault. Nor is one of two or more functions in which one was renamed, if the new version has no stack with the old name, and the old version none with the new.
+- A fault is always NEW if it shares no function with the old version, even by its short name.
+- A fault that isn't NEW comes with one of its stacks, a similar old one and their true score.
+
+**WORSE**
+- An old stack that's similar to any new one counts toward exactly one fault's old rate, that of a fault with a stack that's most like it. No other old stack counts. An unchanged stack always counts toward its own fault.
+- A fault that isn't NEW is WORSE exactly when it's on 20 installations or more, at twice its old rate or more, and beyond chance. That is, the rate would still have risen with 2√n + 3 taken from the new count and added to the old, where n is that count and the root is rounded down.
+- With 100 installations or more in each version, a doubling is never put down to chance.
+- A fault is never WORSE unless its rate is at least twice what those very stacks had in the old version.
+
+**The advice**
+- It's WAIT, and the report has no verdicts and none of the old version's crash figures, exactly when a version has too few hours.
+- Otherwise it's HOLD exactly when a widespread fault is NEW or WORSE, or all crashes together are widespread and WORSE.
+- With enough hours, a widespread stack gives HOLD if no stack that crashes in the same function is similar to an old one.
+- There's no HOLD if fewer than 20 installations crashed in the new version. Once more have, one report can still tip the advice, as by ruling a rename out.
+
+**Only tested**
+- Following the file, parsing its lines, the command line, and the screen with its keys.
+- Which functions are on the generic list, and dropping a frame's offset, parameters and build's ending. The claims take each function's name as the program reads it.
+- A function's short name, which leaves out its namespace, class and style of spelling, and tells libraries apart. It decides whether a rename earns 90% or 55%, and the claims share it with the code.
+- Which stack is first in a fault, which fault gets a stack that could go to several, and that the order of the reports makes no difference.
+- The "repeating" label, and the most crashes on any one installation.
 
 ## Size
 Everything is kept in memory, and is assessed again when the feed grows, while the keys keep working. On test/large.py's feed, the first screen took 1.4 s for 200,000 reports drawn from 20,000 stacks, and 30 to 40 s and over 400 MB for a million drawn from 100,000. The time depends mostly on the number of different stacks.
@@ -88,8 +116,9 @@ Everything is kept in memory, and is assessed again when the feed grows, while t
 | In src/ | What it does |
 |-|-|
 | feed, ledger | Follow the file, and record its lines |
-| stacks, tally | Reduce a call stack, and count installations |
+| stacks, tally, impact | Reduce a call stack, and count installations |
 | similarity, search | Score two stacks, and find the closest |
 | faults, report | Group, rank, compare and advise |
+| promises, resemblance, proofs/ | State what users rely on and what "similar" means, and hold the lemmas. None of it runs |
 | monitor, status, demo | Keep the screen's data up to date, from a file or the demo |
 | view, app, summary, ranking, details, help | The screen and its keys |
