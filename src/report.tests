@@ -86,6 +86,20 @@ test "one report of a renamed function's old name turns a steady fault into a ca
   expect sample.report().advice() is :hold and sample.report().rows[0].is_widespread_and(:new)
 }
 
+test "a new fault can't borrow the record of many small old ones under its callers" {
+  var sample = samples.new()
+  sample.set_hours(100_000, 100_000)
+  for number in 0..100 {
+    sample.spread("1", 1, "Rare{number} Dispatch Loop")
+    sample.spread("2", 1, "Odd{number} Dispatch Loop")
+  }
+
+  sample.spread("2", 80, "Av1 Dispatch Loop")
+  report = sample.report()
+  expect report.advice() is :hold
+  expect report.rows[0].site() == "Av1" and report.rows[0].comparison?.older.reach == 1
+}
+
 test "many small faults hold the release together" {
   var sample = samples.new()
   sample.set_hours(10_000, 10_000)
