@@ -3,6 +3,11 @@ import ./ledger { Version }
 import ./stacks { Stack }
 import ./tally { Impact, Tally }
 
+// Those of the stacks that crashed in this function.
+pub spec fn at_site(stacks: [Stack], site: Str) -> [Stack] {
+  stacks.filter(stack => stack[0] == site)
+}
+
 // The installations that crashed by any of these stacks, each of them once.
 pub spec fn installs_hit(version: Version, stacks: [Stack]) -> [Text] {
   claim result.all_distinct(install => install)

@@ -211,6 +211,26 @@ pub proof fn a_steady_fault_is_never_worse(ledger: Ledger, min_hours: MinHours) 
   }
 }
 
+// A fault in a function that never crashed before can't hide behind many small old ones.
+pub proof fn a_new_site_has_no_more_of_a_past_than_one_old_site(
+  ledger: Ledger,
+  min_hours: MinHours,
+  most: Size,
+) {
+  spec older = ledger.older.crashes.keys()
+
+  require every was in older {
+    installs_hit(ledger.older, at_site(older, was[0])).size <= most
+  }
+
+  claim if assess(ledger, min_hours) returns report {
+    every row in report.rows {
+      is_new_site = every was in older { was[0] != row.stacks[0][0] }
+      if is_new_site and row.comparison is some(comparison) { comparison.older.reach <= most }
+    }
+  }
+}
+
 pub proof fn a_stack_is_listed_if_it_crashed(ledger: Ledger, min_hours: MinHours, stack: Stack) {
   claim if assess(ledger, min_hours) returns report {
     report.rows.any(row => row.stacks.has(stack)) == ledger.newer.crashes.has(stack)

@@ -6,7 +6,7 @@ import ./faults {
   seen_in,
 }
 import ./impact {
-  a_stuck_installation_is_counted, all_stacks_have_every_report, impact_of, installs_hit,
+  a_stuck_installation_is_counted, all_stacks_have_every_report, at_site, impact_of, installs_hit,
   is_impact_of, more_stacks_hit_no_fewer, startup_crashes_by,
 }
 import ./ledger { Ledger, Version }
