@@ -19,7 +19,7 @@
 - A library with nothing after its `!` is a frame with no symbol, and is skipped.
 - A library in another folder, or in other capitals, is as alike as a function that moved to another namespace. `libc.so.6` and `libc.so.7` are different libraries.
 - Only faults that the new version has are listed. The order of the crash reports makes no difference to them.
-- An old stack counts toward the old rate of one fault only, the one that it's most like. Another fault that resembles it isn't new, but may have an old rate of 0.
+- An old stack counts toward the old rate of one fault at most, the one that it's most like. Another fault that resembles it isn't new, but may have an old rate of 0.
 - An installation that fails at startup in two different faults is in the STUCK line, but in neither fault's own count.
 - The list of stuck faults is ordered by stuck installations.
 - Nothing is assessed until the feed has been read to its end. While it can't be read, the last report stays up, with a warning.

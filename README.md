@@ -59,6 +59,7 @@ The forms may come together, as in `libstdc++.so.6!Sort(int)+0x1c`.
 - **A stack** is its six innermost functions that aren't generic, as `abort`, `memcpy` and bare addresses are. **A fault** is a group of similar stacks that crash in the same function.
 - **Similar** means that 70% of two stacks line up, with the inner frames counting most. A name that only the old version's stacks have can line up with one that only the new version's have, for part of the credit. That's how a renamed function is recognized.
 - **The rate** is installations affected for each 10,000 hours. Until both versions have 10,000 hours, the screen says WAIT and shows no rates or verdicts.
+- **The old rate** is of the old stacks that are most like a fault: those that crashed in its own function, and those of one other, the widest, which it may have been renamed from.
 - **NEW** means that the old version has no similar stack. **WORSE** means an old fault on 20 installations or more, at twice its old rate or more, and by more than chance would explain.
 - **Widespread** means 20 installations or more, and a rate of at least 1. The advice is **HOLD** if a widespread fault is NEW or WORSE, or if all crashes together are widespread and WORSE.
 - **Stuck** counts installations that crashed more than once within 60 seconds of a launch. It's called out by itself, and doesn't change the advice.
@@ -69,6 +70,7 @@ Renames are inferred from the stacks, which has its limits:
 - A new fault under a fixed one's callers can pass for a rename, and is then flagged only if it's much worse.
 - One report of the old name in the new version rules a rename out.
 - A fault that resembles another can be WORSE against an old rate of 0, since an old stack counts only toward the fault that it's most like.
+- A function that several old ones were merged into can be WORSE, since it gets the record of only one of them.
 
 ## What's proved
 The proofs start at a line of the feed that has been parsed, and end at the report that the screen is drawn from. They cover the calls that return, so they don't rule out a panic, such as an overflow, which is checked at run time.
@@ -91,7 +93,8 @@ The proofs start at a line of the feed that has been parsed, and end at the repo
 - A fault that isn't NEW comes with one of its stacks, a similar old one and their true score.
 
 **WORSE**
-- An old stack that's similar to any new one counts toward exactly one fault's old rate, that of a fault with a stack that's most like it. No other old stack counts. An unchanged stack always counts toward its own fault.
+- An old stack that's similar to any new one goes to exactly one fault, which has a stack that's most like it. A fault's old rate is of those that crashed in its own function, and in the one other function where they reached the most installations. No other old stack counts. An unchanged stack always counts toward its own fault.
+- A fault in a function that never crashed before has an old rate no higher than that of the old version's worst function.
 - A fault that isn't NEW is WORSE exactly when it's on 20 installations or more, at twice its old rate or more, and beyond chance. That is, the rate would still have risen with 2√n + 3 taken from the new count and added to the old, where n is that count and the root is rounded down.
 - With 100 installations or more in each version, a doubling is never put down to chance.
 - A fault is never WORSE unless its rate is at least twice what those very stacks had in the old version.

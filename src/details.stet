@@ -54,7 +54,7 @@ fn describe_verdict(
   word = if comparison.verdict is :worse { "Much worse" } else { "Known" }
   now = "{word}: {rate(impact.reach, hours.newer)} for each 10,000 hours"
   if comparison.older.reach == 0 {
-    return "{now}. The old stacks like it are closer to another fault, and count there."
+    return "{now}. The old stacks like it are at least as close to another fault."
   }
 
   was = rate(comparison.older.reach, hours.older)

@@ -1,7 +1,10 @@
 // Groups the newer version's stacks into faults, and looks for each fault in the older version.
 part proofs/faults
 
-import ./impact { all_stacks_have_every_report, crashes_by, impact_of, is_impact_of }
+import ./impact {
+  all_stacks_have_every_report, at_site, crashes_by, impact_of, installs_hit, is_impact_of,
+  more_stacks_hit_no_fewer,
+}
 import ./ledger { Ledger, Version }
 import ./resemblance { Seen }
 import ./search { Index }
@@ -15,8 +18,28 @@ pub data Fault {
   stacks: Stacks,  // The one that reached the most installations is first.
   newer: Impact,
   older: Impact,
-  older_stacks: List<Stack>,  // Those whose crashes make up `older`.
+  past: Past,
   precedent: Precedent?,
+}
+
+// `lookalikes` are the old stacks that are most like a fault. Its old rate is of those that crashed
+// in its own function or in `former_site`, which that function may have been renamed from.
+pub data Past { lookalikes: List<Stack>, former_site: Text? }
+
+pub spec fn Past.counted(self, site: Str) -> [Stack] {
+  @lookalikes.filter(was => was[0] == site or @former_site == was[0])
+}
+
+// Whether the former site is the function, other than `site`, whose lookalikes reached the most.
+pub spec fn Past.has_widest_former_site(self, site: Str, older: Version) -> Bool {
+  opaque
+  every was in @lookalikes {
+    was[0] == site
+      or @former_site is some(former)
+        and former != site
+        and installs_hit(older, at_site(@lookalikes, was[0])).size
+          <= installs_hit(older, at_site(@lookalikes, former)).size
+  }
 }
 
 // Why a fault isn't new: one of its stacks, and a similar one from the older version.
@@ -87,13 +110,17 @@ pub fn find(ledger: Ledger) -> List<Fault> {
   }
 
   claim every fault in result { is_impact_of(fault.newer, ledger.newer, fault.stacks) }
-  claim every fault in result { is_impact_of(fault.older, ledger.older, fault.older_stacks) }
   claim every fault in result {
-    every was in fault.older_stacks { has_closest_to(was, fault.stacks, seen_in(ledger)) }
+    is_impact_of(fault.older, ledger.older, fault.past.counted(fault.stacks[0][0]))
+      and fault.past.has_widest_former_site(fault.stacks[0][0], ledger.older)
+  }
+
+  claim every fault in result {
+    every was in fault.past.lookalikes { has_closest_to(was, fault.stacks, seen_in(ledger)) }
   }
 
   claim every was: Stack {
-    result.sum(fault => fault.older_stacks.count_of(was))
+    result.sum(fault => fault.past.lookalikes.count_of(was))
       == Int(ledger.older.crashes.has(was) and lives_on(was, seen_in(ledger)))
   }
 
@@ -102,25 +129,28 @@ pub fn find(ledger: Ledger) -> List<Fault> {
   older_index = index_of(older, functions)
   groups = group(by_reach(ledger.newer), functions)
   proof groups_have_every_report(groups, by_reach(ledger.newer), ledger.newer)
-  baselines = share_out(older, groups, functions)
+  shares = share_out(older, groups, functions)
   prove every was: Stack { older.count_of(was) == Int(ledger.older.crashes.has(was)) } by {
     permutation_count_of(older, ledger.older.crashes.keys(), was)
     count_in_distinct(ledger.older.crashes.keys(), was)
   }
 
   var faults = List<Fault>()
-  for at, older_stacks in take baselines {
+  for at, lookalikes in take shares {
     invariant faults.size == at
 
     invariant faults.sum(fault => fault.newer.crashes)
       == groups[..at].sum(group => crashes_by(ledger.newer, group))
 
     stacks = groups[at]
+    site = stacks[0][0]
+    past = past_of(lookalikes, site, ledger.older)
+    counted = past.lookalikes.filter(was => was[0] == site or past.former_site == was[0])
     faults.push(Fault {
       stacks,
       newer: impact_of(ledger.newer, stacks),
-      older: impact_of(ledger.older, older_stacks),
-      older_stacks,
+      older: impact_of(ledger.older, counted),
+      past,
       precedent: find_precedent(stacks, older, older_index, functions),
     })
   }
@@ -260,6 +290,35 @@ fn share_out(older: [Stack], groups: [Stacks], functions: Functions) -> List<Lis
   }
 
   shares
+}
+
+// A function had only one name before it was renamed. If the crashes in many old functions were
+// added up, a fresh fault could pass for steady by leaning on all the small ones under its callers.
+fn past_of(take lookalikes: List<Stack>, site: Str, older: Version) -> Past {
+  claim result.lookalikes == old lookalikes and result.has_widest_former_site(site, older)
+
+  var former_site: Text? = none, widest = -1
+  by_site = lookalikes.group_by(was => was[0])
+  prove every other, stacks in by_site { stacks == at_site(lookalikes, other) }
+  for other, stacks in by_site {
+    invariant if former_site is some(former) {
+      former != site and widest == installs_hit(older, at_site(lookalikes, former)).size
+    } else {
+      widest == -1
+    }
+
+    invariant every done: Text {
+      if by_site.has(done) and not _rest.has(done) and done != site {
+        installs_hit(older, at_site(lookalikes, done)).size <= widest
+      }
+    }
+
+    if other == site { continue }
+    reach = impact_of(older, stacks).reach
+    if reach > widest { (former_site, widest) = (other, reach) }
+  }
+
+  Past { lookalikes, former_site }
 }
 
 fn find_precedent(

@@ -52,6 +52,22 @@ test "an old stack's installations count toward only the fault that's most like 
   expect summary(sample) == ["Fresh 60 0 was gfx::Flush", "render::Flush 50 50 was gfx::Flush"]
 }
 
+test "a renamed fault's old rate is that of the widest function, however many stacks it had" {
+  var sample = samples.new()
+  sample.spread("1", 5, "Rare b c d e g")
+  for number in 0..20 { sample.spread("1", 2, "Flush b c d e caller{number}") }
+  sample.spread("2", 40, "Submit b c d e f")
+  expect find(sample.ledger)[0].older.reach == 40
+}
+
+test "a function that was inlined adds to the old rate of the one that it's now in" {
+  var sample = samples.new()
+  sample.spread("1", 7, "a b c d e f")
+  sample.spread("1", 9, "helper a b c d e")
+  sample.spread("2", 16, "a b c d e f")
+  expect summary(sample) == ["a 16 16 was a"]
+}
+
 data Report { version: Text, install: Text, frames: Text }
 
 // Some functions are in both versions, and the others can pass for renames.

@@ -157,7 +157,7 @@ pub proof fn an_unchanged_stack_keeps_its_record(
   require ledger.older.crashes.has(stack)
   claim if assess(ledger, min_hours) returns report {
     every row in report.rows {
-      if row.stacks.has(stack) { row.older_stacks.has(stack) }
+      if row.stacks.has(stack) { row.past.counted(row.stacks[0][0]).has(stack) }
     }
   }
 
@@ -166,20 +166,20 @@ pub proof fn an_unchanged_stack_keeps_its_record(
     resemblance.equal_stacks_are_just_alike(seen, stack, stack)
     prove lives_on(stack, seen)
     prove every row in report.rows {
-      if row.older_stacks.has(stack) { row.stacks.has(stack) }
+      if row.past.lookalikes.has(stack) { row.stacks.has(stack) }
     } by {
       faults.its_twin_is_closest(stack, row.stacks, seen)
     }
 
     prove every row in report.rows {
-      row.older_stacks.count_of(stack) <= row.stacks.count_of(stack)
+      row.past.lookalikes.count_of(stack) <= row.stacks.count_of(stack)
     } by {
-      count_of_positive(row.older_stacks, stack)
+      count_of_positive(row.past.lookalikes, stack)
       count_of_positive(row.stacks, stack)
     }
 
     prove every row in report.rows {
-      row.older_stacks.count_of(stack) == row.stacks.count_of(stack)
+      row.past.lookalikes.count_of(stack) == row.stacks.count_of(stack)
     }
   }
 }
@@ -198,15 +198,15 @@ pub proof fn a_steady_fault_is_never_worse(ledger: Ledger, min_hours: MinHours) 
   if assess(ledger, min_hours) returns report {
     prove every row in report.rows {
       installs_hit(ledger.older, row.stacks).size
-        <= installs_hit(ledger.older, row.older_stacks).size
+        <= installs_hit(ledger.older, row.past.counted(row.stacks[0][0])).size
     } by {
       prove every stack in row.stacks {
-        if ledger.older.crashes.has(stack) { row.older_stacks.has(stack) }
+        if ledger.older.crashes.has(stack) { row.past.counted(row.stacks[0][0]).has(stack) }
       } by {
         an_unchanged_stack_keeps_its_record(ledger, min_hours, stack)
       }
 
-      more_stacks_hit_no_fewer(ledger.older, row.stacks, row.older_stacks)
+      more_stacks_hit_no_fewer(ledger.older, row.stacks, row.past.counted(row.stacks[0][0]))
     }
   }
 }
@@ -227,6 +227,22 @@ pub proof fn a_new_site_has_no_more_of_a_past_than_one_old_site(
     every row in report.rows {
       is_new_site = every was in older { was[0] != row.stacks[0][0] }
       if is_new_site and row.comparison is some(comparison) { comparison.older.reach <= most }
+    }
+  }
+
+  if assess(ledger, min_hours) returns report {
+    prove every row in report.rows {
+      every was in row.past.lookalikes { ledger.older.crashes.has(was) }
+    } by {
+      count_of_positive(row.past.lookalikes, was)
+    }
+
+    prove every row in report.rows {
+      if every was in older { was[0] != row.stacks[0][0] } {
+        installs_hit(ledger.older, row.past.counted(row.stacks[0][0])).size <= most
+      }
+    } by {
+      faults.a_new_site_counts_one_old_site(row.past, row.stacks[0][0], ledger.older, most)
     }
   }
 }

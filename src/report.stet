@@ -2,8 +2,8 @@
 part promises
 
 import ./faults {
-  Fault, Precedent, Stacks, belongs_with, has_closest_to, is_evidence, is_unprecedented, lives_on,
-  seen_in,
+  Fault, Past, Precedent, Stacks, belongs_with, has_closest_to, is_evidence, is_unprecedented,
+  lives_on, seen_in,
 }
 import ./impact {
   a_stuck_installation_is_counted, all_stacks_have_every_report, at_site, impact_of, installs_hit,
@@ -29,12 +29,7 @@ pub type Advice = wait | hold | carry_on
 // Everything about a fault that depends on the older version or on the amount of use.
 pub data Comparison { verdict: Verdict, is_widespread: Bool, older: Impact, precedent: Precedent? }
 
-pub data Row {
-  stacks: Stacks,
-  impact: Impact,
-  comparison: Comparison?,
-  older_stacks: List<Stack>,  // Those whose crashes make up the old rate.
-}
+pub data Row { stacks: Stacks, impact: Impact, comparison: Comparison?, past: Past }
 
 // The comparison of all crashes together. It shows a fault that's scattered over many stacks, as
 // memory corruption is.
@@ -93,20 +88,24 @@ pub fn assess(ledger: Ledger, min_hours: MinHours) -> Report {
 
   claim every row in result.rows { is_impact_of(row.impact, ledger.newer, row.stacks) }
 
-  // An old stack that's similar to a new one counts toward one old rate, that of its closest fault.
+  // An old stack that's similar to a new one goes to one fault, its closest.
   claim every was: Stack {
-    result.rows.sum(row => row.older_stacks.count_of(was))
+    result.rows.sum(row => row.past.lookalikes.count_of(was))
       == Int(ledger.older.crashes.has(was) and lives_on(was, seen_in(ledger)))
   }
 
   claim every row in result.rows {
-    every was in row.older_stacks { has_closest_to(was, row.stacks, seen_in(ledger)) }
+    every was in row.past.lookalikes { has_closest_to(was, row.stacks, seen_in(ledger)) }
   }
 
   claim every row in result.rows {
     if row.comparison is some(comparison) {
-      is_impact_of(comparison.older, ledger.older, row.older_stacks)
+      is_impact_of(comparison.older, ledger.older, row.past.counted(row.stacks[0][0]))
     }
+  }
+
+  claim every row in result.rows {
+    row.past.has_widest_former_site(row.stacks[0][0], ledger.older)
   }
 
   claim every at in 1..result.rows.size {
@@ -167,8 +166,8 @@ fn rows_of(take ranked: List<Fault>, hours: Hours, can_compare: Bool) -> List<Ro
   claim result.sum(row => row.impact.crashes) == all.sum(fault => fault.newer.crashes)
   claim every stack: Stack {
     result.sum(row => row.stacks.count_of(stack)) == all.sum(fault => fault.stacks.count_of(stack))
-      and result.sum(row => row.older_stacks.count_of(stack))
-        == all.sum(fault => fault.older_stacks.count_of(stack))
+      and result.sum(row => row.past.lookalikes.count_of(stack))
+        == all.sum(fault => fault.past.lookalikes.count_of(stack))
   }
 
   var rows = List<Row>()
@@ -177,12 +176,7 @@ fn rows_of(take ranked: List<Fault>, hours: Hours, can_compare: Bool) -> List<Ro
       and every done, row in rows { is_row_of(row, all[done], hours, can_compare) }
 
     comparison: Comparison? = if can_compare { compare(fault, hours) } else { none }
-    rows.push(Row {
-      stacks: fault.stacks,
-      impact: fault.newer,
-      comparison,
-      older_stacks: fault.older_stacks,
-    })
+    rows.push(Row { stacks: fault.stacks, impact: fault.newer, comparison, past: fault.past })
   }
 
   rows
@@ -190,7 +184,7 @@ fn rows_of(take ranked: List<Fault>, hours: Hours, can_compare: Bool) -> List<Ro
 
 spec fn is_row_of(row: Row, fault: Fault, hours: Hours, can_compare: Bool) -> Bool {
   row.stacks == fault.stacks
-    and row.older_stacks == fault.older_stacks
+    and row.past == fault.past
     and row.impact == fault.newer
     and row.comparison == if can_compare { compare(fault, hours) } else { none }
 }

@@ -182,8 +182,9 @@ test "the details explain an old rate of 0" {
   sample.spread("2", 60, "Wrap Flush b c d e")
   sample.spread("2", 50, "Flush b c d e f")
   var tester = Tester.new(sample, (120, 24))
-  expect tester.text("\r")
-    .contains("Much worse: 60.0 for each 10,000 hours. The old stacks like it are closer")
+  expect tester.text("\r").contains(
+    "Much worse: 60.0 for each 10,000 hours. The old stacks like it are at least as close"
+  )
 }
 
 test "the details stay on their fault when another overtakes it" {

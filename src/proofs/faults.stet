@@ -134,3 +134,19 @@ proof fn leaders_score_as_their_stacks(
     chains_score_as_their_stacks(functions, stack, firsts[group], chain, leaders.index.chains[at])
   }
 }
+
+pub proof fn a_new_site_counts_one_old_site(past: Past, site: Str, older: Version, most: Size) {
+  spec all = older.crashes.keys()
+
+  require every was in past.lookalikes { older.crashes.has(was) }
+  require every was in all {
+    was[0] != site and installs_hit(older, at_site(all, was[0])).size <= most
+  }
+
+  claim installs_hit(older, past.counted(site)).size <= most
+
+  if past.counted(site).first() is some(first) {
+    prove past.lookalikes.has(first) and all.has(first)
+    more_stacks_hit_no_fewer(older, past.counted(site), at_site(all, first[0]))
+  }
+}
