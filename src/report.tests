@@ -127,6 +127,25 @@ test "an old fault is known when its parameters are written out" {
   expect sample.report().advice() is :carry_on and sample.report().rows[0].site() == older
 }
 
+test "a crash in an unrelated function is new, though its name ends as an old one's did" {
+  (older, newer) = each(
+    ("Parse<std::string>", "Draw<std::string>"),
+    ("-[View draw:]", "-[Socket send:]"),
+    ("parse[abi:cxx11]", "draw[abi:cxx11]"),
+    ("parse.cold", "draw.cold"),
+    ("css::parse::\{\{closure}}", "wr::draw::\{\{closure}}"),
+  )
+  var sample = samples.new()
+  sample.set_hours(100_000, 100_000)
+  for number in 0..100 {
+    crash = Crash { id: "{number}", version: "1", install: "{number}", uptime: 900, stack: [older] }
+    sample.ledger.add(:crash(crash))
+    sample.ledger.add(:crash(Crash { ..crash, version: "2", stack: [newer] }))
+  }
+
+  expect sample.report().advice() is :hold and sample.report().rows[0].is_widespread_and(:new)
+}
+
 test "how the frames are written changes no count, verdict or advice" (seed: Int) {
   var rng = random.new(seed), plain = samples.new()
   plain.set_hours(10_000, 10_000)
