@@ -69,6 +69,63 @@ test "a function whose name only resembles a library's may still move" {
   expect score_of(["a.{ending}"], ["b.{ending}"]) == 90
 }
 
+// How compilers write a function, for which NAME stands. Its namespace or class is HOME.
+const shapes: List<Text> = [
+  "HOME::NAME",
+  "app.HOME.NAME",
+  "HOME:NAME",
+  "(anonymous namespace)::HOME::NAME",
+  "HOME<a::B, c::D>::NAME",
+  "<HOME::T as core::Trait>::NAME",
+  "HOME::\{impl#0}::NAME",
+  "HOME::<impl [T]>::NAME",
+  "HOME.part.NAME",
+  "HOME.cold.NAME",
+  "HOME::NAME<std::string>",
+  "HOME::NAME<HOME::A, std::vector<HOME::B> >",
+  "HOME::NAME::<HOME::A>",
+  "HOME::NAME<void (*)(HOME::A)>",
+  "HOME.NAME[go.shape.int]",
+  "HOME::NAME[abi:cxx11]",
+  "-[HOME NAME]",
+  "-[HOME NAME:]",
+  "+[HOME(Extra) NAME:with:]",
+]
+
+// What they add for a closure in that function, or for a piece or a copy of it.
+const pieces: List<Text> = [
+  "",
+  ".cold",
+  ".cold.1",
+  ".isra.0",
+  ".part.12",
+  ".constprop.0.isra.0",
+  ".llvm.8812",
+  "::\{\{closure}}",
+  "::\{closure#0}::\{closure#1}",
+  "(int)::\{lambda(a::B)#1}::operator()",
+  "::<lambda_1>::operator()",
+  "::$_0::operator()",
+]
+
+fn score_of_names(older: Str, newer: Str) -> Int {
+  (was, now): (Stack, Stack) = ([older], [newer])
+  functions = Functions.new([was], [now])
+  score(functions.chain(was), functions.chain(now))
+}
+
+test "a function has moved if it keeps its own name, and not if it keeps only what's around it" {
+  for shape in shapes {
+    for piece in pieces {
+      name = shape + piece
+      was = name.replace("HOME", "gfx").replace("NAME", "Parse")
+      moved = name.replace("HOME", "render").replace("NAME", "Parse")
+      other = name.replace("HOME", "gfx").replace("NAME", "Draw")
+      expect (name, score_of_names(was, moved), score_of_names(was, other)) == (name, 90, 55)
+    }
+  }
+}
+
 // Tries every way to pair the frames from depths i and j on.
 fn plain_best(a: Chain, b: Chain, i: Int, j: Int) -> Int {
   if i == a.size or j == b.size { return 0 }
