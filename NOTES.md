@@ -18,6 +18,7 @@
 - A `+0x` offset that ends its parentheses, as in glibc's `libxul.so(f+0x1c)`, is dropped with all that follows it. Anywhere else in parentheses, it's a part of the parameters.
 - A library with nothing after its `!` is a frame with no symbol, and is skipped.
 - A library in another folder, or in other capitals, is as alike as a function that moved to another namespace. `libc.so.6` and `libc.so.7` are different libraries.
+- A function has only moved if it keeps its own name and its template's arguments, less their namespaces. A closure, or a compiler's piece such as `f.cold`, goes by the function that it came from.
 - Only faults that the new version has are listed. The order of the crash reports makes no difference to them.
 - An old stack counts toward the old rate of one fault at most, the one that it's most like. Another fault that resembles it isn't new, but may have an old rate of 0.
 - An installation that fails at startup in two different faults is in the STUCK line, but in neither fault's own count.

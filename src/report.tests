@@ -133,6 +133,7 @@ test "a crash in an unrelated function is new, though its name ends as an old on
     ("-[View draw:]", "-[Socket send:]"),
     ("parse[abi:cxx11]", "draw[abi:cxx11]"),
     ("parse.cold", "draw.cold"),
+    ("liba.so(+0x10)", "libb.so(+0x20)"),
     ("css::parse::\{\{closure}}", "wr::draw::\{\{closure}}"),
   )
   var sample = samples.new()

@@ -1,5 +1,6 @@
 // How alike two stacks are, allowing for functions that were renamed between the versions.
 import ./resemblance { Seen, best_pairing, has_name, percent_paired, same_credits }
+import ./short_names { short_name_of }
 import ./stacks { Stack, max_depth }
 
 // Stacks are sufficiently similar if they score this many percent.
@@ -33,7 +34,7 @@ pub type Functions { names: Names, pub readonly seen: ProofOnly<Seen> }
   }
 
 // Gives each name and each short name a number of its own.
-type Names { frames: Map<Text, Frame> = Map(), short_names: Set<Text> = Set() }
+type Names { frames: Map<Text, Frame> = Map(), short_names: Set<List<u8>> = Set() }
   claim every at, entry in @frames.entry_list() { entry.value.name == at }
   claim every name, frame in @frames {
     @short_names.keys().get(frame.short_name) == short_name_of(name)
@@ -117,30 +118,6 @@ pub proof fn chains_score_as_their_stacks(
     (i, j) => credit_at(chain_a, i, chain_b, j),
     (i, j) => functions.seen.credit_at(a, i, b, j),
   )
-}
-
-// Both `gfx::Tiles::FlushAll` and `render.flush_all` are `flushall`. A library's is the whole name
-// of its file, since what follows its last dot is only an extension.
-pub fn short_name_of(name: Str) -> Text {
-  claim never panics
-  claim terminates
-
-  lower = name.lower_ascii()
-  if is_library(lower) {
-    in_folder = lower.cut_last('/').1 else lower
-    return in_folder.cut_last('\\').1 else in_folder
-  }
-
-  in_namespace = lower.cut_last(':').1 else lower
-  in_class = in_namespace.cut_last('.').1 else in_namespace
-  in_class.replace("_", "")
-}
-
-// Whether a name in lower case is like `nv.dll` or `libc.so.6`.
-fn is_library(name: Str) -> Bool {
-  if [".dll", ".exe", ".dylib", ".so"].any(ending => name.ends_with(ending)) { return true }
-  version = name.cut_last_text(".so.").1 else return false
-  version.split('.').all(number => not number.is_empty() and number.bytes.all(c => c.is_digit()))
 }
 
 // A rename makes the old name vanish and a new one appear. If either version has both names, they

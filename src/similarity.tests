@@ -126,6 +126,14 @@ test "a function has moved if it keeps its own name, and not if it keeps only wh
   }
 }
 
+test "a closure's function is the same with its parameters or without" {
+  expect score_of_names("f(int)::\{lambda()#1}::operator()", "f::\{lambda()#1}::operator()") == 90
+}
+
+test "a template for another type hasn't moved" {
+  expect score_of_names("drop<css::Rule>", "drop<av1::Frame>") == 55
+}
+
 // Tries every way to pair the frames from depths i and j on.
 fn plain_best(a: Chain, b: Chain, i: Int, j: Int) -> Int {
   if i == a.size or j == b.size { return 0 }

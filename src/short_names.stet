@@ -1,0 +1,80 @@
+// What's left of a function's name if it moves to another namespace, class or style of spelling.
+
+// Both `gfx::Tiles::FlushAll` and `render.flush_all` are `flushall`. A library's is the whole name
+// of its file, since what follows its last dot is only an extension.
+pub fn short_name_of(name: Str) -> List<u8> {
+  claim never panics
+  claim terminates
+
+  lower = name.lower_ascii()
+  if is_library(lower) {
+    in_folder = lower.cut_last('/').1 else lower
+    return copy (in_folder.cut_last('\\').1 else in_folder).bytes
+  }
+
+  own_name = if selector_of(lower) is some(selector) {
+    copy selector.bytes
+  } else {
+    unqualified(lower)
+  }
+
+  own_name.filter(byte => byte != '_')
+}
+
+// Whether a name in lower case is like `nv.dll` or `libc.so.6`, or is the `nv.so(` that's left of
+// glibc's `nv.so(+0x1c)`.
+fn is_library(name: Str) -> Bool {
+  file = name.trim_suffix("(")
+  if [".dll", ".exe", ".dylib", ".so"].any(ending => file.ends_with(ending)) { return true }
+  version = file.cut_last_text(".so.").1 else return false
+  version.split('.').all(number => not number.is_empty() and number.bytes.all(c => c.is_digit()))
+}
+
+// The `draw:with:` of Objective-C's `-[View draw:with:]`, whose colons are a part of its name.
+fn selector_of(name: Str) -> Str? {
+  method = try (name.strip_prefix("-[") else name.strip_prefix("+["))
+  (try method.cut(' ').1).cut(']').0
+}
+
+// A colon or a dot drops what's before it, but only back to the bracket that it's in. So
+// `css::parse<std::string>` is `parse<string>`, and not `string>`. Parameters are dropped too.
+fn unqualified(name: Str) -> List<u8> {
+  var kept = List<u8>(), brackets = List<Size>()  // Where each open bracket's contents start.
+  for at, byte in name.bytes {
+    invariant kept.size <= at and brackets.size <= at
+
+    rest = name.bytes[at..]
+    if brackets.is_empty() and starts_with_piece(rest) { break }
+    match byte {
+      ':' | '.' => if not starts_with_any(rest, before_arguments) {
+        kept.truncate(brackets.last() else 0)
+      }
+      '(' => brackets.push(kept.size)
+      ')' => if brackets.pop() is some(start) { kept.truncate(start) }
+      else => {
+        kept.push(byte)
+        if byte is '<' | '[' | '{' { brackets.push(kept.size) }
+        if byte is '>' | ']' | '}' { _ = brackets.pop() }
+      }
+    }
+  }
+
+  kept
+}
+
+// As in `parse::<T>` and `View.<init>`, where what comes first is no namespace.
+const before_arguments: List<Text> = ["::<", ":<", ".<"]
+
+const closures: List<Text> = ["::\{\{closure", "::\{closure", "::\{lambda", "::<lambda", "::$_"]
+const numbered_copies: List<Text> = [".cold.", ".constprop.", ".isra.", ".llvm.", ".part."]
+
+// A closure, and a piece or a copy that the compiler made, go by the function that they came from.
+fn starts_with_piece(text: [u8]) -> Bool {
+  text == ".cold" or starts_with_any(text, closures) or numbered_copies.any(mark => {
+    text.strip_prefix(mark) is some([first, ..]) and first.is_digit()
+  })
+}
+
+fn starts_with_any(text: [u8], starts: [Text]) -> Bool {
+  starts.any(start => text.starts_with(start))
+}
