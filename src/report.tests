@@ -127,6 +127,24 @@ test "an old fault is known when its parameters are written out" {
   expect sample.report().advice() is :carry_on and sample.report().rows[0].site() == older
 }
 
+test "an old fault is known when its parameters are followed by more than const" {
+  var sample = samples.new()
+  sample.set_hours(10_000, 10_000)
+  sample.spread("1", 30, "Paint")
+  for number in 0..30 {
+    id = "{number}"
+    sample.ledger.add(:crash(Crash {
+      id,
+      version: "2",
+      install: id,
+      uptime: 900,
+      stack: ["Paint(int) const &"],
+    }))
+  }
+
+  expect sample.report().advice() is :carry_on and sample.report().rows[0].site() == "Paint"
+}
+
 test "a crash in an unrelated function is new, though its name ends as an old one's did" {
   (older, newer) = each(
     ("Parse<std::string>", "Draw<std::string>"),
