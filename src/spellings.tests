@@ -14,6 +14,7 @@ pub const functions: List<Text> = [
   "operator !=",
   "Vec::operator!",
   "Vec::operator+",
+  "Vec::operator&",
   "operator()",
   "Task::operator()",
   "Task::operator ()",
@@ -54,16 +55,14 @@ pub fn frame(edit rng: Rng, function: Str) -> Text {
 
 pub fn without_library(edit rng: Rng, function: Str) -> Text {
   ending = if rng.chance(0.5) { "::h" + characters(edit rng, "09af", 16) } else { "" }
-  var parts: List<Text> = [ending, pick(edit rng, parameters)]
+  var parts: List<Text> = [ending, parameter_list(edit rng)]
   rng.shuffle(edit parts)
   function + parts.join("") + offset(edit rng)
 }
 
 const parameters: List<Text> = [
-  "",
-  "",
   "()",
-  "(int) const",
+  "(int)",
   "(A, void (*)(int))",
   "(If<!B>)",
   "(tile=@0x7ffe)",
@@ -71,6 +70,16 @@ const parameters: List<Text> = [
   "(Row<N+0x10>, f(int))",
   "(char (&)[N + 0x10 * 2])",
 ]
+
+// Each qualifier that C++ allows after the parameters may be there or not.
+fn parameter_list(edit rng: Rng) -> Text {
+  if rng.chance(0.2) { return "" }
+  pick(edit rng, parameters)
+    + pick(edit rng, ["", "", " const", "const"])
+    + pick(edit rng, ["", "", " volatile"])
+    + pick(edit rng, ["", "", " &", " &&", "&"])
+    + pick(edit rng, ["", "", " noexcept"])
+}
 
 fn offset(edit rng: Rng) -> Text {
   if rng.chance(0.5) { return "" }
