@@ -44,7 +44,7 @@ The feed is one file, with a JSON object on each line, in any order:
 | Form | Written | Read as |
 |-|-|-|
 | With an offset | `Paint+0x1c`, `Paint + 0x1c`, `Paint@0x1c` | `Paint` |
-| With parameters | `Paint(int)`, `Paint(int) const` | `Paint` |
+| With parameters | `Paint(int)`, `Paint(int) const`, `Paint(int) && noexcept` | `Paint` |
 | With its library | `xul.dll!Paint` | `Paint` |
 | With a build's ending | `wr::draw::h0123456789abcdef` | `wr::draw` |
 | A library with no function | `nv.dll`, `nv.dll+0x51`, `nv.dll@0x51` | the library `nv.dll` |

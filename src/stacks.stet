@@ -159,7 +159,7 @@ fn function_name(frame: Str) -> Str {
   claim never panics
 
   name = without_hash(without_offset(frame).trim())
-  without_hash(without_parameters(name.trim_suffix(" const")).trim())
+  without_hash(without_parameters(without_qualifiers(name)).trim())
 }
 
 // A build's ending, as in `wr::draw::h0123456789abcdef`.
@@ -201,6 +201,16 @@ fn starts_with_offset(text: [u8], in_parentheses: Bool) -> Bool {
 const hex_digits = ascii_set("0123456789abcdefABCDEF")
 
 fn byte_after_hex(text: [u8]) -> u8? { text.get(text.skip(0, hex_digits)) }
+
+const qualifier_gaps = ascii_set(" &")
+
+// What may follow the parameters, as in `f(int) const &`.
+fn without_qualifiers(name: Str) -> Str {
+  close = name.find_last(')') else return name
+  words = name[close + 1..].split_in(qualifier_gaps)
+  are_qualifiers = words.all(word => word is "" | "const" | "volatile" | "noexcept")
+  if are_qualifiers { name.first_bytes(close + 1) } else { name }
+}
 
 // Parentheses may nest, and may also be a part of the name, as in `(anonymous namespace)::f(int)`
 // and `Task::operator()`.
