@@ -87,6 +87,14 @@ test "a refilled file is noticed even if its reports end just as the earlier one
   expect follower.after_adding(lines[1] + lines[2]) == 3 and follower.lines.trouble == Trouble {}
 }
 
+test "a total that's rewritten in place is noticed, however much comes after it" {
+  usage = `{"type":"usage","version":"2","period":"mon","hours":20000}`
+  var follower = follow("{usage}\n" + List.filled_by(1000, id => "{crash(id)}\n").join(""))
+  io.open_to_write("feed").write_at(0, usage.replace("20000", "99000"))
+  expect follower.after_adding("{crash(1000)}\n") == 1001
+  expect follower.lines.ledger.newer.hours == 99_000 and follower.lines.trouble == Trouble {}
+}
+
 test "a longer copy of the file counts nothing twice" {
   var follower = follow("{crash(1)}\noops\n")
   io.save("feed", "{crash(1)}\noops\n{crash(2)}\n")
