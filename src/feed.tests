@@ -1,3 +1,4 @@
+import random
 import system { FakeDisk }
 import tasks
 
@@ -93,6 +94,30 @@ test "a total that's rewritten in place is noticed, however much comes after it"
   io.open_to_write("feed").write_at(0, usage.replace("20000", "99000"))
   expect follower.after_adding("{crash(1000)}\n") == 1001
   expect follower.lines.ledger.newer.hours == 99_000 and follower.lines.trouble == Trouble {}
+}
+
+// The ids are all as long, so that a rewrite needn't change the file's size. It may come in the
+// same tick of the clock as the last change, or long after, and far from either end of the file.
+test "every report that the file has had is counted, wherever and whenever it's changed" (
+  seed: Int,
+) {
+  var rng = random.new(seed), lines = List<Text>(), follower = follow("")
+  blank = " ".repeat([0, 70_000][rng.below(2)])
+  for written in 1..=8 {
+    line = "{crash(written)}\n{blank}\n"
+    if lines.is_empty() or rng.chance(0.4) {
+      lines.push(line)
+    } else {
+      lines[rng.below(lines.size)] = line
+    }
+
+    io.open_to_write("feed").write_at(0, lines.join(""))
+    for _ in 0..[1, 2, 8][rng.below(3)] {
+      follower.catch_up()
+      expect follower.lines.crashes() == written and follower.lines.trouble == Trouble {}
+      if rng.chance(0.8) { _ = tasks.sleep(500ms) }
+    }
+  }
 }
 
 test "a longer copy of the file counts nothing twice" {
