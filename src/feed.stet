@@ -1,12 +1,13 @@
 // Follows a file that another program is writing, and puts its lines in a ledger.
 import fnv
 import io
+import system { Stat }
 import tasks
+import xxh { Xxh64 }
 import ./ledger { Ledger }
 
-// This many of the last bytes that were read are looked at again, to notice a rewritten file. They
-// have to reach back to a report's id, since many reports end in the same long stack.
-const tail_size = 64 * 1024
+// A second change this soon after the first may leave a file's time as it was.
+const coarsest_file_time = 2s
 
 // What the screen has to admit about the data.
 pub data Trouble {
@@ -63,8 +64,13 @@ pub type Follower {
   path: Path,
   file: io.File,
   at: Size = 0,
-  tail: List<u8> = [],
+  hash: Xxh64 = Xxh64.new(),  // Of the bytes before `at`.
+  look: Look? = none,
 }
+
+// What the file's size and time have been since when, and whether it's been read so long after that
+// that any further change will show in them.
+data Look { stat: Stat, since: MonotonicTime, is_settled: Bool = false }
 
 pub fn Follower.open(path: Path, take ledger: Ledger) -> Follower {
   file = io.open(path)
@@ -98,23 +104,40 @@ fn Follower.read_files(edit self) {
 }
 
 fn Follower.read_to_end(edit self) {
-  if @file.read_exact(@at - @tail.size, @tail.size) != @tail { @start_again() }
+  (stat, now) = (@file.stat(), Clock.monotonic())
+  look = if @look is some(last) and last.stat == stat { last } else { Look { stat, since: now } }
+  if look.is_settled { return }
+  if @was_rewritten() { @start_again() }
 
   var chunk = List<u8>()
   while @file.read_more(@at, edit chunk) {
     @lines.push(chunk)
     @at += chunk.size
-    @tail = copy (@tail + chunk.last_items(tail_size)).last_items(tail_size)
+    @hash.add(chunk)
     chunk.clear()
     if not tasks.yield_now() { return }
   }
 
   @lines.try_unfinished()
+  @look = Look { ..look, is_settled: now - look.since >= coarsest_file_time }
+}
+
+// Everything that was read is compared, since a total at the top can change and leave the rest.
+fn Follower.was_rewritten(self) -> Bool {
+  var hash = Xxh64.new(), at = 0, chunk = List<u8>()
+  while at < @at and @file.read_more(at, edit chunk) {
+    hash.add(chunk.first_items(@at - at))
+    at += chunk.size
+    chunk.clear()
+    if not tasks.yield_now() { return false }
+  }
+
+  hash.digest() != @hash.digest()
 }
 
 // What was read stays in the ledger, which ignores any line that it has had before.
 fn Follower.start_again(edit self) {
   @lines.start_again()
   @at = 0
-  @tail.clear()
+  @hash = Xxh64.new()
 }
