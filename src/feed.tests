@@ -64,6 +64,14 @@ test "nothing is lost if the writer stays on the old file for a while after a ro
   expect follower.after_adding("{crash(3)}\n") == 3 and follower.lines.trouble == Trouble {}
 }
 
+test "nothing is lost if a second writer is still on the old file when the new one is begun" {
+  var follower = follow("{crash(1)}\n")
+  io.rename("feed", "feed.1")
+  expect follower.after_adding("{crash(2)}\n") == 2
+  io.open_to_write("feed.1").add("{crash(3)}\n")
+  expect follower.after_adding("") == 3 and follower.lines.trouble == Trouble {}
+}
+
 test "a line that a rotation cuts short is admitted, and the new file's lines are counted from 1" {
   var follower = follow("{crash(1)}\n{crash(2).trim_suffix("]}")}")
   io.rename("feed", "feed.1")
