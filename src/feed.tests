@@ -187,3 +187,24 @@ test "every report counts once, whenever the file is rotated" {
   follower.catch_up()
   expect follower.lines.crashes() == 5 and follower.lines.trouble == Trouble {}
 }
+
+// Each file has a writer of its own, and either may be in the middle of a line at any read.
+test "every report counts once, however the old file's writer and the new one's take turns" (
+  seed: Int,
+) {
+  var rng = random.new(seed), follower = follow("")
+  io.rename("feed", "feed.1")
+  expect follower.after_adding("{crash(0)}\n") == 1
+  var unwritten =
+    [[1, 2, 3], [4, 5, 6]].map(ids => ids.map(id => "{crash(id)}\n").join("").into_bytes())
+  while unwritten.any(rest => not rest.is_empty()) {
+    writer = rng.below(2)
+    size = min(rng.below(120), unwritten[writer].size)
+    io.open_to_write(if writer == 0 { "feed.1" } else { "feed" }).add(unwritten[writer][..size])
+    unwritten[writer].remove_range(0, size)
+    follower.catch_up()
+    if rng.chance(0.3) { _ = tasks.sleep(3s) }
+  }
+
+  expect follower.lines.crashes() == 7 and follower.lines.trouble == Trouble {}
+}
