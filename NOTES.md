@@ -26,7 +26,7 @@
 - Nothing is assessed until the feed has been read to its end. While it can't be read, the last report stays up, with a warning.
 - If the feed is rotated, replaced or emptied, what was already read still counts until the program is restarted.
 - A file that's rewritten in place is read again from its start. Each period then has the last total that the file gives it, even if that's an older one.
-- After a rotation, the old file is still followed until the new one has something in it.
+- After a rotation, the old file is still followed until the next rotation.
 - A report's id needs to be unique only within its version. Other versions' lines are named on the screen, and not counted.
 - A bad line is skipped, and counted on the screen. Identical bad lines count once.
 - The selection stays on its fault as the ranking changes.

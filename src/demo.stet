@@ -1,7 +1,7 @@
 // A made-up first day of a browser's update. It writes the lines that a real feed would have.
 import json
 import random
-import ./feed { Lines }
+import ./feed { Lines, Splitter }
 import ./ledger { Crash, Entry, Ledger, Usage }
 
 pub const older = "128.0"
@@ -31,7 +31,13 @@ table Bug          | old_rate: F64 | new_rate: F64 | frames: Str {
 const startup_frames = "abort profile::Store::Migrate profile::Store::Open app::Launch main"
 const add_on_frames = "addons::Bridge::Call addons::Host::Deliver ipc::Channel::Read"
 
-pub type Rollout { pub readonly lines: Lines, rng: random.Rng, step: Size = 0, reports: Size = 0 }
+pub type Rollout {
+  pub readonly lines: Lines,
+  splitter: Splitter = Splitter.new(),
+  rng: random.Rng,
+  step: Size = 0,
+  reports: Size = 0,
+}
 
 pub fn Rollout.new() -> Rollout {
   Rollout { lines: Lines.new(Ledger.new(older, newer)), rng: random.new(129) }
@@ -74,4 +80,4 @@ fn Rollout.crash(edit self, version: Str, install: Int, frames: Str, uptime: Siz
   @write(:crash(Crash { id: "{@reports}", version, install: "{install}", uptime, stack }))
 }
 
-fn Rollout.write(edit self, entry: Entry) { @lines.push(json.encode(entry) + "\n") }
+fn Rollout.write(edit self, entry: Entry) { @splitter.push(json.encode(entry) + "\n", edit @lines) }

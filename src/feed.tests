@@ -31,10 +31,10 @@ fn Follower.after_adding(edit self, contents: Str) -> Int {
 test "it doesn't matter where the chunks are cut" {
   text = "{crash(1)}\r\n\noops\n{crash(2)}\n"
   cut = each(0..=text.size)
-  var lines = Lines.new(Ledger.new("1", "2"))
-  lines.push(text.bytes[..cut])
-  lines.try_unfinished()
-  lines.push(text.bytes[cut..])
+  var lines = Lines.new(Ledger.new("1", "2")), splitter = Splitter.new()
+  splitter.push(text.bytes[..cut], edit lines)
+  splitter.try_unfinished(edit lines)
+  splitter.push(text.bytes[cut..], edit lines)
   expect lines.crashes() == 2 and lines.trouble.bad_lines == 1
   expect lines.trouble.last_bad_line.starts_with("line 3: ")
 }
@@ -70,6 +70,18 @@ test "nothing is lost if a second writer is still on the old file when the new o
   expect follower.after_adding("{crash(2)}\n") == 2
   io.open_to_write("feed.1").add("{crash(3)}\n")
   expect follower.after_adding("") == 3 and follower.lines.trouble == Trouble {}
+}
+
+test "a half line in the old file is admitted, before the next rotation and after it" {
+  var follower = follow("{crash(1)}\n")
+  io.rename("feed", "feed.1")
+  expect follower.after_adding("{crash(2)}\n") == 2
+  io.open_to_write("feed.1").add(crash(3).trim_suffix("]}"))
+  expect follower.after_adding("") == 2
+    and follower.lines.trouble == Trouble { has_half_line: true }
+  io.rename("feed", "feed.2")
+  expect follower.after_adding("{crash(4)}\n") == 3
+  expect follower.lines.trouble is Trouble { bad_lines: 1, has_half_line: false, .. }
 }
 
 test "a line that a rotation cuts short is admitted, and the new file's lines are counted from 1" {
