@@ -24,3 +24,10 @@ with Screen("watch", "feed", "--old", "1", "--new", "2") as screen:
         append(type="crash", id=name, version="2", install=name, uptime=600, stack=["paint"])
     screen.wait_for("HOLD")
     screen.quit()
+
+with Screen("watch", "feed", "--old", "1", "--new", "2") as screen:
+    screen.wait_for("WAIT")
+    os.mkfifo("next")
+    os.rename("next", "feed")
+    screen.wait_for("pipe,", seconds=10)
+    screen.quit()
