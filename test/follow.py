@@ -2,6 +2,7 @@
 """The built program follows a real file as it grows and is rotated."""
 import json
 import os
+import socket
 
 from screen import Screen
 
@@ -25,9 +26,20 @@ with Screen("watch", "feed", "--old", "1", "--new", "2") as screen:
     screen.wait_for("HOLD")
     screen.quit()
 
-with Screen("watch", "feed", "--old", "1", "--new", "2") as screen:
-    screen.wait_for("WAIT")
-    os.mkfifo("next")
-    os.rename("next", "feed")
-    screen.wait_for("pipe,", seconds=10)
-    screen.quit()
+
+def make_socket(name):
+    with socket.socket(socket.AF_UNIX) as listener:
+        listener.bind(name)
+
+
+# Whatever takes the feed's place, the screen admits it, and goes on once there's a file again.
+for make, reason in (os.mkdir, "folder"), (make_socket, "socket"), (os.mkfifo, "pipe,"):
+    with Screen("watch", "feed", "--old", "1", "--new", "2") as screen:
+        screen.wait_for("WAIT")
+        os.remove("feed")
+        make("feed")
+        screen.wait_for(reason, seconds=10)
+        os.rename("feed", make.__name__)
+        append(type="usage", version="2", period="tue", hours=7_654)
+        screen.wait_for("7,654")
+        screen.quit()
