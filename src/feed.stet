@@ -79,6 +79,16 @@ type Reading {
 // that, it's settled: any further change will show in them.
 data Look { stat: Stat, since: MonotonicTime, is_settled: Bool = false }
 
+fn Reading.open(path: Path) -> Reading {
+  file = io.open(path)
+  kind = file.stat().kind
+  if kind is not :file {
+    fail file.error(if kind is :folder { :is_folder } else { :not_file })
+  }
+
+  Reading { file }
+}
+
 fn Reading.read_to_end(edit self, edit lines: Lines) {
   (stat, now) = (@file.stat(), Clock.monotonic())
   look = if @look is some(last) and last.stat == stat { last } else { Look { stat, since: now } }
@@ -127,13 +137,7 @@ pub type Follower {
 }
 
 pub fn Follower.open(path: Path, take ledger: Ledger) -> Follower {
-  file = io.open(path)
-  kind = file.stat().kind
-  if kind is not :file {
-    fail file.error(if kind is :folder { :is_folder } else { :not_file })
-  }
-
-  Follower { lines: Lines.new(ledger), path, current: Reading { file } }
+  Follower { lines: Lines.new(ledger), path, current: Reading.open(path) }
 }
 
 // Reads all that has been written since the last call. A failure is kept as trouble until a later
@@ -154,7 +158,7 @@ fn Follower.read_files(edit self) {
   named = found else fail io.error(@path, :missing)
   is_empty = named.kind is :file and named.size == 0
   if not is_empty and not named.is_same_file(@current.file.stat()) {
-    @move_to(Reading { file: io.open(@path) })
+    @move_to(Reading.open(@path))
     @current.read_to_end(edit @lines)
   }
 }
