@@ -111,6 +111,13 @@ test "a long name keeps its end, and control characters aren't sent on" {
   expect tester.text().contains("- …") and tester.text().contains("space::?[2JFlush 1")
 }
 
+test "a long name in wide characters keeps its end too" {
+  var sample = samples.new()
+  sample.crash("2", "ann", "{"描画::".repeat(10)}Flush")
+  var tester = Tester.new(sample)
+  expect tester.text().contains("::Flush 1")
+}
+
 test "any keys and clicks work on a screen of any size" (columns: u8, rows: u8, choices: List<u8>) {
   var tester = Tester.new(rollout(), (Int(columns), Int(rows)))
   _ = tester.press("")
