@@ -118,6 +118,13 @@ test "a long name in wide characters keeps its end too" {
   expect tester.text().contains("::Flush 1")
 }
 
+test "a name keeps its end on a screen of any width, whatever its characters" {
+  var sample = samples.new()
+  sample.crash("2", "ann", each("a", "é", "描", "a描", "e\u{301}", "\x1b").repeat(40) + "End")
+  var tester = Tester.new(sample, (each(56..100), 24))
+  expect tester.text().contains("End 1 ")
+}
+
 test "any keys and clicks work on a screen of any size" (columns: u8, rows: u8, choices: List<u8>) {
   var tester = Tester.new(rollout(), (Int(columns), Int(rows)))
   _ = tester.press("")
