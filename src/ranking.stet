@@ -1,4 +1,6 @@
 // The table of faults.
+import printf
+import unicode
 import extra/term_ui as ui
 import extra/tui { Style }
 import ./report { Report, Row, Verdict }
@@ -81,11 +83,9 @@ pub fn style(row: Row) -> Style {
 
 // A function's name that doesn't fit loses its start, since its end says the most.
 pub fn name_label(name: Str, style: Style) {
+  // A control character has no width of its own, so it's first made the ? that a label would show.
+  shown = printf.replace_control_chars(name).replace("\u{fffd}", "?")
   ui.with_size(height: :fixed(1), (columns, _) => {
-    chars = name.char_list()
-    if chars.size <= columns or columns == 0 { return ui.label(name, style: style) }
-    var shown = "…"
-    for char in chars.last_items(columns - 1) { shown.push_char(char) }
-    ui.label(shown, style: style)
+    ui.label(unicode.truncate_start(shown, columns), style: style)
   })
 }
