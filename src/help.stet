@@ -19,7 +19,7 @@ const terms: List<(Text, Text)> = [
     "Stuck",
     "Installations that crashed more than once within {startup_seconds} seconds of a launch.",
   ),
-  ("HOLD", "A widespread fault is NEW or WORSE, or all crashes together are WORSE."),
+  ("HOLD", "A fault, or all crashes together, is widespread and NEW or WORSE."),
   ("Arrows", "Up and Down choose a fault or scroll. Left and Right choose a list."),
 ]
 
