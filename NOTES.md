@@ -1,7 +1,13 @@
 # Notes
 
 ## Open questions
-- Should one installation be able to rule a rename out? If `Flush` became `Submit`, a single report of `Flush` in the new version makes a steady, widespread `Submit` fault NEW, and the advice HOLD. That sits badly with rules 2 and 5. It's kept, since to ignore such reports could pass a new fault off as a rename, and a needless hold does less harm.
+1. Should more forms of frame be understood? `libc.so.6(abort+0x12)`, `/lib/libc.so.6!abort`, `Google Chrome Framework!abort` and `abort + 120` aren't seen to be generic, which sits badly with rule 8. In glibc's form, a new fault on 90 installations is filed with an old one under `libc.so.6(raise`, and the advice is CARRY ON. Nor is `f(int) [clone .cold]` read as `f`. They're left alone, since the owner listed the forms and said that other frames keep their answers.
+2. Should one report be able to turn the advice? The owner has accepted the limits of inferred renames, but they go both ways, and sit badly with rules 2 and 5. The alternative is a list of renames, or to ignore the stacks of a few installations when they're inferred.
+   - To HOLD: if `Flush` became `Submit`, one new report of `Flush` or one old report of `Submit` makes a steady, widespread fault NEW, and one new report of `other::Flush` makes it WORSE.
+   - To CARRY ON: one report that's halfway between a widespread new fault and a fixed one gives the new fault the fixed one's record.
+3. Should a tie between faults be shared out? If two steady faults under the same callers are both renamed, both old stacks go to one of them, and the other is WORSE against an old rate of 0.
+4. Should the screen warn when the feed is emptied? Reports that are added and then cut away between two reads are lost with no warning, as with logrotate's `copytruncate`, and so is a file that's rotated in and out between them. Reads are half a second apart, plus the time that an assessment takes. The program can't tell whether any were lost, so a warning would often be needless.
+5. Should the allowance for chance use the exact root? It's rounded down, so the 25th installation can turn a WORSE fault back into a known one, and so can the 36th or any other square.
 
 ## Rules that must always hold
 1. One installation counts once toward a fault's reach, however often it crashes, and by however many of the fault's stacks.
@@ -27,6 +33,7 @@
 - If the feed is rotated, replaced or emptied, what was already read still counts until the program is restarted.
 - A file that's rewritten in place is read again from its start. Each period then has the last total that the file gives it, even if that's an older one.
 - After a rotation, the old file is still followed until the next rotation.
+- "Last data" is the time since the program last read anything, so a stale file looks fresh at the start.
 - A report's id needs to be unique only within its version. Other versions' lines are named on the screen, and not counted.
 - A bad line is skipped, and counted on the screen. Identical bad lines count once.
 - The selection stays on its fault as the ranking changes.

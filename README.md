@@ -49,7 +49,7 @@ The feed is one file, with a JSON object on each line, in any order:
 | With a build's ending | `wr::draw::h0123456789abcdef` | `wr::draw` |
 | A library with no function | `nv.dll`, `nv.dll+0x51`, `nv.dll@0x51` | the library `nv.dll` |
 
-The forms may come together, as in `libstdc++.so.6!Sort(int)+0x1c`.
+The forms may come together, as in `libstdc++.so.6!Sort(int)+0x1c`. **In any other form, a generic frame isn't recognized,** so different faults can be taken for one. Name such frames with `--skip`, as in `--skip 'libc.so.6(*'` for glibc's `libc.so.6(abort+0x12)`.
 - The library is what stands before the first `!`, if that's one or more ASCII letters, digits, `.`, `_`, `-` or `+`, and isn't the word `operator`. So `operator!=` and `Vec::operator!` are functions.
 - A build's ending is `::h` and exactly 16 lower-case hexadecimal digits.
 - A name stands for a library if it ends in `.dll`, `.exe`, `.dylib` or `.so` in either case, or in `.so` and numbers, as `libc.so.6` does. Two different libraries are no more alike than two unrelated functions.
@@ -113,7 +113,7 @@ The proofs start at a line of the feed that has been parsed, and end at the repo
 - The "repeating" label, and the most crashes on any one installation.
 
 ## Size
-Everything is kept in memory, and is assessed again when the feed grows, while the keys keep working. On test/large.py's feed, the first screen took 1.4 s for 200,000 reports drawn from 20,000 stacks, and 30 to 40 s and over 400 MB for a million drawn from 100,000. The time depends mostly on the number of different stacks.
+Everything is kept in memory, and is assessed again when the feed grows, while the keys keep working. On test/large.py's feed, the first screen took 1.4 s for 200,000 reports drawn from 20,000 stacks, and 30 to 40 s and over 400 MB for a million drawn from 100,000. The time depends mostly on the number of different stacks, and grows with its square if they share one of their three innermost functions. With the same innermost function on 8,000 stacks in each version it was 8 s, and on 16,000 it was 32 s, so name such a function with `--skip`. Whenever the file changes, all of it is read to see whether it was rewritten.
 
 ## The code
 | In src/ | What it does |

@@ -1,4 +1,4 @@
-// What the feed has said so far about the two versions. Reading a line again changes nothing.
+// What the feed has said so far about the two versions. Reading a report again changes nothing.
 import json { Json }
 import ./stacks { Stack }
 import ./tally { Hits, Tally }
