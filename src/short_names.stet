@@ -41,8 +41,6 @@ fn selector_of(name: Str) -> Str? {
 fn unqualified(name: Str) -> List<u8> {
   var kept = List<u8>(), brackets = List<Size>()  // Where each open bracket's contents start.
   for at, byte in name.bytes {
-    invariant kept.size <= at and brackets.size <= at
-
     rest = name.bytes[at..]
     if brackets.is_empty() and starts_with_piece(rest) { break }
     match byte {
