@@ -119,7 +119,7 @@ Everything is kept in memory, and is assessed again when the feed grows, while t
 | In src/ | What it does |
 |-|-|
 | feed, ledger | Follow the file, and record its lines |
-| stacks, tally, impact | Reduce a call stack, and count installations |
+| symbols, stacks, tally, impact | Read a frame, reduce a call stack, and count installations |
 | similarity, short_names, search | Score two stacks, and find the closest |
 | faults, report | Group, rank, compare and advise |
 | promises, resemblance, proofs/ | State what users rely on and what "similar" means, and hold the lemmas. None of it runs |
