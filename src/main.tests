@@ -170,6 +170,61 @@ test "--skip matches a frame with its library or without" {
   })
 }
 
+test "a new fault isn't hidden under generic frames as glibc writes them, or in folders" {
+  (top, shape): (List<Text>, Str) = each(
+    (
+      [
+        "/lib/libc.so.6(raise+0x10) [0x7f01]",
+        "libc.so.6(abort+0x12)",
+        "libmozglue.so(mozalloc_abort+0x20)[0x7f03]",
+      ],
+      "./browser(NAME+0x1c) [0x7f04]",
+    ),
+    (
+      [
+        "/lib/libc.so.6!raise",
+        `C:\Program Files (x86)\B\ucrtbase.dll!abort`,
+        "Browser Framework!mozalloc_abort",
+      ],
+      "Browser Framework!NAME",
+    ),
+  )
+  paint = top + ["Paint", "Tick", "Run"].map(name => shape.replace("NAME", name))
+  video = top + ["Av1", "Decode", "Pump"].map(name => shape.replace("NAME", name))
+  feed = crashes("1", 100, paint) + crashes("2", 40, paint) + crashes("2", 90, video)
+  watch(ample_use() + feed, () => {
+    expect screen_words().contains("HOLD 1 widespread new fault\n")
+    expect screen_words().contains("NEW Av1 90 9.0 - 90 widespread\nknown Paint 40 4.0 10.0 40 ")
+  })
+}
+
+test "what only looks like glibc's form or a library with spaces is a function" {
+  stack: List<Text> = [
+    "Fill(a+0x10)",
+    "bool operator!=(A, B)",
+    "Row<N + 1>::Get",
+    "-[View draw:]",
+    "Vec::operator []",
+    "libnv.so(+0x1c) [0x7f05]",
+  ]
+  watch(ample_use() + crashes("2", 1, stack), () => {
+    expect screen_words("\r")
+      .replace("\n", " ")
+      .contains(
+        "1. Fill < bool operator!= < Row<N + 1>::Get < -[View draw:] < Vec::operator [] < libnv.so "
+      )
+  })
+}
+
+test "--skip matches a frame in glibc's form, with its folder or without" {
+  (pattern, site) =
+    each(("", "Die"), ("libc.so.6!*", "Av1"), ("/lib/libc.so.6!*", "Av1"), ("Die", "Av1"))
+  if not pattern.is_empty() { Env.arguments += ["--skip", pattern] }
+  watch(ample_use() + crashes("2", 1, ["/lib/libc.so.6(Die+0x10) [0x7f01]", "Av1"]), () => {
+    expect screen_words().contains("NEW {site} 1 ")
+  })
+}
+
 test "trouble with the feed is on the screen" {
   watch("oops\n" + usage("2.0", 5) + `{"ty`, () => {
     expect screen().contains("Skipped 1 bad line, last at line 1: ")
