@@ -12,7 +12,13 @@ pub const functions: List<Text> = [
   "operator!",
   "operator!=",
   "operator !=",
+  "bool operator!=",
+  "const bool operator !",
   "Vec::operator!",
+  "Vec::operator/",
+  "net/http.Serve",
+  "Div<A/B!=C>",
+  "lib/libc.so.6!open",
   "Vec::operator+",
   "Vec::operator&",
   "operator()",
@@ -40,24 +46,77 @@ pub const functions: List<Text> = [
 // Some begin like a generic frame, an operator or an offset.
 const odd_libraries: List<Text> = [
   "xul.dll", "libstdc++.so.6", "mozalloc_hooks.dll", "0x.dll", "main", "operators", "a+0x1.so",
+  "Browser Framework", "operator new", "My cooperator",
 ]
 
 pub fn library(edit rng: Rng) -> Text {
   if rng.chance(0.5) { return pick(edit rng, odd_libraries) }
-  characters(edit rng, "azAZ09._-+", rng.between(1, 8))
+  List
+    .filled_by(rng.between(1, 3), _ => characters(edit rng, "azAZ09._-+", rng.between(1, 8)))
+    .join(" ")
+}
+
+// Some look like a library, parameters or an offset.
+const folder_names: List<Text> = [
+  "lib",
+  "Program Files (x86)",
+  "é",
+  "Wow!",
+  "Wow! Browser",
+  "v+0x1",
+  "a [b]",
+  "a.so",
+  "operator",
+]
+
+// It may be empty.
+pub fn folder(edit rng: Rng) -> Text {
+  if rng.chance(0.4) { return "" }
+  var path = pick(edit rng, ["/", "./", "../", `C:\`, `d:\`, "/a(b/", "/a)b/"])
+  for _ in 0..rng.below(4) {
+    path += pick(edit rng, folder_names) + pick(edit rng, ["/", `\`])
+  }
+
+  path
 }
 
 // The function, with or without each thing that can be written around it.
 pub fn frame(edit rng: Rng, function: Str) -> Text {
-  start = if rng.chance(0.5) { "{library(edit rng)}!" } else { "" }
-  pick(edit rng, ["", " "]) + start + without_library(edit rng, function)
+  start = pick(edit rng, ["", " "])
+  if rng.chance(0.3) {
+    return start + with_signature(edit rng, function) + offset(edit rng)
+  }
+
+  path = folder(edit rng) + library(edit rng)
+  start + in_library(edit rng, path, function)
 }
 
-pub fn without_library(edit rng: Rng, function: Str) -> Text {
+// In either form. In glibc's, a frame with no function would stand for its library.
+pub fn in_library(edit rng: Rng, path: Str, function: Str) -> Text {
+  written = with_signature(edit rng, function)
+  if function.is_empty() or rng.chance(0.5) { return "{path}!{written}{offset(edit rng)}" }
+  as_glibc_writes(edit rng, path, written)
+}
+
+// The address is only needed if the name doesn't show that it's a library's.
+pub fn as_glibc_writes(edit rng: Rng, path: Str, function: Str) -> Text {
+  frame = "{path}({function}+0x{hex(edit rng)})"
+  if looks_like_library(path) and rng.chance(0.5) { return frame }
+  "{frame}{pick(edit rng, ["", " "])}[0x{hex(edit rng)}]"
+}
+
+fn looks_like_library(name: Str) -> Bool {
+  [".dll", ".so", ".so.6"].any(ending => name.ends_with(ending))
+}
+
+fn with_signature(edit rng: Rng, function: Str) -> Text {
   ending = if rng.chance(0.5) { "::h" + characters(edit rng, "09af", 16) } else { "" }
   var parts: List<Text> = [ending, parameter_list(edit rng)]
   rng.shuffle(edit parts)
-  function + parts.join("") + offset(edit rng)
+
+  // After a library's name, these parentheses would be glibc's.
+  if rng.chance(0.1) and not looks_like_library(function) { parts = ["(a+0x10)"] }
+  function + parts.join("")
 }
 
 const parameters: List<Text> = [
@@ -68,6 +127,9 @@ const parameters: List<Text> = [
   "(tile=@0x7ffe)",
   "(tile@0x7ffe = 1)",
   "(Row<N+0x10>, f(int))",
+  "(f(a+0x10), b)",
+  "(a + 0x10)",
+  "(a/b!=c)",
   "(char (&)[N + 0x10 * 2])",
 ]
 
@@ -84,9 +146,10 @@ fn parameter_list(edit rng: Rng) -> Text {
 fn offset(edit rng: Rng) -> Text {
   if rng.chance(0.5) { return "" }
   mark = pick(edit rng, ["+0x", " + 0x", "@0x"])
-  digits = characters(edit rng, "019afAF", rng.between(1, 16))
-  mark + digits + pick(edit rng, ["", "", " ", " (inlined)"])
+  mark + hex(edit rng) + pick(edit rng, ["", "", " ", " (inlined)"])
 }
+
+fn hex(edit rng: Rng) -> Text { characters(edit rng, "019afAF", rng.between(1, 16)) }
 
 pub fn pick(edit rng: Rng, choices: [Text]) -> Text { choices[rng.below(choices.size)] }
 

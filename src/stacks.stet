@@ -87,9 +87,12 @@ spec fn is_named_by(name: [u8], patterns: [Text]) -> Bool {
 spec fn has_library(frame: Str, library: Str, function: Str) -> Bool {
   frame == library + "!" + function
     and library != ""
+    and not library.starts_with(" ")
+    and not library.ends_with(" ")
     and library != "operator"
+    and not library.ends_with(" operator")
     and every c in library.bytes {
-      c is 'a'..='z' | 'A'..='Z' | '0'..='9' | '.' | '_' | '-' | '+'
+      c is 'a'..='z' | 'A'..='Z' | '0'..='9' | '.' | '_' | '-' | '+' | ' '
     }
 }
 

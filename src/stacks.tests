@@ -118,13 +118,32 @@ test "the user's pattern skips the function or the library that it names, and no
 ) {
   var rng = random.new(seed)
   library = spellings.library(edit rng)
+  path = spellings.folder(edit rng) + library
   function = spellings.pick(edit rng, spellings.functions)
-  frame = "{library}!{spellings.without_library(edit rng, function)}"
+  frame = spellings.in_library(edit rng, path, function)
   for pattern in [function, "{function}*", "{library}!{function}", "{library}!*"] {
     expect reduce([frame], [pattern]) == [no_frames]
   }
 
-  for pattern in ["{function}x", "x{library}!{function}", "x{library}!*", library] {
+  for pattern in ["{path}!{function}", "{path}!*"] {
+    expect reduce([frame], [pattern]) == [no_frames]
+  }
+
+  for pattern in ["{function}x", "x{library}!{function}", "x{library}!*", library, "/x/{path}!*"] {
     expect reduce([frame], [pattern]) == [function]
+  }
+}
+
+test "a pattern for functions doesn't skip a folder that begins like it" {
+  expect reduce([`C:\B\xul.dll!Paint`, "./browser!Tick"], ["C*", ".*"]) == ["Paint", "Tick"]
+}
+
+test "in glibc's form, a library with no function is that library, in any folder" (seed: Int) {
+  var rng = random.new(seed)
+  library = spellings.library(edit rng)
+  path = spellings.folder(edit rng) + library
+  frame = spellings.as_glibc_writes(edit rng, path, "")
+  for skipped in [library, "{library}!*", "Die"] {
+    expect reduce([frame], [skipped]) == reduce(["{library}+0x1c"], [skipped])
   }
 }
