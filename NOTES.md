@@ -1,7 +1,7 @@
 # Notes
 
 ## Open questions
-1. Should more forms of frame be understood? `libc.so.6(abort+0x12)`, `/lib/libc.so.6!abort`, `Google Chrome Framework!abort` and `abort + 120` aren't seen to be generic, which sits badly with rule 8. In glibc's form, a new fault on 90 installations is filed with an old one under `libc.so.6(raise`, and the advice is CARRY ON. Nor is `f(int) [clone .cold]` read as `f`. They're left alone, since the owner listed the forms and said that other frames keep their answers.
+1. Should more forms of frame be understood? `abort + 120` isn't seen to be generic, nor is `f(int) [clone .cold]` read as `f`.
 2. Should one report be able to turn the advice? The owner has accepted the limits of inferred renames, but they go both ways, and sit badly with rules 2 and 5. The alternative is a list of renames, or to ignore the stacks of a few installations when they're inferred.
    - To HOLD: if `Flush` became `Submit`, one new report of `Flush` or one old report of `Submit` makes a steady, widespread fault NEW, and one new report of `other::Flush` makes it WORSE.
    - To CARRY ON: one report that's halfway between a widespread new fault and a fixed one gives the new fault the fixed one's record.
@@ -21,9 +21,13 @@
 
 ## Other rules
 - Repeats of a function are dropped from a stack. Crashes with nothing but generic frames are one fault, "(no usable frames)".
-- A `+0x` offset that ends its parentheses, as in glibc's `libxul.so(f+0x1c)`, is dropped with all that follows it. Anywhere else in parentheses, it's a part of the parameters.
+- Whatever follows a hexadecimal offset, or glibc's parentheses, is dropped.
+- In glibc's form, a library's name may have any characters but `!:()<>[]`, so `bin/browser(f+0x1c) [0x7f04]` is `f`.
+- A drive may also be written `C:/`. A folder may have a `!` in it, so if a frame that begins with one could be split at several libraries, it's split at the last that isn't inside an earlier one's brackets.
+- A library with no function loses its folder in glibc's form, and keeps it in any other, as in `/lib/nv.so+0x1c`.
+- A `--skip` pattern that gives a folder skips only frames that are written with that folder.
 - A library with nothing after its `!` is a frame with no symbol, and is skipped.
-- A library in another folder, or in other capitals, is as alike as a function that moved to another namespace. `libc.so.6` and `libc.so.7` are different libraries.
+- A library that has kept another folder, or is in other capitals, is as alike as a function that moved to another namespace. `libc.so.6` and `libc.so.7` are different libraries.
 - A function has only moved if it keeps its own name and its template's arguments, less their namespaces. A closure, or a compiler's piece such as `f.cold`, goes by the function that it came from.
 - Only faults that the new version has are listed. The order of the crash reports makes no difference to them.
 - An old stack counts toward the old rate of one fault at most, the one that it's most like. Another fault that resembles it isn't new, but may have an old rate of 0.

@@ -7,7 +7,9 @@ pub fn short_name_of(name: Str) -> List<u8> {
   claim terminates
 
   lower = name.lower_ascii()
-  if is_library(lower) {
+
+  // `nv.so(` is what's left of a frame that was cut short, as `nv.so(+0x1c` is.
+  if is_library(lower.trim_suffix("(")) {
     in_folder = lower.cut_last('/').1 else lower
     return copy (in_folder.cut_last('\\').1 else in_folder).bytes
   }
@@ -21,10 +23,8 @@ pub fn short_name_of(name: Str) -> List<u8> {
   own_name.filter(byte => byte != '_')
 }
 
-// Whether a name in lower case is like `nv.dll` or `libc.so.6`, or is the `nv.so(` that's left of
-// glibc's `nv.so(+0x1c)`.
-fn is_library(name: Str) -> Bool {
-  file = name.trim_suffix("(")
+// Whether a name in lower case is like `nv.dll` or `libc.so.6`.
+pub fn is_library(file: Str) -> Bool {
   if [".dll", ".exe", ".dylib", ".so"].any(ending => file.ends_with(ending)) { return true }
   version = file.cut_last_text(".so.").1 else return false
   version.split('.').all(number => not number.is_empty() and number.bytes.all(c => c.is_digit()))

@@ -18,7 +18,6 @@ pub const functions: List<Text> = [
   "Vec::operator/",
   "net/http.Serve",
   "Div<A/B!=C>",
-  "lib/libc.so.6!open",
   "Vec::operator+",
   "Vec::operator&",
   "operator()",

@@ -1,7 +1,7 @@
 // Reduces a report's call stack to the few frames that say where the fault is.
 part proofs/stacks
 
-import ./symbols { function_name, split_library }
+import ./symbols { Symbol, begins_with_folder, function_name, split_library }
 
 pub const max_depth = 6
 
@@ -41,11 +41,11 @@ pub fn reduce(frames: [Text], skipped: [Text]) -> Stack {
 
     proof later_frames_come_after(frames, at, skipped)
     if kept.size == max_depth { break }
-    (library, function) = split_library(frame)
-    name = function_name(function)
+    symbol = split_library(frame)
+    name = function_name(symbol.function)
 
     // A function is kept once, so that it doesn't matter how deep a recursion went.
-    if not is_skipped(library, name, skipped) { kept.push_unique(name) }
+    if not is_skipped(symbol, name, skipped) { kept.push_unique(name) }
   }
 
   if kept.is_empty() { kept.push(no_frames) }
@@ -63,14 +63,17 @@ spec fn usable_names(frames: [Text], skipped: [Text]) -> [Text] {
   }
 }
 
-spec fn name_in(frame: Str) -> Text { function_name(split_library(frame).1) }
+spec fn name_in(frame: Str) -> Text { function_name(split_library(frame).function) }
 
 spec fn is_usable(frame: Str, skipped: [Text]) -> Bool {
   opaque
-  name = name_in(frame)
+  (symbol, name) = (split_library(frame), name_in(frame))
+  with_library = if symbol.library is some(library) { library + "!" + name } else { name }
   not is_named_by(name, generic_frames)
     and not is_named_by(name, skipped)
-    and not (split_library(frame).0 is some(library) and is_named_by(library + "!" + name, skipped))
+    and not is_named_by(with_library, skipped)
+    and (symbol.folder == ""
+      or not is_named_by(symbol.folder + with_library, skipped.filter(begins_with_folder)))
 }
 
 spec fn is_named_by(name: [u8], patterns: [Text]) -> Bool {
@@ -121,7 +124,8 @@ pub proof fn a_library_changes_nothing_unless_it_is_skipped(
 ) {
   require at < plain.size == written.size,
     every other in 0..plain.size { other == at or written[other] == plain[other] }
-  require has_library(written[at], library, plain[at]), split_library(plain[at]).0 is none
+  require has_library(written[at], library, plain[at]),
+    split_library(plain[at]) == Symbol { function: plain[at] }
   require not is_named_by(library + "!" + name_in(plain[at]), skipped)
   claim reduce(written, skipped) == reduce(plain, skipped)
 
@@ -130,10 +134,15 @@ pub proof fn a_library_changes_nothing_unless_it_is_skipped(
 }
 
 // Only the user's patterns see the library, or `mozalloc_*` would skip all of `mozalloc_hooks.dll`.
-fn is_skipped(library: Str?, name: Str, skipped: [Text]) -> Bool {
-  matches_any(name, generic_frames)
-    or matches_any(name, skipped)
-    or (library is some(file) and matches_any("{file}!{name}", skipped))
+// Only those that give a folder see the folder, or `C*` would skip all that's on the drive `C:\`.
+fn is_skipped(symbol: Symbol, name: Str, skipped: [Text]) -> Bool {
+  if matches_any(name, generic_frames) { return true }
+  if skipped.is_empty() { return false }
+  with_library = if symbol.library is some(library) { "{library}!{name}" } else { Text(name) }
+  matches_any(name, skipped)
+    or matches_any(with_library, skipped)
+    or (symbol.folder != ""
+      and matches_any(symbol.folder + with_library, skipped.filter(begins_with_folder)))
 }
 
 fn matches_any(name: Str, patterns: [Text]) -> Bool {

@@ -1,18 +1,112 @@
 // Finds the function in a frame, whatever is written around it.
+import ./short_names { is_library }
 
-const library_characters =
-  ascii_set_where(c => c is 'a'..='z' | 'A'..='Z' | '0'..='9' | '.' | '_' | '-' | '+')
+// The parts of `folder/library!function`. A frame that has no library is all function.
+pub data Symbol { folder: Str = "", library: Str? = none, function: Str }
 
-// Splits `library!function`. In `operator!=` and `Vec::operator!`, the `!` is a part of the name.
-pub fn split_library(frame: Str) -> (Str?, Str) {
+pub fn split_library(frame: Str) -> Symbol {
   claim never panics
 
-  (library, some(function)) = frame.trim_start().cut('!') else return (none, frame)
-  if library is "" | "operator" or not library.bytes.all(c => library_characters.has(c)) {
-    return (none, frame)
+  text = frame.trim_start()
+  split_at_mark(text)
+    else split_glibc(text)
+    else split_in_folder(text)
+    else Symbol { function: frame }
+}
+
+const library_characters =
+  ascii_set_where(c => c is 'a'..='z' | 'A'..='Z' | '0'..='9' | '.' | '_' | '-' | '+' | ' ')
+
+// Splits `library!function`. In `operator!=` and `Vec::operator!`, the `!` is a part of the name.
+fn split_at_mark(text: Str) -> Symbol? {
+  rest = text.trim_start_chars(library_characters)
+  function = try rest.strip_prefix("!")
+  library = text.first_bytes(text.size - rest.size)
+  if library.is_empty() or ends_in_operator(library) { return none }
+  Symbol { library, function }
+}
+
+fn ends_in_operator(name: Str) -> Bool {
+  words = name.trim_end()
+  words == "operator" or words.ends_with(" operator")
+}
+
+pub fn begins_with_folder(text: Str) -> Bool {
+  text.bytes is ['/', ..]
+    | ['.', '/', ..]
+    | ['.', '.', '/', ..]
+    | ['a'..='z' | 'A'..='Z', ':', '\\' | '/', ..]
+}
+
+// Splits `folder/library!function`. A folder may have a `!` of its own, so the last library wins,
+// unless it's inside the brackets of an earlier one's function, as in `/a.so!Div<A/B!=C>`.
+fn split_in_folder(text: Str) -> Symbol? {
+  if not begins_with_folder(text) { return none }
+  var found: Symbol? = none, depth = 0
+  for at, byte in text.bytes {
+    match byte {
+      '(' | '[' | '<' if found is not none => depth += 1
+      ')' | ']' | '>' if found is not none => depth -= 1
+      '/' | '\\' if depth == 0 => if split_at_mark(text[at + 1..]) is some(symbol) {
+        found = Symbol { ..symbol, folder: text.first_bytes(at + 1) }
+      }
+      else => {}
+    }
   }
 
-  (library, function)
+  found
+}
+
+// What shows that a name is a function's, even in a frame that ends in an address.
+const function_characters = ascii_set("!:()<>[]")
+
+// Splits glibc's `folder/library(function+0x1c) [0x7f04]`. With no function, the library stands in.
+fn split_glibc(text: Str) -> Symbol? {
+  (path, function) = try cut_at_offset_in_parentheses(text)
+  folder_size = if begins_with_folder(path) { last_separator(path) + 1 } else { 0 }
+  (folder, library) = (path.first_bytes(folder_size), path.last_bytes(path.size - folder_size))
+  if library.is_empty() or library.ends_with(" ") or ends_in_operator(library) { return none }
+  if library.find_in(function_characters) is not none { return none }
+  if not ends_in_address(text) and not is_library(library.lower_ascii()) { return none }
+  if function.is_empty() { return Symbol { folder, function: library } }
+  Symbol { folder, library, function }
+}
+
+fn last_separator(path: Str) -> Int {
+  max(path.find_last('/') else -1, path.find_last('\\') else -1)
+}
+
+// Finds the last `(inside+0x1c)`, and returns what's before it and inside it.
+fn cut_at_offset_in_parentheses(text: Str) -> (Str, Str)? {
+  var rest = text
+  while rest.cut_last(')') is (before, some(_)) {
+    if before.trim_end_chars(hex_digits).strip_suffix("+0x") is some(unclosed) {
+      return cut_at_opening(unclosed, '(', ')')
+    }
+
+    rest = before
+  }
+
+  none
+}
+
+fn ends_in_address(text: Str) -> Bool {
+  unclosed = text.trim_end().strip_suffix("]") else return false
+  unclosed.trim_end_chars(hex_digits).ends_with("[0x")
+}
+
+// Cuts at the innermost bracket that's still open at the end of the text.
+fn cut_at_opening(text: Str, open: u8, close: u8) -> (Str, Str)? {
+  var depth = 1
+  for at, byte in reverse text.bytes {
+    if byte == close { depth += 1 }
+    if byte == open { depth -= 1 }
+    if depth == 0 {
+      return (text.first_bytes(at), text.last_bytes(text.size - at - 1))
+    }
+  }
+
+  none
 }
 
 // Drops all that can change with each build. A hash may come before the parameters or after them.
@@ -29,7 +123,7 @@ fn without_hash(name: Str) -> Str {
   if hash.size == 16 and hash.bytes.all(c => c is '0'..='9' | 'a'..='f') { function } else { name }
 }
 
-// Whatever follows an offset is dropped with it.
+// Whatever follows an offset is dropped with it. `f(tile=@0x7ffe)` and `f(a+0x10)` have none.
 fn without_offset(frame: Str) -> Str {
   last_close = frame.find_last(')') else 0
   var depth = 0
@@ -37,9 +131,8 @@ fn without_offset(frame: Str) -> Str {
     match byte {
       '(' => depth += 1
       ')' => depth -= 1
-      ' ' | '+' | '@' => {
-        in_parentheses = depth > 0 and at < last_close
-        if starts_with_offset(frame.bytes[at..], in_parentheses) { return frame.first_bytes(at) }
+      ' ' | '+' | '@' if depth <= 0 or at >= last_close => {
+        if starts_with_offset(frame.bytes[at..]) { return frame.first_bytes(at) }
       }
       else => {}
     }
@@ -48,20 +141,16 @@ fn without_offset(frame: Str) -> Str {
   frame
 }
 
-fn starts_with_offset(text: [u8], in_parentheses: Bool) -> Bool {
-  // `f(tile=@0x7ffe)` and `Task<lambda@0x10>::Run` have no offset.
-  if text.strip_prefix("@0x") is some(digits) {
-    return not in_parentheses and byte_after_hex(digits) is none | some(' ')
-  }
-
-  // `f(Row<N+0x10>)` has none either, but glibc's `libxul.so(f+0x1c)` does.
-  address = text.strip_prefix("+0x") else text.strip_prefix(" + 0x") else return false
-  not in_parentheses or byte_after_hex(address) is some(')')
-}
-
 const hex_digits = ascii_set("0123456789abcdefABCDEF")
 
-fn byte_after_hex(text: [u8]) -> u8? { text.get(text.skip(0, hex_digits)) }
+fn starts_with_offset(text: [u8]) -> Bool {
+  // `Task<lambda@0x10>::Run` has no offset.
+  if text.strip_prefix("@0x") is some(digits) {
+    return digits.get(digits.skip(0, hex_digits)) is none | some(' ')
+  }
+
+  text.starts_with("+0x") or text.starts_with(" + 0x")
+}
 
 const qualifier_gaps = ascii_set(" &")
 
@@ -76,14 +165,8 @@ fn without_qualifiers(name: Str) -> Str {
 // Parentheses may nest, and may also be a part of the name, as in `(anonymous namespace)::f(int)`
 // and `Task::operator()`.
 fn without_parameters(name: Str) -> Str {
-  if not name.ends_with(")") { return name }
+  unclosed = name.strip_suffix(")") else return name
   if (name.cut_last(':').1 else name) is "operator()" | "operator ()" { return name }
-  var depth = 0
-  for at, byte in reverse name.bytes {
-    if byte == ')' { depth += 1 }
-    if byte == '(' { depth -= 1 }
-    if depth == 0 { return name.first_bytes(at) }
-  }
-
-  name
+  (function, _) = cut_at_opening(unclosed, '(', ')') else return name
+  function
 }

@@ -7,7 +7,7 @@ proof fn later_frames_come_after(frames: [Text], at: Int, skipped: [Text]) {
 
 proof fn the_library_is_split_off(frame: Str, library: Str, function: Str) {
   require has_library(frame, library, function)
-  claim split_library(frame).0 == library and split_library(frame).1 == function
+  claim split_library(frame) == Symbol { library, function }
 }
 
 proof fn an_unusable_frame_is_left_out(frames: [Text], at: Int, skipped: [Text]) {
