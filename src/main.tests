@@ -198,6 +198,27 @@ test "a new fault isn't hidden under generic frames as glibc writes them, or in 
   })
 }
 
+test "an old fault is known after its decimal offsets and lines move" {
+  feed = crashes("1", 100, ["abort + 120", "Paint(int) + 28 (paint.cpp:12)", "Tick + 112"])
+    + crashes("2", 100, ["abort + 124", "Paint(int) + 32 (paint.cpp:14)", "Tick + 120"])
+  watch(ample_use() + feed, () => {
+    expect screen_words().contains("CARRY ON")
+    expect screen_words().contains("known Paint 100 10.0 10.0 ")
+    expect screen_words("\r").contains("1. Paint < Tick\n")
+  })
+}
+
+test "an old fault is known after its endings in square brackets change" {
+  feed = crashes("1", 100, ["xul.dll!Paint(int) [paint.cpp : 12 + 0x5]"])
+    + crashes("2", 50, ["xul.dll!Paint(int) [paint.cpp : 14 + 0x5]"])
+    + crashes("2", 50, ["Paint(int) [clone .isra.0] [clone .cold]"])
+  watch(ample_use() + feed, () => {
+    expect screen_words().contains("CARRY ON") and screen_words().contains("All (1)")
+    expect screen_words().contains("known Paint 100 10.0 10.0 ")
+    expect screen_words("\r").contains("1 stack in 2")
+  })
+}
+
 test "what only looks like glibc's form or a library with spaces is a function" {
   stack: List<Text> = [
     "Fill(a+0x10)",
