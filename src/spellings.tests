@@ -29,6 +29,15 @@ pub const functions: List<Text> = [
   "!odd",
   "café!open",
   "-[View draw:]",
+  "Vec::operator []",
+  "Vec::operator[]",
+  "Vec::operator +",
+  "Vec::operator>",
+  "parse[abi:cxx11]",
+  "Row<N + 1>::Get",
+  "Row<int [3]>",
+  "Row + x",
+  "Row+32",
   "nv.dll",
   "libc.so.6",
   "_WinMain@16",
@@ -94,14 +103,15 @@ pub fn frame(edit rng: Rng, function: Str) -> Text {
 pub fn in_library(edit rng: Rng, path: Str, function: Str) -> Text {
   written = with_signature(edit rng, function)
   if function.is_empty() or rng.chance(0.5) { return "{path}!{written}{offset(edit rng)}" }
-  as_glibc_writes(edit rng, path, written)
+  as_glibc_writes(edit rng, path, written + endings(edit rng))
 }
 
 // The address is only needed if the name doesn't show that it's a library's.
 pub fn as_glibc_writes(edit rng: Rng, path: Str, function: Str) -> Text {
-  frame = "{path}({function}+0x{hex(edit rng)})"
+  frame = "{path}({function}+0x{hex(edit rng)}){endings(edit rng)}"
   if looks_like_library(path) and rng.chance(0.5) { return frame }
-  "{frame}{pick(edit rng, ["", " "])}[0x{hex(edit rng)}]"
+  gap = if frame.ends_with(")") and rng.chance(0.5) { "" } else { " " }
+  "{frame}{gap}[0x{hex(edit rng)}]"
 }
 
 fn looks_like_library(name: Str) -> Bool {
@@ -142,10 +152,39 @@ fn parameter_list(edit rng: Rng) -> Text {
     + pick(edit rng, ["", "", " noexcept"])
 }
 
+// There may be endings in square brackets on either side of it.
 fn offset(edit rng: Rng) -> Text {
-  if rng.chance(0.5) { return "" }
-  mark = pick(edit rng, ["+0x", " + 0x", "@0x"])
-  mark + hex(edit rng) + pick(edit rng, ["", "", " ", " (inlined)"])
+  number = match rng.below(3) {
+    0 => ""
+    1 => pick(edit rng, ["+0x", " + 0x", "@0x"]) + hex(edit rng) + pick(edit rng, notes)
+    else => " + " + characters(edit rng, "019", rng.between(1, 24)) + pick(edit rng, notes)
+  }
+
+  endings(edit rng) + number + endings(edit rng)
+}
+
+const notes: List<Text> = [
+  "",
+  "",
+  " ",
+  " (inlined)",
+  " (paint.cpp:14)",
+  " (in B (x86) + 3)",
+  " (/Wow!/a[1].cpp:2)",
+]
+
+const bracketed: List<Text> = [
+  " [clone .cold]",
+  " [x]",
+  " [paint.cpp : 12 + 0x5]",
+  " [/Wow!/B (x86)/paint.cpp @ 12]",
+  " [with T = int [3]; U = a[]]",
+  " [a.so(f+0x1c)]",
+  " [0x7f04] [inlined]",
+]
+
+fn endings(edit rng: Rng) -> Text {
+  List.filled_by([0, 0, 1, 2][rng.below(4)], _ => pick(edit rng, bracketed)).join("")
 }
 
 fn hex(edit rng: Rng) -> Text { characters(edit rng, "019afAF", rng.between(1, 16)) }
