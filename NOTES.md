@@ -1,7 +1,6 @@
 # Notes
 
 ## Open questions
-1. Should more forms of frame be understood? `abort + 120` isn't seen to be generic, nor is `f(int) [clone .cold]` read as `f`.
 2. Should one report be able to turn the advice? The owner has accepted the limits of inferred renames, but they go both ways, and sit badly with rules 2 and 5. The alternative is a list of renames, or to ignore the stacks of a few installations when they're inferred.
    - To HOLD: if `Flush` became `Submit`, one new report of `Flush` or one old report of `Submit` makes a steady, widespread fault NEW, and one new report of `other::Flush` makes it WORSE.
    - To CARRY ON: one report that's halfway between a widespread new fault and a fixed one gives the new fault the fixed one's record.
@@ -16,12 +15,13 @@
 4. Faults are ranked by installations affected for the amount of use, and never by how many reports they sent.
 5. A few installations' crashes are never cause to hold a release, however many there are. If they keep failing at startup, that's called out separately.
 6. No report is lost or counted twice. If part of the feed can't be read, the screen says so.
-7. Writing a function with its library, an offset, its parameters or a build's ending changes no count, verdict or advice, unless the user's own `--skip` names that library.
+7. Writing a function in any form that README.md lists changes no count, verdict or advice, unless the user's own `--skip` names that library.
 8. A generic frame is skipped, whichever library it's in.
 
 ## Other rules
 - Repeats of a function are dropped from a stack. Crashes with nothing but generic frames are one fault, "(no usable frames)".
 - Whatever follows a hexadecimal offset, or glibc's parentheses, is dropped.
+- Endings in square brackets may stand on either side of an offset, or before the parameters. An address only marks glibc's form if it's the very last thing in the frame.
 - In glibc's form, a library's name may have any characters but `!:()<>[]`, so `bin/browser(f+0x1c) [0x7f04]` is `f`.
 - A drive may also be written `C:/`. A folder may have a `!` in it, so if a frame that begins with one could be split at several libraries, it's split at the last that isn't inside an earlier one's brackets.
 - A library with no function loses its folder in glibc's form, and keeps it in any other, as in `/lib/nv.so+0x1c`.

@@ -44,6 +44,8 @@ The feed is one file, with a JSON object on each line, in any order:
 | Form | Written | Read as |
 |-|-|-|
 | With an offset | `Paint+0x1c`, `Paint + 0x1c`, `Paint@0x1c` | `Paint` |
+| With a decimal offset | `Paint + 32`, `Paint + 32 (paint.cpp:14)` | `Paint` |
+| With endings in square brackets | `Paint [paint.cpp : 14 + 0x5]`, `Paint [clone .isra.0] [clone .cold]` | `Paint` |
 | With parameters | `Paint(int)`, `Paint(int) const`, `Paint(int) && noexcept` | `Paint` |
 | With its library | `xul.dll!Paint`, `Browser Framework!Paint` | `Paint` |
 | As glibc writes it | `libxul.so(Paint+0x1c)`, `browser(Paint+0x1c) [0x7f04]` | `Paint` |
@@ -55,6 +57,8 @@ The forms may come together, as in `libstdc++.so.6!Sort(int)+0x1c`. **In any oth
 - The library is what stands before the first `!`, if that's one or more ASCII letters, digits, spaces, `.`, `_`, `-` or `+`, and its last word isn't `operator`. So `bool operator!=` and `Vec::operator!` are functions.
 - `library(function+0x1c)` means `library!function` if that name stands for a library, as below, or if the frame ends in an address such as `[0x7f04]`. With no function, it means `library+0x1c`. Any other such parentheses are parameters, so `Fill(a+0x10)` is `Fill`.
 - In both forms, a library may follow a folder. That begins with `/`, `./`, `../` or a drive such as `C:\`, and runs to the last `/` or `\` before the library.
+- A decimal offset ends the frame, or stands before a last note in parentheses, which goes with it. So `Row<N + 1>::Get` has none.
+- An ending in square brackets follows a space, and isn't empty. So `-[View draw:]` and `Vec::operator []` have none.
 - A build's ending is `::h` and exactly 16 lower-case hexadecimal digits.
 - A name stands for a library if it ends in `.dll`, `.exe`, `.dylib` or `.so` in either case, or in `.so` and numbers, as `libc.so.6` does. Two different libraries are no more alike than two unrelated functions.
 - A generic frame is skipped whichever library it's in. A `--skip` pattern is matched against the name as it's read, with its library and without. It may give the folder or leave it out. So `Die`, `'libc.so.6!*'` and `'/lib/libc.so.6!*'` all skip both `/lib/libc.so.6!Die(int)+0x1c` and `/lib/libc.so.6(Die+0x10)`. A library with no function is skipped by its own name, as in `--skip libc.so.6`.
@@ -111,7 +115,7 @@ The proofs start at a line of the feed that has been parsed, and end at the repo
 
 **Only tested**
 - Following the file, parsing its lines, the command line, and the screen with its keys.
-- Which functions are on the generic list, reading glibc's form and a library's folder, and dropping a frame's offset, parameters and build's ending. The claims take each frame's folder, library and function as the program reads them.
+- Which functions are on the generic list, reading glibc's form and a library's folder, and dropping a frame's offsets, parameters and endings. The claims take each frame's folder, library and function as the program reads them.
 - A function's short name, which leaves out its namespace, class and style of spelling, and tells libraries apart. It decides whether a rename earns 90% or 55%, and the claims share it with the code.
 - Which stack is first in a fault, which fault gets a stack that could go to several, and that the order of the reports makes no difference.
 - The "repeating" label, and the most crashes on any one installation.

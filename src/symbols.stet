@@ -46,7 +46,7 @@ fn split_in_folder(text: Str) -> Symbol? {
   for at, byte in text.bytes {
     match byte {
       '(' | '[' | '<' if found is not none => depth += 1
-      ')' | ']' | '>' if found is not none => depth -= 1
+      ')' | ']' | '>' if depth > 0 => depth -= 1
       '/' | '\\' if depth == 0 => if split_at_mark(text[at + 1..]) is some(symbol) {
         found = Symbol { ..symbol, folder: text.first_bytes(at + 1) }
       }
@@ -62,7 +62,7 @@ const function_characters = ascii_set("!:()<>[]")
 
 // Splits glibc's `folder/library(function+0x1c) [0x7f04]`. With no function, the library stands in.
 fn split_glibc(text: Str) -> Symbol? {
-  (path, function) = try cut_at_offset_in_parentheses(text)
+  (path, function) = try cut_at_offset_in_parentheses(without_endings(text))
   folder_size = if begins_with_folder(path) { last_separator(path) + 1 } else { 0 }
   (folder, library) = (path.first_bytes(folder_size), path.last_bytes(path.size - folder_size))
   if library.is_empty() or library.ends_with(" ") or ends_in_operator(library) { return none }
@@ -113,8 +113,45 @@ fn cut_at_opening(text: Str, open: u8, close: u8) -> (Str, Str)? {
 pub fn function_name(frame: Str) -> Str {
   claim never panics
 
-  name = without_hash(without_offset(frame).trim())
-  without_hash(without_parameters(without_qualifiers(name)).trim())
+  // Endings go first, since one may have an offset in it, and then wherever they come to light.
+  located = without_endings(without_last_offset(without_endings(frame)))
+  name = without_hash(without_endings(without_offset(located)).trim())
+  without_hash(without_endings(without_parameters(without_qualifiers(name))).trim())
+}
+
+// Drops each ending such as ` [clone .cold]`. `Vec::operator []` and `-[View draw:]` have none.
+fn without_endings(frame: Str) -> Str {
+  var name = frame.trim_end()
+  while cut_last_brackets(name, '[', ']') is some((before, inside)) and not inside.is_empty() {
+    name = before.trim_end()
+  }
+
+  name
+}
+
+const decimal_digits = ascii_set("0123456789")
+
+// Drops an offset that ends the frame, or that has only a note after it, as in `f + 32 (a.cpp:14)`.
+// Nowhere else is a decimal number an offset, or `Row<N + 1>::Get` would have one.
+fn without_last_offset(frame: Str) -> Str {
+  end = cut_last_brackets(frame, '(', ')')?.0 else frame
+  before_number = end.trim_end_chars(decimal_digits)
+  if before_number.size < end.size and before_number.strip_suffix(" + ") is some(name) {
+    return name
+  }
+
+  before_hex = end.trim_end_chars(hex_digits)
+  before_hex.strip_suffix(" + 0x")
+    else before_hex.strip_suffix("+0x")
+    else before_hex.strip_suffix("@0x")
+    else frame
+}
+
+// If the text ends in brackets that follow a space, returns what's before that and inside them.
+fn cut_last_brackets(text: Str, open: u8, close: u8) -> (Str, Str)? {
+  if text.bytes.last() != close { return none }
+  (before, inside) = try cut_at_opening(text.first_bytes(text.size - 1), open, close)
+  (try before.strip_suffix(" "), inside)
 }
 
 // A build's ending, as in `wr::draw::h0123456789abcdef`.
