@@ -246,6 +246,20 @@ test "--skip matches a frame in glibc's form, with its folder or without" {
   })
 }
 
+test "one more installation doesn't lift a hold" {
+  installs = each(24..=27)
+  feed = crashes("1", 5, ["Paint", "Tick"]) + crashes("2", installs, ["Paint", "Tick"])
+  watch(ample_use() + feed, () => {
+    text = screen_words()
+    if installs < 26 {
+      expect text.contains("CARRY ON") and text.contains("known Paint {installs} ")
+    } else {
+      expect text.contains("HOLD 1 old fault much worse, crashes overall much worse\n")
+      expect text.contains("WORSE Paint {installs} ")
+    }
+  })
+}
+
 test "trouble with the feed is on the screen" {
   watch("oops\n" + usage("2.0", 5) + `{"ty`, () => {
     expect screen().contains("Skipped 1 bad line, last at line 1: ")
