@@ -50,6 +50,17 @@ pub proof fn a_doubling_on_100_installations_is_never_chance(
   prove 4 * (2 * older.isqrt() + 3) <= older
 }
 
+// The advice can't flicker as a fault spreads. This judges a fault, and all crashes together.
+pub proof fn whatever_is_worse_is_worse_on_more_installations(
+  fewer: Size,
+  more: Size,
+  older: Size,
+  hours: Hours,
+) {
+  require fewer <= more
+  claim if is_worse(fewer, older, hours) { is_worse(more, older, hours) }
+}
+
 pub proof fn a_few_installations_never_hold_a_release(ledger: Ledger, min_hours: MinHours) {
   claim if assess(ledger, min_hours) returns report {
     if report.impact.reach < 20 { report.advice() is not :hold }
