@@ -6,7 +6,6 @@
    - To CARRY ON: one report that's halfway between a widespread new fault and a fixed one gives the new fault the fixed one's record.
 3. Should a tie between faults be shared out? If two steady faults under the same callers are both renamed, both old stacks go to one of them, and the other is WORSE against an old rate of 0.
 4. Should the screen warn when the feed is emptied? Reports that are added and then cut away between two reads are lost with no warning, as with logrotate's `copytruncate`, and so is a file that's rotated in and out between them. Reads are half a second apart, plus the time that an assessment takes. The program can't tell whether any were lost, so a warning would often be needless.
-5. Should the allowance for chance use the exact root? It's rounded down, so the 25th installation can turn a WORSE fault back into a known one, and so can the 36th or any other square.
 
 ## Rules that must always hold
 1. One installation counts once toward a fault's reach, however often it crashes, and by however many of the fault's stacks.
@@ -17,6 +16,7 @@
 6. No report is lost or counted twice. If part of the feed can't be read, the screen says so.
 7. Writing a function in any form that README.md lists changes no count, verdict or advice, unless the user's own `--skip` names that library.
 8. A generic frame is skipped, whichever library it's in.
+9. With the same hours and the same old count, whatever is WORSE on some number of installations is WORSE on any more.
 
 ## Other rules
 - Repeats of a function are dropped from a stack. Crashes with nothing but generic frames are one fault, "(no usable frames)".

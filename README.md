@@ -103,7 +103,8 @@ The proofs start at a line of the feed that has been parsed, and end at the repo
 **WORSE**
 - An old stack that's similar to any new one goes to exactly one fault, which has a stack that's most like it. A fault's old rate is of those that crashed in its own function, and in the one other function where they reached the most installations. No other old stack counts. An unchanged stack always counts toward its own fault.
 - A fault in a function that never crashed before has an old rate no higher than that of the old version's worst function.
-- A fault that isn't NEW is WORSE exactly when it's on 20 installations or more, at twice its old rate or more, and beyond chance. That is, the rate would still have risen with 2√n + 3 taken from the new count and added to the old, where n is that count and the root is rounded down.
+- A fault that isn't NEW is WORSE exactly when it's on 20 installations or more, at twice its old rate or more, and beyond chance. That is, the rate would still have risen with 2√n + 3 taken from the new count and added to the old, where n is that count and the whole is rounded down.
+- With the same hours and the same old count, whatever is WORSE on some number of installations is WORSE on any more. That goes for a fault that isn't NEW, and for all crashes together.
 - With 100 installations or more in each version, a doubling is never put down to chance.
 - A fault is never WORSE unless its rate is at least twice what those very stacks had in the old version.
 

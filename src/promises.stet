@@ -4,12 +4,19 @@ part of report
 
 spec fn reaches_many(reach: Int, hours: Int) -> Bool { reach >= 20 and reach * 10_000 >= hours }
 
+// 2√n + 3, rounded down.
+spec fn allowance(count: Size) -> Int {
+  claim result >= 3 and (result - 3) * (result - 3) <= 4 * count < (result - 2) * (result - 2)
+
+  (4 * count).isqrt() + 3
+}
+
 // The rate has doubled, and is still higher if chance took the most from the older count and added
 // the most to the newer.
 spec fn has_doubled_beyond_chance(newer: Size, older: Size, hours: Hours) -> Bool {
   opaque
-  least_newer = newer - 2 * newer.isqrt() - 3
-  most_older = older + 2 * older.isqrt() + 3
+  least_newer = newer - allowance(newer)
+  most_older = older + allowance(older)
   newer >= 20
     and newer * hours.older >= 2 * older * hours.newer
     and least_newer * hours.older > most_older * hours.newer
@@ -46,8 +53,8 @@ pub proof fn a_doubling_on_100_installations_is_never_chance(
   require newer * hours.older >= 2 * older * hours.newer
   claim has_doubled_beyond_chance(newer, older, hours)
 
-  prove 4 * (2 * newer.isqrt() + 3) <= newer
-  prove 4 * (2 * older.isqrt() + 3) <= older
+  prove 4 * allowance(newer) <= newer
+  prove 4 * allowance(older) <= older
 }
 
 // The advice can't flicker as a fault spreads. This judges a fault, and all crashes together.
@@ -59,6 +66,8 @@ pub proof fn whatever_is_worse_is_worse_on_more_installations(
 ) {
   require fewer <= more
   claim if is_worse(fewer, older, hours) { is_worse(more, older, hours) }
+
+  if fewer >= 1 { prove allowance(more) - allowance(fewer) <= more - fewer }
 }
 
 pub proof fn a_few_installations_never_hold_a_release(ledger: Ledger, min_hours: MinHours) {

@@ -233,7 +233,8 @@ fn is_worse(newer: Size, older: Size, hours: Hours) -> Bool {
 
 // How far chance may have moved a count: about two standard deviations, and a little more so that
 // a count of 0 isn't taken as certain.
-fn margin(count: Size) -> Int { 2 * count.isqrt() + 3 }
+// It's 2√n + 3, rounded down as a whole, so that it never grows faster than a count of 1 or more.
+fn margin(count: Size) -> Int { (4 * count).isqrt() + 3 }
 
 // The function that crashed.
 pub fn Row.site(self) -> Str { @stacks[0][0] }

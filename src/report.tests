@@ -66,6 +66,11 @@ test "a rise that could be chance isn't called worse" {
   expect verdict(1, 1_000_000, 19, 10_000) == :known
 }
 
+test "the allowance for chance is rounded down as a whole, for the old count too" {
+  expect [0, 1, 5, 24, 25].map(count => margin(count)) == [3, 5, 7, 12, 13]
+  expect verdict(8, 10_000, 30, 10_000) == :worse and verdict(8, 10_000, 29, 10_000) == :known
+}
+
 test "an old fault that's much worse holds the release, even if the total is steady" {
   var sample = samples.new()
   sample.set_hours(10_000, 10_000)
