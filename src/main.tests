@@ -271,6 +271,23 @@ test "trouble with the feed is on the screen" {
   })
 }
 
+test "the screen says so from when the feed is cut short, but not if it's renamed" {
+  is_cut = each(true, false)
+  warning = "The feed was cut short. Reports may be missing."
+  watch(ample_use() + crashes("2", 10, ["Paint"]), () => {
+    expect screen_words().contains("new 2 100,000 10 1.0 10\n") and not screen().contains(warning)
+    if is_cut { io.open_to_write("feed").resize(0) } else { io.rename("feed", "feed.1") }
+    append(crashes("2", 2, ["Tick"]))
+    expect screen_words().contains("new 2 100,000 12 1.2 12\n")
+    expect screen().contains(warning) == is_cut
+
+    // It stays when the file is longer than ever, and in a fault's details.
+    append(crashes("2", 30, ["Run"]))
+    expect screen_words().contains("new 2 100,000 42 4.2 42\n")
+    expect screen_words("\r").contains(warning) == is_cut
+  })
+}
+
 test "the demo plays by itself" {
   Env.arguments = ["demo"]
   watch("", () => {
