@@ -14,6 +14,7 @@ pub data Trouble {
   bad_lines: Size = 0,
   last_bad_line: Text = "",  // Its number, and what's wrong with it.
   has_half_line: Bool = false,
+  was_cut: Bool = false,  // Whatever was added just before the cut is lost, so this stays set.
   read_error: Text? = none,
 }
 

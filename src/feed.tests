@@ -220,3 +220,74 @@ test "every report counts once, however the old file's writer and the new one's 
 
   expect follower.lines.crashes() == 7 and follower.lines.trouble == Trouble {}
 }
+
+// Either file may be cut, by any amount, and may grow again before it's next read.
+test "a cut is admitted from the first read that can see it, and nothing else is taken for one" (
+  seed: Int,
+) {
+  var rng = random.new(seed), follower = follow("{crash(0)}\n"), was_cut = false
+  var sizes_read = Map.of_pairs([("feed", Fs.files["feed"].size)])
+  for id in 1..=12 {
+    name = sizes_read.keys()[rng.below(sizes_read.size)]
+    file = io.open_to_write("./{name}")
+    if rng.chance(0.5) { file.add("{crash(id)}\n") }
+    if rng.chance(0.15) {
+      file.resize([0, max(file.size() - 1, 0), file.size() / 2][rng.below(3)])
+    }
+
+    if rng.chance(0.3) { file.add("{crash(100 + id)}\n") }
+    was_cut = was_cut or file.size() < sizes_read[name]
+    sizes_read[name] = file.size()
+
+    if rng.chance(0.3) {
+      io.rename("feed", "feed.1")
+      io.save("feed", "{crash(200 + id)}\n")
+      sizes_read["feed.1"] = sizes_read["feed"]
+      sizes_read["feed"] = Fs.files["feed"].size
+    }
+
+    for _ in 0..[1, 2][rng.below(2)] {
+      follower.catch_up()
+      expect follower.lines.trouble.was_cut == was_cut
+      if rng.chance(0.3) { _ = tasks.sleep(3s) }
+    }
+  }
+}
+
+test "a cut is admitted, whenever it comes and whichever reads fail" {
+  var follower = follow("{crash(1)}\n{crash(2)}\n")
+  simulate(
+    () => tasks.all(
+      () => for _ in 0..4 {
+        follower.catch_up()
+        _ = tasks.sleep(50ms)
+      },
+      () => {
+        Fs.files["feed"].extend("{crash(3)}\n")
+        _ = tasks.sleep(50ms)
+        Fs.files["feed"].clear()
+        _ = tasks.sleep(50ms)
+        Fs.files["feed"].extend("{crash(4)}\n")
+      },
+    )
+  )
+
+  follower.catch_up()
+  expect follower.lines.crashes() >= 3 and follower.lines.trouble.was_cut
+}
+
+// The file is long enough that the follower pauses several times as it compares it.
+test "a cut is admitted if it comes in the middle of a read" {
+  pauses = each(0..6)
+  var follower = follow("{crash(1)}\n{" ".repeat(70_000)}\n")
+  tasks.all(
+    () => follower.catch_up(),
+    () => {
+      for _ in 0..pauses { _ = tasks.yield_now() }
+      Fs.files["feed"].clear()
+    },
+  )
+
+  follower.catch_up()
+  expect follower.lines.trouble == Trouble { was_cut: true }
+}
