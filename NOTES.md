@@ -5,7 +5,6 @@
    - To HOLD: if `Flush` became `Submit`, one new report of `Flush` or one old report of `Submit` makes a steady, widespread fault NEW, and one new report of `other::Flush` makes it WORSE.
    - To CARRY ON: one report that's halfway between a widespread new fault and a fixed one gives the new fault the fixed one's record.
 3. Should a tie between faults be shared out? If two steady faults under the same callers are both renamed, both old stacks go to one of them, and the other is WORSE against an old rate of 0.
-4. Should the screen warn when the feed is emptied? Reports that are added and then cut away between two reads are lost with no warning, as with logrotate's `copytruncate`, and so is a file that's rotated in and out between them. Reads are half a second apart, plus the time that an assessment takes. The program can't tell whether any were lost, so a warning would often be needless.
 
 ## Rules that must always hold
 1. One installation counts once toward a fault's reach, however often it crashes, and by however many of the fault's stacks.
@@ -13,7 +12,7 @@
 3. No comparison is offered until both versions have enough recorded use.
 4. Faults are ranked by installations affected for the amount of use, and never by how many reports they sent.
 5. A few installations' crashes are never cause to hold a release, however many there are. If they keep failing at startup, that's called out separately.
-6. No report is lost or counted twice. If part of the feed can't be read, the screen says so.
+6. No report is lost or counted twice. If part of the feed can't be read, or a file is found shorter than what was read of it, the screen says so. The limit is what no read can see: a file that's cut and refilled, filled and cut back, or rotated twice, between two reads.
 7. Writing a function in any form that README.md lists changes no count, verdict or advice, unless the user's own `--skip` names that library.
 8. A generic frame is skipped, whichever library it's in.
 9. With the same hours and the same old count, whatever is WORSE on some number of installations is WORSE on any more.
@@ -36,7 +35,7 @@
 - Nothing is assessed until the feed has been read to its end. While it can't be read, the last report stays up, with a warning.
 - If the feed is rotated, replaced or emptied, what was already read still counts until the program is restarted.
 - A file that's rewritten in place is read again from its start. Each period then has the last total that the file gives it, even if that's an older one.
-- After a rotation, the old file is still followed until the next rotation.
+- After a rotation, the old file is still followed until the next rotation, so cutting that one short brings the warning too.
 - "Last data" is the time since the program last read anything, so a stale file looks fresh at the start.
 - A report's id needs to be unique only within its version. Other versions' lines are named on the screen, and not counted.
 - A bad line is skipped, and counted on the screen. Identical bad lines count once.

@@ -38,6 +38,8 @@ The feed is one file, with a JSON object on each line, in any order:
 
 `hours` is the whole hours of use in that period, over all installations. `install` is any anonymous token that stays the same for an installation, `uptime` is the whole seconds from launch to crash, and `stack` starts with the innermost function. A report whose `id` was seen before is ignored, and a later total for a period replaces the earlier one.
 
+**Rotate the feed by renaming it,** and not by cutting it as logrotate's `copytruncate` does. Reports that are added and then cut away between two reads are never counted. Once the program finds a file shorter than what it has read of it, it says `The feed was cut short. Reports may be missing.` until you quit. A file that's cut and refilled, or rotated twice, between two reads can still lose reports unnoticed. So can a cut that takes only what wasn't yet read, as when an empty file is filled and emptied again. Reads are half a second apart, plus the time that an assessment takes.
+
 **Give both versions a like stretch of time.** The program compares whatever the feed holds, and an installation counts once while its hours keep adding up. So weeks of the old version beside hours of the new can make an unchanged fault look WORSE.
 
 ## Forms of frame

@@ -94,7 +94,8 @@ fn Reading.read_to_end(edit self, edit lines: Lines) {
   (stat, now) = (@file.stat(), Clock.monotonic())
   look = if @look is some(last) and last.stat == stat { last } else { Look { stat, since: now } }
   if look.is_settled { return }
-  if @was_rewritten() { @start_again(edit lines) }
+  if stat.size < @at { lines.trouble.was_cut = true }
+  if @was_rewritten(edit lines.trouble) { @start_again(edit lines) }
 
   var chunk = List<u8>()
   while @file.read_more(@at, edit chunk) {
@@ -110,7 +111,7 @@ fn Reading.read_to_end(edit self, edit lines: Lines) {
 }
 
 // Everything that was read is compared, since a total at the top can change and leave the rest.
-fn Reading.was_rewritten(self) -> Bool {
+fn Reading.was_rewritten(self, edit trouble: Trouble) -> Bool {
   var hash = Xxh64.new(), at = 0, chunk = List<u8>()
   while at < @at and @file.read_more(at, edit chunk) {
     hash.add(chunk.first_items(@at - at))
@@ -119,6 +120,8 @@ fn Reading.was_rewritten(self) -> Bool {
     if not tasks.yield_now() { return false }
   }
 
+  // It may have been cut since its size was taken.
+  if at < @at { trouble.was_cut = true }
   hash.digest() != @hash.digest()
 }
 

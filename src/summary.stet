@@ -114,6 +114,10 @@ pub fn warnings(status: Status) {
     ui.text("Not up to date. Can't read {error}", style: Style { color: :red, bold: true })
   }
 
+  if trouble.was_cut {
+    ui.text("The feed was cut short. Reports may be missing.", style: Style { color: :yellow })
+  }
+
   if trouble.bad_lines > 0 {
     message = "Skipped {count(trouble.bad_lines, "bad line")}, last at {trouble.last_bad_line}"
     ui.label(message, style: Style { color: :yellow })

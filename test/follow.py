@@ -1,5 +1,5 @@
 #!/usr/bin/env python3
-"""The built program follows a real file as it grows and is rotated."""
+"""The built program follows a real file as it grows, is rotated and is cut short."""
 import json
 import os
 import socket
@@ -24,6 +24,8 @@ with Screen("watch", "feed", "--old", "1", "--new", "2") as screen:
         name = str(number)
         append(type="crash", id=name, version="2", install=name, uptime=600, stack=["paint"])
     screen.wait_for("HOLD")
+    os.truncate("feed", 0)
+    screen.wait_for("missing.")
     screen.quit()
 
 
