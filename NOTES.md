@@ -1,17 +1,14 @@
 # Notes
 
 ## Open questions
-2. Should one report be able to turn the advice? The owner has accepted the limits of inferred renames, but they go both ways, and sit badly with rules 2 and 5. The alternative is a list of renames, or to ignore the stacks of a few installations when they're inferred.
-   - To HOLD: if `Flush` became `Submit`, one new report of `Flush` or one old report of `Submit` makes a steady, widespread fault NEW, and one new report of `other::Flush` makes it WORSE.
-   - To CARRY ON: one report that's halfway between a widespread new fault and a fixed one gives the new fault the fixed one's record.
-3. Should a tie between faults be shared out? If two steady faults under the same callers are both renamed, both old stacks go to one of them, and the other is WORSE against an old rate of 0.
+None.
 
 ## Rules that must always hold
 1. One installation counts once toward a fault's reach, however often it crashes, and by however many of the fault's stacks.
-2. A fault is called new only when no sufficiently similar stack exists in the older version. Generic frames and renamed functions don't make an old fault new.
+2. A fault is called new only when no sufficiently similar stack exists in the older version. Generic frames and renamed functions don't make an old fault new. Renames are inferred, and just two limits of that are allowed: one report can tip an inferred rename, toward HOLD or toward CARRY ON, and of two steady faults that are renamed under the same callers, one can be WORSE.
 3. No comparison is offered until both versions have enough recorded use.
 4. Faults are ranked by installations affected for the amount of use, and never by how many reports they sent.
-5. A few installations' crashes are never cause to hold a release, however many there are. If they keep failing at startup, that's called out separately.
+5. A few installations' crashes are never cause to hold a release, however many there are, except that one report can tip an inferred rename, as rule 2 allows. If they keep failing at startup, that's called out separately.
 6. No report is lost or counted twice. If part of the feed can't be read, or a file is found shorter than what was read of it, the screen says so. The limit is what no read can see: a file that's cut and refilled, filled and cut back, or rotated twice, between two reads.
 7. Writing a function in any form that README.md lists changes no count, verdict or advice, unless the user's own `--skip` names that library.
 8. A generic frame is skipped, whichever library it's in.

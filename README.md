@@ -78,7 +78,8 @@ These thresholds weren't tuned on real crashes.
 
 Renames are inferred from the stacks, which has its limits:
 - A new fault under a fixed one's callers can pass for a rename, and is then flagged only if it's much worse.
-- One report of the old name in the new version rules a rename out.
+- One report can tip an inferred rename, toward HOLD or toward CARRY ON. One of the old name in the new version, or of the new name in the old, rules the rename out. One that's halfway between a new fault and a fixed one gives the new fault the fixed one's record.
+- Of two steady faults that are renamed under the same callers, one can be WORSE, since both old stacks go to the other.
 - A fault that resembles another can be WORSE against an old rate of 0, since an old stack counts only toward the fault that it's most like.
 - A function that several old ones were merged into can be WORSE, since it gets the record of only one of them.
 

@@ -80,7 +80,7 @@ test "an old fault that's much worse holds the release, even if the total is ste
   expect sample.report().advice() is :hold and not sample.report().is_worse_overall()
 }
 
-// See the open question in NOTES.md.
+// This test and the next two show the limits of inferred renames, which README.md gives.
 test "one report of a renamed function's old name turns a steady fault into a cause to hold" {
   var sample = samples.new()
   sample.set_hours(10_000, 10_000)
@@ -89,6 +89,25 @@ test "one report of a renamed function's old name turns a steady fault into a ca
   expect sample.report().advice() is :carry_on
   sample.spread("2", 1, "Flush Paint Tick")
   expect sample.report().advice() is :hold and sample.report().rows[0].is_widespread_and(:new)
+}
+
+test "one report halfway between a new fault and a fixed one turns a hold into carry on" {
+  var sample = samples.new()
+  sample.set_hours(10_000, 10_000)
+  sample.spread("1", 100, "Flush a b c d e")
+  sample.spread("1", 1, "x y z")  // So these callers aren't taken for renames too.
+  sample.spread("2", 100, "Av1 a b x y z")
+  expect sample.report().advice() is :hold
+  sample.spread("2", 1, "Av1 a b c d e")
+  expect sample.report().advice() is :carry_on
+}
+
+test "of two steady faults that are renamed under the same callers, one is worse" {
+  var sample = samples.new()
+  sample.set_hours(10_000, 10_000)
+  for site in ["Flush", "Parse"] { sample.spread("1", 100, "{site} Paint Tick") }
+  for site in ["Submit", "Read"] { sample.spread("2", 100, "{site} Paint Tick") }
+  expect sample.report().rows.count(row => row.is_widespread_and(:worse)) == 1
 }
 
 test "a new fault can't borrow the record of many small old ones under its callers" {
