@@ -140,11 +140,10 @@ fn without_last_offset(frame: Str) -> Str {
     return name
   }
 
-  before_hex = end.trim_end_chars(hex_digits)
-  before_hex.strip_suffix(" + 0x")
-    else before_hex.strip_suffix("+0x")
-    else before_hex.strip_suffix("@0x")
-    else frame
+  // In `f [a.cpp : 14 + 0x5]+0x1c`, `without_offset` would stop at the ending's own offset.
+  (_, some(after)) = end.cut_last(']') else return frame
+  is_offset = after.trim_end_chars(hex_digits) is "+0x" | " + 0x" | "@0x"
+  if is_offset { end.first_bytes(end.size - after.size) } else { frame }
 }
 
 // If the text ends in brackets that follow a space, returns what's before that and inside them.

@@ -71,3 +71,7 @@ test "an ending goes, whatever else was written after it" {
   frame = each("f [a](int)", "f [a]::h0123456789abcdef", "f(int) [a]+0x1c in b", "f(int) [0x7f04]")
   expect name_of(frame) == "f"
 }
+
+test "an @ address stays in the name if an offset follows it" {
+  expect name_of("lambda@0x10+0x1c") == "lambda@0x10"
+}
