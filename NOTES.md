@@ -1,7 +1,7 @@
 # Notes
 
 ## Open questions
-None.
+1. Should `--skip 'libc.so.6!*'` also skip `libc.so.6(+0x42520)`, as `--skip 'libc.so.6(*'` did? That frame means `libc.so.6+0x42520`, which has no function, so today it takes `--skip libc.so.6` as well. Without that, a stack that begins with it is listed under `libc.so.6`.
 
 ## Rules that must always hold
 1. One installation counts once toward a fault's reach, however often it crashes, and by however many of the fault's stacks.
