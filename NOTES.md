@@ -1,18 +1,21 @@
 # Notes
 
 ## Open questions
-1. Should `--skip 'libc.so.6!*'` also skip `libc.so.6(+0x42520)`, as `--skip 'libc.so.6(*'` did? That frame means `libc.so.6+0x42520`, which has no function, so today it takes `--skip libc.so.6` as well. Without that, a stack that begins with it is listed under `libc.so.6`.
+1. Is `"period":null` on a crash a bad line? It isn't text, so it is one today, and the report isn't counted. A writer that sends null for "not known" should leave the field out.
 
 ## Rules that must always hold
 1. One installation counts once toward a fault's reach, however often it crashes, and by however many of the fault's stacks.
 2. A fault is called new only when no sufficiently similar stack exists in the older version. Generic frames and renamed functions don't make an old fault new. Renames are inferred, and just two limits of that are allowed: one report can tip an inferred rename, toward HOLD or toward CARRY ON, and of two steady faults that are renamed under the same callers, one can be WORSE.
-3. No comparison is offered until both versions have enough recorded use.
+3. No comparison is offered until both versions have enough recorded use. In a window, that's use in the window, and none is offered while either version has a report with no period.
 4. Faults are ranked by installations affected for the amount of use, and never by how many reports they sent.
 5. A few installations' crashes are never cause to hold a release, however many there are, except that one report can tip an inferred rename, as rule 2 allows. If they keep failing at startup, that's called out separately.
 6. No report is lost or counted twice. If part of the feed can't be read, or a file is found shorter than what was read of it, the screen says so. The limit is what no read can see: a file that's cut and refilled, filled and cut back, or rotated twice, between two reads.
 7. Writing a function in any form that README.md lists changes no count, verdict or advice, unless the user's own `--skip` names that library.
 8. A generic frame is skipped, whichever library it's in.
 9. With the same hours and the same old count, whatever is WORSE on some number of installations is WORSE on any more.
+10. Moving the window never changes a fault's stacks, or whether a fault with a verdict is NEW.
+11. A window counts exactly its own hours and reports, and an installation counts once in it, however many periods it crashed in.
+12. Giving reports their periods changes no count, verdict or advice for the whole feed.
 
 ## Other rules
 - Repeats of a function are dropped from a stack. Crashes with nothing but generic frames are one fault, "(no usable frames)".
@@ -22,6 +25,7 @@
 - A drive may also be written `C:/`. A folder may have a `!` in it, so if a frame that begins with one could be split at several libraries, it's split at the last that isn't inside an earlier one's brackets.
 - A library with no function loses its folder in glibc's form, and keeps it in any other, as in `/lib/nv.so+0x1c`.
 - A `--skip` pattern that gives a folder skips only frames that are written with that folder.
+- `--skip 'NAME!*'` skips a frame with no function only if that's read as a library: its name stands for one, or it's in glibc's form. So `'browser!*'` skips `browser(+0x1c) [0x7f04]`, and not the function `browser+0x1c`.
 - A library with nothing after its `!` is a frame with no symbol, and is skipped.
 - A library that has kept another folder, or is in other capitals, is as alike as a function that moved to another namespace. `libc.so.6` and `libc.so.7` are different libraries.
 - A function has only moved if it keeps its own name and its template's arguments, less their namespaces. A closure, or a compiler's piece such as `f.cold`, goes by the function that it came from.
@@ -36,5 +40,10 @@
 - "Last data" is the time since the program last read anything, so a stale file looks fresh at the start.
 - A report's id needs to be unique only within its version. Other versions' lines are named on the screen, and not counted.
 - A bad line is skipped, and counted on the screen. Identical bad lines count once.
-- The selection stays on its fault as the ranking changes.
+- The selection stays on its fault as the ranking changes. Until the user has chosen a fault or moved the window, it's on whichever is first.
+- If the chosen fault is no longer listed, its details or trend close, and the selection is on the first fault.
+- A total of 0 hours names its period. A report that's sent again doesn't, and keeps the period that it first had, or none.
+- The window's keys also work in the details and the trend. One that has nothing to do leaves a start that follows the release following it.
+- While the feed can't be read, the window moves over what was last read whole.
+- The details list all of a fault's stacks in any window, in the whole feed's order.
 - The exit code is 0 after q, 130 after Ctrl-C, 2 for a wrong command line, and 1 if the feed or the terminal can't be opened.
