@@ -63,7 +63,7 @@ The forms may come together, as in `libstdc++.so.6!Sort(int)+0x1c`. **In any oth
 - An ending in square brackets follows a space, and isn't empty. So `-[View draw:]` and `Vec::operator []` have none.
 - A build's ending is `::h` and exactly 16 lower-case hexadecimal digits.
 - A name stands for a library if it ends in `.dll`, `.exe`, `.dylib` or `.so` in either case, or in `.so` and numbers, as `libc.so.6` does. Two different libraries are no more alike than two unrelated functions.
-- A generic frame is skipped whichever library it's in. A `--skip` pattern is matched against the name as it's read, with its library and without. It may give the folder or leave it out. So `Die`, `'libc.so.6!*'` and `'/lib/libc.so.6!*'` all skip both `/lib/libc.so.6!Die(int)+0x1c` and `/lib/libc.so.6(Die+0x10)`. A library with no function is skipped by its own name, as in `--skip libc.so.6`.
+- A generic frame is skipped whichever library it's in. A `--skip` pattern is matched against the name as it's read, with its library and without. It may give the folder or leave it out. So `Die`, `'libc.so.6!*'` and `'/lib/libc.so.6!*'` all skip both `/lib/libc.so.6!Die(int)+0x1c` and `/lib/libc.so.6(Die+0x10)`. A library with no function is skipped by its own name, as in `--skip libc.so.6`, and by `'libc.so.6!*'`.
 
 ## How it decides
 - **A stack** is its six innermost functions that aren't generic, as `abort`, `memcpy` and bare addresses are. **A fault** is a group of similar stacks that crash in the same function.

@@ -246,6 +246,13 @@ test "--skip matches a frame in glibc's form, with its folder or without" {
   })
 }
 
+test "--skip of all of a library skips its frames with no function" {
+  (pattern, site) = each(("libc.so.6!*", "Av1"), ("libc.so.6!Die*", "libc.so.6"))
+  Env.arguments += ["--skip", pattern]
+  feed = crashes("2", 1, ["/lib/libc.so.6(+0x42520) [0x7f01]", "libc.so.6+0x51", "Av1"])
+  watch(ample_use() + feed, () => { expect screen_words().contains("NEW {site} 1 ") })
+}
+
 test "one more installation doesn't lift a hold" {
   installs = each(24..=27)
   feed = crashes("1", 5, ["Paint", "Tick"]) + crashes("2", installs, ["Paint", "Tick"])

@@ -1,7 +1,7 @@
 // Reduces a report's call stack to the few frames that say where the fault is.
 part proofs/stacks
 
-import ./symbols { Symbol, begins_with_folder, function_name, split_library }
+import ./symbols { Symbol, bare_library, begins_with_folder, function_name, split_library }
 
 pub const max_depth = 6
 
@@ -74,6 +74,8 @@ spec fn is_usable(frame: Str, skipped: [Text]) -> Bool {
     and not is_named_by(with_library, skipped)
     and (symbol.folder == ""
       or not is_named_by(symbol.folder + with_library, skipped.filter(begins_with_folder)))
+    and not (bare_library(symbol, name) is some((folder, file))
+      and (skipped.has(file + "!*") or skipped.has(folder + file + "!*")))
 }
 
 spec fn is_named_by(name: [u8], patterns: [Text]) -> Bool {
@@ -143,6 +145,8 @@ fn is_skipped(symbol: Symbol, name: Str, skipped: [Text]) -> Bool {
     or matches_any(with_library, skipped)
     or (symbol.folder != ""
       and matches_any(symbol.folder + with_library, skipped.filter(begins_with_folder)))
+    or (bare_library(symbol, name) is some((folder, file))
+      and (skipped.has("{file}!*") or skipped.has("{folder}{file}!*")))
 }
 
 fn matches_any(name: Str, patterns: [Text]) -> Bool {

@@ -143,7 +143,23 @@ test "in glibc's form, a library with no function is that library, in any folder
   library = spellings.library(edit rng)
   path = spellings.folder(edit rng) + library
   frame = spellings.as_glibc_writes(edit rng, path, "")
-  for skipped in [library, "{library}!*", "Die"] {
+  for skipped in [library, "{library}!Die*", "x{library}!*", "/x/{path}!*", "Die"] {
     expect reduce([frame], [skipped]) == reduce(["{library}+0x1c"], [skipped])
   }
+
+  for skipped in ["{library}!*", "{path}!*"] { expect reduce([frame], [skipped]) == [no_frames] }
+}
+
+test "a pattern for all of a library skips its frames with no function, in every form" {
+  library = each("libc.so.6", "NV.DLL", "My Lib.dylib")
+  path = each("", "/lib/", "../", `C:\Program Files (x86)\`) + library
+  frame = path + each("", "+0x51", " + 0x51", "@0x51", " + 32 (a.c:1)", "(+0x51)", "+0x51 [x]")
+  for pattern in ["{library}!*", "{path}!*"] { expect reduce([frame, "f"], [pattern]) == ["f"] }
+  for pattern in ["{library}!Die*", "{library}!", "x{library}!*", "/x/{library}!*"] {
+    expect reduce([frame, "f"], [pattern]) == reduce([frame], []) + ["f"]
+  }
+}
+
+test "a pattern for all of a library doesn't skip a function of that name" {
+  expect reduce([each("browser", "browser+0x1c", "a.so!browser")], ["browser!*"]) == ["browser"]
 }

@@ -2,7 +2,12 @@
 import ./short_names { is_library }
 
 // The parts of `folder/library!function`. A frame that has no library is all function.
-pub data Symbol { folder: Str = "", library: Str? = none, function: Str }
+pub data Symbol {
+  folder: Str = "",
+  library: Str? = none,
+  function: Str,
+  is_only_library: Bool = false,  // glibc's form had no function, so `function` is the library.
+}
 
 pub fn split_library(frame: Str) -> Symbol {
   claim never panics
@@ -63,13 +68,29 @@ const function_characters = ascii_set("!:()<>[]")
 // Splits glibc's `folder/library(function+0x1c) [0x7f04]`. With no function, the library stands in.
 fn split_glibc(text: Str) -> Symbol? {
   (path, function) = try cut_at_offset_in_parentheses(without_endings(text))
-  folder_size = if begins_with_folder(path) { last_separator(path) + 1 } else { 0 }
-  (folder, library) = (path.first_bytes(folder_size), path.last_bytes(path.size - folder_size))
+  (folder, library) = split_folder(path)
   if library.is_empty() or library.ends_with(" ") or ends_in_operator(library) { return none }
   if library.find_in(function_characters) is not none { return none }
   if not ends_in_address(text) and not is_library(library.lower_ascii()) { return none }
-  if function.is_empty() { return Symbol { folder, function: library } }
+  if function.is_empty() {
+    return Symbol { folder, function: library, is_only_library: true }
+  }
+
   Symbol { folder, library, function }
+}
+
+// If a frame is a library with no function, returns its folder, which may be empty, and its file.
+// `name` is the frame's name as it's read.
+pub fn bare_library(symbol: Symbol, name: Str) -> (Str, Str)? {
+  claim never panics
+
+  if symbol.is_only_library { return (symbol.folder, symbol.function) }
+  if is_library(name.lower_ascii()) { split_folder(name) } else { none }
+}
+
+fn split_folder(path: Str) -> (Str, Str) {
+  folder_size = if begins_with_folder(path) { last_separator(path) + 1 } else { 0 }
+  (path.first_bytes(folder_size), path.last_bytes(path.size - folder_size))
 }
 
 fn last_separator(path: Str) -> Int {
