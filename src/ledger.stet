@@ -2,6 +2,7 @@
 import json { Json }
 import ./stacks { Stack }
 import ./tally { Hits, Tally }
+import ./timeline { Sighting, Timeline }
 
 pub type Name = Text where not it.is_empty(), "can't be empty"
 
@@ -14,7 +15,10 @@ pub data Crash {
   install: Name,
   uptime: Size,       // Seconds from the launch to the crash.
   stack: List<Text>,  // The innermost frame is first.
+  period: Name? = none,
 }
+
+pub Crash is Json { null_is_none = false }
 
 // The hours of use in one period, over all of a version's installations.
 pub data Usage { version: Name, period: Name, hours: Size }
@@ -27,11 +31,11 @@ pub type Version {
   pub readonly name: Text,
   pub readonly hours: Size = 0,
   pub readonly crashes: Map<Stack, Tally> = Map(),
-  hours_by_period: Map<Text, Size> = Map(),
+  pub readonly timeline: Timeline = Timeline.new(),
   report_ids: Set<Text> = Set(),
 }
   // A total that's sent again can't make a version look more used than it is.
-  claim @hours == @hours_by_period.values().sum()
+  claim @hours == @timeline.hours.values().sum()
 
   // No report is lost or counted twice.
   claim @crashes.values().sum(tally => tally.crashes()) == @report_ids.size
@@ -61,15 +65,15 @@ spec fn is_updated(before: Version, after: Version, entry: Entry, skipped: [Text
   match entry {
     :crash(crash) if crash.version == before.name and not before.report_ids.has(crash.id) =>
       after.name == before.name
-        and identical(after.hours_by_period, before.hours_by_period)
+        and identical(after.timeline.hours, before.timeline.hours)
         and after.report_ids.keys() == before.report_ids.keys() + [crash.id]
         and is_filed(crash, stacks.reduce(crash.stack, skipped), before, after)
     :usage(usage) if usage.version == before.name => after.name == before.name
       and identical(after.crashes, before.crashes)
       and identical(after.report_ids, before.report_ids)
       and every period: Text {
-        after.hours_by_period.get(period)
-          == if period == usage.period { usage.hours } else { before.hours_by_period.get(period) }
+        after.timeline.hours.get(period)
+          == if period == usage.period { usage.hours } else { before.timeline.hours.get(period) }
       }
     else => identical(after, before)
   }
@@ -82,19 +86,26 @@ fn Version.add_crash(edit self, crash: Crash, skipped: [Text]) {
 
   if @report_ids.has(crash.id) { return }
   @report_ids.add(crash.id)
-  edit tally = @crashes.get_or_insert(stacks.reduce(crash.stack, skipped), Tally.new())
+  stack = stacks.reduce(crash.stack, skipped)
+  if crash.period is some(period) {
+    @timeline.add(stack, Sighting { period, install: crash.install, uptime: crash.uptime })
+  } else {
+    @timeline.add_undated()
+  }
+
+  edit tally = @crashes.get_or_insert(stack, Tally.new())
   tally.add(crash.install, Hits.of_crash(crash.uptime))
 }
 
 // A later total for a period replaces the earlier one.
 fn Version.set_usage(edit self, usage: Usage) {
-  claim if succeeds { @hours_by_period.get(usage.period) == usage.hours }
+  claim if succeeds { @timeline.hours.get(usage.period) == usage.hours }
 
-  replaced = @hours_by_period.get(usage.period) else 0
+  replaced = @timeline.hours.get(usage.period) else 0
   @hours = Size.of(@hours - replaced + usage.hours)
     else fail BadLine { reason: "the version's hours are too many to add up" }
 
-  @hours_by_period[usage.period] = usage.hours
+  @timeline.set_hours(usage.period, usage.hours)
 }
 
 pub type Ledger {
@@ -109,7 +120,7 @@ pub fn Ledger.new(older: Str, newer: Str, skipped_frames: [Text] = []) -> Ledger
   claim result.older.name == older and result.newer.name == newer
   claim result.skipped_frames == skipped_frames
   claim every version in [result.older, result.newer] {
-    version.crashes.is_empty() and version.hours_by_period.is_empty()
+    version.crashes.is_empty() and version.timeline.hours.is_empty()
   }
 
   Ledger { older: Version { name: older }, newer: Version { name: newer }, skipped_frames }

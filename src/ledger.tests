@@ -10,6 +10,9 @@ fn usage(version: Str, period: Str, hours: Int) -> Text {
     .finish()
 }
 
+// `value` is written as JSON.
+fn crash_in(value: Str) -> Text { crash.replace(`"uptime"`, `"period":` + value + `,"uptime"`) }
+
 fn ledger_of(lines: [Str]) -> Ledger {
   var ledger = Ledger.new("1", "2")
   for line in lines { ledger.add_line(line) }
@@ -24,6 +27,17 @@ test "a crash is filed under its version and its reduced stack" {
 
 test "a report that's sent twice counts once" {
   expect ledger_of([crash, crash]).newer.crashes.value_at(0).impact().crashes == 1
+}
+
+test "a crash is also filed under its period, if it has one" {
+  timeline = ledger_of([crash_in(`"mon"`), crash.replace("r1", "r2")]).newer.timeline
+  expect timeline.sightings.values() == [[Sighting { period: "mon", install: "a", uptime: 90 }]]
+  expect timeline.crash_periods.keys() == ["mon"] and timeline.undated == 1
+}
+
+test "a report that's sent again keeps the period that it first had, or none" {
+  first = each(Text(crash), crash_in(`"mon"`))
+  expect ledger_of([first, crash_in(`"tue"`), crash]) == ledger_of([first])
 }
 
 test "periods add up, and a later total for a period replaces the earlier one" {
@@ -51,6 +65,10 @@ test "a bad line is refused and changes nothing" {
     crash.replace(`"a"`, `""`),
     crash.replace("90", "-1"),
     crash.replace(`"uptime":90,`, ""),
+    crash_in(`""`),
+    crash_in("4"),
+    crash_in("null"),
+    crash_in(`["mon"]`),
     usage("2", "mon", -1),
     usage("2", "tue", 1),
   ]

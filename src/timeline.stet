@@ -1,0 +1,23 @@
+// One version's hours and reports, by the period that they're in.
+import ./stacks { Stack }
+
+// A report that has a period.
+pub data Sighting { period: Text, install: Text, uptime: Size }
+
+pub type Timeline {
+  pub readonly hours: Map<Text, Size> = Map(),
+  pub readonly sightings: Map<Stack, List<Sighting>> = Map(),
+  pub readonly crash_periods: Set<Text> = Set(),
+  pub readonly undated: Size = 0,  // The reports that have no period.
+}
+
+pub fn Timeline.new() -> Timeline { Timeline {} }
+
+pub fn Timeline.set_hours(edit self, period: Str, hours: Size) { @hours[period] = hours }
+
+pub fn Timeline.add(edit self, stack: Stack, sighting: Sighting) {
+  @crash_periods.add(sighting.period)
+  @sightings.get_or_insert(stack, []).push(sighting)
+}
+
+pub fn Timeline.add_undated(edit self) { @undated += 1 }
