@@ -1,15 +1,22 @@
 // Builds ledgers for the tests. The older version is "1" and the newer is "2".
-import ./ledger { Crash, Ledger, Usage }
+import ./ledger { Crash, Ledger, Name, Usage }
 
 pub type Sample { pub ledger: Ledger = Ledger.new("1", "2"), reports: Size = 0 }
 
 pub fn new() -> Sample { Sample {} }
 
 // `frames` has the function names, with spaces between them.
-pub fn Sample.crash(edit self, version: Str, install: Str, frames: Str, uptime: Size = 600) {
+pub fn Sample.crash(
+  edit self,
+  version: Str,
+  install: Str,
+  frames: Str,
+  uptime: Size = 600,
+  period: Name? = none,
+) {
   @reports += 1
   stack = frames.words().map(name => Text(name))
-  @ledger.add(:crash(Crash { id: "{@reports}", version, install, uptime, stack }))
+  @ledger.add(:crash(Crash { id: "{@reports}", version, install, uptime, stack, period }))
 }
 
 // Crashes once on each of this many installations, which are the same ones for the same stack.
@@ -18,6 +25,10 @@ pub fn Sample.spread(edit self, version: Str, installs: Int, frames: Str) {
 }
 
 pub fn Sample.set_hours(edit self, older: Size, newer: Size) {
-  @ledger.add(:usage(Usage { version: "1", period: "today", hours: older }))
-  @ledger.add(:usage(Usage { version: "2", period: "today", hours: newer }))
+  @set_hours_in("today", "1", older)
+  @set_hours_in("today", "2", newer)
+}
+
+pub fn Sample.set_hours_in(edit self, period: Str, version: Str, hours: Size) {
+  @ledger.add(:usage(Usage { version, period, hours }))
 }
