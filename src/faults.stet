@@ -30,6 +30,12 @@ pub spec fn Past.counted(self, site: Str) -> [Stack] {
   @lookalikes.filter(was => was[0] == site or @former_site == was[0])
 }
 
+pub fn Past.old_rate_stacks(self, site: Str) -> List<Stack> {
+  claim result == @counted(site)
+
+  @lookalikes.filter(was => was[0] == site or @former_site == was[0])
+}
+
 // Whether the former site is the function, other than `site`, whose lookalikes reached the most.
 pub spec fn Past.has_widest_former_site(self, site: Str, older: Version) -> Bool {
   opaque
@@ -145,11 +151,10 @@ pub fn find(ledger: Ledger) -> List<Fault> {
     stacks = groups[at]
     site = stacks[0][0]
     past = past_of(lookalikes, site, ledger.older)
-    counted = past.lookalikes.filter(was => was[0] == site or past.former_site == was[0])
     faults.push(Fault {
       stacks,
       newer: impact_of(ledger.newer, stacks),
-      older: impact_of(ledger.older, counted),
+      older: impact_of(ledger.older, past.old_rate_stacks(site)),
       past,
       precedent: find_precedent(stacks, older, older_index, functions),
     })

@@ -37,7 +37,17 @@ pub data Overall { older: Impact, is_worse: Bool }
 
 pub data Hours { older: Size, newer: Size }
 
+// The part of the feed that a report is of, and what it leaves out.
+pub data Window {
+  start: Text,
+  periods: Size,
+  left_out: Size,  // The newer version's reports that aren't in it.
+  undated: Size,   // Both versions' reports that have no period.
+  stuck_in_whole_feed: Size,
+}
+
 pub data Report {
+  window: Window? = none,  // The whole feed has none.
   hours: Hours,
   impact: Impact,  // Of all the newer version's crashes.
   overall: Overall?,
@@ -140,22 +150,22 @@ pub fn assess(ledger: Ledger, min_hours: MinHours) -> Report {
   hours = Hours { older: ledger.older.hours, newer: ledger.newer.hours }
   can_compare = min(hours.older, hours.newer) >= min_hours
 
-  // All the rows share one amount of use, so to rank by reach is to rank by rate.
-  var ranked = faults.find(ledger)
-  ranked.sort_by(fault => -fault.newer.reach)
-
-  rows = rows_of(ranked, hours, can_compare)
-
   proof all_stacks_have_every_report(ledger.newer)
 
-  impact = total_impact(ledger.newer)
-  overall: Overall? = if can_compare {
-    compare_all(impact, total_impact(ledger.older), hours)
-  } else {
-    none
-  }
+  older: Impact? = if can_compare { total_impact(ledger.older) } else { none }
+  report_of(faults.find(ledger), hours, total_impact(ledger.newer), older)
+}
 
-  Report { hours, impact, overall, rows }
+// `newer` and `older` are of all each version's crashes. Without `older`, nothing is compared.
+// Faults that tie stay in the order that they're given in.
+pub fn report_of(take found: List<Fault>, hours: Hours, newer: Impact, older: Impact?) -> Report {
+  // All the rows share one amount of use, so to rank by reach is to rank by rate.
+  var ranked = found
+  ranked.sort_by(fault => -fault.newer.reach)
+
+  rows = rows_of(ranked, hours, older is not none)
+  overall: Overall? = if older is some(total) { compare_all(newer, total, hours) } else { none }
+  Report { hours, impact: newer, overall, rows }
 }
 
 // The stacks are moved and not copied, since they're most of a large report.

@@ -1,5 +1,6 @@
 // One version's hours and reports, by the period that they're in.
 import ./stacks { Stack }
+import ./tally { Hits, Impact, Tally }
 
 // A report that has a period.
 pub data Sighting { period: Text, install: Text, uptime: Size }
@@ -21,3 +22,22 @@ pub fn Timeline.add(edit self, stack: Stack, sighting: Sighting) {
 }
 
 pub fn Timeline.add_undated(edit self) { @undated += 1 }
+
+pub fn Timeline.hours_since(self, start: Str) -> Size {
+  @hours.keys().filter(period => period >= start).sum(period => @hours[period])
+}
+
+// An installation counts once, however many of the periods and stacks it crashed in.
+pub fn Timeline.impact_since(self, stacks: [Stack], start: Str) -> Impact {
+  var total = Tally.new()
+  for stack in stacks {
+    seen = @sightings.get(stack) else continue
+    for sighting in seen {
+      if sighting.period >= start { total.add(sighting.install, Hits.of_crash(sighting.uptime)) }
+    }
+  }
+
+  total.impact()
+}
+
+pub fn Timeline.total_since(self, start: Str) -> Impact { @impact_since(@sightings.keys(), start) }
