@@ -25,7 +25,7 @@ fn overview(release: Release, hours: Hours, row: Row) {
   ui.text(row.site(), style: Style { ..ranking.style(row), bold: true })
   ui.text(describe_impact(row.impact))
   if row.comparison is some(comparison) {
-    ui.text(describe_verdict(release, hours, row.impact, comparison))
+    ui.text(describe_verdict(release, hours, row, comparison))
     if comparison.precedent is some(precedent) { side_by_side(release, precedent) }
   }
 
@@ -41,20 +41,19 @@ fn describe_impact(impact: Impact) -> Text {
   text
 }
 
-fn describe_verdict(
-  release: Release,
-  hours: Hours,
-  impact: Impact,
-  comparison: Comparison,
-) -> Text {
+fn describe_verdict(release: Release, hours: Hours, row: Row, comparison: Comparison) -> Text {
   if comparison.verdict is :new {
     return "New: no stack in {release.older} is {threshold}% similar or more."
   }
 
   word = if comparison.verdict is :worse { "Much worse" } else { "Known" }
-  now = "{word}: {rate(impact.reach, hours.newer)} for each 10,000 hours"
-  if comparison.older.reach == 0 {
+  now = "{word}: {rate(row.impact.reach, hours.newer)} for each 10,000 hours"
+  if row.past.lookalikes.is_empty() {
     return "{now}. The old stacks like it are at least as close to another fault."
+  }
+
+  if comparison.older.reach == 0 {
+    return "{now}.\nThe old version had it only before this window."
   }
 
   was = rate(comparison.older.reach, hours.older)

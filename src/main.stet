@@ -1,4 +1,4 @@
-// crashwatch watch FEED --old VERSION --new VERSION
+// crashwatch watch FEED --old VERSION --new VERSION [--since TEXT]
 // crashwatch demo
 //
 // Shows how widespread the crashes of a new release are, until the user quits.
@@ -30,6 +30,7 @@ data Watch {
   older: Name,  // the version to compare with
   newer: Name,  // the version that's being distributed
   min_hours: MinHours = usual_min_hours,  // the use that each version needs before they're compared
+  since: Text?,  // the period that the window starts at, in place of the release
   skip: List<Name>,  // another generic frame to skip, where a final * matches any ending
 } where older != newer, "--old and --new are the same version"
 
@@ -39,6 +40,7 @@ Watch is cli.Cli {
   older as "--old VERSION",
   newer as "--new VERSION",
   min_hours as "--min-hours HOURS",
+  since as "--since TEXT",
   skip as "--skip FRAME"
 }
 
@@ -50,7 +52,7 @@ fn run_on_screen(release: Release, take source: Source) -> ui.Ending {
   var app = App.new()
   changes = tasks.Notify.new()
   (ending, received) = terminal.full_screen(time_to_stop, screen => {
-    with ScreenIo = screen.io(), Board = Latest.new(changes) {
+    with ScreenIo = screen.io(), Board = Latest.new(changes, release.first_window) {
       tasks.cancel_when_with(
         edit source,
         () => ui.run(edit app, ui.Options { redraw_on: changes }, (edit draft, edit provider) => {
@@ -58,7 +60,12 @@ fn run_on_screen(release: Release, take source: Source) -> ui.Ending {
             view.show(edit draft, release, Board.status(), Clock.now())
           }
         }),
-        lent => monitor.follow(edit lent, release.min_hours),
+        lent => {
+          _ = tasks.all(
+            () => monitor.follow(edit lent, release.min_hours),
+            () => monitor.count_windows(changes),
+          )
+        },
       )
     }
   })
@@ -70,8 +77,14 @@ fn run_on_screen(release: Release, take source: Source) -> ui.Ending {
 
 fn open(command: Command) -> (Release, Source) {
   match command {
-    :watch(feed, Watch { older, newer, min_hours, skip }) => (
-      Release { source: feed.text(), older, newer, min_hours },
+    :watch(feed, Watch { older, newer, min_hours, since, skip }) => (
+      Release {
+        source: feed.text(),
+        older,
+        newer,
+        min_hours,
+        first_window: if since is some(start) { :since(start) } else { :usual },
+      },
       :file(Follower.open(feed.path(), Ledger.new(older, newer, skip))),
     )
     :demo => (

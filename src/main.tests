@@ -4,7 +4,7 @@ import sockets { FakeSignals }
 import system { FakeDisk, FakeEnv, FakeLog, FakeStdin, FakeStdout }
 import unix { FakeTerminal }
 import extra/tui
-import ./ledger { Crash, Entry, Usage }
+import ./ledger { Crash, Entry, Name, Usage }
 
 with Env = FakeEnv { vars: Map(), arguments: ["watch", "feed", "--old", "1", "--new", "2"] },
   Fs, Disk, FileInfo = FakeDisk.new(),
@@ -14,8 +14,8 @@ with Env = FakeEnv { vars: Map(), arguments: ["watch", "feed", "--old", "1", "--
   Stdout, Console = FakeStdout.new(),
   Terminal = FakeTerminal.new()
 
-fn usage(version: Str, hours: Size) -> Text {
-  json.encode(Entry.usage(Usage { version, period: "mon", hours })) + "\n"
+fn usage(version: Str, hours: Size, period: Str = "mon") -> Text {
+  json.encode(Entry.usage(Usage { version, period, hours })) + "\n"
 }
 
 // Each report is from a different installation.
@@ -264,6 +264,122 @@ test "one more installation doesn't lift a hold" {
       expect text.contains("HOLD 1 old fault much worse, crashes overall much worse\n")
       expect text.contains("WORSE Paint {installs} ")
     }
+  })
+}
+
+// One crash on each of the installations `first` to `last`, which are the same for the same stack.
+fn crashes_in(
+  period: Name?,
+  version: Str,
+  first: Int,
+  last: Int,
+  frames: Str,
+  uptime: Size = 900,
+) -> Text {
+  var lines = ""
+  for number in first..=last {
+    install = "{frames} {number}"
+    stack = frames.words().map(name => Text(name))
+    id = "{install} {period else "none"} {uptime}"
+    lines.add(
+      json.encode(Entry.crash(Crash { id, version, install, uptime, stack, period })) + "\n"
+    )
+  }
+
+  lines
+}
+
+// An unchanged fault, with four days of the old version beside one of the new.
+fn steady_feed() -> Text {
+  days: List<Text> = ["d1", "d2", "d3", "d4"]
+  days.map(day => usage("1", 100_000, day) + crashes_in(day, "1", 1, 100, "Draw")).join("")
+    + usage("2", 50_000, "d4")
+    + crashes_in("d4", "2", 1, 50, "Draw")
+}
+
+fn is_steady_since_release(text: Str) -> Bool {
+  text.contains("\nSince d4 (1 period).\nVersion ")
+    and text.contains("old 1 100,000 100 10.0 100\nnew 2 50,000 50 10.0 50\n")
+    and text.contains("CARRY ON")
+    and text.contains("known Draw 50 10.0 10.0 ")
+}
+
+test "an unchanged fault is compared from the release on" {
+  watch(steady_feed(), () => { expect is_steady_since_release(screen_words()) })
+}
+
+test "a renamed fault that the old version had only before the window is worse, and not new" {
+  feed = steady_feed()
+    + crashes_in("d1", "1", 1, 30, "Flush Paint Tick")
+    + crashes_in("d4", "2", 1, 40, "Submit Paint Tick")
+  watch(feed, () => {
+    expect screen_words().contains("HOLD 1 old fault much worse\n")
+    expect screen_words()
+      .contains("known Draw 50 10.0 10.0 50 widespread\nWORSE Submit 40 8.0 0.0 ")
+    expect screen_words("\x1b[B\r").contains("The old version had it only before this window.")
+  })
+}
+
+// One installation is stuck in d1, one in d2, and one only in both together.
+fn stuck_feed() -> Text {
+  ["d1", "d2"].map(day => usage("1", 100_000, day) + usage("2", 9_000, day)).join("")
+    + crashes_in("d1", "2", 1, 2, "Migrate", uptime: 2)
+    + crashes_in("d1", "2", 1, 1, "Migrate", uptime: 2).replace(`"id":"`, `"id":"again `)
+    + crashes_in("d2", "2", 2, 3, "Migrate", uptime: 2)
+    + crashes_in("d2", "2", 3, 3, "Migrate", uptime: 2).replace(`"id":"`, `"id":"again `)
+}
+
+test "an installation is stuck over all of a window's periods together" {
+  watch(stuck_feed(), () => {
+    expect screen_words().contains("CARRY ON")
+    expect screen_words().contains("STUCK 3 installations crashed repeatedly at startup.\n")
+  })
+}
+
+test "--since fixes the start, which decides the use and who is stuck" {
+  Env.arguments += ["--since", "d2"]
+  watch(stuck_feed(), () => {
+    text = screen_words()
+    expect text.contains("Since d2 (1 period). 3 reports of the new version are left out.\n")
+    expect text.contains("WAIT No comparison yet: 2 needs 1,000 more hours.\n")
+    expect text.contains("1 installation crashed repeatedly at startup (3 in the whole feed).\n")
+    expect text.contains("- Migrate 2 - - 3 1\n")
+  })
+}
+
+test "stuck installations are called out even if the window has none" {
+  Env.arguments += ["--since", "d3"]
+  watch(stuck_feed(), () => {
+    expect screen_words()
+      .contains("0 installations crashed repeatedly at startup (3 in the whole feed).\n")
+    expect screen_words().contains("No crashes of the new version are in this window.")
+    expect screen_words("\t\t").contains("twice at startup in this window.")
+  })
+}
+
+test "one report with no period stops the comparison in a window" {
+  (version, more) = each(("2", " 1 report of the new version is left out."), ("1", ""))
+  watch(steady_feed() + crashes_in(none, version, 0, 0, "Draw"), () => {
+    expect screen_words().contains("Since d4 (1 period).{more}\n")
+    expect screen_words().contains("WAIT No comparison in a window: 1 report has no period.\n")
+    expect screen_words("\t").contains("This waits until every report has a period.")
+  })
+}
+
+test "a report whose period is empty or isn't text is a bad line" {
+  line = crashes_in("d4", "2", 0, 0, "Draw").replace(`"d4"`, each(`""`, "4"))
+  watch(steady_feed() + line, () => {
+    expect is_steady_since_release(screen_words()) and screen().contains("Skipped 1 bad line")
+  })
+}
+
+test "the start follows the release as the feed grows, unless it was fixed" {
+  (since, line) = each(("", "Since d3 (3 periods).\n"), ("d4", "Since d4 (2 periods).\n"))
+  if not since.is_empty() { Env.arguments += ["--since", since] }
+  watch(steady_feed(), () => {
+    expect is_steady_since_release(screen_words())
+    append(usage("2", 50_000, "d3") + usage("2", 50_000, "d5"))
+    expect screen_words().contains(line)
   })
 }
 

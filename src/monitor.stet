@@ -1,23 +1,51 @@
-// Keeps the status up to date, in a task beside the screen's.
+// Keeps the status up to date, in two tasks beside the screen's. One surveys the feed, and the
+// other counts the chosen window, so that a window can move while a long survey is under way.
 import cores
 import tasks
+import ./calendar { Choice }
 import ./demo { Rollout }
-import ./feed { Follower, Lines }
-import ./report { MinHours, assess }
-import ./status { Status }
+import ./feed { Follower, Lines, Trouble }
+import ./report { MinHours }
+import ./status { Figures, Status }
+import ./survey { Survey }
 
 const poll_interval = 500ms
 
-pub shared port Board = Latest { status, post }
+pub shared port Board = Latest { status, post_trouble, post_survey, take_request, post_figures }
 
-pub type Latest { current: Status = Status {}, changes: tasks.Notify }
+pub type Latest {
+  current: Status = Status {},
+  survey: Frozen<Survey>? = none,
+  choice: Choice,
+  needs_counting: Bool = false,
+  changes: tasks.Notify,
+}
 
-pub fn Latest.new(changes: tasks.Notify) -> Latest { Latest { changes } }
+pub fn Latest.new(changes: tasks.Notify, choice: Choice) -> Latest { Latest { choice, changes } }
 
 fn Latest.status(self) -> Status { @current }
 
-fn Latest.post(edit self, take status: Status) {
-  @current = status
+fn Latest.post_trouble(edit self, take trouble: Trouble, take other_versions: List<Text>) {
+  @current.trouble = trouble
+  @current.other_versions = other_versions
+  @changes.wake_all()
+}
+
+fn Latest.post_survey(edit self, take survey: Frozen<Survey>, last_data: Moment?) {
+  @survey = survey
+  @current.last_data = last_data
+  @needs_counting = true
+  @changes.wake_all()
+}
+
+// Only the latest survey and choice are counted, however many came since the last call.
+fn Latest.take_request(edit self) -> (Frozen<Survey>, Choice)? {
+  if not replace(edit @needs_counting, false) { return none }
+  (try @survey, @choice)
+}
+
+fn Latest.post_figures(edit self, take figures: Figures) {
+  @current.figures = figures
   @changes.wake_all()
 }
 
@@ -43,18 +71,23 @@ pub fn follow(edit source: Source, min_hours: MinHours) {
 }
 
 fn publish(lines: Lines, min_hours: MinHours, edit assessed_bytes: Size?) {
-  var status = Board.status()
-  status.trouble = lines.trouble
-  status.other_versions = lines.ledger.other_versions.keys()
-
-  // After a failed read the ledger may be missing reports, so the last whole report stays up.
+  // After a failed read the ledger may be missing reports, so the last whole survey stays up.
   if assessed_bytes != lines.bytes_read and lines.trouble.read_error is none {
-    if lines.bytes_read > 0 { status.last_data = Clock.now() }
+    last_data: Moment? = if lines.bytes_read > 0 { Clock.now() } else { none }
 
     // On another thread, so that keys still work while a large feed is assessed.
-    status.report = cores.compute(() => Frozen.of(assess(lines.ledger, min_hours))) else return
+    survey = cores.compute(() => Frozen.of(Survey.new(lines.ledger, min_hours))) else return
+    Board.post_survey(survey, last_data)
     assessed_bytes = lines.bytes_read
   }
 
-  Board.post(status)
+  Board.post_trouble(lines.trouble, lines.ledger.other_versions.keys())
+}
+
+// Runs until it's canceled.
+pub fn count_windows(changes: tasks.Notify) {
+  while changes.wait_for_item(() => Board.take_request()) is :ok((survey, choice)) {
+    report = cores.compute(() => survey.report(choice)) else return
+    Board.post_figures(Figures { survey, report })
+  }
 }

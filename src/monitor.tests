@@ -22,22 +22,24 @@ test "a report is never of part of the feed, whichever read fails" {
 
   io.save("feed", feed)
   var follower = Follower.open("feed", Ledger.new("1", "2")), assessed_bytes: Size? = none
-  with Board = Latest.new(tasks.Notify.new()) {
+  var latest: Frozen<Survey>? = none
+  with Board = Latest.new(tasks.Notify.new(), :usual) {
     simulate(
       () => for _ in 0..2 {
         follower.catch_up()
         publish(follower.lines, 1, edit assessed_bytes)
-        status = Board.status()
-        if status.report is some(report) {
-          expect report.impact.crashes == 40
+        if Board.take_request() is some((survey, _)) { latest = survey }
+        if latest is some(survey) {
+          expect survey.whole.impact.crashes == 40
         } else {
-          expect status.trouble.read_error is not none
+          expect Board.status().trouble.read_error is not none
         }
       }
     )
 
     follower.catch_up()
     publish(follower.lines, 1, edit assessed_bytes)
-    expect Board.status().report?.impact.crashes == 40 and Board.status().trouble.read_error is none
+    if Board.take_request() is some((survey, _)) { latest = survey }
+    expect latest?.whole.impact.crashes == 40 and Board.status().trouble.read_error is none
   }
 }

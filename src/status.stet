@@ -1,14 +1,25 @@
 // What the task that reads the feed hands to the screen.
+import ./calendar { Choice }
 import ./feed { Trouble }
 import ./report { MinHours, Report }
+import ./survey { Survey }
 
 // What the user asked to watch.
-pub data Release { source: Text, older: Text, newer: Text, min_hours: MinHours }
+pub data Release {
+  source: Text,
+  older: Text,
+  newer: Text,
+  min_hours: MinHours,
+  first_window: Choice = :usual,
+}
+
+// A report, and the survey that it was counted from.
+pub data Figures { survey: Frozen<Survey>, report: Frozen<Report> }
 
 pub data Status {
   // This is none until the whole feed has been read, since a fault would look new if the older
   // version's reports were still to come.
-  report: Frozen<Report>? = none,
+  figures: Figures? = none,
   trouble: Trouble = Trouble {},
   other_versions: List<Text> = [],
   last_data: Moment? = none,

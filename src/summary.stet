@@ -39,6 +39,21 @@ fn ago(age: Duration) -> Text {
   if age < 1m { "{age.seconds()}s" } else if age < 1h { "{age / 1m}m" } else { "{age / 1h}h" }
 }
 
+pub fn window(report: Report) {
+  shown = report.window else return
+  var line = "Since {shown.start.replace("\n", "?")} ({count(shown.periods, "period")})."
+  if shown.left_out > 0 {
+    verb = if shown.left_out == 1 { "is" } else { "are" }
+    line.add(" {count(shown.left_out, "report")} of the new version {verb} left out.")
+  }
+
+  ui.text(line)
+}
+
+pub fn no_period(reports: Size) -> Text {
+  "{count(reports, "report")} {if reports == 1 { "has" } else { "have" }} no period."
+}
+
 pub fn totals(release: Release, report: Report) {
   totals_row(["Version", "Hours of use", "Installs hit", "Per 10,000 h", "Crashes"], muted)
   can_compare = report.overall is not none
@@ -68,7 +83,7 @@ fn totals_row(cells: [Text], style: Style) {
 
 pub fn advice(release: Release, report: Report) {
   match report.advice() {
-    :wait => banner("WAIT", :cyan, missing_use(release, report))
+    :wait => banner("WAIT", :cyan, why_wait(release, report))
     :hold => banner("HOLD", :red, causes(report))
     :carry_on => banner("CARRY ON", :green, "No widespread fault is new or much worse.")
   }
@@ -81,7 +96,11 @@ fn banner(word: Str, color: Color, reason: Str) {
   ])
 }
 
-fn missing_use(release: Release, report: Report) -> Text {
+fn why_wait(release: Release, report: Report) -> Text {
+  if report.window is some(shown) and shown.undated > 0 {
+    return "No comparison in a window: {no_period(shown.undated)}"
+  }
+
   needs = [(release.older, report.hours.older), (release.newer, report.hours.newer)]
     .filter(((_, hours)) => hours < release.min_hours)
     .map(((name, hours)) => "{name} needs {count(release.min_hours - hours, "more hour")}")
@@ -100,12 +119,13 @@ fn causes(report: Report) -> Text {
 
 // This needs no comparison, so it's shown from the first report on.
 pub fn startup(report: Report) {
-  if report.impact.stuck == 0 { return }
-  banner(
-    "STUCK",
-    :magenta,
-    "{count(report.impact.stuck, "installation")} crashed repeatedly at startup.",
-  )
+  stuck = report.impact.stuck
+  in_all = report.window?.stuck_in_whole_feed else stuck
+  if in_all == 0 { return }
+
+  // Stuck installations give up and go quiet, so a window doesn't hide those that it leaves out.
+  more = if in_all > stuck { " ({in_all.with_commas()} in the whole feed)" } else { "" }
+  banner("STUCK", :magenta, "{count(stuck, "installation")} crashed repeatedly at startup{more}.")
 }
 
 pub fn warnings(status: Status) {

@@ -5,14 +5,15 @@ import ./details
 import ./help
 import ./ranking
 import ./report { Report }
-import ./status { Release, Status }
+import ./status { Figures, Release, Status }
 import ./summary
 
 pub fn show(edit app: App, release: Release, status: Status, now: Moment) {
   ui.column(padding: (1, 0), () => {
     summary.title(release, status, now)
     ui.separator()
-    if status.report is some(report) {
+    if status.figures is some(Figures { report, .. }) {
+      summary.window(report.value)
       summary.totals(release, report.value)
       ui.separator()
       summary.advice(release, report.value)
@@ -75,10 +76,16 @@ fn tabs(edit app: App, report: Report) {
 }
 
 fn why_empty(tab: Tab, report: Report) -> Str {
+  is_window = report.window is not none
   match tab {
+    :everything if is_window => "No crashes of the new version are in this window."
     :everything => "No crashes have been reported in the new version."
+    :new_or_worse if report.window?.undated is some(1..) =>
+      "This waits until every report has a period."
     :new_or_worse if report.overall is none => "This waits until both versions have enough use."
     :new_or_worse => "No fault is new or much worse."
+    :startup if is_window =>
+      "No one fault has crashed an installation twice at startup in this window."
     :startup => "No one fault has crashed an installation twice at startup."
   }
 }

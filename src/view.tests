@@ -2,6 +2,7 @@
 import extra/tui { Frame }
 import ./report { assess }
 import ./samples { Sample }
+import ./survey { Survey }
 
 const down = "\x1b[B"
 const release = Release { source: "feed", older: "1", newer: "2", min_hours: 10_000 }
@@ -15,7 +16,8 @@ fn Tester.new(sample: Sample, size: (Int, Int) = (80, 24)) -> Tester {
 }
 
 fn Tester.update(edit self, sample: Sample) {
-  @status.report = Frozen.of(assess(sample.ledger, release.min_hours))
+  survey = Frozen.of(Survey.new(sample.ledger, release.min_hours))
+  @status.figures = Figures { survey, report: survey.report(release.first_window) }
 }
 
 fn Tester.press(edit self, keys: Str) -> Frame {
