@@ -1,10 +1,12 @@
 // What the user has chosen to look at. It knows nothing about the screen.
+import ./calendar { Calendar, Choice, Move }
 import ./report { Report, Row }
 import ./stacks { Stack }
 
 pub type Tab = everything | new_or_worse | startup
 
 pub type App {
+  pub readonly window: Choice,  // The figures on the screen may not have caught up with it yet.
   pub readonly tab: Tab = :everything,
   // The selection is a stack and not a position, so that it stays on its fault as the ranking
   // changes. Until the user moves it, it's on whichever fault is first.
@@ -13,10 +15,10 @@ pub type App {
   pub shows_help: Bool = false,
 }
 
-pub fn App.new() -> App { App {} }
+pub fn App.new(window: Choice) -> App { App { window } }
 
 pub fn App.switch_to(edit self, tab: Tab) {
-  if tab != @tab { self = App { tab } }
+  if tab != @tab { self = App { window: @window, tab } }
 }
 
 fn Tab.includes(self, row: Row) -> Bool {
@@ -61,4 +63,13 @@ pub fn App.opened(self, report: Report) -> Size? {
   if not @is_open { return none }
   stack = try @selected
   report.rows.find_where(row => row.stacks.has(stack))
+}
+
+// `report` is the one on the screen. Its selected fault stays selected, even if it was only first.
+pub fn App.move_window(edit self, move: Move, calendar: Calendar, report: Report) {
+  moved = calendar.moved(@window, move)
+  if moved == @window { return }
+  @window = moved
+  listed = @tab.listed(report)
+  if not @is_open and not listed.is_empty() { @select(report, listed[@selection(report, listed)]) }
 }

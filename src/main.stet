@@ -49,7 +49,7 @@ const time_to_stop = 5s
 
 // Takes over the terminal, runs the view until it ends, and then puts the terminal back.
 fn run_on_screen(release: Release, take source: Source) -> ui.Ending {
-  var app = App.new()
+  var app = App.new(release.first_window)
   changes = tasks.Notify.new()
   (ending, received) = terminal.full_screen(time_to_stop, screen => {
     with ScreenIo = screen.io(), Board = Latest.new(changes, release.first_window) {
@@ -59,6 +59,8 @@ fn run_on_screen(release: Release, take source: Source) -> ui.Ending {
           with ui.View = edit provider {
             view.show(edit draft, release, Board.status(), Clock.now())
           }
+
+          Board.choose(draft.window)
         }),
         lent => {
           _ = tasks.all(

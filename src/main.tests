@@ -308,6 +308,84 @@ test "an unchanged fault is compared from the release on" {
   watch(steady_feed(), () => { expect is_steady_since_release(screen_words()) })
 }
 
+test "w goes to the whole feed and back, and the brackets move the start" {
+  watch(steady_feed(), () => {
+    whole = screen_words("w")
+    expect not whole.contains("Since") and whole.contains("HOLD")
+    expect whole.contains("old 1 400,000 100 2.5 400\n")
+      and whole.contains("WORSE Draw 50 10.0 2.5 ")
+    expect not screen_words("[").contains("Since") and not screen_words("]").contains("Since")
+    expect is_steady_since_release(screen_words("w"))
+
+    wider = screen_words("[")
+    expect wider.contains("Since d3 (2 periods).\n") and wider.contains("HOLD")
+    expect wider.contains("WORSE Draw 50 10.0 5.0 ")
+    expect is_steady_since_release(screen_words("]]"))
+
+    // It has been moved, so it no longer follows the release.
+    append(usage("2", 50_000, "d2"))
+    expect is_steady_since_release(screen_words())
+    expect screen_words("ww").contains("Since d2 (3 periods).\n")
+  })
+}
+
+// A new fault that has stopped.
+fn fading_feed() -> Text {
+  ["d1", "d2", "d3"].map(day => usage("1", 100_000, day) + usage("2", 100_000, day)).join("")
+    + crashes_in("d3", "1", 1, 25, "Draw")
+    + crashes_in("d3", "2", 1, 25, "Draw")
+    + crashes_in("d1", "2", 1, 60, "Av1")
+    + crashes_in("d2", "2", 41, 70, "Av1")
+}
+
+test "a fault that has stopped leaves the list as the start moves on" {
+  watch(fading_feed(), () => {
+    first = screen_words()
+    expect first.contains("Since d1 (3 periods).\n") and first.contains("HOLD")
+    expect first.contains("NEW Av1 70 2.3 - 90 widespread\nknown Draw 25 0.8 0.8 ")
+
+    second = screen_words("]")
+    expect second.contains("Since d2 (2 periods). 60 reports of the new version are left out.\n")
+    expect second.contains("HOLD 1 widespread new fault\n") and second.contains("NEW Av1 30 1.5 - ")
+
+    third = screen_words("]")
+    expect third.contains("Since d3 (1 period). 90 reports") and third.contains("CARRY ON")
+    expect third.contains("All (1)") and third.contains("known Draw 25 2.5 2.5 ")
+  })
+}
+
+test "a feed whose reports have no period starts whole, and has no comparison in a window" {
+  var feed = steady_feed()
+  for day in 1..=4 { feed = feed.replace(`],"period":"d` + "{day}\"", "]") }
+  watch(feed, () => {
+    expect screen_words().contains("HOLD") and not screen_words().contains("Since")
+    expect screen_words("w")
+      .contains("WAIT No comparison in a window: 450 reports have no period.\n")
+  })
+}
+
+test "a window may start after the last period" {
+  Env.arguments += ["--since", "d9"]
+  watch(steady_feed(), () => {
+    text = screen_words()
+    expect text.contains("Since d9 (0 periods). 50 reports of the new version are left out.\n")
+    expect text.contains("WAIT") and text.contains("All (0)")
+    expect is_steady_since_release(screen_words("["))
+  })
+}
+
+test "while the feed can't be read, the window moves over what was last read whole" {
+  watch(steady_feed(), () => {
+    expect is_steady_since_release(screen_words())
+    append(crashes_in("d4", "2", 1, 25, "Av1"))
+    io.rename("feed", "feed.1")
+    text = screen_words("[")
+    expect text.contains("Not up to date")
+      and text.contains("Since d3")
+      and text.contains("All (1)")
+  })
+}
+
 test "a renamed fault that the old version had only before the window is worse, and not new" {
   feed = steady_feed()
     + crashes_in("d1", "1", 1, 30, "Flush Paint Tick")

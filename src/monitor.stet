@@ -11,7 +11,14 @@ import ./survey { Survey }
 
 const poll_interval = 500ms
 
-pub shared port Board = Latest { status, post_trouble, post_survey, take_request, post_figures }
+pub shared port Board = Latest {
+  status,
+  post_trouble,
+  post_survey,
+  choose,
+  take_request,
+  post_figures,
+}
 
 pub type Latest {
   current: Status = Status {},
@@ -34,6 +41,13 @@ fn Latest.post_trouble(edit self, take trouble: Trouble, take other_versions: Li
 fn Latest.post_survey(edit self, take survey: Frozen<Survey>, last_data: Moment?) {
   @survey = survey
   @current.last_data = last_data
+  @needs_counting = true
+  @changes.wake_all()
+}
+
+fn Latest.choose(edit self, choice: Choice) {
+  if choice == @choice { return }
+  @choice = choice
   @needs_counting = true
   @changes.wake_all()
 }

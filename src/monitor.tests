@@ -2,6 +2,7 @@ import io
 import json
 import system { FakeDisk }
 import ./ledger { Crash, Entry, Ledger }
+import ./samples
 
 with Fs, Disk, FileInfo = FakeDisk.new()
 
@@ -41,5 +42,34 @@ test "a report is never of part of the feed, whichever read fails" {
     publish(follower.lines, 1, edit assessed_bytes)
     if Board.take_request() is some((survey, _)) { latest = survey }
     expect latest?.whole.impact.crashes == 40 and Board.status().trouble.read_error is none
+  }
+}
+
+test "the figures end up with the last survey and the last choice, however those are timed" {
+  changes = tasks.Notify.new()
+  with Board = Latest.new(changes, :usual) {
+    simulate(
+      () => tasks.cancel_when(
+        () => {
+          _ = tasks.all(
+            () => for hours in 1..=3 {
+              var sample = samples.new()
+              sample.set_hours_in("d3", "2", hours)
+              Board.post_survey(Frozen.of(Survey.new(sample.ledger, 1)), none)
+              _ = tasks.yield_now()
+            },
+            () => for day in 1..=3 {
+              Board.choose(:since("d{day}"))
+              _ = tasks.yield_now()
+            },
+          )
+          _ = tasks.sleep(1m)
+        },
+        () => count_windows(changes),
+      )
+    )
+
+    report = Board.status().figures?.report else panic("no window was counted")
+    expect report.window?.start == "d3" and report.hours.newer == 3
   }
 }

@@ -1,6 +1,7 @@
 // What the screen shows, and what each key does.
 import extra/term_ui as ui
 import ./app { App, Tab }
+import ./calendar { Calendar }
 import ./details
 import ./help
 import ./ranking
@@ -12,7 +13,7 @@ pub fn show(edit app: App, release: Release, status: Status, now: Moment) {
   ui.column(padding: (1, 0), () => {
     summary.title(release, status, now)
     ui.separator()
-    if status.figures is some(Figures { report, .. }) {
+    if status.figures is some(Figures { survey, report }) {
       summary.window(report.value)
       summary.totals(release, report.value)
       ui.separator()
@@ -20,6 +21,7 @@ pub fn show(edit app: App, release: Release, status: Status, now: Moment) {
       summary.startup(report.value)
       ui.separator()
       body(edit app, release, report.value)
+      window_keys(edit app, survey.calendar, report.value)
     } else {
       ui.spinner(title: "Reading the feed")
       ui.spacer()
@@ -43,11 +45,19 @@ fn help_dialog(edit app: App) {
   })
 }
 
+fn window_keys(edit app: App, calendar: Calendar, report: Report) {
+  if ui.is_pressed(:char('w'), help: "window") { app.move_window(:toggle, calendar, report) }
+  if ui.is_pressed(:char('[')) { app.move_window(:add_earlier, calendar, report) }
+  if ui.is_pressed(:char(']')) { app.move_window(:drop_first, calendar, report) }
+}
+
 fn body(edit app: App, release: Release, report: Report) {
   if app.opened(report) is some(position) {
     details.show(release, report.hours, report.rows[position])
     if ui.is_pressed(:escape, help: "back") or ui.is_pressed(:enter) { app.close() }
   } else {
+    // The window may have left an open fault behind. The next one to be selected mustn't open.
+    app.close()
     tabs(edit app, report)
     faults(edit app, report)
   }

@@ -7,7 +7,7 @@ import ./survey { Survey }
 const down = "\x1b[B"
 const release = Release { source: "feed", older: "1", newer: "2", min_hours: 10_000 }
 
-type Tester { app: App = App.new(), session: ui.Session, status: Status = Status {} }
+type Tester { app: App = App.new(:usual), session: ui.Session, status: Status = Status {} }
 
 fn Tester.new(sample: Sample, size: (Int, Int) = (80, 24)) -> Tester {
   var tester = Tester { session: ui.Session.new(size) }
@@ -16,8 +16,18 @@ fn Tester.new(sample: Sample, size: (Int, Int) = (80, 24)) -> Tester {
 }
 
 fn Tester.update(edit self, sample: Sample) {
-  survey = Frozen.of(Survey.new(sample.ledger, release.min_hours))
-  @status.figures = Figures { survey, report: survey.report(release.first_window) }
+  @count(Frozen.of(Survey.new(sample.ledger, release.min_hours)))
+}
+
+fn Tester.count(edit self, survey: Frozen<Survey>) {
+  @status.figures = Figures { survey, report: survey.report(@app.window) }
+}
+
+// The screen once the figures have caught up with these keys.
+fn Tester.settle(edit self, keys: Str) -> Frame {
+  _ = @press(keys)
+  @count(@status.figures?.survey else panic("a tester always has figures"))
+  @press("")
 }
 
 fn Tester.press(edit self, keys: Str) -> Frame {
@@ -106,6 +116,51 @@ test "the selection stays on its fault when the ranking changes" {
   expect ui.highlighted_text(tester.press("")).contains("Parse")
 }
 
+// Early is first over all three days, Late is first from d2, and only Late is in d3.
+fn three_days() -> Sample {
+  var sample = samples.new()
+  for day in ["d1", "d2", "d3"] {
+    for version in ["1", "2"] { sample.set_hours_in(day, version, 10_000) }
+  }
+
+  for (site, period, installs) in [("Early", "d1", 9), ("Early", "d2", 1), ("Late", "d3", 2)] {
+    for number in 0..installs { sample.crash("2", "{number}", site, period: Text(period)) }
+  }
+
+  sample
+}
+
+test "the selection stays on its fault as the window moves, if that's still listed" {
+  var tester = Tester.new(three_days())
+  expect ui.highlighted_text(tester.press("")).contains("Early")
+  expect ui.highlighted_text(tester.settle("]")).contains("Early")
+  expect tester.text().contains("NEW Late 2 1.0 - 2\nNEW Early 1 0.5 - 1\n")
+  expect ui.highlighted_text(tester.settle("]")).contains("Late")
+  expect ui.highlighted_text(tester.settle("[[")).contains("Late")
+}
+
+test "keys work while the window moves, and the line describes the figures that are shown" {
+  var tester = Tester.new(three_days())
+  text = tester.text("]]{down}\r")
+  expect text.contains("Since d1 (3 periods).\n") and text.contains("1. Late")
+  _ = tester.settle("")
+  expect tester.text().contains("Since d3 (1 period). 10 ") and tester.text().contains("1. Late")
+}
+
+test "the details follow the window, and close for good if their fault isn't in it" {
+  var tester = Tester.new(three_days())
+  expect tester.settle("\r]").text().contains("1 crash on 1 installation")
+  expect tester.settle("]").text().contains("All (1)")
+  expect tester.settle("w").text().contains("All (2)")
+}
+
+test "the window and the list are chosen apart from each other" {
+  var tester = Tester.new(three_days())
+  text = tester.settle("]\t\t").text()
+  expect text.contains("Since d2") and text.contains("No one fault")
+  expect tester.settle("[").text().contains("No one fault")
+}
+
 test "a long name keeps its end, and control characters aren't sent on" {
   var sample = samples.new()
   sample.crash("2", "ann", "{"space::".repeat(20)}\x1b[2JFlush")
@@ -128,12 +183,12 @@ test "a name keeps its end on a screen of any width, whatever its characters" {
 }
 
 test "any keys and clicks work on a screen of any size" (columns: u8, rows: u8, choices: List<u8>) {
-  var tester = Tester.new(rollout(), (Int(columns), Int(rows)))
+  var tester = Tester.new(each(rollout(), three_days()), (Int(columns), Int(rows)))
   _ = tester.press("")
   for choice in choices.first_items(30) {
     events = tester.session.active_events()
     tester.session.send_event(events[choice % events.size])
-    _ = tester.press("")
+    _ = tester.settle("")
   }
 }
 
@@ -226,6 +281,14 @@ test "? explains the words, and q quits from there too" {
   expect not tester.text("\x1b").contains("Each counts once")
   _ = tester.press("?q")
   expect tester.session.has_quit()
+}
+
+test "the help has the window's keys, and fits the screen" {
+  var tester = Tester.new(rollout())
+  text = tester.text("?")
+  for words in ["Installs Inst", "w Shows", "[ and ] Add", "q quit │"] {
+    expect text.contains(words)
+  }
 }
 
 test "a narrow screen keeps all the numbers" {
