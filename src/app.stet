@@ -11,7 +11,8 @@ pub type App {
   // The selection is a stack and not a position, so that it stays on its fault as the ranking
   // changes. Until the user moves it, it's on whichever fault is first.
   selected: Stack? = none,
-  is_open: Bool = false,
+  shows_details: Bool = false,
+  pub readonly shows_trend: Bool = false,  // It covers the details, if those are open too.
   pub shows_help: Bool = false,
 }
 
@@ -52,15 +53,26 @@ pub fn App.select(edit self, report: Report, position: Size) {
 
 pub fn App.open(edit self, report: Report, position: Size) {
   @select(report, position)
-  @is_open = true
+  @shows_details = true
 }
 
-pub fn App.close(edit self) { @is_open = false }
+pub fn App.open_trend(edit self, report: Report, position: Size) {
+  @select(report, position)
+  @shows_trend = true
+}
 
-// The position in the report of the fault whose details are open. It stays open even if a later
-// report takes it off this tab.
+pub fn App.go_back(edit self) {
+  if @shows_trend { @shows_trend = false } else { @close() }
+}
+
+pub fn App.close(edit self) { (@shows_details, @shows_trend) = (false, false) }
+
+fn App.is_open(self) -> Bool { @shows_details or @shows_trend }
+
+// The position in the report of the fault whose details or trend are open. It stays open even if a
+// later report takes it off this tab.
 pub fn App.opened(self, report: Report) -> Size? {
-  if not @is_open { return none }
+  if not @is_open() { return none }
   stack = try @selected
   report.rows.find_where(row => row.stacks.has(stack))
 }
@@ -71,5 +83,7 @@ pub fn App.move_window(edit self, move: Move, calendar: Calendar, report: Report
   if moved == @window { return }
   @window = moved
   listed = @tab.listed(report)
-  if not @is_open and not listed.is_empty() { @select(report, listed[@selection(report, listed)]) }
+  if not @is_open() and not listed.is_empty() {
+    @select(report, listed[@selection(report, listed)])
+  }
 }

@@ -354,11 +354,27 @@ test "a fault that has stopped leaves the list as the start moves on" {
   })
 }
 
+test "a trend has the periods of the window or of the whole feed, latest first" {
+  watch(steady_feed(), () => {
+    expect screen_words("t").contains("Draw\nPeriod Installs Rate Was\nd4 50 10.0 10.0\n\n")
+    expect screen_words("w")
+      .contains("Was\nd4 50 10.0 10.0\nd3 0 - 10.0\nd2 0 - 10.0\nd1 0 - 10.0\n\n")
+  })
+}
+
+test "a new fault's trend shows that it has stopped, and has no old rates" {
+  watch(fading_feed(), () => {
+    expect screen_words("t").contains("Was\nd3 0 0.0 -\nd2 30 3.0 -\nd1 60 6.0 -\n\n")
+  })
+}
+
 test "a feed whose reports have no period starts whole, and has no comparison in a window" {
   var feed = steady_feed()
   for day in 1..=4 { feed = feed.replace(`],"period":"d` + "{day}\"", "]") }
   watch(feed, () => {
     expect screen_words().contains("HOLD") and not screen_words().contains("Since")
+    expect screen_words("t").contains("\n450 reports have no period.\n")
+    expect not screen_words().contains("Period")
     expect screen_words("w")
       .contains("WAIT No comparison in a window: 450 reports have no period.\n")
   })
@@ -422,6 +438,7 @@ test "--since fixes the start, which decides the use and who is stuck" {
     expect text.contains("WAIT No comparison yet: 2 needs 1,000 more hours.\n")
     expect text.contains("1 installation crashed repeatedly at startup (3 in the whole feed).\n")
     expect text.contains("- Migrate 2 - - 3 1\n")
+    expect screen_words("t").contains("Was\nd2 2 - -\n\n")
   })
 }
 

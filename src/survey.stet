@@ -2,9 +2,15 @@
 import ./calendar { Calendar, Choice }
 import ./faults { Fault }
 import ./ledger { Ledger }
-import ./report { Hours, MinHours, Report, Window, assess, report_of }
+import ./report { Hours, MinHours, Report, Row, Window, assess, report_of }
 import ./tally { Impact }
 import ./timeline { Timeline }
+
+// The installations that a fault reached in each period, in each version.
+pub type Trend { older: Map<Text, Size>, newer: Map<Text, Size> }
+
+// One version's part of a trend, from one period alone.
+pub data Point { reach: Size, hours: Size }
 
 // It has its own copy of the timelines, since the ledger moves on while it's still on the screen.
 pub type Survey {
@@ -13,15 +19,26 @@ pub type Survey {
   older: Timeline,
   newer: Timeline,
   min_hours: MinHours,
+  // One for each of the whole feed's rows, so that drawing one counts nothing.
+  trends: List<Trend>,
 }
 
 pub fn Survey.new(ledger: Ledger, min_hours: MinHours) -> Survey {
+  whole = assess(ledger, min_hours)
+  older = ledger.older.timeline
+  newer = ledger.newer.timeline
+  trends = whole.rows.map(row => Trend {
+    older: older.reach_by_period(row.past.old_rate_stacks(row.site())),
+    newer: newer.reach_by_period(row.stacks),
+  })
+
   Survey {
-    whole: Frozen.of(assess(ledger, min_hours)),
-    calendar: Calendar.new(ledger.older.timeline, ledger.newer.timeline),
-    older: ledger.older.timeline,
-    newer: ledger.newer.timeline,
+    whole: Frozen.of(whole),
+    calendar: Calendar.new(older, newer),
+    older,
+    newer,
     min_hours,
+    trends,
   }
 }
 
@@ -67,4 +84,19 @@ fn Survey.faults_since(self, start: Str) -> List<Fault> {
   }
 
   found
+}
+
+// The row may be from any of this survey's reports.
+pub fn Survey.trend_of(self, row: Row) -> read Trend {
+  at = @whole.rows.find_where(other => other.stacks[0] == row.stacks[0])
+    else panic("a window's faults are the whole feed's")
+  @trends[at]
+}
+
+// The older version's point, and the newer's.
+pub fn Survey.points(self, trend: Trend, period: Str) -> (Point, Point) {
+  (
+    Point { reach: trend.older.get(period) else 0, hours: @older.hours.get(period) else 0 },
+    Point { reach: trend.newer.get(period) else 0, hours: @newer.hours.get(period) else 0 },
+  )
 }

@@ -106,6 +106,20 @@ test "a window counts just its own hours and reports, for the whole feed's fault
   }
 }
 
+test "each point of a trend is from its period alone" (seed: Int) {
+  var rng = random.new(seed)
+  feed = random_feed(edit rng)
+  survey = feed.survey()
+  for row in survey.since("d2").rows + survey.whole.rows {
+    for period in periods {
+      (older, newer) = survey.points(survey.trend_of(row), period)
+      expect older.reach == feed.impact("1", [period], stack => row.was(stack)).reach
+      expect newer.reach == feed.impact("2", [period], stack => row.stacks.has(stack)).reach
+      expect older.hours == feed.hours("1", [period]) and newer.hours == feed.hours("2", [period])
+    }
+  }
+}
+
 test "a window that has every period judges as the whole feed does" (seed: Int) {
   var rng = random.new(seed), feed = random_feed(edit rng)
   feed.crashes.retain(crash => crash.period is not none)

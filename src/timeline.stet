@@ -41,3 +41,18 @@ pub fn Timeline.impact_since(self, stacks: [Stack], start: Str) -> Impact {
 }
 
 pub fn Timeline.total_since(self, start: Str) -> Impact { @impact_since(@sightings.keys(), start) }
+
+// The installations that crashed by these stacks, in each period that had any.
+pub fn Timeline.reach_by_period(self, stacks: [Stack]) -> Map<Text, Size> {
+  var by_period = Map<Text, Set<Text>>()
+  for stack in stacks {
+    seen = @sightings.get(stack) else continue
+    for sighting in seen {
+      by_period.get_or_insert(sighting.period, Set()).add(sighting.install)
+    }
+  }
+
+  var reach = Map<Text, Size>()
+  for period, installs in by_period { reach[period] = installs.size }
+  reach
+}

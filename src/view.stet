@@ -8,6 +8,8 @@ import ./ranking
 import ./report { Report }
 import ./status { Figures, Release, Status }
 import ./summary
+import ./survey { Survey }
+import ./trend
 
 pub fn show(edit app: App, release: Release, status: Status, now: Moment) {
   ui.column(padding: (1, 0), () => {
@@ -20,7 +22,7 @@ pub fn show(edit app: App, release: Release, status: Status, now: Moment) {
       summary.advice(release, report.value)
       summary.startup(report.value)
       ui.separator()
-      body(edit app, release, report.value)
+      body(edit app, release, survey.value, report.value)
       window_keys(edit app, survey.calendar, report.value)
     } else {
       ui.spinner(title: "Reading the feed")
@@ -51,15 +53,21 @@ fn window_keys(edit app: App, calendar: Calendar, report: Report) {
   if ui.is_pressed(:char(']')) { app.move_window(:drop_first, calendar, report) }
 }
 
-fn body(edit app: App, release: Release, report: Report) {
-  if app.opened(report) is some(position) {
-    details.show(release, report.hours, report.rows[position])
-    if ui.is_pressed(:escape, help: "back") or ui.is_pressed(:enter) { app.close() }
-  } else {
+fn body(edit app: App, release: Release, survey: Survey, report: Report) {
+  position = app.opened(report) else {
     // The window may have left an open fault behind. The next one to be selected mustn't open.
     app.close()
     tabs(edit app, report)
-    faults(edit app, report)
+    return faults(edit app, report)
+  }
+
+  if app.shows_trend {
+    trend.show(survey, report, report.rows[position])
+    if ui.is_pressed(:escape, help: "back") { app.go_back() }
+  } else {
+    details.show(release, report.hours, report.rows[position])
+    if ui.is_pressed(:escape, help: "back") or ui.is_pressed(:enter) { app.go_back() }
+    if ui.is_pressed(:char('t'), help: "trend") { app.open_trend(report, position) }
   }
 }
 
@@ -111,4 +119,5 @@ fn faults(edit app: App, report: Report) {
   after = ranking.show(report, listed, before)
   if after != before { app.select(report, listed[after]) }
   if ui.is_pressed(:enter, help: "details") { app.open(report, listed[after]) }
+  if ui.is_pressed(:char('t'), help: "trend") { app.open_trend(report, listed[after]) }
 }

@@ -147,11 +147,34 @@ test "keys work while the window moves, and the line describes the figures that 
   expect tester.text().contains("Since d3 (1 period). 10 ") and tester.text().contains("1. Late")
 }
 
-test "the details follow the window, and close for good if their fault isn't in it" {
+test "the details and the trend follow the window, and close for good if their fault isn't in it" {
+  (keys, shown) =
+    each(("\r", "1 crash on 1 installation"), ("t", "d2 1 1.0 -\n\n"), ("\rt", "Period"))
   var tester = Tester.new(three_days())
-  expect tester.settle("\r]").text().contains("1 crash on 1 installation")
+  _ = tester.settle(keys + "]")
+  expect tester.text().contains(shown)
   expect tester.settle("]").text().contains("All (1)")
   expect tester.settle("w").text().contains("All (2)")
+}
+
+test "Esc goes back from a trend to where it was opened" {
+  var tester = Tester.new(three_days())
+  expect tester.text("{down}t").contains("Late\nPeriod Installs Rate Was\nd3 2 2.0 -\n")
+  expect ui.highlighted_text(tester.press("\x1b")).contains("Late")
+  expect tester.text("\rt").contains("Late\nPeriod ")
+  expect tester.text("\x1b").contains("1. Late")
+  expect tester.text("\x1b").contains("All (2)")
+}
+
+test "a long trend scrolls, and is still drawn when the window shrinks under it" {
+  var sample = three_days()
+  for day in 10..60 { sample.set_hours_in("e{day}", "1", 1) }
+  var tester = Tester.new(sample)
+  expect tester.text("t").contains("Was\ne59 0 - - ┃\n") and not tester.text().contains("d1 9")
+  expect tester.text(down).contains("Was\ne58 ")
+  expect tester.text("\x1b[F").contains("d2 1 1.0 - ┃\nd1 9 9.0 - ┃\n")
+  _ = tester.settle("]")
+  expect tester.text().contains("d2 1 1.0 - ┃\n") and not tester.text().contains("d1 9")
 }
 
 test "the window and the list are chosen apart from each other" {
@@ -283,10 +306,10 @@ test "? explains the words, and q quits from there too" {
   expect tester.session.has_quit()
 }
 
-test "the help has the window's keys, and fits the screen" {
+test "the help has the keys, and fits the screen" {
   var tester = Tester.new(rollout())
   text = tester.text("?")
-  for words in ["Installs Inst", "w Shows", "[ and ] Add", "q quit │"] {
+  for words in ["Installs Inst", "t Shows", "w Shows", "[ and ] Add", "q quit │"] {
     expect text.contains(words)
   }
 }

@@ -1,0 +1,48 @@
+// One fault's installations and rates, a period at a time.
+import extra/term_ui as ui
+import extra/tui { Style }
+import ./ranking { name_label }
+import ./report { Report, Row }
+import ./summary { muted, no_period, rate }
+import ./survey { Point, Survey, Trend }
+
+pub fn show(survey: Survey, report: Report, row: Row) {
+  name_label(row.site(), Style { ..ranking.style(row), bold: true })
+  if survey.undated() > 0 {
+    ui.label(no_period(survey.undated()))
+    return ui.spacer()
+  }
+
+  periods = survey.calendar.since(report.window?.start else "")
+  trend = survey.trend_of(row)
+  ui.with_size((columns, _) => {
+    // The scroll bar has room of its own, so that the titles stay over their columns.
+    width = max(columns - 2, 0)
+    line(["Period", "Installs", "Rate", "Was"], width, muted)
+    ui.scroll_list("trend", periods.size, at => {
+      line(cells(survey, trend, row, periods[periods.size - 1 - at]), width, Style {})
+    })
+  })
+}
+
+fn cells(survey: Survey, trend: Trend, row: Row, period: Str) -> List<Text> {
+  (older, newer) = survey.points(trend, period)
+  verdict = row.comparison?.verdict
+  [
+    period,
+    newer.reach.with_commas(),
+    if verdict is none { "-" } else { rate_at(newer) },
+    if verdict is none | some(:new) { "-" } else { rate_at(older) },
+  ]
+}
+
+fn rate_at(point: Point) -> Text {
+  if point.hours == 0 { "-" } else { rate(point.reach, point.hours) }
+}
+
+fn line(texts: [Text], width: Size, style: Style) {
+  ui.row(width: :fixed(width), style: style, () => {
+    name_label(texts[0], style)
+    for text in texts[1..] { ui.label(text, align: :right, width: :fixed(10)) }
+  })
+}
