@@ -55,8 +55,14 @@ pub fn Rollout.advance(edit self) {
   for _ in 0..2 { @crash(newer, 3 + @rng.below(2), add_on_frames, uptime: 900) }
 }
 
+// The time at which this step began.
+fn Rollout.period(self) -> Text {
+  minutes = (@step - 1) * 10
+  "{(minutes / 60).zero_pad(2)}:{(minutes % 60).zero_pad(2)}"
+}
+
 fn Rollout.run(edit self, version: Str, hours: Size) {
-  @write(:usage(Usage { version, period: "{@step}", hours }))
+  @write(:usage(Usage { version, period: @period(), hours }))
   for bug in Bug.all {
     rate = if version == older { bug.old_rate } else { bug.new_rate }
     for _ in 0..hours / 10 {
@@ -77,7 +83,14 @@ fn Rollout.run(edit self, version: Str, hours: Size) {
 fn Rollout.crash(edit self, version: Str, install: Int, frames: Str, uptime: Size) {
   @reports += 1
   stack = frames.words().map(name => Text(name))
-  @write(:crash(Crash { id: "{@reports}", version, install: "{install}", uptime, stack }))
+  @write(:crash(Crash {
+    id: "{@reports}",
+    version,
+    install: "{install}",
+    uptime,
+    stack,
+    period: @period(),
+  }))
 }
 
 fn Rollout.write(edit self, entry: Entry) { @splitter.push(json.encode(entry) + "\n", edit @lines) }

@@ -515,6 +515,17 @@ test "the demo plays by itself" {
   })
 }
 
+test "the window and the trend work in the demo" {
+  Env.arguments = ["demo"]
+  watch("", () => {
+    expect screen_words().contains("Since 00:00 (") and not screen_words().contains("left out")
+    expect screen_words("]".repeat(2)).contains("Since 00:20 (")
+    expect screen_words("[").contains("Since 00:10 (")
+    expect screen_words("t").contains("Period Installs Rate Was\n03:10 ")
+    expect not screen_words("w").contains("Since")
+  })
+}
+
 test "Ctrl-C isn't a success" {
   run_as_written()
   append("")
