@@ -13,13 +13,36 @@ pub type Calendar {
   pub readonly release: Text?,  // The first period in which the newer version was used.
   has_dated_report: Bool,
 }
+  claim every at in 1..@periods.size { @periods[at - 1] < @periods[at] }
 
 pub fn Calendar.new(older: Timeline, newer: Timeline) -> Calendar {
+  claim every period: Text {
+    result.periods.has(period) == any version in [older, newer] {
+      version.hours.has(period) or version.crash_periods.has(period)
+    }
+  }
+
+  claim if result.release is some(release) { newer.hours.get(release) is some(hours) and hours > 0 }
+
+  // No use of the newer version is ever before the release.
+  claim every period, hours in newer.hours {
+    hours == 0 or result.release is some(release) and release <= period
+  }
+
   var named = older.crash_periods.union(newer.crash_periods)
   has_dated_report = not named.is_empty()
   named.extend(older.hours.keys())
   named.extend(newer.hours.keys())
+  prove every period: Text {
+    if older.hours.has(period) or newer.hours.has(period) { named.has(period) }
+  }
+
+  prove every period: Text {
+    if older.crash_periods.has(period) or newer.crash_periods.has(period) { named.has(period) }
+  }
+
   periods = named.keys().sorted()
+  prove every period: Text { periods.has(period) == named.has(period) }
   release: Text? = periods.first_where(period => newer.hours.get(period) is some(1..))
   Calendar { periods, release, has_dated_report }
 }

@@ -1,7 +1,7 @@
 // Adds up a version's crashes by several stacks.
 import ./ledger { Version }
 import ./stacks { Stack }
-import ./tally { Impact, Tally }
+import ./tally { Impact, Tally, same_counts, without_repeats }
 
 // Those of the stacks that crashed in this function.
 pub spec fn at_site(stacks: [Stack], site: Str) -> [Stack] {
@@ -16,15 +16,6 @@ pub spec fn installs_hit(version: Version, stacks: [Stack]) -> [Text] {
   }
 
   without_repeats(stacks.flat_map(stack => version.tally(stack).by_install.keys()))
-}
-
-spec fn without_repeats(installs: [Text]) -> [Text] {
-  claim result.all_distinct(install => install)
-  claim every install: Text { result.has(install) == installs.has(install) }
-
-  last = installs.last() else return []
-  earlier = without_repeats(installs[..installs.size - 1])
-  if earlier.has(last) { earlier } else { earlier + [last] }
 }
 
 pub spec fn crashes_by(version: Version, stacks: [Stack]) -> Int {
@@ -54,14 +45,6 @@ pub fn impact_of(version: Version, stacks: [Stack]) -> Impact {
     install => startup_crashes_by(version, stacks, install) >= 2,
   )
   total.impact()
-}
-
-proof fn same_counts<T: Exact>(a: [T], b: [T], f: fn(T) -> Bool) {
-  require a.all_distinct(item => item), b.all_distinct(item => item)
-  require a.all(item => b.has(item)), b.all(item => a.has(item))
-  claim a.size == b.size and a.count(f) == b.count(f)
-
-  prove is_permutation(a, b)
 }
 
 fn combine(version: Version, stacks: [Stack]) -> Tally {

@@ -39,6 +39,8 @@ pub type Version {
 
   // No report is lost or counted twice.
   claim @crashes.values().sum(tally => tally.crashes()) == @report_ids.size
+  claim @timeline.sightings.values().sum(seen => seen.size) + @timeline.undated == @report_ids.size
+  claim every stack, _ in @timeline.sightings { @crashes.has(stack) }
 
 pub spec fn Version.reports(self) -> Int { @report_ids.size }
 
@@ -60,6 +62,23 @@ spec fn is_filed(crash: Crash, stack: Stack, before: Version, after: Version) ->
   }
 }
 
+// Whether `after` has this crash in its period or with none, and otherwise what `before` had.
+spec fn is_dated(crash: Crash, stack: Stack, before: Timeline, after: Timeline) -> Bool {
+  after.undated == before.undated + Int(crash.period is none)
+    and (every period: Text {
+      after.crash_periods.has(period)
+        == (before.crash_periods.has(period) or crash.period == period)
+    })
+    and every other: Stack {
+      if other == stack and crash.period is some(period) {
+        after.of(other)
+          == before.of(other) + [Sighting { period, install: crash.install, uptime: crash.uptime }]
+      } else {
+        after.of(other) == before.of(other)
+      }
+    }
+}
+
 // Whether `after` is what this entry should make of `before`.
 spec fn is_updated(before: Version, after: Version, entry: Entry, skipped: [Text]) -> Bool {
   match entry {
@@ -68,9 +87,13 @@ spec fn is_updated(before: Version, after: Version, entry: Entry, skipped: [Text
         and identical(after.timeline.hours, before.timeline.hours)
         and after.report_ids.keys() == before.report_ids.keys() + [crash.id]
         and is_filed(crash, stacks.reduce(crash.stack, skipped), before, after)
+        and is_dated(crash, stacks.reduce(crash.stack, skipped), before.timeline, after.timeline)
     :usage(usage) if usage.version == before.name => after.name == before.name
       and identical(after.crashes, before.crashes)
       and identical(after.report_ids, before.report_ids)
+      and identical(after.timeline.sightings, before.timeline.sightings)
+      and identical(after.timeline.crash_periods, before.timeline.crash_periods)
+      and after.timeline.undated == before.timeline.undated
       and every period: Text {
         after.timeline.hours.get(period)
           == if period == usage.period { usage.hours } else { before.timeline.hours.get(period) }
@@ -120,7 +143,9 @@ pub fn Ledger.new(older: Str, newer: Str, skipped_frames: [Text] = []) -> Ledger
   claim result.older.name == older and result.newer.name == newer
   claim result.skipped_frames == skipped_frames
   claim every version in [result.older, result.newer] {
-    version.crashes.is_empty() and version.timeline.hours.is_empty()
+    version.crashes.is_empty()
+      and version.timeline.hours.is_empty()
+      and version.timeline.crash_periods.is_empty()
   }
 
   Ledger { older: Version { name: older }, newer: Version { name: newer }, skipped_frames }

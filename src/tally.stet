@@ -81,3 +81,20 @@ pub fn Tally.impact(self) -> Impact {
   stuck = @by_install.count((_, hits) => hits.at_startup > 1)
   Impact { reach: @reach(), crashes, most_by_one, stuck }
 }
+
+pub spec fn without_repeats(installs: [Text]) -> [Text] {
+  claim result.all_distinct(install => install)
+  claim every install: Text { result.has(install) == installs.has(install) }
+
+  last = installs.last() else return []
+  earlier = without_repeats(installs[..installs.size - 1])
+  if earlier.has(last) { earlier } else { earlier + [last] }
+}
+
+pub proof fn same_counts<T: Exact>(a: [T], b: [T], f: fn(T) -> Bool) {
+  require a.all_distinct(item => item), b.all_distinct(item => item)
+  require a.all(item => b.has(item)), b.all(item => a.has(item))
+  claim a.size == b.size and a.count(f) == b.count(f)
+
+  prove is_permutation(a, b)
+}

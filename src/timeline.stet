@@ -1,6 +1,6 @@
 // One version's hours and reports, by the period that they're in.
 import ./stacks { Stack }
-import ./tally { Hits, Impact, Tally }
+import ./tally { Hits, Impact, Tally, same_counts, without_repeats }
 
 // A report that has a period.
 pub data Sighting { period: Text, install: Text, uptime: Size }
@@ -23,21 +23,103 @@ pub fn Timeline.add(edit self, stack: Stack, sighting: Sighting) {
 
 pub fn Timeline.add_undated(edit self) { @undated += 1 }
 
+// The dated reports of this stack, of which there may be none.
+pub spec fn Timeline.of(self, stack: Stack) -> [Sighting] { @sightings.get(stack) else [] }
+
+pub spec fn Timeline.use_since(self, start: Str) -> Int {
+  @hours.entry_list().sum(entry => if entry.key >= start { entry.value } else { 0 })
+}
+
+pub spec fn Timeline.reports_since(self, stacks: [Stack], start: Str) -> [Sighting] {
+  stacks.flat_map(stack => @of(stack).filter(report => report.period >= start))
+}
+
+// The installations that sent these reports, each of them once.
+pub spec fn installs_in(reports: [Sighting]) -> [Text] {
+  claim result.all_distinct(install => install)
+  claim every install: Text {
+    result.has(install) == any report in reports { report.install == install }
+  }
+
+  without_repeats(reports.map(report => report.install))
+}
+
+pub spec fn startup_crashes_in(reports: [Sighting], install: Str) -> Int {
+  reports.count(report => report.install == install and report.uptime <= 60)
+}
+
+pub spec fn adds_up(impact: Impact, reports: [Sighting]) -> Bool {
+  opaque
+  installs = installs_in(reports)
+  impact.reach == installs.size
+    and impact.crashes == reports.size
+    and impact.stuck == installs.count(install => startup_crashes_in(reports, install) >= 2)
+}
+
+spec fn is_tally_of(tally: Tally, reports: [Sighting]) -> Bool {
+  tally.crashes() == reports.size and every install: Text {
+    tally.has(install) == (any report in reports { report.install == install })
+      and tally.startup_crashes_of(install) == startup_crashes_in(reports, install)
+  }
+}
+
 pub fn Timeline.hours_since(self, start: Str) -> Size {
-  @hours.keys().filter(period => period >= start).sum(period => @hours[period])
+  claim result == @use_since(start) <= @hours.values().sum()
+
+  var total = 0
+  for period, hours in @hours {
+    if period >= start { total += hours }
+  }
+
+  total
 }
 
 // An installation counts once, however many of the periods and stacks it crashed in.
 pub fn Timeline.impact_since(self, stacks: [Stack], start: Str) -> Impact {
+  spec reports = @reports_since(stacks, start)
+  claim adds_up(result, reports)
+
   var total = Tally.new()
-  for stack in stacks {
-    seen = @sightings.get(stack) else continue
-    for sighting in seen {
-      if sighting.period >= start { total.add(sighting.install, Hits.of_crash(sighting.uptime)) }
-    }
+  for at, stack in stacks {
+    invariant is_tally_of(total, @reports_since(stacks[..at], start))
+
+    if @sightings.get(stack) is some(seen) { add_since(edit total, seen, start) }
   }
 
+  proof a_tally_has_the_installs_of_its_reports(total, reports)
   total.impact()
+}
+
+proof fn a_tally_has_the_installs_of_its_reports(tally: Tally, reports: [Sighting]) {
+  spec counted = tally.by_install.keys()
+  spec installs = installs_in(reports)
+
+  require is_tally_of(tally, reports)
+
+  claim counted.size == installs.size
+  claim counted.count(install => tally.startup_crashes_of(install) >= 2)
+    == installs.count(install => startup_crashes_in(reports, install) >= 2)
+
+  prove every install: Text { installs.has(install) == tally.has(install) }
+  same_counts(counted, installs, install => startup_crashes_in(reports, install) >= 2)
+}
+
+fn add_since(edit total: Tally, seen: [Sighting], start: Str) {
+  spec added = seen.filter(report => report.period >= start)
+  claim total.crashes() == (old total).crashes() + added.size
+  claim every install: Text {
+    total.has(install)
+      == ((old total).has(install) or added.any(report => report.install == install))
+  }
+
+  claim every install: Text {
+    total.startup_crashes_of(install)
+      == (old total).startup_crashes_of(install) + startup_crashes_in(added, install)
+  }
+
+  for sighting in seen {
+    if sighting.period >= start { total.add(sighting.install, Hits.of_crash(sighting.uptime)) }
+  }
 }
 
 pub fn Timeline.total_since(self, start: Str) -> Impact { @impact_since(@sightings.keys(), start) }
