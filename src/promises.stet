@@ -22,6 +22,29 @@ spec fn has_doubled_beyond_chance(newer: Size, older: Size, hours: Hours) -> Boo
     and least_newer * hours.older > most_older * hours.newer
 }
 
+// Whether a report's verdicts and advice are what the rules make of its own counts and hours.
+pub spec fn is_judged_by_the_rules(report: Report) -> Bool {
+  overall = report.overall else return report.advice() is :wait
+  hours = report.hours
+  are_verdicts_right = every row in report.rows {
+    row.comparison is some(comparison)
+      and comparison.is_widespread == reaches_many(row.impact.reach, hours.newer)
+      and (comparison.verdict is :new) == (comparison.precedent is none)
+      and (comparison.verdict is :worse)
+        == (comparison.verdict is not :new
+          and has_doubled_beyond_chance(row.impact.reach, comparison.older.reach, hours))
+  }
+
+  one_fault_holds = any row in report.rows {
+    reaches_many(row.impact.reach, hours.newer) and row.comparison?.verdict is some(:new | :worse)
+  }
+
+  all_crashes_hold = reaches_many(report.impact.reach, hours.newer)
+    and has_doubled_beyond_chance(report.impact.reach, overall.older.reach, hours)
+  are_verdicts_right
+    and report.advice() == if one_fault_holds or all_crashes_hold { :hold } else { :carry_on }
+}
+
 pub proof fn the_advice_follows_the_rule(ledger: Ledger, min_hours: MinHours) {
   claim if assess(ledger, min_hours) returns report {
     (report.advice() is :wait) == (min(ledger.older.hours, ledger.newer.hours) < min_hours)

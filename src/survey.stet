@@ -2,9 +2,10 @@
 import ./calendar { Calendar, Choice }
 import ./faults { Fault }
 import ./ledger { Ledger }
-import ./report { Hours, MinHours, Report, Row, Window, assess, report_of }
+import ./report { Hours, MinHours, Report, Row, Window, assess, is_judged_by_the_rules, report_of }
+import ./stacks { Stack }
 import ./tally { Impact }
-import ./timeline { Timeline }
+import ./timeline { Timeline, adds_up, installs_in }
 
 // The installations that a fault reached in each period, in each version.
 pub type Trend { older: Map<Text, Size>, newer: Map<Text, Size> }
@@ -22,8 +23,20 @@ pub type Survey {
   // One for each of the whole feed's rows, so that drawing one counts nothing.
   trends: List<Trend>,
 }
+  claim every row in @whole.rows {
+    if row.comparison is some(comparison) {
+      (comparison.verdict is :new) == (comparison.precedent is none)
+    } else {
+      min(@older.hours.values().sum(), @newer.hours.values().sum()) < @min_hours
+    }
+  }
 
 pub fn Survey.new(ledger: Ledger, min_hours: MinHours) -> Survey {
+  claim if assess(ledger, min_hours) returns whole { identical(result.whole.value, whole) }
+  claim identical(result.older, ledger.older.timeline)
+    and identical(result.newer, ledger.newer.timeline)
+  claim result.min_hours == min_hours
+
   whole = assess(ledger, min_hours)
   older = ledger.older.timeline
   newer = ledger.newer.timeline
@@ -46,10 +59,70 @@ pub fn Survey.new(ledger: Ledger, min_hours: MinHours) -> Survey {
 pub fn Survey.undated(self) -> Size { @older.undated + @newer.undated }
 
 pub fn Survey.report(self, choice: Choice) -> Frozen<Report> {
+  claim if @calendar.start(choice) is some(start) {
+    if @since(start) returns window { identical(result.value, window) }
+  } else {
+    identical(result, @whole)
+  }
+
   if @calendar.start(choice) is some(start) { Frozen.of(@since(start)) } else { @whole }
 }
 
+// Whether `row` has the stacks of the whole feed's `source`, in both versions, and is as new as it.
+spec fn is_same_fault(row: Row, source: Row) -> Bool {
+  row.stacks == source.stacks
+    and row.past == source.past
+    and (row.comparison is none
+      or source.comparison is not none
+        and (row.comparison?.verdict == :new) == (source.comparison?.verdict == :new))
+}
+
 fn Survey.since(self, start: Str) -> Report {
+  spec has_comparison = @older.undated == 0
+    and @newer.undated == 0
+    and min(@older.use_since(start), @newer.use_since(start)) >= @min_hours
+  claim (result.overall is not none) == has_comparison
+  claim every row in result.rows { (row.comparison is not none) == has_comparison }
+  claim is_judged_by_the_rules(result)
+
+  // Moving the window never changes a fault's stacks, or whether it's new.
+  claim every row in result.rows {
+    any source in @whole.rows { is_same_fault(row, source) }
+  }
+
+  // A fault is listed once if it has a report in the window, and otherwise not at all.
+  claim every stack: Stack {
+    result.rows.sum(row => row.stacks.count_of(stack))
+      == @whole.rows.sum(row => if @has_report(row, start) {
+        row.stacks.count_of(stack)
+      } else {
+        0
+      })
+  }
+
+  claim result.hours.older == @older.use_since(start)
+    and result.hours.newer == @newer.use_since(start)
+  claim adds_up(result.impact, @newer.reports_since(@newer.sightings.keys(), start))
+  claim if result.overall is some(overall) {
+    adds_up(overall.older, @older.reports_since(@older.sightings.keys(), start))
+  }
+
+  claim every row in result.rows { adds_up(row.impact, @newer.reports_since(row.stacks, start)) }
+  claim every row in result.rows {
+    if row.comparison is some(comparison) {
+      adds_up(comparison.older, @older.reports_since(row.past.counted(row.stacks[0][0]), start))
+    }
+  }
+
+  claim every at in 1..result.rows.size {
+    result.rows[at - 1].impact.reach >= result.rows[at].impact.reach
+  }
+
+  claim result.window is some(window)
+    and window.start == start
+    and window.left_out + result.impact.crashes == @whole.impact.crashes
+    and window.stuck_in_whole_feed == @whole.impact.stuck
+
   hours = Hours { older: @older.hours_since(start), newer: @newer.hours_since(start) }
   can_compare = @undated() == 0 and min(hours.older, hours.newer) >= @min_hours
   impact = @newer.total_since(start)
@@ -67,9 +140,35 @@ fn Survey.since(self, start: Str) -> Report {
   narrowed
 }
 
+spec fn Survey.has_report(self, row: Row, start: Str) -> Bool {
+  @newer.reports_since(row.stacks, start).size > 0
+}
+
 // The whole feed's faults, in its order, with only their counts changed. If it has too little use
 // for its rows to have precedents, then so has any window.
 fn Survey.faults_since(self, start: Str) -> List<Fault> {
+  claim every fault in result {
+    any row in @whole.rows {
+      fault.stacks == row.stacks
+        and fault.past == row.past
+        and fault.precedent == row.comparison?.precedent
+    }
+  }
+
+  claim every fault in result {
+    adds_up(fault.newer, @newer.reports_since(fault.stacks, start))
+      and adds_up(fault.older, @older.reports_since(fault.past.counted(fault.stacks[0][0]), start))
+  }
+
+  claim every stack: Stack {
+    result.sum(fault => fault.stacks.count_of(stack))
+      == @whole.rows.sum(row => if @has_report(row, start) {
+        row.stacks.count_of(stack)
+      } else {
+        0
+      })
+  }
+
   var found = List<Fault>()
   for row in @whole.rows {
     newer = @newer.impact_since(row.stacks, start)

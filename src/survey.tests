@@ -2,7 +2,6 @@ import random { Rng }
 import ./ledger { Name }
 import ./report { Row, Verdict }
 import ./samples
-import ./stacks { Stack }
 
 // A plain model: it keeps the feed's lines, and counts a window by looking at every one.
 data Crashed { version: Text, install: Text, stack: Stack, uptime: Size, period: Name? }
