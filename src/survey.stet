@@ -1,11 +1,13 @@
 // One assessment of the whole feed, from which any window is counted without assessing it again.
+part window_promises
+
 import ./calendar { Calendar, Choice }
 import ./faults { Fault }
 import ./ledger { Ledger }
 import ./report { Hours, MinHours, Report, Row, Window, assess, is_judged_by_the_rules, report_of }
 import ./stacks { Stack }
 import ./tally { Impact }
-import ./timeline { Timeline, adds_up, installs_in }
+import ./timeline { Timeline, adds_up, more_stacks_reach_no_fewer }
 
 // The installations that a fault reached in each period, in each version.
 pub type Trend { older: Map<Text, Size>, newer: Map<Text, Size> }

@@ -44,6 +44,10 @@ pub spec fn installs_in(reports: [Sighting]) -> [Text] {
   without_repeats(reports.map(report => report.install))
 }
 
+pub spec fn Timeline.reach_since(self, stacks: [Stack], start: Str) -> Int {
+  installs_in(@reports_since(stacks, start)).size
+}
+
 pub spec fn startup_crashes_in(reports: [Sighting], install: Str) -> Int {
   reports.count(report => report.install == install and report.uptime <= 60)
 }
@@ -137,4 +141,24 @@ pub fn Timeline.reach_by_period(self, stacks: [Stack]) -> Map<Text, Size> {
   var reach = Map<Text, Size>()
   for period, installs in by_period { reach[period] = installs.size }
   reach
+}
+
+pub proof fn more_stacks_reach_no_fewer(
+  timeline: Timeline,
+  fewer: [Stack],
+  more: [Stack],
+  start: Str,
+) {
+  require every stack in fewer { more.has(stack) or not timeline.sightings.has(stack) }
+  claim timeline.reach_since(fewer, start) <= timeline.reach_since(more, start)
+
+  prove every report in timeline.reports_since(fewer, start) {
+    timeline.reports_since(more, start).has(report)
+  }
+
+  pigeonhole(
+    installs_in(timeline.reports_since(fewer, start)),
+    install => install,
+    installs_in(timeline.reports_since(more, start)),
+  )
 }
