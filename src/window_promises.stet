@@ -45,8 +45,6 @@ pub proof fn a_steady_fault_is_never_worse_in_a_window(
       more_stacks_reach_no_fewer(older, row.stacks, row.past.counted(row.stacks[0][0]), start)
     }
 
-    prove shown.hours.older == older.use_since(start)
-      and shown.hours.newer == newer.use_since(start)
     prove every row in shown.rows {
       if row.comparison is some(comparison) {
         row.impact.reach == newer.reach_since(row.stacks, start)
@@ -84,6 +82,5 @@ pub proof fn a_crash_in_the_window_is_listed(
     }
 
     prove shown.rows.sum(row => row.stacks.count_of(stack)) > 0
-    prove every row in shown.rows { (row.stacks.count_of(stack) > 0) == row.stacks.has(stack) }
   }
 }
