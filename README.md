@@ -3,6 +3,7 @@
 A release monitor for the terminal. It groups crash reports by their call stacks, and separates a widespread new fault from a few installations that crash repeatedly.
 
 ```
+ Since 00:00 (80 periods).
  Version                     Hours of use Installs hit Per 10,000 h      Crashes
  old 128.0                        366,600          732         20.0          733
  new 129.0                        113,400          347         30.6          822
@@ -24,23 +25,41 @@ A release monitor for the terminal. It groups crash reports by their call stacks
     tmp/crashwatch demo
     tmp/crashwatch watch feed.jsonl --old 128.0 --new 129.0
 
-`demo` plays the first day of a made-up release in about a minute. `watch` follows a file as it grows or is rotated. Add `--min-hours 500` to change the use that each version needs, and `--skip 'log::*'` to name more generic frames.
+`demo` plays the first day of a made-up release in about a minute. `watch` follows a file as it grows or is rotated. Add `--min-hours 500` to change the use that each version needs, `--since 2027-01-05` to fix where the window starts, and `--skip 'log::*'` to name more generic frames.
 
-Up and Down choose a fault, Enter shows its stacks beside the old version's, and Esc goes back. Tab, Left and Right choose a list. `?` explains the words, and `q` quits.
+Up and Down choose a fault, Enter shows its stacks beside the old version's, `t` shows its trend, and Esc goes back. Tab, Left and Right choose a list. `w`, `[` and `]` move the window. `?` explains the words and the keys, and `q` quits.
 
 The feed is one file, with a JSON object on each line, in any order:
 
 ```json
-{"type":"usage","version":"128.0","period":"09:00","hours":48000}
-{"type":"usage","version":"129.0","period":"09:00","hours":12000}
-{"type":"crash","id":"r1","version":"129.0","install":"a91f","uptime":4,"stack":["abort","Store::Migrate","Store::Open","main"]}
+{"type":"usage","version":"128.0","period":"2027-01-05T09","hours":48000}
+{"type":"usage","version":"129.0","period":"2027-01-05T09","hours":12000}
+{"type":"crash","id":"r1","version":"129.0","period":"2027-01-05T09","install":"a91f","uptime":4,"stack":["abort","Store::Migrate","Store::Open","main"]}
 ```
 
-`hours` is the whole hours of use in that period, over all installations. `install` is any anonymous token that stays the same for an installation, `uptime` is the whole seconds from launch to crash, and `stack` starts with the innermost function. A report whose `id` was seen before is ignored, and a later total for a period replaces the earlier one.
+`hours` is the whole hours of use in that period, over all installations. `install` is any anonymous token that stays the same for an installation, `uptime` is the whole seconds from launch to crash, and `stack` starts with the innermost function. A crash may leave its `period` out, but one that's empty or isn't text makes a bad line. A report whose `id` was seen before is ignored, and a later total for a period replaces the earlier one.
 
 **Rotate the feed by renaming it,** and not by cutting it as logrotate's `copytruncate` does. Reports that are added and then cut away between two reads are never counted. Once the program finds a file shorter than what it has read of it, it says `The feed was cut short. Reports may be missing.` until you quit. A file that's cut and refilled, or rotated twice, between two reads can still lose reports unnoticed. So can a cut that takes only what wasn't yet read, as when an empty file is filled and emptied again. Reads are half a second apart, plus the time that an assessment takes.
 
-**Give both versions a like stretch of time.** The program compares whatever the feed holds, and an installation counts once while its hours keep adding up. So weeks of the old version beside hours of the new can make an unchanged fault look WORSE.
+## The window
+An installation counts once while its hours keep adding up, so weeks of the old version beside hours of the new can make an unchanged fault look WORSE. Both are therefore compared over one window, which is every period from its start onward. A line above the totals gives it, and how many of the new version's reports it leaves out.
+
+**Name the periods so that they sort as text.** `2027-01-05T09`, `2027-01-05` and `d09` do. `d9` and `d10` don't, nor do `mon` and `fri`, or `23:00` and the next day's `00:00`.
+
+- If any report has a period, the window starts at **the release**: the first period in which the new version has more than 0 hours, kept up to date as the feed grows. With no such report or period, you see the whole feed.
+- `--since TEXT` fixes the start instead. It needn't be a period's name.
+- `w` goes from any window to the whole feed, and from there to the window from the release.
+- `[` adds the period before the window, and `]` drops its first, but never its only one. A moved start stays put. Neither does anything in the whole feed.
+
+The window decides hours, counts, rates, ranking, patterns, WORSE and the advice, including whether there's enough use. A fault with no report in it isn't listed, and ties keep the whole feed's order. **The whole feed still decides** which stacks form a fault, what was renamed, what's NEW, and which old stacks make up an old rate. If those crashed only before the window, Was is 0.0, and the details say so. If the whole feed has more stuck installations, the STUCK line gives that number too.
+
+**A report with no period** is in no window. While either version has one, every window gives WAIT, and there are no trends. `w` still shows the whole feed.
+
+**The trend** has a row for each period of the window, or of the whole feed, latest first, with the figures of that period alone. A rate is `-` during WAIT, or where its version has no hours, and Was is `-` for a NEW fault.
+
+A window has two limits:
+- Testers' early hours pull the start back, since one hour of the new version makes a release. Move the start with `]` or `--since`.
+- A long window favors the version that installations have run for longer. Each of them counts once, over more hours.
 
 ## Forms of frame
 | Form | Written | Read as |
@@ -84,10 +103,10 @@ Renames are inferred from the stacks, which has its limits:
 - A function that several old ones were merged into can be WORSE, since it gets the record of only one of them.
 
 ## What's proved
-The proofs start at a line of the feed that has been parsed, and end at the report that the screen is drawn from. They cover the calls that return, so they don't rule out a panic, such as an overflow, which is checked at run time.
+The proofs start at a line of the feed that has been parsed, and end at the report that the screen is drawn from. They cover the calls that return, so they don't rule out a panic, such as an overflow, which is checked at run time. Counting, NEW, WORSE and the advice are stated for the whole feed, and what holds in a window has its own list.
 
 **Counting**
-- Each report is filed under its version, its stack and its installation, and changes no other count. One that's sent again, or that names another version, changes none. A version's hours are the sum of its periods' latest totals.
+- Each report is filed under its version, its stack, its installation and any period, and changes no other count. One that's sent again, or that names another version, changes none. A version's hours are the sum of its periods' latest totals.
 - Each of the new version's stacks is in exactly one fault, and the faults' crashes add up to its reports.
 - A fault's reach is the number of different installations that crashed by its stacks, however often each did. Its stuck count is the number that did so twice or more within 60 seconds of a launch. The same goes for each version's totals, so a stuck installation of the new version is always in its total.
 - Faults are in order of reach, which is also the order of their rates.
@@ -117,23 +136,34 @@ The proofs start at a line of the feed that has been parsed, and end at the repo
 - With enough hours, a widespread stack gives HOLD if no stack that crashes in the same function is similar to an old one.
 - There's no HOLD if fewer than 20 installations crashed in the new version. Once more have, one report can still tip the advice, as by ruling a rename out.
 
+**A window**
+- Its hours are those of the periods from its start onward. Its totals, and each fault's reach, crashes, stuck count and old count, are of just the reports in those periods, with each installation counted once.
+- Each of its faults has the stacks and the old stacks that it has in the whole feed. If it has a verdict, it's NEW exactly when it's NEW in the whole feed.
+- A fault is listed, once, exactly when it has a report in the window, and faults are in order of their reach there. The reports in it and those left out add up to all of the new version's.
+- It's WAIT, with no verdicts, exactly when a report has no period or a version has too few hours in the window. Otherwise widespread, WORSE and HOLD follow the rules above, on the window's own figures.
+- There's no HOLD if fewer than 20 installations crashed in it, and a fault is never WORSE unless its rate is at least twice what those very stacks had in the old version, in that window.
+- The new version has hours in the release's period, and in no earlier one.
+
 **Only tested**
+- Which window is shown at first and after each key, its number of periods, the order of faults that tie in it, and the trend.
+- That giving reports their periods changes no verdict or advice for the whole feed.
 - Following the file, parsing its lines, the command line, and the screen with its keys.
-- Which functions are on the generic list, reading glibc's form and a library's folder, and dropping a frame's offsets, parameters and endings. The claims take each frame's folder, library and function as the program reads them.
+- Which functions are on the generic list, reading glibc's form and a library's folder, telling which frames are a library with no function, and dropping a frame's offsets, parameters and endings. The claims take each frame's folder, library and function as the program reads them.
 - A function's short name, which leaves out its namespace, class and style of spelling, and tells libraries apart. It decides whether a rename earns 90% or 55%, and the claims share it with the code.
 - Which stack is first in a fault, which fault gets a stack that could go to several, and that the order of the reports makes no difference.
 - The "repeating" label, and the most crashes on any one installation.
 
 ## Size
-Everything is kept in memory, and is assessed again when the feed grows, while the keys keep working. On test/large.py's feed, the first screen took 1.4 s for 200,000 reports drawn from 20,000 stacks, and 30 to 40 s and over 400 MB for a million drawn from 100,000. The time depends mostly on the number of different stacks, and grows with its square if they share one of their three innermost functions. With the same innermost function on 8,000 stacks in each version it was 8 s, and on 16,000 it was 32 s, so name such a function with `--skip`. Whenever the file changes, all of it is read to see whether it was rewritten.
+Everything is kept in memory, and is assessed again when the feed grows, while the keys keep working. On test/large.py's feed, the first screen took 1.4 s for 200,000 reports drawn from 20,000 stacks, and 30 to 40 s and over 400 MB for a million drawn from 100,000. The time depends mostly on the number of different stacks, and grows with its square if they share one of their three innermost functions. With the same innermost function on 8,000 stacks in each version it was 8 s, and on 16,000 it was 32 s, so name such a function with `--skip`. Periods on the reports add little time, but nearly double the memory: a million over 28 periods took 1 GB, and 1.4 GB as the feed grew. Moving the window doesn't assess the feed again, or wait for that. It took 0.4 s for 200,000 reports, and about 2 s for a million. Whenever the file changes, all of it is read to see whether it was rewritten.
 
 ## The code
 | In src/ | What it does |
 |-|-|
-| feed, ledger | Follow the file, and record its lines |
+| feed, ledger, timeline | Follow the file, and record its lines, in all and by period |
 | symbols, stacks, tally, impact | Read a frame, reduce a call stack, and count installations |
 | similarity, short_names, search | Score two stacks, and find the closest |
 | faults, report | Group, rank, compare and advise |
-| promises, resemblance, proofs/ | State what users rely on and what "similar" means, and hold the lemmas. None of it runs |
+| calendar, survey | Say where a window starts, and count it and the trends from the whole feed's faults |
+| promises, window_promises, resemblance, proofs/ | State what users rely on and what "similar" means, and hold the lemmas. None of it runs |
 | monitor, status, demo | Keep the screen's data up to date, from a file or the demo |
-| view, app, summary, ranking, details, help | The screen and its keys |
+| view, app, summary, ranking, details, trend, help | The screen and its keys |
