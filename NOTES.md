@@ -1,10 +1,10 @@
 # Notes
 
 ## Open questions
-1. Is `"period":null` on a crash a bad line? It isn't text, so it is one today, and the report isn't counted. A writer that sends null for "not known" should leave the field out.
+1. Should an installation that crashed in several periods of one row of the trend count once for each? The ticket says that a row just adds up its periods' installations, but rule 1 and SPEC.md say that one counts once toward a fault's reach. The rule is kept, in both versions, so a row can be less than the sum of its periods. Added up, one installation that crashes every hour would show as 24.
 
 ## Rules that must always hold
-1. One installation counts once toward a fault's reach, however often it crashes, and by however many of the fault's stacks.
+1. One installation counts once toward a fault's reach, however often it crashes, and by however many of the fault's stacks. That goes for a row of the trend too, however many of its periods it crashed in.
 2. A fault is called new only when no sufficiently similar stack exists in the older version. Generic frames and renamed functions don't make an old fault new. Renames are inferred, and just two limits of that are allowed: one report can tip an inferred rename, toward HOLD or toward CARRY ON, and of two steady faults that are renamed under the same callers, one can be WORSE.
 3. No comparison is offered until both versions have enough recorded use. In a window, that's use in the window, and none is offered while either version has a report with no period.
 4. Faults are ranked by installations affected for the amount of use, and never by how many reports they sent.
@@ -16,6 +16,8 @@
 10. Moving the window never changes a fault's stacks, or whether a fault with a verdict is NEW.
 11. A window counts exactly its own hours and reports, and an installation counts once in it, however many periods it crashed in.
 12. Giving reports their periods changes no count, verdict or advice for the whole feed.
+13. Each period of the window, or of the whole feed, is in exactly one row of the trend.
+14. `g` changes nothing but the trend. With 1 period in a row, each row has the figures of that period alone.
 
 ## Other rules
 - Repeats of a function are dropped from a stack. Crashes with nothing but generic frames are one fault, "(no usable frames)".
@@ -44,6 +46,7 @@
 - If the chosen fault is no longer listed, its details or trend close, and the selection is on the first fault.
 - A total of 0 hours names its period. A report that's sent again doesn't, and keeps the period that it first had, or none.
 - The window's keys also work in the details and the trend. One that has nothing to do leaves a start that follows the release following it.
+- `g` scrolls the trend back to its latest row. It also changes the choice while the trend only says that reports have no period.
 - While the feed can't be read, the window moves over what was last read whole.
 - The details list all of a fault's stacks in any window, in the whole feed's order.
 - The exit code is 0 after q, 130 after Ctrl-C, 2 for a wrong command line, and 1 if the feed or the terminal can't be opened.
