@@ -37,7 +37,7 @@ The feed is one file, with a JSON object on each line, in any order:
 {"type":"crash","id":"r1","version":"129.0","period":"2027-01-05T09","install":"a91f","uptime":4,"stack":["abort","Store::Migrate","Store::Open","main"]}
 ```
 
-`hours` is the whole hours of use in that period, over all installations. `install` is any anonymous token that stays the same for an installation, `uptime` is the whole seconds from launch to crash, and `stack` starts with the innermost function. A crash may leave its `period` out, but one that's empty or isn't text makes a bad line. A report whose `id` was seen before is ignored, and a later total for a period replaces the earlier one.
+`hours` is the whole hours of use in that period, over all installations. `install` is any anonymous token that stays the same for an installation, `uptime` is the whole seconds from launch to crash, and `stack` starts with the innermost function. A crash with no `period` may leave it out or give `null`. Any other that's empty or isn't text makes a bad line, as `null` does on a usage line. A report whose `id` was seen before is ignored, and a later total for a period replaces the earlier one.
 
 **Rotate the feed by renaming it,** and not by cutting it as logrotate's `copytruncate` does. Reports that are added and then cut away between two reads are never counted. Once the program finds a file shorter than what it has read of it, it says `The feed was cut short. Reports may be missing.` until you quit. A file that's cut and refilled, or rotated twice, between two reads can still lose reports unnoticed. So can a cut that takes only what wasn't yet read, as when an empty file is filled and emptied again. Reads are half a second apart, plus the time that an assessment takes.
 

@@ -18,8 +18,6 @@ pub data Crash {
   period: Name? = none,
 }
 
-pub Crash is Json { null_is_none = false }
-
 // The hours of use in one period, over all of a version's installations.
 pub data Usage { version: Name, period: Name, hours: Size }
 

@@ -35,6 +35,10 @@ test "a crash is also filed under its period, if it has one" {
   expect timeline.crash_periods.keys() == ["mon"] and timeline.undated == 1
 }
 
+test "a crash whose period is null has none" {
+  expect ledger_of([crash_in("null")]) == ledger_of([crash])
+}
+
 test "a report that's sent again keeps the period that it first had, or none" {
   first = each(Text(crash), crash_in(`"mon"`))
   expect ledger_of([first, crash_in(`"tue"`), crash]) == ledger_of([first])
@@ -67,8 +71,8 @@ test "a bad line is refused and changes nothing" {
     crash.replace(`"uptime":90,`, ""),
     crash_in(`""`),
     crash_in("4"),
-    crash_in("null"),
     crash_in(`["mon"]`),
+    usage("1", "mon", 1).replace(`"mon"`, "null"),
     usage("2", "mon", -1),
     usage("2", "tue", 1),
   ]
