@@ -7,12 +7,12 @@ import ./ledger { Ledger }
 import ./report { Hours, MinHours, Report, Row, Window, assess, is_judged_by_the_rules, report_of }
 import ./stacks { Stack }
 import ./tally { Impact }
-import ./timeline { Timeline, adds_up, more_stacks_reach_no_fewer }
+import ./timeline { Reach, Timeline, adds_up, more_stacks_reach_no_fewer }
 
 // The installations that a fault reached in each period, in each version.
-pub type Trend { older: Map<Text, Size>, newer: Map<Text, Size> }
+pub type Trend { older: Reach, newer: Reach }
 
-// One version's part of a trend, from one period alone.
+// One version's part of a trend, from the periods of one row alone.
 pub data Point { reach: Size, hours: Size }
 
 // It has its own copy of the timelines, since the ledger moves on while it's still on the screen.
@@ -22,7 +22,7 @@ pub type Survey {
   older: Timeline,
   newer: Timeline,
   min_hours: MinHours,
-  // One for each of the whole feed's rows, so that drawing one counts nothing.
+  // One for each of the whole feed's rows, so that drawing one goes through no reports.
   trends: List<Trend>,
 }
   claim every row in @whole.rows {
@@ -194,10 +194,10 @@ pub fn Survey.trend_of(self, row: Row) -> read Trend {
   @trends[at]
 }
 
-// The older version's point, and the newer's.
-pub fn Survey.points(self, trend: Trend, period: Str) -> (Point, Point) {
+// The older version's point, and the newer's, over a run of the calendar's periods.
+pub fn Survey.points(self, trend: Trend, periods: [Text]) -> (Point, Point) {
   (
-    Point { reach: trend.older.get(period) else 0, hours: @older.hours.get(period) else 0 },
-    Point { reach: trend.newer.get(period) else 0, hours: @newer.hours.get(period) else 0 },
+    Point { reach: trend.older.over(periods), hours: @older.hours_over(periods) },
+    Point { reach: trend.newer.over(periods), hours: @newer.hours_over(periods) },
   )
 }

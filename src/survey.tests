@@ -105,16 +105,21 @@ test "a window counts just its own hours and reports, for the whole feed's fault
   }
 }
 
-test "each point of a trend is from its period alone" (seed: Int) {
+test "each point of a trend is from its periods alone, and counts an installation once" (
+  seed: Int,
+) {
   var rng = random.new(seed)
   feed = random_feed(edit rng)
   survey = feed.survey()
   for row in survey.since("d2").rows + survey.whole.rows {
-    for period in periods {
-      (older, newer) = survey.points(survey.trend_of(row), period)
-      expect older.reach == feed.impact("1", [period], stack => row.was(stack)).reach
-      expect newer.reach == feed.impact("2", [period], stack => row.stacks.has(stack)).reach
-      expect older.hours == feed.hours("1", [period]) and newer.hours == feed.hours("2", [period])
+    for first in 0..periods.size {
+      for last in first..periods.size {
+        within = periods[first..last + 1]
+        (older, newer) = survey.points(survey.trend_of(row), within)
+        expect older.reach == feed.impact("1", within, stack => row.was(stack)).reach
+        expect newer.reach == feed.impact("2", within, stack => row.stacks.has(stack)).reach
+        expect older.hours == feed.hours("1", within) and newer.hours == feed.hours("2", within)
+      }
     }
   }
 }

@@ -128,19 +128,50 @@ fn add_since(edit total: Tally, seen: [Sighting], start: Str) {
 
 pub fn Timeline.total_since(self, start: Str) -> Impact { @impact_since(@sightings.keys(), start) }
 
-// The installations that crashed by these stacks, in each period that had any.
-pub fn Timeline.reach_by_period(self, stacks: [Stack]) -> Map<Text, Size> {
-  var by_period = Map<Text, Set<Text>>()
+// The installations that crashed by some stacks, kept so that a run of periods can be counted
+// without going through its reports.
+pub type Reach {
+  by_period: Map<Text, Int> = Map(),
+  // Those of a period that had crashed in an earlier one, by the last in which they did.
+  returning: Map<Text, Map<Text, Int>> = Map(),
+}
+
+pub fn Timeline.reach_by_period(self, stacks: [Stack]) -> Reach {
+  var reports = List<(Str, Str)>()
   for stack in stacks {
     seen = @sightings.get(stack) else continue
-    for sighting in seen {
-      by_period.get_or_insert(sighting.period, Set()).add(sighting.install)
+    for sighting in seen { reports.push((sighting.period, sighting.install)) }
+  }
+
+  reports.sort_by(((period, _)) => period)
+  var reach = Reach {}, last_crashed = Map<Str, Str>()
+  for (period, install) in reports {
+    last = last_crashed.put(install, period)
+    if last == period { continue }
+    reach.by_period.increment(period)
+    if last is some(earlier) {
+      reach.returning.get_or_insert(period, Map()).increment(earlier)
     }
   }
 
-  var reach = Map<Text, Size>()
-  for period, installs in by_period { reach[period] = installs.size }
   reach
+}
+
+// An installation counts once, in the first of these periods that it crashed in. They have to be in
+// order, and leave none out between them.
+pub fn Reach.over(self, periods: [Text]) -> Size {
+  var total = 0
+  for at, period in periods {
+    total += @by_period.get(period) else 0
+    returning = @returning.get(period) else continue
+    total -= periods[..at].sum(earlier => returning.get(earlier) else 0)
+  }
+
+  total
+}
+
+pub fn Timeline.hours_over(self, periods: [Text]) -> Size {
+  periods.sum(period => @hours.get(period) else 0)
 }
 
 pub proof fn more_stacks_reach_no_fewer(

@@ -20,16 +20,17 @@ pub fn show(survey: Survey, report: Report, row: Row) {
     width = max(columns - 2, 0)
     line(["Period", "Installs", "Rate", "Was"], width, muted)
     ui.scroll_list("trend", periods.size, at => {
-      line(cells(survey, trend, row, periods[periods.size - 1 - at]), width, Style {})
+      end = periods.size - at
+      line(cells(survey, trend, row, periods[end - 1..end]), width, Style {})
     })
   })
 }
 
-fn cells(survey: Survey, trend: Trend, row: Row, period: Str) -> List<Text> {
-  (older, newer) = survey.points(trend, period)
+fn cells(survey: Survey, trend: Trend, row: Row, periods: [Text]) -> List<Text> {
+  (older, newer) = survey.points(trend, periods)
   verdict = row.comparison?.verdict
   [
-    period,
+    periods[0],
     newer.reach.with_commas(),
     if verdict is none { "-" } else { rate_at(newer) },
     if verdict is none | some(:new) { "-" } else { rate_at(older) },
