@@ -21,7 +21,8 @@ const terms: List<(Text, Text)> = [
   ),
   ("HOLD", "A fault, or all crashes together, is widespread and NEW or WORSE."),
   ("Arrows", "Up and Down choose a fault or scroll. Left and Right choose a list."),
-  ("t", "Shows the chosen fault's trend, with a row for each period."),
+  ("t", "Shows the chosen fault's trend, with its latest row on top."),
+  ("g", "In the trend, puts 6 periods in a row, then 24, then 1."),
   ("w", "Shows the whole feed, or the window from the release."),
   ("[ and ]", "Add the period before the window, and drop its first."),
 ]

@@ -1,12 +1,13 @@
-// One fault's installations and rates, a period at a time.
+// One fault's installations and rates, with one period or several in each row.
 import extra/term_ui as ui
 import extra/tui { Style }
+import ./grouping { Grouping }
 import ./ranking { name_label }
 import ./report { Report, Row }
 import ./summary { muted, no_period, rate }
 import ./survey { Point, Survey, Trend }
 
-pub fn show(survey: Survey, report: Report, row: Row) {
+pub fn show(survey: Survey, report: Report, row: Row, grouping: Grouping) {
   name_label(row.site(), Style { ..ranking.style(row), bold: true })
   if survey.undated() > 0 {
     ui.label(no_period(survey.undated()))
@@ -18,19 +19,24 @@ pub fn show(survey: Survey, report: Report, row: Row) {
   ui.with_size((columns, _) => {
     // The scroll bar has room of its own, so that the titles stay over their columns.
     width = max(columns - 2, 0)
-    line(["Period", "Installs", "Rate", "Was"], width, muted)
-    ui.scroll_list("trend", periods.size, at => {
-      end = periods.size - at
-      line(cells(survey, trend, row, periods[end - 1..end]), width, Style {})
+    line([title(grouping), "Installs", "Rate", "Was"], width, muted)
+    ui.scroll_list("trend", grouping.row_count(periods), at => {
+      line(cells(survey, trend, row, grouping.row(periods, at)), width, Style {})
     })
   })
+}
+
+pub fn scroll_to_latest() { ui.scroll_to("trend", 0) }
+
+fn title(grouping: Grouping) -> Text {
+  if grouping is :single { "Period" } else { "By {grouping.per_row} periods" }
 }
 
 fn cells(survey: Survey, trend: Trend, row: Row, periods: [Text]) -> List<Text> {
   (older, newer) = survey.points(trend, periods)
   verdict = row.comparison?.verdict
   [
-    periods[0],
+    if periods is [first, .., last] { "{first} to {last}" } else { periods[0] },
     newer.reach.with_commas(),
     if verdict is none { "-" } else { rate_at(newer) },
     if verdict is none | some(:new) { "-" } else { rate_at(older) },

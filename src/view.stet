@@ -62,8 +62,12 @@ fn body(edit app: App, release: Release, survey: Survey, report: Report) {
   }
 
   if app.shows_trend {
-    trend.show(survey, report, report.rows[position])
+    trend.show(survey, report, report.rows[position], app.grouping)
     if ui.is_pressed(:escape, help: "back") { app.go_back() }
+    if ui.is_pressed(:char('g'), help: "group periods") {
+      app.regroup()
+      trend.scroll_to_latest()
+    }
   } else {
     details.show(release, report.hours, report.rows[position])
     if ui.is_pressed(:escape, help: "back") or ui.is_pressed(:enter) { app.go_back() }

@@ -177,6 +177,41 @@ test "a long trend scrolls, and is still drawn when the window shrinks under it"
   expect tester.text().contains("d2 1 1.0 - ┃\n") and not tester.text().contains("d1 9")
 }
 
+test "g is in the trend's line of keys, and does nothing anywhere else" {
+  (there, back) = each(("", "t"), ("\r", "t"), ("t?", "?"))
+  var tester = Tester.new(three_days())
+  before = tester.text(there)
+  expect tester.text("g") == before and not before.contains("g group")
+  text = tester.text(back)
+  expect text.contains("Early\nPeriod Installs ")
+  expect text.ends_with("\nescape back g group periods w window ? help q quit")
+}
+
+test "g changes nothing but the trend, and three of them leave that as it was" {
+  var tester = Tester.new(three_days())
+  (list, details) = (tester.text(down), tester.text("\r"))
+  single = tester.text("t")
+  expect tester.text("g").cut_text("By 6").0 == single.cut_text("Period").0
+  expect tester.text("\x1b") == details and tester.text("\x1b") == list
+  expect tester.text("tgg") == single
+}
+
+test "the periods in a row stay as chosen, whichever fault, list or window is shown" {
+  keys = each(down, "\t", "\t\t\t", "\r", "w", "]]")
+  var tester = Tester.new(three_days())
+  _ = tester.press("tg\x1b")
+  _ = tester.settle(keys)
+  expect tester.text("t").contains("\nBy 6 periods Installs ")
+}
+
+test "g goes back to the latest row of a trend that was scrolled" {
+  var sample = three_days()
+  for day in 100..200 { sample.set_hours_in("e{day}", "1", 1) }
+  var tester = Tester.new(sample)
+  expect tester.text("t\x1b[F").contains("d1 9 9.0 - ┃\n")
+  expect tester.text("g").contains("Was\ne199 0 - - ┃\ne193 to e198 0 - - ┃\n")
+}
+
 test "the window and the list are chosen apart from each other" {
   var tester = Tester.new(three_days())
   text = tester.settle("]\t\t").text()
@@ -309,9 +344,11 @@ test "? explains the words, and q quits from there too" {
 test "the help has the keys, and fits the screen" {
   var tester = Tester.new(rollout())
   text = tester.text("?")
-  for words in ["Installs Inst", "t Shows", "w Shows", "[ and ] Add", "q quit │"] {
+  for words in ["Installs Inst", "t Shows", "g In the", "w Shows", "[ and ] Add", "q quit │"] {
     expect text.contains(words)
   }
+
+  expect text.contains("╭ What the words mean") and text.contains("╯")
 }
 
 test "a narrow screen keeps all the numbers" {
