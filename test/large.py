@@ -50,6 +50,11 @@ with Screen("watch", "feed", "--old", "1", "--new", "2") as screen:
         print(f"The window moved in {time.monotonic() - start:.1f} s")
         screen.press("t")
         screen.wait_for(periods[-1])
+        for title in ["By 6 periods", "By 24 periods"]:
+            start = time.monotonic()
+            screen.press("g")
+            screen.wait_for(title)
+            print(f"{title} in {time.monotonic() - start:.1f} s")
         screen.press("\x1b")
         screen.wait_for("Pattern")
     screen.press("\r")
