@@ -137,7 +137,6 @@ pub fn find(ledger: Ledger) -> List<Fault> {
   proof groups_have_every_report(groups, by_reach(ledger.newer), ledger.newer)
   shares = share_out(older, groups, functions)
   prove every was: Stack { older.count_of(was) == Int(ledger.older.crashes.has(was)) } by {
-    permutation_count_of(older, ledger.older.crashes.keys(), was)
     count_in_distinct(ledger.older.crashes.keys(), was)
   }
 
