@@ -27,7 +27,7 @@ A release monitor for the terminal. It groups crash reports by their call stacks
 
 `demo` plays the first day of a made-up release in about a minute. `watch` follows a file as it grows or is rotated. Add `--min-hours 500` to change the use that each version needs, `--since 2027-01-05` to fix where the window starts, and `--skip 'log::*'` to name more generic frames.
 
-Up and Down choose a fault, Enter shows its stacks beside the old version's, `t` shows its trend, and Esc goes back. Tab, Left and Right choose a list. `w`, `[` and `]` move the window. `?` explains the words and the keys, and `q` quits.
+Up and Down choose a fault, Enter shows its stacks beside the old version's, `t` shows its trend, and Esc goes back. In the trend, `g` puts several periods in a row. Tab, Left and Right choose a list. `w`, `[` and `]` move the window. `?` explains the words and the keys, and `q` quits.
 
 The feed is one file, with a JSON object on each line, in any order:
 
@@ -55,7 +55,9 @@ The window decides hours, counts, rates, ranking, patterns, WORSE and the advice
 
 **A report with no period** is in no window. While either version has one, every window gives WAIT, and there are no trends. `w` still shows the whole feed.
 
-**The trend** has a row for each period of the window, or of the whole feed, latest first, with the figures of that period alone. A rate is `-` during WAIT, or where its version has no hours, and Was is `-` for a NEW fault.
+**The trend** has a row for each period of the window, or of the whole feed, latest first, with the figures of that period alone. A rate is `-` during WAIT, or where its version has no hours in the whole row, and Was is `-` for a NEW fault.
+
+`g` goes from 1 period in a row to 6, then to 24, and back to 1. The choice stays until you quit. Rows are cut from the first period, so only the latest may be short, and one is named as `p01 to p06`, or by its only period. A row adds up its periods' hours and installations, and its rates come from those totals. **An installation counts once in a row,** however many of its periods it crashed in. So if the same ones keep crashing, a row has fewer than its periods' sum, and a short latest row can have a higher rate than the full ones though nothing has changed.
 
 A window has two limits:
 - Testers' early hours pull the start back, since one hour of the new version makes a release. Move the start with `]` or `--since`.
@@ -144,8 +146,12 @@ The proofs start at a line of the feed that has been parsed, and end at the repo
 - There's no HOLD if fewer than 20 installations crashed in it, and a fault is never WORSE unless its rate is at least twice what those very stacks had in the old version, in that window.
 - The new version has hours in the release's period, and in no earlier one.
 
+**The trend**
+- Each period of the window, or of the whole feed, is in exactly one row, and no other period is in any. Every row but the top one has its full 1, 6 or 24 periods. That's proved of how the periods are cut into rows, and drawing them is only tested.
+
 **Only tested**
-- Which window is shown at first and after each key, its number of periods, the order of faults that tie in it, and the trend.
+- Which window is shown at first and after each key, its number of periods, and the order of faults that tie in it.
+- The trend's figures, including that an installation counts once in a row, the order of its rows, and that `g` changes nothing else.
 - That giving reports their periods changes no verdict or advice for the whole feed.
 - Following the file, parsing its lines, the command line, and the screen with its keys.
 - Which functions are on the generic list, reading glibc's form and a library's folder, telling which frames are a library with no function, and dropping a frame's offsets, parameters and endings. The claims take each frame's folder, library and function as the program reads them.
@@ -154,7 +160,7 @@ The proofs start at a line of the feed that has been parsed, and end at the repo
 - The "repeating" label, and the most crashes on any one installation.
 
 ## Size
-Everything is kept in memory, and is assessed again when the feed grows, while the keys keep working. On test/large.py's feed, the first screen took 1.4 s for 200,000 reports drawn from 20,000 stacks, and 30 to 40 s and over 400 MB for a million drawn from 100,000. The time depends mostly on the number of different stacks, and grows with its square if they share one of their three innermost functions. With the same innermost function on 8,000 stacks in each version it was 8 s, and on 16,000 it was 32 s, so name such a function with `--skip`. Periods on the reports add little time, but nearly double the memory: a million over 28 periods took 1 GB, and 1.4 GB as the feed grew. Moving the window doesn't assess the feed again, or wait for that. It took 0.4 s for 200,000 reports, and about 2 s for a million. Whenever the file changes, all of it is read to see whether it was rewritten.
+Everything is kept in memory, and is assessed again when the feed grows, while the keys keep working. On test/large.py's feed, the first screen took 1.4 s for 200,000 reports drawn from 20,000 stacks, and 30 to 40 s and over 400 MB for a million drawn from 100,000. The time depends mostly on the number of different stacks, and grows with its square if they share one of their three innermost functions. With the same innermost function on 8,000 stacks in each version it was 8 s, and on 16,000 it was 32 s, so name such a function with `--skip`. Periods on the reports add little time, but nearly double the memory: a million over 28 periods took 1 GB, and 1.4 GB as the feed grew. Moving the window doesn't assess the feed again, or wait for that. It took 0.4 s for 200,000 reports, and about 2 s for a million. `g` goes through no reports, and showed no delay on a million. Whenever the file changes, all of it is read to see whether it was rewritten.
 
 ## The code
 | In src/ | What it does |
@@ -163,7 +169,7 @@ Everything is kept in memory, and is assessed again when the feed grows, while t
 | symbols, stacks, tally, impact | Read a frame, reduce a call stack, and count installations |
 | similarity, short_names, search | Score two stacks, and find the closest |
 | faults, report | Group, rank, compare and advise |
-| calendar, survey | Say where a window starts, and count it and the trends from the whole feed's faults |
+| calendar, grouping, survey | Say where a window starts, cut its periods into rows, and count it and the trends from the whole feed's faults |
 | promises, window_promises, resemblance, proofs/ | State what users rely on and what "similar" means, and hold the lemmas. None of it runs |
 | monitor, status, demo | Keep the screen's data up to date, from a file or the demo |
 | view, app, summary, ranking, details, trend, help | The screen and its keys |
