@@ -147,7 +147,7 @@ The proofs start at a line of the feed that has been parsed, and end at the repo
 - The new version has hours in the release's period, and in no earlier one.
 
 **The trend**
-- Each period of the window, or of the whole feed, is in exactly one row, and no other period is in any. Every row but the top one has its full 1, 6 or 24 periods. That's proved of how the periods are cut into rows, and drawing them is only tested.
+- Each period of the window, or of the whole feed, is in exactly one row, and no other period is in any. Only one row may have fewer periods than were chosen, and none has more. That's proved of how the periods are cut into rows, and drawing them is only tested.
 
 **Only tested**
 - Which window is shown at first and after each key, its number of periods, and the order of faults that tie in it.
