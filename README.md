@@ -105,7 +105,7 @@ Renames are inferred from the stacks, which has its limits:
 - A function that several old ones were merged into can be WORSE, since it gets the record of only one of them.
 
 ## What's proved
-The proofs start at a line of the feed that has been parsed, and end at the report that the screen is drawn from. They cover the calls that return, so they don't rule out a panic, such as an overflow, which is checked at run time. Counting, NEW, WORSE and the advice are stated for the whole feed, and what holds in a window has its own list.
+The proofs start at a line of the feed that has been parsed, and end at the report that the screen is drawn from. They don't rule out a panic, as on an overflow, which is checked at run time. Counting, NEW, WORSE and the advice are stated for the whole feed. The screen usually opens on a window, which has its own list.
 
 **Counting**
 - Each report is filed under its version, its stack, its installation and any period, and changes no other count. One that's sent again, or that names another version, changes none. A version's hours are the sum of its periods' latest totals.
@@ -114,48 +114,50 @@ The proofs start at a line of the feed that has been parsed, and end at the repo
 - Faults are in order of reach, which is also the order of their rates.
 
 **Stacks**
-- A stack is the first six different functions that no generic or `--skip` pattern names. A frame that one names is skipped whichever library it's in.
-- Writing `library!` before a function that had none changes no stack, unless a `--skip` pattern matches it with that library. The library may have spaces between its words.
+- A stack is the first six different functions that no generic or `--skip` pattern names.
+- Writing `library!` before a function that had none changes no stack, unless a `--skip` pattern matches it with that library. So a generic frame is still skipped. That's only so if the library's name has just the characters that "Forms of frame" lists: `Browser Helper (GPU)!abort` isn't skipped.
 - A fault's stacks all crash in one function, and are similar to its first stack. No two faults' first stacks could have been joined by that rule.
 
 **NEW**
-- A fault is NEW exactly when none of its stacks is 70% similar to any of the old version's. The claims work that out from the stacks themselves, by the plain definition in src/resemblance.stet, and not by the program's score or its record of names.
-- A stack that the old version had, unchanged, is never in a NEW fault. Nor is one of two or more functions in which one was renamed, if the new version has no stack with the old name, and the old version none with the new.
+- A fault is NEW exactly when none of its stacks is 70% similar to any of the old version's. "Similar" has a plain definition of its own in src/resemblance.stet, but that relies on short names, which are only tested. A short name is a function's name without its namespace, class or style of spelling.
+- A stack that the old version had, unchanged, is never in a NEW fault. Nor is a stack in which just one function was renamed, if it has at least one other, and neither version has the other's name for that function.
 - A fault is always NEW if it shares no function with the old version, even by its short name.
 - A fault that isn't NEW comes with one of its stacks, a similar old one and their true score.
 
 **WORSE**
-- An old stack that's similar to any new one goes to exactly one fault, which has a stack that's most like it. A fault's old rate is of those that crashed in its own function, and in the one other function where they reached the most installations. No other old stack counts. An unchanged stack always counts toward its own fault.
+- An old stack that's similar to any new one goes to exactly one fault, which has a stack that's most like it. An unchanged stack always counts toward its own fault.
+- A fault's old rate counts just some of the old stacks that go to it: those that crashed in its own function, and those of the one other function where they reached the most installations.
 - A fault in a function that never crashed before has an old rate no higher than that of the old version's worst function.
-- A fault that isn't NEW is WORSE exactly when it's on 20 installations or more, at twice its old rate or more, and beyond chance. That is, the rate would still have risen with 2√n + 3 taken from the new count and added to the old, where n is that count and the whole is rounded down.
+- A fault that isn't NEW is WORSE exactly when it's on 20 installations or more, at twice its old rate or more, and beyond chance. Chance may have moved a count of n by 2√n + 3, rounded down, so the rate must still have risen with the new count that much lower and the old count that much higher.
 - With the same hours and the same old count, whatever is WORSE on some number of installations is WORSE on any more. That goes for a fault that isn't NEW, and for all crashes together.
 - With 100 installations or more in each version, a doubling is never put down to chance.
-- A fault is never WORSE unless its rate is at least twice what those very stacks had in the old version.
+- A fault is never WORSE unless its rate is at least twice what its exact stacks had in the old version. That doesn't protect a steady fault whose stacks changed, as when a function was renamed or inlined, in the whole feed or in a window.
 
 **The advice**
 - It's WAIT, and the report has no verdicts and none of the old version's crash figures, exactly when a version has too few hours.
 - Otherwise it's HOLD exactly when a widespread fault is NEW or WORSE, or all crashes together are widespread and WORSE.
 - With enough hours, a widespread stack gives HOLD if no stack that crashes in the same function is similar to an old one.
-- There's no HOLD if fewer than 20 installations crashed in the new version. Once more have, one report can still tip the advice, as by ruling a rename out.
+- There's no HOLD if fewer than 20 installations crashed in the new version. With 20 or more, one report can tip the advice either way, even if nothing was renamed.
 
 **A window**
 - Its hours are those of the periods from its start onward. Its totals, and each fault's reach, crashes, stuck count and old count, are of just the reports in those periods, with each installation counted once.
 - Each of its faults has the stacks and the old stacks that it has in the whole feed. If it has a verdict, it's NEW exactly when it's NEW in the whole feed.
 - A fault is listed, once, exactly when it has a report in the window, and faults are in order of their reach there. The reports in it and those left out add up to all of the new version's.
 - It's WAIT, with no verdicts, exactly when a report has no period or a version has too few hours in the window. Otherwise widespread, WORSE and HOLD follow the rules above, on the window's own figures.
-- There's no HOLD if fewer than 20 installations crashed in it, and a fault is never WORSE unless its rate is at least twice what those very stacks had in the old version, in that window.
-- The new version has hours in the release's period, and in no earlier one.
+- There's no HOLD if fewer than 20 installations crashed in it, and a fault is never WORSE unless its rate is at least twice what its exact stacks had in the old version, in that window.
+- The period that's found as the release has hours of the new version, and no earlier one has.
 
 **The trend**
 - Each period of the window, or of the whole feed, is in exactly one row, and no other period is in any. Only one row may have fewer periods than were chosen, and none has more. That's proved of how the periods are cut into rows, and drawing them is only tested.
 
 **Only tested**
+- That the release and the list of periods are worked out from the feed on the screen, with its versions the right way round.
 - Which window is shown at first and after each key, its number of periods, and the order of faults that tie in it.
 - The trend's figures, including that an installation counts once in a row, the order of its rows, and that `g` changes nothing else.
 - That giving reports their periods changes no verdict or advice for the whole feed.
-- Following the file, parsing its lines, the command line, and the screen with its keys.
+- Following the file, parsing its lines, the command line, and the screen with its keys. That includes the figures under Rate and Was, which the screen works out from the proved counts and hours.
 - Which functions are on the generic list, reading glibc's form and a library's folder, telling which frames are a library with no function, and dropping a frame's offsets, parameters and endings. The claims take each frame's folder, library and function as the program reads them.
-- A function's short name, which leaves out its namespace, class and style of spelling, and tells libraries apart. It decides whether a rename earns 90% or 55%, and the claims share it with the code.
+- Finding a function's short name. A possible rename earns 90% of the credit if it keeps that name, and 55% if not. So a wrong short name can make a new fault pass for a known one, or the reverse, with every proof still true.
 - Which stack is first in a fault, which fault gets a stack that could go to several, and that the order of the reports makes no difference.
 - The "repeating" label, and the most crashes on any one installation.
 
