@@ -1,14 +1,15 @@
 # Notes
 
-## Open questions
-1. Should an installation that crashed in several periods of one row of the trend count once for each? The ticket says that a row just adds up its periods' installations, but rule 1 and SPEC.md say that one counts once toward a fault's reach. The rule is kept, in both versions, so a row can be less than the sum of its periods. Added up, one installation that crashes every hour would show as 24.
-
 ## Rules that must always hold
 1. One installation counts once toward a fault's reach, however often it crashes, and by however many of the fault's stacks. That goes for a row of the trend too, however many of its periods it crashed in.
-2. A fault is called new only when no sufficiently similar stack exists in the older version. Generic frames and renamed functions don't make an old fault new. Renames are inferred, and just two limits of that are allowed: one report can tip an inferred rename, toward HOLD or toward CARRY ON, and of two steady faults that are renamed under the same callers, one can be WORSE.
+2. A fault is called new only when no sufficiently similar stack exists in the older version. Generic frames and renamed functions don't make an old fault new. Stacks alone can't say which old fault a changed stack continues, so that's inferred, and just these limits are allowed:
+   - One report can tip an inferred rename, toward HOLD or toward CARRY ON.
+   - Of two steady faults that are renamed under the same callers, one can be WORSE.
+   - Where a fault's stack changed, one report can move an old record to or from it, and a fault from before the window can supply that record.
+   - A function that's renamed along with its caller can be NEW.
 3. No comparison is offered until both versions have enough recorded use. In a window, that's use in the window, and none is offered while either version has a report with no period.
 4. Faults are ranked by installations affected for the amount of use, and never by how many reports they sent.
-5. A few installations' crashes are never cause to hold a release, however many there are, except that one report can tip an inferred rename, as rule 2 allows. If they keep failing at startup, that's called out separately.
+5. A few installations' crashes are never cause to hold a release, however many there are, except as rule 2 allows: one report can tip an inferred rename, or move an old record to or from a fault whose stack changed. If they keep failing at startup, that's called out separately.
 6. No report is lost or counted twice. If part of the feed can't be read, or a file is found shorter than what was read of it, the screen says so. The limit is what no read can see: a file that's cut and refilled, filled and cut back, or rotated twice, between two reads.
 7. Writing a function in any form that README.md lists changes no count, verdict or advice, unless the user's own `--skip` names that library.
 8. A generic frame is skipped, whichever library it's in.

@@ -97,9 +97,12 @@ The forms may come together, as in `libstdc++.so.6!Sort(int)+0x1c`. **In any oth
 
 These thresholds weren't tuned on real crashes.
 
-Renames are inferred from the stacks, which has its limits:
+Stacks alone can't say which old fault a changed stack continues. That's inferred, which has its limits:
 - A new fault under a fixed one's callers can pass for a rename, and is then flagged only if it's much worse.
 - One report can tip an inferred rename, toward HOLD or toward CARRY ON. One of the old name in the new version, or of the new name in the old, rules the rename out. One that's halfway between a new fault and a fixed one gives the new fault the fixed one's record.
+- Where a fault's stack changed, as when a function was inlined, one report can move an old record to or from it, even if nothing was renamed. One new report of the old stack takes that stack's record, and can leave a steady fault WORSE.
+- A fault from before the window can supply that record, since the whole feed chooses it. A steady, renamed fault can then be WORSE against a Was of 0.0, and its details say that the old version had it only before the window.
+- A function that's renamed along with its caller can be NEW.
 - Of two steady faults that are renamed under the same callers, one can be WORSE, since both old stacks go to the other.
 - A fault that resembles another can be WORSE against an old rate of 0, since an old stack counts only toward the fault that it's most like.
 - A function that several old ones were merged into can be WORSE, since it gets the record of only one of them.

@@ -551,6 +551,18 @@ test "a renamed fault that the old version had only before the window is worse, 
   })
 }
 
+// This is one of the limits on changed stacks, which README.md gives.
+test "a fault from before the window can supply a renamed fault's record" {
+  feed = steady_feed()
+    + crashes_in("d4", "1", 1, 100, "Flush Paint Tick")
+    + crashes_in("d4", "2", 1, 50, "Submit Paint Tick")
+  watch(feed, () => {
+    expect screen_words().contains("known Submit 50 10.0 10.0 ")
+    append(crashes_in("d1", "1", 1, 300, "Fixed Paint Tick"))
+    expect screen_words().contains("WORSE Submit 50 10.0 0.0 ")
+  })
+}
+
 // One installation is stuck in d1, one in d2, and one only in both together.
 fn stuck_feed() -> Text {
   ["d1", "d2"].map(day => usage("1", 100_000, day) + usage("2", 9_000, day)).join("")

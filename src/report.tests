@@ -80,7 +80,7 @@ test "an old fault that's much worse holds the release, even if the total is ste
   expect sample.report().advice() is :hold and not sample.report().is_worse_overall()
 }
 
-// This test and the next two show the limits of inferred renames, which README.md gives.
+// This test and the next four show the limits on changed stacks, which README.md gives.
 test "one report of a renamed function's old name turns a steady fault into a cause to hold" {
   var sample = samples.new()
   sample.set_hours(10_000, 10_000)
@@ -108,6 +108,24 @@ test "of two steady faults that are renamed under the same callers, one is worse
   for site in ["Flush", "Parse"] { sample.spread("1", 100, "{site} Paint Tick") }
   for site in ["Submit", "Read"] { sample.spread("2", 100, "{site} Paint Tick") }
   expect sample.report().rows.count(row => row.is_widespread_and(:worse)) == 1
+}
+
+test "one report of an inlined function's old stack takes a steady fault's record" {
+  var sample = samples.new()
+  sample.set_hours(100_000, 100_000)
+  sample.spread("1", 100, "Blit Paint Layout Flush Tick Loop")
+  sample.spread("2", 100, "Paint Layout Flush Tick Loop")
+  expect sample.report().advice() is :carry_on
+  sample.spread("2", 1, "Blit Paint Layout Flush Tick Loop")
+  expect sample.report().advice() is :hold and sample.report().rows[0].is_widespread_and(:worse)
+}
+
+test "a function that's renamed along with its caller is new" {
+  var sample = samples.new()
+  sample.set_hours(100_000, 100_000)
+  sample.spread("1", 100, "Flush Paint Tick Loop")
+  sample.spread("2", 100, "Submit Draw Tick Loop")
+  expect sample.report().rows[0].is_widespread_and(:new)
 }
 
 test "a new fault can't borrow the record of many small old ones under its callers" {
