@@ -253,6 +253,52 @@ test "--skip of all of a library skips its frames with no function" {
   watch(ample_use() + feed, () => { expect screen_words().contains("NEW {site} 1 ") })
 }
 
+test "a new fault isn't lost when its frames begin with an address" {
+  shape = each(
+    "0x7ff6a1b2 in NAME ()",
+    "0x7ff6a1b2 NAME + 32",
+    "#1  0x7ff6a1b2 in NAME (n=3) at a.cpp:14",
+  )
+  feed = crashes("1", 100, ["Evict", "Trim", "Sweep"].map(name => shape.replace("NAME", name)))
+    + crashes("2", 100, ["Av1", "Decode", "Play"].map(name => shape.replace("NAME", name)))
+  watch(ample_use() + feed, () => {
+    expect screen_words().contains("HOLD") and screen_words().contains("All (1)")
+    expect screen_words().contains("NEW Av1 100 10.0 - ")
+  })
+}
+
+test "an old fault is known as a debugger writes it" {
+  frames: List<Text> = [
+    "#0  Paint (tile=0x7ffe, n=3) at gfx/paint.cpp:14",
+    "#0  0x7f04 in Paint(int) () from /lib/libxul.so",
+    "0x7f04 xul.dll!Paint+0x1c",
+  ]
+  feed = crashes("1", 60, ["Paint", "Tick"])
+    + frames.map(frame => crashes("2", 20, [frame, "Tick"])).join("")
+  watch(ample_use() + feed, () => {
+    expect screen_words().contains("CARRY ON") and screen_words().contains("All (1)")
+    expect screen_words().contains("known Paint 60 6.0 6.0 ")
+    expect screen_words("\r").contains("1 stack in 2")
+  })
+}
+
+test "an address with no function is generic, and --skip sees a debugger's library" {
+  (pattern, first) = each(("", "Die < "), ("libc.so.6!*", ""))
+  if not pattern.is_empty() { Env.arguments += ["--skip", pattern] }
+  stack: List<Text> = [
+    "0x7f01",
+    "0x7f02 + 8",
+    "0x7f03 in ?? ()",
+    "0x7f04 in Die () from /lib/libc.so.6",
+    "0x7f05 in Task::operator() (this=0x1) at t.cpp:3",
+    "Row.part",
+    "Row.colder",
+  ]
+  watch(ample_use() + crashes("2", 1, stack), () => {
+    expect screen_words("\r").contains("1. {first}Task::operator() < Row.part < Row.colder\n")
+  })
+}
+
 test "one more installation doesn't lift a hold" {
   installs = each(24..=27)
   feed = crashes("1", 5, ["Paint", "Tick"]) + crashes("2", installs, ["Paint", "Tick"])
