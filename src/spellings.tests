@@ -49,6 +49,13 @@ pub const functions: List<Text> = [
   "letter::h0123456789abcdeg",
   "path0123456789abcdef",
   "inner::h0123456789abcdef::f",
+  "index",
+  "at",
+  "from",
+  "#1st",
+  "+[View new]",
+  "Call<void (int)>::Run",
+  "Tick()::'lambda'()::operator()",
 ]
 
 // Some begin like a generic frame, an operator or an offset.
@@ -73,6 +80,8 @@ const folder_names: List<Text> = [
   "Wow! Browser",
   "v+0x1",
   "a [b]",
+  "Copy (2) from old",
+  "Jo (Jo's)",
   "a.so",
   "operator",
 ]
@@ -92,19 +101,61 @@ pub fn folder(edit rng: Rng) -> Text {
 pub fn frame(edit rng: Rng, function: Str) -> Text {
   start = pick(edit rng, ["", " "])
   if rng.chance(0.3) {
-    return start + with_signature(edit rng, function) + offset(edit rng)
+    written = with_signature(edit rng, function) + offset(edit rng)
+    return start + in_backtrace(edit rng, written)
   }
 
   path = folder(edit rng) + library(edit rng)
   start + in_library(edit rng, path, function)
 }
 
-// In either form. In glibc's, a frame with no function would stand for its library.
+// In any form. In glibc's, a frame with no function would stand for its library.
 pub fn in_library(edit rng: Rng, path: Str, function: Str) -> Text {
   written = with_signature(edit rng, function)
-  if function.is_empty() or rng.chance(0.5) { return "{path}!{written}{offset(edit rng)}" }
-  as_glibc_writes(edit rng, path, written + endings(edit rng))
+  if rng.chance(0.25) {
+    call = place(edit rng) + written + offset(edit rng) + pick(edit rng, arguments)
+    return "{call} from {path}{endings(edit rng)}"
+  }
+
+  whole = if function.is_empty() or rng.chance(0.5) {
+    "{path}!{written}{offset(edit rng)}"
+  } else {
+    as_glibc_writes(edit rng, path, written + endings(edit rng))
+  }
+
+  in_backtrace(edit rng, whole)
 }
+
+// With or without each thing that a debugger writes around a frame, other than its library.
+pub fn in_backtrace(edit rng: Rng, written: Str) -> Text {
+  text = place(edit rng) + written
+  if rng.chance(0.5) { return text }
+  call = text + pick(edit rng, arguments)
+  if rng.chance(0.5) { return call }
+  "{call} at {folder(edit rng)}paint.cpp:{rng.below(200)}{endings(edit rng)}"
+}
+
+// A frame's number, its address, both or neither.
+fn place(edit rng: Rng) -> Text {
+  gap = " ".repeat(rng.between(1, 3))
+  number = pick(edit rng, ["", "#{rng.below(200)}{gap}"])
+  address = "0x{hex(edit rng)}{gap}"
+  number + pick(edit rng, ["", "", address, "{address}in{gap}"])
+}
+
+// A string or a character may hold anything.
+const arguments: List<Text> = [
+  " ()",
+  " (n=3)",
+  " (this=0x1, tile=@0x7ffe: \{rows = \{1, 2}})",
+  " (f=0x7f04 <Tick(int)+0x10>, p=0x1 [a])",
+  " (f=(void (*)(int)) 0x0)",
+  " (f=a.so(g+0x1c), h=/lib/a.so!g)",
+  ` (s=0x55 ") from a.so")`,
+  ` (s=0x55 "\") at a.cpp:1 (", t="\\")`,
+  ` (c=41 ')', d=34 '"', e=91 '[')`,
+  ` (c=40 '(', d=39 '\'')`,
+]
 
 // The address is only needed if the name doesn't show that it's a library's.
 pub fn as_glibc_writes(edit rng: Rng, path: Str, function: Str) -> Text {
