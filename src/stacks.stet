@@ -1,7 +1,10 @@
 // Reduces a report's call stack to the few frames that say where the fault is.
 part proofs/stacks
 
-import ./symbols { Symbol, bare_library, begins_with_folder, function_name, split_library }
+import ./debugger { Call, call_in, is_plain }
+import ./symbols {
+  Symbol, bare_library, begins_with_folder, function_name, in_library, split_library,
+}
 
 pub const max_depth = 6
 
@@ -41,11 +44,14 @@ pub fn reduce(frames: [Text], skipped: [Text]) -> Stack {
 
     proof later_frames_come_after(frames, at, skipped)
     if kept.size == max_depth { break }
-    symbol = split_library(frame)
+    call = call_in(frame)
+    symbol = split_library(call.text)
     name = function_name(symbol.function)
+    if is_skipped(symbol, name, skipped) { continue }
+    if call.from is some(path) and is_skipped(in_library(path, name), name, skipped) { continue }
 
     // A function is kept once, so that it doesn't matter how deep a recursion went.
-    if not is_skipped(symbol, name, skipped) { kept.push_unique(name) }
+    kept.push_unique(name)
   }
 
   if kept.is_empty() { kept.push(no_frames) }
@@ -63,11 +69,16 @@ spec fn usable_names(frames: [Text], skipped: [Text]) -> [Text] {
   }
 }
 
-spec fn name_in(frame: Str) -> Text { function_name(split_library(frame).function) }
+spec fn name_in(frame: Str) -> Text { function_name(split_library(call_in(frame).text).function) }
 
 spec fn is_usable(frame: Str, skipped: [Text]) -> Bool {
   opaque
-  (symbol, name) = (split_library(frame), name_in(frame))
+  (call, name) = (call_in(frame), name_in(frame))
+  is_kept(split_library(call.text), name, skipped)
+    and if call.from is some(path) { is_kept(in_library(path, name), name, skipped) } else { true }
+}
+
+spec fn is_kept(symbol: Symbol, name: Str, skipped: [Text]) -> Bool {
   with_library = if symbol.library is some(library) { library + "!" + name } else { name }
   not is_named_by(name, generic_frames)
     and not is_named_by(name, skipped)

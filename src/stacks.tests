@@ -163,3 +163,31 @@ test "a pattern for all of a library skips its frames with no function, in every
 test "a pattern for all of a library doesn't skip a function of that name" {
   expect reduce([each("browser", "browser+0x1c", "a.so!browser")], ["browser!*"]) == ["browser"]
 }
+
+test "an address with no function is generic, whatever is written with it" {
+  frame = each("", "#1  ")
+    + "0x7f04"
+    + each(
+      "",
+      " ",
+      " in",
+      " in ??",
+      " + 8",
+      " + 0x8",
+      " [0x7f04]",
+      " (/lib/a.so+0x1c)",
+      " 0x7f00 + 4",
+      " in  () from /lib/a.so",
+      " in ?? () at a.cpp:14",
+    )
+  expect reduce([frame, "paint"], []) == ["paint"]
+}
+
+test "a frame that names two libraries is skipped for either" {
+  frame = "xul.dll!Paint () from /lib/libxul.so"
+  expect reduce([frame], [each("xul.dll!*", "libxul.so!*")]) == [no_frames]
+}
+
+test "a note doesn't hide the address that marks glibc's form" {
+  expect reduce(["browser(Paint+0x1c) (inlined) [0x7f04]"], []) == ["Paint"]
+}

@@ -88,6 +88,12 @@ pub fn bare_library(symbol: Symbol, name: Str) -> (Str, Str)? {
   if is_library(name.lower_ascii()) { split_folder(name) } else { none }
 }
 
+// What `path!function` means, whatever characters the library's name has.
+pub fn in_library(path: Str, function: Str) -> Symbol {
+  (folder, library) = split_folder(path)
+  Symbol { folder, library, function }
+}
+
 fn split_folder(path: Str) -> (Str, Str) {
   folder_size = if begins_with_folder(path) { last_separator(path) + 1 } else { 0 }
   (path.first_bytes(folder_size), path.last_bytes(path.size - folder_size))
@@ -111,7 +117,7 @@ fn cut_at_offset_in_parentheses(text: Str) -> (Str, Str)? {
   none
 }
 
-fn ends_in_address(text: Str) -> Bool {
+pub fn ends_in_address(text: Str) -> Bool {
   unclosed = text.trim_end().strip_suffix("]") else return false
   unclosed.trim_end_chars(hex_digits).ends_with("[0x")
 }
@@ -141,7 +147,7 @@ pub fn function_name(frame: Str) -> Str {
 }
 
 // Drops each ending such as ` [clone .cold]`. `Vec::operator []` and `-[View draw:]` have none.
-fn without_endings(frame: Str) -> Str {
+pub fn without_endings(frame: Str) -> Str {
   var name = frame.trim_end()
   while cut_last_brackets(name, '[', ']') is some((before, inside)) and not inside.is_empty() {
     name = before.trim_end()
@@ -150,7 +156,7 @@ fn without_endings(frame: Str) -> Str {
   name
 }
 
-const decimal_digits = ascii_set("0123456789")
+pub const decimal_digits = ascii_set("0123456789")
 
 // Drops an offset that ends the frame, or that has only a note after it, as in `f + 32 (a.cpp:14)`.
 // Nowhere else is a decimal number an offset, or `Row<N + 1>::Get` would have one.
@@ -198,7 +204,7 @@ fn without_offset(frame: Str) -> Str {
   frame
 }
 
-const hex_digits = ascii_set("0123456789abcdefABCDEF")
+pub const hex_digits = ascii_set("0123456789abcdefABCDEF")
 
 fn starts_with_offset(text: [u8]) -> Bool {
   // `Task<lambda@0x10>::Run` has no offset.
