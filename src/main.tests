@@ -299,6 +299,27 @@ test "an address with no function is generic, and --skip sees a debugger's libra
   })
 }
 
+test "a fault in a closure is known only if the function that it came from is" {
+  closure = each(
+    "F()::'lambda'()::operator()() const",
+    "F()::'lambda0'(int)::operator()(int) const",
+    "F::__l2::<lambda_1>::operator()",
+    "`F'::`2'::<lambda_1>::operator()",
+    "F::closure$0",
+    "F.func1",
+    "F.func1.2",
+  )
+  (newer, advice, verdict, was) =
+    each(("media::Decode", "HOLD", "NEW", "-"), ("disk::Evict", "CARRY ON", "known", "10.0"))
+  feed = crashes("1", 100, [closure.replace("F", "net::Evict"), "net::Evict", "Loop::Run"])
+    + crashes("2", 100, [closure.replace("F", newer), newer, "Loop::Run"])
+  watch(ample_use() + feed, () => {
+    text = screen_words()
+    expect text.contains(advice) and text.contains("All (1)")
+    expect text.contains("Pattern\n{verdict} ") and text.contains(" 100 10.0 {was} 100 ")
+  })
+}
+
 test "one more installation doesn't lift a hold" {
   installs = each(24..=27)
   feed = crashes("1", 5, ["Paint", "Tick"]) + crashes("2", installs, ["Paint", "Tick"])
