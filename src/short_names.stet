@@ -1,7 +1,8 @@
 // What's left of a function's name if it moves to another namespace, class or style of spelling.
+import ./closures { origin_of }
 
 // Both `gfx::Tiles::FlushAll` and `render.flush_all` are `flushall`. A library's is the whole name
-// of its file, since what follows its last dot is only an extension.
+// of its file, since what follows its last dot is only an extension. A closure's is its function's.
 pub fn short_name_of(name: Str) -> List<u8> {
   claim never panics
   claim terminates
@@ -14,10 +15,11 @@ pub fn short_name_of(name: Str) -> List<u8> {
     return copy (in_folder.cut_last('\\').1 else in_folder).bytes
   }
 
-  own_name = if selector_of(lower) is some(selector) {
+  function = origin_of(name).lower_ascii()
+  own_name = if selector_of(function) is some(selector) {
     copy selector.bytes
   } else {
-    unqualified(lower)
+    unqualified(function)
   }
 
   own_name.filter(byte => byte != '_')
@@ -27,8 +29,10 @@ pub fn short_name_of(name: Str) -> List<u8> {
 pub fn is_library(file: Str) -> Bool {
   if [".dll", ".exe", ".dylib", ".so"].any(ending => file.ends_with(ending)) { return true }
   version = file.cut_last_text(".so.").1 else return false
-  version.split('.').all(number => not number.is_empty() and number.bytes.all(c => c.is_digit()))
+  version.split('.').all(is_number)
 }
+
+pub fn is_number(word: Str) -> Bool { not word.is_empty() and word.bytes.all(c => c.is_digit()) }
 
 // The `draw:with:` of Objective-C's `-[View draw:with:]`, whose colons are a part of its name.
 fn selector_of(name: Str) -> Str? {
@@ -63,12 +67,11 @@ fn unqualified(name: Str) -> List<u8> {
 // As in `parse::<T>` and `View.<init>`, where what comes first is no namespace.
 const before_arguments: List<Text> = ["::<", ":<", ".<"]
 
-const closures: List<Text> = ["::\{\{closure", "::\{closure", "::\{lambda", "::<lambda", "::$_"]
 const numbered_copies: List<Text> = [".cold.", ".constprop.", ".isra.", ".llvm.", ".part."]
 
-// A closure, and a piece or a copy that the compiler made, go by the function that they came from.
+// A piece or a copy that the compiler made goes by the function that it came from.
 fn starts_with_piece(text: [u8]) -> Bool {
-  text == ".cold" or starts_with_any(text, closures) or numbered_copies.any(mark => {
+  text == ".cold" or numbered_copies.any(mark => {
     text.strip_prefix(mark) is some([first, ..]) and first.is_digit()
   })
 }

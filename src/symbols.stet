@@ -218,7 +218,7 @@ fn starts_with_offset(text: [u8]) -> Bool {
 const qualifier_gaps = ascii_set(" &")
 
 // What may follow the parameters, as in `f(int) const &`.
-fn without_qualifiers(name: Str) -> Str {
+pub fn without_qualifiers(name: Str) -> Str {
   close = name.find_last(')') else return name
   words = name[close + 1..].split_in(qualifier_gaps)
   are_qualifiers = words.all(word => word is "" | "const" | "volatile" | "noexcept")
