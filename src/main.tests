@@ -320,6 +320,30 @@ test "a fault in a closure is known only if the function that it came from is" {
   })
 }
 
+// Each version has as many of these, so that crashes overall don't double.
+fn steady_crashes() -> Text {
+  crashes("1", 600, ["Steady", "Base"]) + crashes("2", 600, ["Steady", "Base"])
+}
+
+test "a library in each user's own folder is one fault, and --skip may give one folder" {
+  (pattern, faults) = each(
+    ("", "NEW av1.dll 500 50.0 - 500 widespread"),
+    (`C:\Users\u7\Browser\av1.dll`, "NEW av1.dll 499 49.9 - 499 widespread\nNEW Decode 1 0.1 - 1"),
+    ("av1.dll", "NEW Decode 500 50.0 - 500 widespread"),
+  )
+  if not pattern.is_empty() { Env.arguments += ["--skip", pattern] }
+  var feed = ample_use() + steady_crashes()
+  for user in 0..500 {
+    feed += crashes("2", 1, [`C:\Users\u` + "{user}" + `\Browser\av1.dll+0x51`, "Decode", "Play"])
+  }
+
+  watch(feed, () => {
+    text = screen_words()
+    expect text.contains("HOLD 1 widespread new fault\n")
+    expect text.contains("Pattern\nknown Steady 600 60.0 60.0 600 widespread\n{faults}\n\n")
+  })
+}
+
 test "one more installation doesn't lift a hold" {
   installs = each(24..=27)
   feed = crashes("1", 5, ["Paint", "Tick"]) + crashes("2", installs, ["Paint", "Tick"])
