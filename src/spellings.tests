@@ -157,6 +157,12 @@ const arguments: List<Text> = [
   ` (c=40 '(', d=39 '\'')`,
 ]
 
+// A library with no function, in any form.
+pub fn only_library(edit rng: Rng, path: Str) -> Text {
+  written = if rng.chance(0.2) { as_glibc_writes(edit rng, path, "") } else { path + offset(edit rng) }
+  in_backtrace(edit rng, written)
+}
+
 // The address is only needed if the name doesn't show that it's a library's.
 pub fn as_glibc_writes(edit rng: Rng, path: Str, function: Str) -> Text {
   frame = "{path}({function}+0x{hex(edit rng)}){endings(edit rng)}"

@@ -150,6 +150,23 @@ test "in glibc's form, a library with no function is that library, in any folder
   for skipped in ["{library}!*", "{path}!*"] { expect reduce([frame], [skipped]) == [no_frames] }
 }
 
+test "a library with no function is that library, in any folder and any form" (seed: Int) {
+  var rng = random.new(seed)
+  for library in ["nv.dll", "libc.so.6", "NV.DLL", "My Lib.dylib", "libstdc++.so", "café.exe"] {
+    path = spellings.folder(edit rng) + library
+    frame = spellings.only_library(edit rng, path)
+    expect (frame, reduce([frame], [])) == (frame, [library])
+    for pattern in [library, "{library}!*", path, "{path}*", "{path}!*"] {
+      expect reduce([frame], [pattern]) == [no_frames]
+    }
+
+    // A pattern that gives a folder skips only frames that are written with it.
+    for pattern in ["/x/{library}", "/x/{library}!*", "/x/*", "C*"] {
+      expect reduce([frame], [pattern]) == [library]
+    }
+  }
+}
+
 test "a pattern for all of a library skips its frames with no function, in every form" {
   library = each("libc.so.6", "NV.DLL", "My Lib.dylib")
   path = each("", "/lib/", "../", `C:\Program Files (x86)\`) + library
