@@ -159,7 +159,12 @@ const arguments: List<Text> = [
 
 // A library with no function, in any form.
 pub fn only_library(edit rng: Rng, path: Str) -> Text {
-  written = if rng.chance(0.2) { as_glibc_writes(edit rng, path, "") } else { path + offset(edit rng) }
+  written = if rng.chance(0.2) {
+    as_glibc_writes(edit rng, path, "")
+  } else {
+    path + offset(edit rng)
+  }
+
   in_backtrace(edit rng, written)
 }
 

@@ -6,7 +6,7 @@ pub data Symbol {
   folder: Str = "",
   library: Str? = none,
   function: Str,
-  is_only_library: Bool = false,  // glibc's form had no function, so `function` is the library.
+  is_only_library: Bool = false,  // It had no function, so `function` is the library.
 }
 
 pub fn split_library(frame: Str) -> Symbol {
@@ -15,6 +15,7 @@ pub fn split_library(frame: Str) -> Symbol {
   text = frame.trim_start()
   split_at_mark(text)
     else split_glibc(text)
+    else split_only_library(text)
     else split_in_folder(text)
     else Symbol { function: frame }
 }
@@ -41,6 +42,25 @@ pub fn begins_with_folder(text: Str) -> Bool {
     | ['.', '/', ..]
     | ['.', '.', '/', ..]
     | ['a'..='z' | 'A'..='Z', ':', '\\' | '/', ..]
+}
+
+// Splits `folder/library+0x1c`. A folder may seem to have an offset, and what follows the real one
+// may have a folder, so it runs to the last separator before the notes, or else before any offset.
+fn split_only_library(text: Str) -> Symbol? {
+  if not begins_with_folder(text) { return none }
+  located = without_location(text)
+  library_after_folder(text, cut_last_brackets(located, '(', ')')?.0 else located)
+    else library_after_folder(text, without_offset(located))
+}
+
+// `start` is as much of the text as its folder may be in.
+fn library_after_folder(text: Str, start: Str) -> Symbol? {
+  (folder, _) = split_folder(start)
+  rest = try text.strip_prefix(folder)
+  if split_at_mark(rest) is not none { return none }
+  file = function_name(rest)
+  if not is_library(file.lower_ascii()) { return none }
+  Symbol { folder, function: file, is_only_library: true }
 }
 
 // Splits `folder/library!function`. A folder may have a `!` of its own, so the last library wins,
@@ -140,10 +160,13 @@ fn cut_at_opening(text: Str, open: u8, close: u8) -> (Str, Str)? {
 pub fn function_name(frame: Str) -> Str {
   claim never panics
 
-  // Endings go first, since one may have an offset in it, and then wherever they come to light.
-  located = without_endings(without_last_offset(without_endings(frame)))
-  name = without_hash(without_endings(without_offset(located)).trim())
+  name = without_hash(without_endings(without_offset(without_location(frame))).trim())
   without_hash(without_endings(without_parameters(without_qualifiers(name))).trim())
+}
+
+// Endings go first, since one may have an offset in it, and then wherever they come to light.
+fn without_location(frame: Str) -> Str {
+  without_endings(without_last_offset(without_endings(frame)))
 }
 
 // Drops each ending such as ` [clone .cold]`. `Vec::operator []` and `-[View draw:]` have none.

@@ -43,8 +43,12 @@ test "a folder runs to the last library, even past a ! of its own" {
   expect name_of("./browser!lib/libc.so.6!open") == "open"
 }
 
-test "a library with no function keeps its folder, except in glibc's form" {
-  expect name_of("/lib/nv.so+0x1c") == "/lib/nv.so" and name_of("/lib/nv.so(+0x1c)") == "nv.so"
+test "a library with no function loses its folder, whatever follows its offset" {
+  expect name_of("/lib/nv.so" + each("+0x1c", "(+0x1c)", "+0x1c/0x40", "+0x1c /src/a.c")) == "nv.so"
+}
+
+test "a name that doesn't stand for a library keeps its folder" {
+  expect name_of("/opt/browser+0x1c") == "/opt/browser"
 }
 
 test "a decimal number is only an offset at the end, or before a last note" {
