@@ -167,6 +167,10 @@ test "a library with no function is that library, in any folder and any form" (s
   }
 }
 
+test "a library with no function keeps all of its name, even what looks like an offset" {
+  expect reduce(["Z + 9(+0x1c) [0x7f04]"], []) == ["Z + 9"]
+}
+
 test "a pattern for all of a library skips its frames with no function, in every form" {
   library = each("libc.so.6", "NV.DLL", "My Lib.dylib")
   path = each("", "/lib/", "../", `C:\Program Files (x86)\`) + library
