@@ -46,7 +46,7 @@ pub fn reduce(frames: [Text], skipped: [Text]) -> Stack {
     if kept.size == max_depth { break }
     call = call_in(frame)
     symbol = split_library(call.text)
-    name = function_name(symbol.function)
+    name = symbol.name()
     if is_skipped(symbol, name, skipped) { continue }
     if call.from is some(path) and is_skipped(in_library(path, name), name, skipped) { continue }
 
@@ -69,7 +69,7 @@ spec fn usable_names(frames: [Text], skipped: [Text]) -> [Text] {
   }
 }
 
-spec fn name_in(frame: Str) -> Text { function_name(split_library(call_in(frame).text).function) }
+spec fn name_in(frame: Str) -> Text { split_library(call_in(frame).text).name() }
 
 spec fn is_usable(frame: Str, skipped: [Text]) -> Bool {
   opaque

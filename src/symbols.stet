@@ -9,6 +9,11 @@ pub data Symbol {
   is_only_library: Bool = false,  // It had no function, so `function` is the library.
 }
 
+// A library with no function is read as `library+0x1c` is, so its name ends in no decimal offset.
+pub fn Symbol.name(self) -> Str {
+  if @is_only_library { located_name(@function) } else { function_name(@function) }
+}
+
 pub fn split_library(frame: Str) -> Symbol {
   claim never panics
 
@@ -156,11 +161,16 @@ fn cut_at_opening(text: Str, open: u8, close: u8) -> (Str, Str)? {
   none
 }
 
-// Drops all that can change with each build. A hash may come before the parameters or after them.
+// Drops all that can change with each build.
 pub fn function_name(frame: Str) -> Str {
   claim never panics
 
-  name = without_hash(without_endings(without_offset(without_location(frame))).trim())
+  located_name(without_location(frame))
+}
+
+// A hash may come before the parameters or after them.
+fn located_name(located: Str) -> Str {
+  name = without_hash(without_endings(without_offset(located)).trim())
   without_hash(without_endings(without_parameters(without_qualifiers(name))).trim())
 }
 

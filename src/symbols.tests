@@ -3,7 +3,7 @@ test "parentheses inside a name are kept" {
   expect function_name("unbalanced)") == "unbalanced)"
 }
 
-fn name_of(frame: Str) -> Str { function_name(split_library(frame).function) }
+fn name_of(frame: Str) -> Str { split_library(frame).name() }
 
 test "an offset is dropped from parentheses that were cut short" {
   expect name_of("libxul.so(f+0x1c [xul]") == "libxul.so(f"
