@@ -272,12 +272,14 @@ test "an old fault is known as a debugger writes it" {
     "#0  Paint (tile=0x7ffe, n=3) at gfx/paint.cpp:14",
     "#0  0x7f04 in Paint(int) () from /lib/libxul.so",
     "0x7f04 xul.dll!Paint+0x1c",
+    "Paint.part.0.cold+0x1c",
+    "libxul.so(Paint.llvm.123+0x1c)",
   ]
-  feed = crashes("1", 60, ["Paint", "Tick"])
+  feed = crashes("1", 100, ["Paint", "Tick"])
     + frames.map(frame => crashes("2", 20, [frame, "Tick"])).join("")
   watch(ample_use() + feed, () => {
     expect screen_words().contains("CARRY ON") and screen_words().contains("All (1)")
-    expect screen_words().contains("known Paint 60 6.0 6.0 ")
+    expect screen_words().contains("known Paint 100 10.0 10.0 ")
     expect screen_words("\r").contains("1 stack in 2")
   })
 }
@@ -289,6 +291,7 @@ test "an address with no function is generic, and --skip sees a debugger's libra
     "0x7f01",
     "0x7f02 + 8",
     "0x7f03 in ?? ()",
+    "abort.cold",
     "0x7f04 in Die () from /lib/libc.so.6",
     "0x7f05 in Task::operator() (this=0x1) at t.cpp:3",
     "Row.part",
@@ -341,6 +344,24 @@ test "a library in each user's own folder is one fault, and --skip may give one 
     text = screen_words()
     expect text.contains("HOLD 1 widespread new fault\n")
     expect text.contains("Pattern\nknown Steady 600 60.0 60.0 600 widespread\n{faults}\n\n")
+  })
+}
+
+test "a steady fault is known once it crashes in a piece of its function" {
+  feed = crashes("1", 100, ["Paint", "Tick", "Loop"])
+    + crashes("2", 100, ["Paint.cold", "Tick", "Loop"])
+    + ["1", "2"].map(version => crashes(version, 50, ["Blit", "Clip", "Paint", "Tick"])).join("")
+  watch(ample_use() + feed, () => {
+    expect screen_words().contains("CARRY ON")
+    expect screen_words()
+      .contains("known Paint 100 10.0 10.0 100 widespread\nknown Blit 50 5.0 5.0 ")
+  })
+}
+
+test "a new fault isn't split between its function and a piece of it" {
+  feed = ["Av1", "Av1.cold"].map(site => crashes("2", 15, [site, "Decode", "Play"])).join("")
+  watch(ample_use() + steady_crashes() + feed, () => {
+    expect screen_words().contains("HOLD") and screen_words().contains("NEW Av1 30 3.0 - ")
   })
 }
 
