@@ -49,6 +49,14 @@ pub const functions: List<Text> = [
   "letter::h0123456789abcdeg",
   "path0123456789abcdef",
   "inner::h0123456789abcdef::f",
+  "Row.part",
+  "Row.colder",
+  "Row.part.1x",
+  "Row.isra.",
+  "Row.cold.Draw",
+  "Row.apart.1",
+  "Row::cold",
+  "F.func1.2",
   "index",
   "at",
   "from",
@@ -182,12 +190,26 @@ fn looks_like_library(name: Str) -> Bool {
 
 fn with_signature(edit rng: Rng, function: Str) -> Text {
   ending = if rng.chance(0.5) { "::h" + characters(edit rng, "09af", 16) } else { "" }
-  var parts: List<Text> = [ending, parameter_list(edit rng)]
+  var parts: List<Text> = [ending, pieces(edit rng), parameter_list(edit rng)]
   rng.shuffle(edit parts)
 
   // After a library's name, these parentheses would be glibc's.
   if rng.chance(0.1) and not looks_like_library(function) { parts = ["(a+0x10)"] }
   function + parts.join("")
+}
+
+// The endings of a piece or a copy that the compiler made.
+fn pieces(edit rng: Rng) -> Text {
+  List
+    .filled_by([0, 0, 1, 3][rng.below(4)], _ => {
+      kind = pick(edit rng, ["", ".cold", ".part", ".isra", ".constprop", ".llvm"])
+      if kind.is_empty() {
+        ".cold"
+      } else {
+        kind + "." + characters(edit rng, "019", rng.between(1, 24))
+      }
+    })
+    .join("")
 }
 
 const parameters: List<Text> = [
