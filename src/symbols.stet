@@ -168,10 +168,10 @@ pub fn function_name(frame: Str) -> Str {
   located_name(without_location(frame))
 }
 
-// A hash may come before the parameters or after them.
+// A hash or a piece's ending may come before the parameters or after them.
 fn located_name(located: Str) -> Str {
-  name = without_hash(without_endings(without_offset(located)).trim())
-  without_hash(without_endings(without_parameters(without_qualifiers(name))).trim())
+  name = without_build(without_endings(without_offset(located)).trim())
+  without_build(without_endings(without_parameters(without_qualifiers(name))).trim())
 }
 
 // Endings go first, since one may have an offset in it, and then wherever they come to light.
@@ -211,6 +211,25 @@ fn cut_last_brackets(text: Str, open: u8, close: u8) -> (Str, Str)? {
   if text.bytes.last() != close { return none }
   (before, inside) = try cut_at_opening(text.first_bytes(text.size - 1), open, close)
   (try before.strip_suffix(" "), inside)
+}
+
+fn without_build(name: Str) -> Str { without_pieces(without_hash(without_pieces(name))) }
+
+// The endings of a piece or a copy that the compiler made, as in `Paint.part.0.cold`.
+fn without_pieces(name: Str) -> Str {
+  var function = name
+  while (function.strip_suffix(".cold") else before_numbered_piece(function)) is some(before) {
+    function = before
+  }
+
+  function
+}
+
+fn before_numbered_piece(name: Str) -> Str? {
+  before_number = name.trim_end_chars(decimal_digits)
+  if before_number.size == name.size { return none }
+  (function, kind) = (try before_number.strip_suffix(".")).cut_last('.')
+  if kind is some("cold" | "part" | "isra" | "constprop" | "llvm") { function } else { none }
 }
 
 // A build's ending, as in `wr::draw::h0123456789abcdef`.
