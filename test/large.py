@@ -2,7 +2,7 @@
 """The built program finds one widespread new fault in a large feed with a long tail of stacks.
 
 To measure it on more reports, pass their number. A second number says how many periods to spread them
-over, and with 0 they have none.
+over, and with 0 they have none. A third argument is a name for every fifth method.
 """
 import itertools
 import json
@@ -18,6 +18,8 @@ rng = random.Random(1)
 
 # A few functions are on many stacks, and every stack ends in the same event loop.
 functions = [f"module{n % 40}::Class{n % 900}::Method{n}" for n in range(30_000)]
+if len(sys.argv) > 3:
+    functions[::5] = [f"module{n % 40}::Task{n}::{sys.argv[3]}" for n in range(0, len(functions), 5)]
 popular = list(itertools.accumulate(1 / (rank + 5) for rank in range(len(functions))))
 stacks = [
     ["abort", *rng.choices(functions, cum_weights=popular, k=rng.randint(3, 12)), "Loop::Run", "main"]
