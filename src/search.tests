@@ -23,3 +23,51 @@ test "the index finds what scoring every chain would" (seed: Int) {
 
   expect index.closest(wanted) == best
 }
+
+// What a depth has in every stack of a feed. Only deep frames are one function on many stacks.
+type Layer =
+  | own
+  | moved
+  | kept
+  | run
+  | run_or_own
+  | run_or_moved
+  | few_methods
+  | few_callers
+  | event_loop
+
+// The frame at this depth of a version's stack of this number.
+fn Layer.frame(self, edit rng: random.Rng, version: SeenIn, number: Size, depth: Size) -> Frame {
+  in_both = 100 + (number * max_depth + depth) * 3
+  name = in_both + if version is :older { 1 } else { 2 }
+  is_run = self is :run or (self is :run_or_own | :run_or_moved and rng.chance(0.2))
+  if is_run { return Frame { name, short_name: 0, seen_in: version } }
+  caller = 10 + depth * 10 + if self is :few_callers { rng.below(10) } else { 0 }
+  match self {
+    :moved | :run_or_moved => Frame { name, short_name: in_both, seen_in: version }
+    :kept => Frame { name: in_both, short_name: 0, seen_in: :both }
+    :few_methods => Frame { name, short_name: rng.below(3), seen_in: version }
+    :few_callers | :event_loop => Frame { name: caller, short_name: caller, seen_in: :both }
+    else => Frame { name, short_name: name, seen_in: version }
+  }
+}
+
+test "a search scores few of the chains, however many of their functions share a short name" (
+  seed: Int,
+) {
+  var rng = random.new(seed)
+  layers = List.filled_by(rng.between(1, max_depth), depth => {
+    Layer.all[rng.below(Layer.all.size - if depth < anchor_depth { 2 } else { 0 })]
+  })
+
+  var index = Index.new()
+  for number in 0..4000 {
+    index.add(
+      List.filled_by(layers.size, depth => layers[depth].frame(edit rng, :older, number, depth))
+    )
+  }
+
+  wanted: Chain =
+    List.filled_by(layers.size, depth => layers[depth].frame(edit rng, :newer, 7, depth))
+  expect index.candidates(wanted).size < 1000
+}
