@@ -7,7 +7,7 @@ import ./impact {
 }
 import ./ledger { Ledger, Version }
 import ./resemblance { Seen }
-import ./search { Index }
+import ./search { Index, closest_of }
 import ./similarity { Chain, Functions, chains_score_as_their_stacks, likeness, plain_score }
 import ./stacks { Stack }
 import ./tally { Impact }
@@ -132,7 +132,7 @@ pub fn find(ledger: Ledger) -> List<Fault> {
 
   functions = Functions.new(ledger.older.crashes.keys(), ledger.newer.crashes.keys())
   older = by_reach(ledger.older)
-  older_index = index_of(older, functions)
+  older_index = Index.new(older.map(stack => functions.chain(stack)), :older)
   groups = group(by_reach(ledger.newer), functions)
   proof groups_have_every_report(groups, by_reach(ledger.newer), ledger.newer)
   shares = share_out(older, groups, functions)
@@ -169,22 +169,14 @@ fn by_reach(version: Version) -> List<Stack> {
   version.crashes.keys().sorted_by(stack => (-version.crashes[stack].reach(), stack[..]))
 }
 
-spec fn is_index_of(index: Index, stacks: [Stack], functions: Functions) -> Bool {
-  index.chains.size == stacks.size
-    and every at, stack in stacks { functions.is_chain_of(index.chains[at], stack) }
-}
-
-fn index_of(stacks: [Stack], functions: Functions) -> Index {
-  claim is_index_of(result, stacks, functions)
-
-  var index = Index.new()
-  for stack in stacks { index.add(functions.chain(stack)) }
-
-  index
+spec fn are_chains_of(chains: [Chain], stacks: [Stack], functions: Functions) -> Bool {
+  chains.size == stacks.size
+    and every at, stack in stacks { functions.is_chain_of(chains[at], stack) }
 }
 
 // The groups whose stacks crash in one function: the first stack of each, and where the group is.
-data Leaders { index: Index, groups: List<Size> }
+// They all have that function in common, so an Index could pass over none of them.
+data Leaders { chains: List<Chain>, groups: List<Size> }
 
 // A stack joins the group whose first stack it's most like. It isn't compared with the others,
 // since a series of small differences could then join two faults that have nothing in common.
@@ -213,16 +205,16 @@ fn group(stacks: [Stack], functions: Functions) -> List<Stacks> {
 
     chain = functions.chain(stack)
     spec before = by_site
-    edit leaders = by_site.get_or_insert(stack[0], Leaders { index: Index.new(), groups: [] })
+    edit leaders = by_site.get_or_insert(stack[0], Leaders { chains: [], groups: [] })
     prove leaders.are_those_at(stack[0], firsts, functions)
     proof leaders_score_as_their_stacks(leaders, firsts, functions, chain, stack)
-    if leaders.index.closest(chain) is some(found) {
+    if closest_of(chain, leaders.chains) is some(found) {
       prove belongs_with(stack, firsts[leaders.groups[found.at]], functions.seen)
       groups[leaders.groups[found.at]].push(stack)
     } else {
       proof one_more_leader(firsts, stack, functions.seen)
       spec firsts = firsts + [stack]
-      leaders.index.add(chain)
+      leaders.chains.push(chain)
       leaders.groups.push(groups.size)
       groups.push([stack])
     }
@@ -249,28 +241,30 @@ fn share_out(older: [Stack], groups: [Stacks], functions: Functions) -> List<Lis
       == if lives_on(was, seen) { older.count_of(was) } else { 0 }
   }
 
-  var index = Index.new(), group_of = List<Size>()
+  var chains = List<Chain>(), group_of = List<Size>()
   spec var indexed: [Stack] = []
   for at, stacks in groups {
-    invariant is_index_of(index, indexed, functions) and is_in_groups(indexed, group_of, groups)
+    invariant are_chains_of(chains, indexed, functions) and is_in_groups(indexed, group_of, groups)
     invariant every stack: Stack {
       indexed.has(stack) == groups[..at].any(group => group.has(stack))
     }
 
     for done, stack in stacks {
-      invariant is_index_of(index, indexed, functions) and is_in_groups(indexed, group_of, groups)
+      invariant are_chains_of(chains, indexed, functions)
+        and is_in_groups(indexed, group_of, groups)
       invariant every other: Stack {
         indexed.has(other)
           == (groups[..at].any(group => group.has(other)) or stacks[..done].has(other))
       }
 
-      index.add(functions.chain(stack))
+      chains.push(functions.chain(stack))
       group_of.push(at)
       spec indexed = indexed + [stack]
     }
   }
 
   prove every stack: Stack { indexed.has(stack) == seen.newer.has(stack) }
+  index = Index.new(chains, :newer)
   var shares = List.filled(groups.size, List<Stack>())
   for done, stack in older {
     invariant shares.size == groups.size
@@ -331,7 +325,7 @@ fn find_precedent(
   older_index: Index,
   functions: Functions,
 ) -> Precedent? {
-  proved require is_index_of(older_index, older, functions)
+  proved require are_chains_of(older_index.chains, older, functions)
   claim (result is none) == every stack in stacks {
     every other in older { functions.seen.percent_alike(stack, other) < 70 }
   }

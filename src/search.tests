@@ -1,27 +1,37 @@
 import random
-import ./similarity { Frame, SeenIn }
+import ./similarity { Frame }
 
 // Chains over a few names, so that many of them overlap.
-fn random_chain(edit rng: random.Rng) -> Chain {
-  List.filled_by(rng.between(1, max_depth), _ => {
-    name = rng.below(12)
-    Frame { name, short_name: name / 2, seen_in: SeenIn.all[name % 3] }
-  })
+fn random_chain(edit rng: random.Rng, seen_in: [SeenIn]) -> Chain {
+  frames = List
+    .filled_by(12, name => Frame { name, short_name: name / 2, seen_in: SeenIn.all[name % 3] })
+    .filter(frame => seen_in.has(frame.seen_in))
+  List.filled_by(rng.between(1, max_depth), _ => frames[rng.below(frames.size)])
 }
 
-test "the index finds what scoring every chain would" (seed: Int) {
-  var rng = random.new(seed)
-  chains = List.filled_by(rng.below(20), _ => random_chain(edit rng))
-  wanted = random_chain(edit rng)
-
-  var index = Index.new(), best: Match? = none
+fn score_them_all(wanted: Chain, chains: [Chain]) -> Match? {
+  var best: Match? = none
   for at, chain in chains {
-    index.add(chain)
     percent = score(wanted, chain)
     if percent > (best?.percent else threshold - 1) { best = Match { at, percent } }
   }
 
-  expect index.closest(wanted) == best
+  best
+}
+
+test "the closest of any chains is the first with the best score" (seed: Int) {
+  var rng = random.new(seed)
+  chains = List.filled_by(rng.below(20), _ => random_chain(edit rng, SeenIn.all))
+  wanted = random_chain(edit rng, SeenIn.all)
+  expect closest_of(wanted, chains) == score_them_all(wanted, chains)
+}
+
+test "the index finds what scoring every chain would" (seed: Int) {
+  var rng = random.new(seed)
+  (version, other): (SeenIn, SeenIn) = each((:older, :newer), (:newer, :older))
+  chains = List.filled_by(rng.below(20), _ => random_chain(edit rng, [version, :both]))
+  wanted = random_chain(edit rng, [other, :both])
+  expect Index.new(chains, version).closest(wanted) == score_them_all(wanted, chains)
 }
 
 // What a depth has in every stack of a feed. Only deep frames are one function on many stacks.
@@ -60,14 +70,11 @@ test "a search scores few of the chains, however many of their functions share a
     Layer.all[rng.below(Layer.all.size - if depth < anchor_depth { 2 } else { 0 })]
   })
 
-  var index = Index.new()
-  for number in 0..4000 {
-    index.add(
-      List.filled_by(layers.size, depth => layers[depth].frame(edit rng, :older, number, depth))
-    )
-  }
+  chains: List<Chain> = List.filled_by(4000, number => {
+    List.filled_by(layers.size, depth => layers[depth].frame(edit rng, :older, number, depth))
+  })
 
   wanted: Chain =
     List.filled_by(layers.size, depth => layers[depth].frame(edit rng, :newer, 7, depth))
-  expect index.candidates(wanted).size < 1000
+  expect Index.new(chains, :older).candidates(wanted).size < 1000
 }

@@ -49,7 +49,7 @@ proof fn index_scores_as_its_stacks(
   chain: Chain,
   stack: Stack,
 ) {
-  require is_index_of(index, stacks, functions), functions.is_chain_of(chain, stack)
+  require are_chains_of(index.chains, stacks, functions), functions.is_chain_of(chain, stack)
   claim every at, other in stacks {
     plain_score(chain, index.chains[at]) == functions.seen.percent_alike(stack, other)
   } by {
@@ -110,11 +110,11 @@ proof fn one_more_leader(firsts: [Stack], stack: Stack, seen: Seen) {
 
 // Whether these are the leaders of all the groups that crash in `site`, and of no others.
 spec fn Leaders.are_those_at(self, site: Str, firsts: [Stack], functions: Functions) -> Bool {
-  @groups.size == @index.chains.size
+  @groups.size == @chains.size
     and (every at, group in @groups {
       group < firsts.size
         and firsts[group][0] == site
-        and functions.is_chain_of(@index.chains[at], firsts[group])
+        and functions.is_chain_of(@chains[at], firsts[group])
     })
     and every group, first in firsts { first[0] != site or @groups.has(group) }
 }
@@ -128,10 +128,9 @@ proof fn leaders_score_as_their_stacks(
 ) {
   require leaders.are_those_at(stack[0], firsts, functions), functions.is_chain_of(chain, stack)
   claim every at, group in leaders.groups {
-    plain_score(chain, leaders.index.chains[at])
-      == functions.seen.percent_alike(stack, firsts[group])
+    plain_score(chain, leaders.chains[at]) == functions.seen.percent_alike(stack, firsts[group])
   } by {
-    chains_score_as_their_stacks(functions, stack, firsts[group], chain, leaders.index.chains[at])
+    chains_score_as_their_stacks(functions, stack, firsts[group], chain, leaders.chains[at])
   }
 }
 
