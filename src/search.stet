@@ -1,46 +1,9 @@
 // Finds the chain that's most like a given one, without scoring them all.
-import ./similarity {
-  Chain, SeenIn, anchor_depth, has_anchor, is_anchor, plain_score, score, threshold,
-}
-import ./stacks { max_depth }
+import ./branches { Branch, Key, key_of }
+import ./similarity { Chain, SeenIn, highest_score, plain_score, score, threshold }
 
-// `at` is a position in an Index's chains.
+// `at` is a position in the chains that were searched.
 pub data Match { at: Size, percent: Int }
-
-// One version's chains, in which to look for the other version's.
-pub type Index {
-  pub readonly chains: List<Chain>,
-  pub readonly version: SeenIn,
-  // For a short name and a depth, the positions of the chains that have that name there.
-  holders: Map<(Size, Int), List<Size>>,
-  first_at: Map<Chain, Size>,
-}
-  claim every _, at in @first_at { at < @chains.size }
-  claim every at, chain in @chains {
-    every depth, frame in chain { lists(@holders, (frame.short_name, depth), at) }
-  }
-
-spec fn lists(holders: Map<(Size, Int), List<Size>>, key: (Size, Int), at: Int) -> Bool {
-  holders.get(key) is some(positions) and positions.has(at)
-}
-
-pub fn Index.new(take chains: List<Chain>, version: SeenIn) -> Index {
-  require chains.all(
-    chain => chain.all(frame => frame.seen_in == version or frame.seen_in is :both)
-  )
-  claim result.chains == old chains and result.version == version
-
-  var holders = Map<(Size, Int), List<Size>>(), first_at = Map<Chain, Size>()
-  for at, chain in chains {
-    for depth, frame in chain {
-      holders.get_or_insert((frame.short_name, depth), []).push(at)
-    }
-
-    if not first_at.has(chain) { first_at[chain] = at }
-  }
-
-  Index { chains, version, holders, first_at }
-}
 
 // Whether this is the best of the chains that are sufficiently similar, and the earliest in a tie.
 // There's just one such answer, so no way of searching for it can change a fault.
@@ -52,66 +15,87 @@ pub spec fn is_closest(answer: Match?, chain: Chain, chains: [Chain]) -> Bool {
     and every at in 0..found.at { plain_score(chain, chains[at]) < found.percent }
 }
 
+fn Match.beats(self, best: Match?) -> Bool {
+  found = best else return @percent >= threshold
+  @percent > found.percent or @percent == found.percent and @at < found.at
+}
+
 // Scores every one of the chains, which may be of either version.
 pub fn closest_of(chain: Chain, chains: [Chain]) -> Match? {
   claim is_closest(result, chain, chains)
 
   var best: Match? = none
   for at, other in chains {
-    best = better(best, Match { at, percent: score(chain, other) })
+    next = Match { at, percent: score(chain, other) }
+    if next.beats(best) { best = next }
   }
 
   best
+}
+
+// One version's chains, in which to look for the other version's.
+pub type Index {
+  pub readonly chains: List<Chain>,
+  pub readonly version: SeenIn,
+  by_size: List<Branch>,
+}
+
+pub fn Index.new(take chains: List<Chain>, version: SeenIn) -> Index {
+  require chains.all(chain => {
+    chain.all(frame => frame.seen_in == version or frame.seen_in is :both)
+  })
+
+  claim result.chains == old chains and result.version == version
+
+  positions: List<Size> = List.filled_by(chains.size, at => at)
+  by_size = positions.group_by(at => chains[at].size).map((_, part) => Branch.new(chains, part))
+  Index { chains, version, by_size }
 }
 
 pub fn Index.closest(self, chain: Chain) -> Match? {
   require chain.all(frame => frame.seen_in != @version)
   claim is_closest(result, chain, @chains)
 
-  // Most stacks are in both versions unchanged, and nothing beats a perfect score.
-  if @first_at.get(chain) is some(twin) and score(chain, @chains[twin]) == 100 {
-    return Match { at: twin, percent: 100 }
-  }
-
-  var best: Match? = none
-  for at in @candidates(chain) {
-    best = better(best, Match { at, percent: score(chain, @chains[at]) })
-  }
-
-  best
+  @search(chain).best
 }
 
-fn better(best: Match?, next: Match) -> Match? {
-  if next.percent < threshold { return best }
-  if best is some(found) and (found.percent, next.at) > (next.percent, found.at) {
-    best
-  } else {
-    next
-  }
+// `scored` counts the scores that were worked out, which is how the tests measure a search's work.
+data Search { chain: Chain, keys: List<Key>, best: Match? = none, scored: Size = 0 }
+
+fn Index.search(self, chain: Chain) -> Search {
+  var search = Search { chain, keys: [] }
+  for frame in chain { search.keys.push_unique(key_of(frame)) }
+  search.try_each(@by_size.map(branch => branch), @chains)
+  search
 }
 
-fn Index.candidates(self, chain: Chain) -> Set<Size> {
-  claim every at, other in @chains {
-    if has_anchor(chain, other) { result.has(at) }
-  }
-
-  var found = Set<Size>()
-  for depth, frame in chain {
-    spec before = found
-    for other_depth in 0..max_depth {
-      invariant found.has_all(before)
-      invariant every at, other in @chains {
-        every j in 0..min(other_depth, other.size) {
-          if is_anchor(chain, depth, other, j) { found.has(at) }
-        }
-      }
-
-      if min(depth, other_depth) >= anchor_depth { continue }
-      if @holders.get((frame.short_name, other_depth)) is some(positions) {
-        found.extend(positions)
-      }
+// The most promising branch goes first, so that what's found in it rules out the others.
+fn Search.try_each(edit self, branches: [read Branch], chains: [Chain]) {
+  var hopes = branches.map(branch => (branch, hope_of(branch, @chain, chains)))
+  hopes.sort_by(((_, hope)) => -hope.percent)
+  @scored += hopes.size
+  for (branch, hope) in hopes {
+    if not hope.beats(@best) { continue }
+    if branch.depth == chains[hope.at].size {
+      @best = hope  // No frame was left to guess at, so that's the first chain's true score.
+    } else if branch.parts_for(@keys) is some(parts) {
+      @try_each(parts, chains)
+    } else {
+      @score_each(branch.positions, chains)
     }
   }
+}
 
-  found
+// No chain that has to be found in this branch is a better match than this.
+fn hope_of(branch: Branch, chain: Chain, chains: [Chain]) -> Match {
+  first = branch.positions[0]
+  Match { at: first, percent: highest_score(chain, chains[first], branch.depth) }
+}
+
+fn Search.score_each(edit self, positions: [Size], chains: [Chain]) {
+  @scored += positions.size
+  for at in positions {
+    next = Match { at, percent: score(@chain, chains[at]) }
+    if next.beats(@best) { @best = next }
+  }
 }

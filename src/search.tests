@@ -1,10 +1,15 @@
 import random
 import ./similarity { Frame }
+import ./stacks { max_depth }
 
-// Chains over a few names, so that many of them overlap.
+// Chains over a few names, so that many of them overlap. Several names share the last short name.
 fn random_chain(edit rng: random.Rng, seen_in: [SeenIn]) -> Chain {
   frames = List
-    .filled_by(12, name => Frame { name, short_name: name / 2, seen_in: SeenIn.all[name % 3] })
+    .filled_by(16, name => Frame {
+      name,
+      short_name: min(name / 2, 5),
+      seen_in: SeenIn.all[name % 3],
+    })
     .filter(frame => seen_in.has(frame.seen_in))
   List.filled_by(rng.between(1, max_depth), _ => frames[rng.below(frames.size)])
 }
@@ -29,12 +34,15 @@ test "the closest of any chains is the first with the best score" (seed: Int) {
 test "the index finds what scoring every chain would" (seed: Int) {
   var rng = random.new(seed)
   (version, other): (SeenIn, SeenIn) = each((:older, :newer), (:newer, :older))
-  chains = List.filled_by(rng.below(20), _ => random_chain(edit rng, [version, :both]))
+  chains = List.filled_by(rng.below([20, 1000][rng.below(2)]), _ => random_chain(edit rng, [
+    version,
+    :both,
+  ]))
   wanted = random_chain(edit rng, [other, :both])
   expect Index.new(chains, version).closest(wanted) == score_them_all(wanted, chains)
 }
 
-// What a depth has in every stack of a feed. Only deep frames are one function on many stacks.
+// What a depth has in every stack of a feed.
 type Layer =
   | own
   | moved
@@ -66,9 +74,7 @@ test "a search scores few of the chains, however many of their functions share a
   seed: Int,
 ) {
   var rng = random.new(seed)
-  layers = List.filled_by(rng.between(1, max_depth), depth => {
-    Layer.all[rng.below(Layer.all.size - if depth < anchor_depth { 2 } else { 0 })]
-  })
+  layers = List.filled_by(rng.between(1, max_depth), _ => Layer.all[rng.below(Layer.all.size)])
 
   chains: List<Chain> = List.filled_by(4000, number => {
     List.filled_by(layers.size, depth => layers[depth].frame(edit rng, :older, number, depth))
@@ -76,5 +82,5 @@ test "a search scores few of the chains, however many of their functions share a
 
   wanted: Chain =
     List.filled_by(layers.size, depth => layers[depth].frame(edit rng, :newer, 7, depth))
-  expect Index.new(chains, :older).candidates(wanted).size < 1000
+  expect Index.new(chains, :older).search(wanted).scored < 1000
 }

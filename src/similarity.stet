@@ -128,31 +128,6 @@ pub fn likeness(a: Frame, b: Frame) -> Likeness {
   if a.short_name == b.short_name { :moved } else { :renamed }
 }
 
-// Similar chains always have a short name in common that's this near the top of one of them. A
-// search uses that to pass over most chains without scoring them.
-pub const anchor_depth = 3
-
-pub spec fn is_anchor(a: [Frame], i: Int, b: [Frame], j: Int) -> Bool {
-  0 <= i < a.size
-    and 0 <= j < b.size
-    and min(i, j) < anchor_depth
-    and a[i].short_name == b[j].short_name
-}
-
-pub spec fn has_anchor(a: [Frame], b: [Frame]) -> Bool {
-  any i in 0..a.size {
-    any j in 0..b.size { is_anchor(a, i, b, j) }
-  }
-}
-
-// The most that a chain's first frames can match if there's no anchor.
-spec fn most_without_anchor(frames: Int) -> Int {
-  weight_of(min(frames, anchor_depth)) * Likeness.renamed.percent
-    + (weight_of(frames) - weight_of(min(frames, anchor_depth))) * 100
-}
-
-spec fn weight_of(frames: Int) -> Int { weights[..frames.clamp(0, max_depth)].sum() }
-
 spec fn credit_at(a: [Frame], i: Int, b: [Frame], j: Int) -> Int {
   if a.get(i) is some(frame) and b.get(j) is some(other) {
     likeness(frame, other).percent
@@ -161,48 +136,29 @@ spec fn credit_at(a: [Frame], i: Int, b: [Frame], j: Int) -> Int {
   }
 }
 
-spec fn best_of(a: [Frame], i: Int, b: [Frame], j: Int) -> Int {
-  best_pairing(i, j, (x, y) => credit_at(a, x, b, y))
-}
-
 pub spec fn plain_score(a: [Frame], b: [Frame]) -> Int {
   opaque
   percent_paired(a.size, b.size, (i, j) => credit_at(a, i, b, j))
-}
-
-pub proof fn no_score_is_above_100(a: Chain, b: Chain) {
-  claim plain_score(a, b) <= 100
-
-  resemblance.at_most(a.size, b.size, (i, j) => credit_at(a, i, b, j), 100)
 }
 
 // Pairs up the frames of two chains in order, in the way that matches the most weight, and returns
 // that as a percentage of all their weight. A frame that was added or inlined is left unpaired.
 pub fn score(a: Chain, b: Chain) -> Int {
   claim result == plain_score(a, b)
-  claim if result >= threshold { has_anchor(a, b) }
 
+  highest_score(a, b, b.size)
+}
+
+// The most that `a` could score against `b`, if only the first `known` frames of `b` stayed as they
+// are. Each of the others is taken to be the same as whichever frame it's paired with.
+pub fn highest_score(a: Chain, b: Chain, known: Int) -> Int {
   // best[j] is the most that the frames of `a` so far can match with the first j frames of `b`.
   var best = [0; max_depth + 1]
   for i, frame in a {
-    invariant every k in 0..=b.size { best[k] == best_of(a, i, b, k) }
-    invariant has_anchor(a, b)
-      or every k in 0..=max_depth { best[k] <= most_without_anchor(i) + most_without_anchor(k) }
-
     var without_either = 0
     for j, other in b {
-      invariant without_either == best_of(a, i, b, j)
-      invariant every k in 0..=b.size {
-        best[k] == best_of(a, if k <= j { i + 1 } else { i }, b, k)
-      }
-
-      invariant has_anchor(a, b)
-        or without_either <= most_without_anchor(i) + most_without_anchor(j)
-      invariant has_anchor(a, b) or every k in 0..=max_depth {
-        best[k] <= most_without_anchor(if k <= j { i + 1 } else { i }) + most_without_anchor(k)
-      }
-
-      paired = without_either + (weights[i] + weights[j]) * likeness(frame, other).percent
+      credit = if j < known { likeness(frame, other) } else { Likeness.same }
+      paired = without_either + (weights[i] + weights[j]) * credit.percent
       without_either = best[j + 1]
       best[j + 1] = max(paired, max(best[j], best[j + 1]))
     }
