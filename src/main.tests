@@ -365,6 +365,13 @@ test "a new fault isn't split between its function and a piece of it" {
   })
 }
 
+test "a newline in a frame breaks no line of the details" {
+  watch(ample_use() + crashes("2", 1, ["Paint\nTile", "Loop"]), () => {
+    text = screen_words("\r")
+    expect text.contains("─\nPaint?Tile\n") and text.contains("\n1. Paint?Tile < Loop\n")
+  })
+}
+
 test "one more installation doesn't lift a hold" {
   installs = each(24..=27)
   feed = crashes("1", 5, ["Paint", "Tick"]) + crashes("2", installs, ["Paint", "Tick"])
