@@ -1,5 +1,6 @@
 // A Session runs the view with no terminal.
 import extra/tui { Frame }
+import ./ledger { Crash, Name }
 import ./report { assess }
 import ./samples { Sample }
 import ./survey { Survey }
@@ -224,6 +225,37 @@ test "a long name keeps its end, and control characters aren't sent on" {
   sample.crash("2", "ann", "{"space::".repeat(20)}\x1b[2JFlush")
   var tester = Tester.new(sample)
   expect tester.text().contains("- …") and tester.text().contains("space::?[2JFlush 1")
+}
+
+// The list, a known fault's details and trend, and a new one's details, with this in each frame
+// and period.
+fn screens_with(mark: Str) -> List<Text> {
+  var sample = samples.new()
+  for (version, site, caller) in [
+    ("1", "Flush", "Paint"),
+    ("2", "Draw", "Paint"),
+    ("2", "Seek", "Play"),
+  ] {
+    stack: List<Text> = ["{site}{mark}Tile", "{caller}{mark}All"]
+    period: Name = "d{mark}1"
+    sample.set_hours_in(period, version, 10_000)
+    sample.ledger.add(:crash(Crash {
+      id: site,
+      version,
+      install: site,
+      uptime: 900,
+      stack,
+      period,
+    }))
+  }
+
+  var tester = Tester.new(sample)
+  ["", "\r", "t", "\x1b", "\x1b", "{down}\r"].map(keys => tester.text(keys))
+}
+
+test "every screen shows a control character in a frame or a period as the list does" {
+  mark = each("\n", "\r", "\r\n", "\t", "\0", "\x1b", "\x7f", "\u{85}", "\u{202e}")
+  expect screens_with(mark) == screens_with("?".repeat(mark.char_count()))
 }
 
 test "a long name in wide characters keeps its end too" {
