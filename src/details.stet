@@ -7,7 +7,7 @@ import ./report { Comparison, Hours, Row }
 import ./similarity { threshold }
 import ./stacks { Stack }
 import ./status { Release }
-import ./summary { count, muted, rate }
+import ./summary { count, muted, printable, rate }
 import ./tally { Impact }
 
 pub fn show(release: Release, hours: Hours, row: Row) {
@@ -16,13 +16,13 @@ pub fn show(release: Release, hours: Hours, row: Row) {
     if at == 0 { return overview(release, hours, row) }
     ui.row(gap: 1, () => {
       ui.label("{at}.", style: muted)
-      ui.text(row.stacks[at - 1].join(" < "), width: :fill)
+      ui.text(printable(row.stacks[at - 1].join(" < ")), width: :fill)
     })
   })
 }
 
 fn overview(release: Release, hours: Hours, row: Row) {
-  ui.text(row.site(), style: Style { ..ranking.style(row), bold: true })
+  ui.text(printable(row.site()), style: Style { ..ranking.style(row), bold: true })
   ui.text(describe_impact(row.impact))
   if row.comparison is some(comparison) {
     ui.text(describe_verdict(release, hours, row, comparison))

@@ -1,10 +1,9 @@
 // The table of faults.
-import printf
 import unicode
 import extra/term_ui as ui
 import extra/tui { Style }
 import ./report { Report, Row, Verdict }
-import ./summary { rate }
+import ./summary { printable, rate }
 
 table Column | title: Str   | width: ui.Length | align: ui.Align {
   verdict    | "Fault"      | :fixed(5)        | :left
@@ -83,8 +82,8 @@ pub fn style(row: Row) -> Style {
 
 // A function's name that doesn't fit loses its start, since its end says the most.
 pub fn name_label(name: Str, style: Style) {
-  // A control character has no width of its own, so it's first made the ? that a label would show.
-  shown = printf.replace_control_chars(name).replace("\u{fffd}", "?")
+  // A control character has no width of its own, so it's replaced first.
+  shown = printable(name)
   ui.with_size(height: :fixed(1), (columns, _) => {
     ui.label(unicode.truncate_start(shown, columns), style: style)
   })

@@ -1,4 +1,5 @@
 // The top of the screen: each version's totals, the advice, and any trouble with the feed.
+import printf
 import extra/term_ui as ui
 import extra/tui { Color, Run, Style }
 import ./report { Report, rate_hours }
@@ -18,6 +19,9 @@ pub fn rate(reach: Size, hours: Size) -> Text {
 pub fn count(number: Int, noun: Str) -> Text {
   "{number.with_commas()} {noun}{if number == 1 { "" } else { "s" }}"
 }
+
+// A name from the feed, with a ? for each control character. A paragraph would obey a newline.
+pub fn printable(name: Str) -> Text { printf.replace_control_chars(name).replace("\u{fffd}", "?") }
 
 pub fn title(release: Release, status: Status, now: Moment) {
   // The timer's only job is to keep the age fresh.
@@ -41,7 +45,7 @@ fn ago(age: Duration) -> Text {
 
 pub fn window(report: Report) {
   shown = report.window else return
-  var line = "Since {shown.start.replace("\n", "?")} ({count(shown.periods, "period")})."
+  var line = "Since {printable(shown.start)} ({count(shown.periods, "period")})."
   if shown.left_out > 0 {
     verb = if shown.left_out == 1 { "is" } else { "are" }
     line.add(" {count(shown.left_out, "report")} of the new version {verb} left out.")
