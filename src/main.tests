@@ -372,6 +372,12 @@ test "a newline in a frame breaks no line of the details" {
   })
 }
 
+test "tens of billions of hours show whole" {
+  watch(usage("1", 28_000_000_000) + usage("2", 10_000_000_000), () => {
+    expect screen_words().contains("\nold 1 28,000,000,000 0 0.0 0\nnew 2 10,000,000,000 0 0.0 0\n")
+  })
+}
+
 test "one more installation doesn't lift a hold" {
   installs = each(24..=27)
   feed = crashes("1", 5, ["Paint", "Tick"]) + crashes("2", installs, ["Paint", "Tick"])
