@@ -388,3 +388,29 @@ test "a narrow screen keeps all the numbers" {
   expect tester.text().contains("old 1 100,000 110 11.0 110\n")
   expect tester.text().contains("WORSE Parse 30 15.0 1.0 30\n")
 }
+
+test "hours of any size show whole, under their title, wherever there's room" {
+  hours: Size = min(Int(10).pow(each(4..=17)), Size.largest())
+  (older, newer) = each((hours, 10_000), (10_000, hours))
+  var sample = samples.new()
+  sample.set_hours(older, newer)
+  var tester = Tester.new(sample, (each(62, 80, 120), 24))
+  for figure in [older, newer] {
+    expect tester.text().contains("{figure.with_commas()} 0 0.0 0\n")
+  }
+
+  lines = tester.press("").text().lines().map(line => Text(line))
+  ends = [(2, "Hours of use"), (3, older.with_commas()), (4, newer.with_commas())].map(
+    ((at, words)) => lines[at].cut_text(words).0.char_count() + words.size
+  )
+  expect ends[0] == ends[1] == ends[2]
+}
+
+test "a trend's rate shows whole, however few hours its period has" {
+  var sample = three_days()
+  sample.set_hours_in("d4", "2", 1)
+  installs = each(1, 1_000, 10_000)
+  for number in 0..installs { sample.crash("2", "{number}", "Early", period: "d4") }
+  var tester = Tester.new(sample)
+  expect tester.text("t").contains("\nd4 {installs.with_commas()} {installs * 10_000}.0 -\n")
+}
