@@ -58,31 +58,34 @@ pub fn no_period(reports: Size) -> Text {
   "{count(reports, "report")} {if reports == 1 { "has" } else { "have" }} no period."
 }
 
+const usual_width = 13
+
 pub fn totals(release: Release, report: Report) {
-  totals_row(["Version", "Hours of use", "Installs hit", "Per 10,000 h", "Crashes"], muted)
   can_compare = report.overall is not none
-  version_row("old {release.older}", report.hours.older, report.overall?.older, can_compare)
-  version_row("new {release.newer}", report.hours.newer, report.impact, can_compare)
-}
-
-fn version_row(name: Str, hours: Size, impact: Impact?, has_rate: Bool) {
-  shown = impact else return totals_row([name, hours.with_commas(), "-", "-", "-"], Style {})
-  per_use = if has_rate { rate(shown.reach, hours) } else { "-" }
-  cells = [
-    name,
-    hours.with_commas(),
-    shown.reach.with_commas(),
-    per_use,
-    shown.crashes.with_commas(),
+  rows: List<List<Text>> = [
+    ["Version", "Hours of use", "Installs hit", "Per 10,000 h", "Crashes"],
+    version_cells("old {release.older}", report.hours.older, report.overall?.older, can_compare),
+    version_cells("new {release.newer}", report.hours.newer, report.impact, can_compare),
   ]
-  totals_row(cells, Style {})
+
+  // If a figure is too long for the usual width, each column takes just the room that it needs.
+  all_fit = rows.all(cells => cells[1..].all(cell => cell.size <= usual_width))
+  for at, cells in rows {
+    ui.row(style: if at == 0 { muted } else { Style {} }, () => {
+      ui.label(cells[0], width: :fill)
+      for column in 1..cells.size {
+        longest = max(rows[0][column].size, max(rows[1][column].size, rows[2][column].size))
+        width = if all_fit { usual_width } else { longest + 1 }
+        ui.label(cells[column], align: :right, width: :fixed(width))
+      }
+    })
+  }
 }
 
-fn totals_row(cells: [Text], style: Style) {
-  ui.row(style: style, () => {
-    ui.label(cells[0], width: :fill)
-    for cell in cells[1..] { ui.label(cell, align: :right, width: :fixed(13)) }
-  })
+fn version_cells(name: Str, hours: Size, impact: Impact?, has_rate: Bool) -> List<Text> {
+  shown = impact else return [name, hours.with_commas(), "-", "-", "-"]
+  per_use = if has_rate { rate(shown.reach, hours) } else { "-" }
+  [name, hours.with_commas(), shown.reach.with_commas(), per_use, shown.crashes.with_commas()]
 }
 
 pub fn advice(release: Release, report: Report) {

@@ -50,6 +50,8 @@ fn rate_at(point: Point) -> Text {
 fn line(texts: [Text], width: Size, style: Style) {
   ui.row(width: :fixed(width), style: style, () => {
     name_label(texts[0], style)
-    for text in texts[1..] { ui.label(text, align: :right, width: :fixed(10)) }
+    for text in texts[1..] {
+      ui.label(text, align: :right, width: :fixed(max(text.size + 1, 10)))
+    }
   })
 }
