@@ -1,7 +1,7 @@
 // Reduces a report's call stack to the few frames that say where the fault is.
 part proofs/stacks
 
-import ./debugger { Call, call_in, is_plain }
+import ./debugger { Call, call_in }
 import ./symbols {
   Symbol, bare_library, begins_with_folder, function_name, in_library, split_library,
 }
@@ -44,18 +44,25 @@ pub fn reduce(frames: [Text], skipped: [Text]) -> Stack {
 
     proof later_frames_come_after(frames, at, skipped)
     if kept.size == max_depth { break }
-    call = call_in(frame)
-    symbol = split_library(call.text)
-    name = symbol.name()
-    if is_skipped(symbol, name, skipped) { continue }
-    if call.from is some(path) and is_skipped(in_library(path, name), name, skipped) { continue }
 
     // A function is kept once, so that it doesn't matter how deep a recursion went.
-    kept.push_unique(name)
+    if usable_name(frame, skipped) is some(name) { kept.push_unique(name) }
   }
 
   if kept.is_empty() { kept.push(no_frames) }
   kept
+}
+
+fn usable_name(frame: Str, skipped: [Text]) -> Str? {
+  claim (result is not none) == is_usable(frame, skipped)
+  claim if result is some(name) { name == name_in(frame) }
+
+  call = call_in(frame)
+  symbol = split_library(call.text)
+  name = symbol.name()
+  if is_skipped(symbol, name, skipped) { return none }
+  if call.from is some(path) and is_skipped(in_library(path, name), name, skipped) { return none }
+  name
 }
 
 // The names of the frames that aren't skipped, in order, each where it first appears.
@@ -119,12 +126,12 @@ pub proof fn a_generic_frame_is_skipped_in_any_library(
   function: Str,
   skipped: [Text],
 ) {
-  require at < frames.size, has_library(frames[at], library, function)
+  require at < frames.size, has_library(call_in(frames[at]).text.trim_start(), library, function)
   require is_named_by(function_name(function), generic_frames)
     or is_named_by(function_name(function), skipped)
   claim reduce(frames, skipped) == reduce(frames.without(at), skipped)
 
-  the_library_is_split_off(frames[at], library, function)
+  the_library_is_split_off(call_in(frames[at]).text, library, function)
   an_unusable_frame_is_left_out(frames, at, skipped)
 }
 
@@ -137,18 +144,21 @@ pub proof fn a_library_changes_nothing_unless_it_is_skipped(
 ) {
   require at < plain.size == written.size,
     every other in 0..plain.size { other == at or written[other] == plain[other] }
-  require has_library(written[at], library, plain[at]),
-    split_library(plain[at]) == Symbol { function: plain[at] }
+  require has_library(call_in(written[at]).text, library, call_in(plain[at]).text),
+    call_in(written[at]).from == call_in(plain[at]).from,
+    split_library(call_in(plain[at]).text) == Symbol { function: call_in(plain[at]).text }
   require not is_named_by(library + "!" + name_in(plain[at]), skipped)
   claim reduce(written, skipped) == reduce(plain, skipped)
 
-  the_library_is_split_off(written[at], library, plain[at])
+  the_library_is_split_off(call_in(written[at]).text, library, call_in(plain[at]).text)
   frames_that_read_alike(written, plain, skipped)
 }
 
 // Only the user's patterns see the library, or `mozalloc_*` would skip all of `mozalloc_hooks.dll`.
 // Only those that give a folder see the folder, or `C*` would skip all that's on the drive `C:\`.
 fn is_skipped(symbol: Symbol, name: Str, skipped: [Text]) -> Bool {
+  claim result == not is_kept(symbol, name, skipped)
+
   if matches_any(name, generic_frames) { return true }
   if skipped.is_empty() { return false }
   with_library = if symbol.library is some(library) { "{library}!{name}" } else { Text(name) }

@@ -11,6 +11,8 @@ pub data Symbol {
 
 // A library with no function is read as `library+0x1c` is, so its name ends in no decimal offset.
 pub fn Symbol.name(self) -> Str {
+  claim never panics
+
   if @is_only_library { located_name(@function) } else { function_name(@function) }
 }
 

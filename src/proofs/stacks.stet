@@ -6,7 +6,7 @@ proof fn later_frames_come_after(frames: [Text], at: Int, skipped: [Text]) {
 }
 
 proof fn the_library_is_split_off(frame: Str, library: Str, function: Str) {
-  require has_library(frame, library, function)
+  require has_library(frame.trim_start(), library, function)
   claim split_library(frame) == Symbol { library, function }
 }
 
