@@ -1,6 +1,11 @@
 // Finds the chain that's most like a given one, without scoring them all.
-import ./branches { Branch, Key, key_of }
-import ./similarity { Chain, SeenIn, highest_score, plain_score, score, threshold }
+part proofs/search
+
+import ./branches { Branch, FrameKey, key_of, stands_in }
+import ./similarity {
+  Chain, SeenIn, all_known, highest_score, hoped_score, likeness, no_score_is_above_its_hope,
+  plain_score, score, threshold,
+}
 
 // `at` is a position in the chains that were searched.
 pub data Match { at: Size, percent: Int }
@@ -16,7 +21,8 @@ pub spec fn is_closest(answer: Match?, chain: Chain, chains: [Chain]) -> Bool {
 }
 
 fn Match.beats(self, best: Match?) -> Bool {
-  found = best else return @percent >= threshold
+  if @percent < threshold { return false }
+  found = best else return true
   @percent > found.percent or @percent == found.percent and @at < found.at
 }
 
@@ -39,6 +45,17 @@ pub type Index {
   pub readonly version: SeenIn,
   by_size: List<Branch>,
 }
+  claim are_of_version(@chains, @version)
+  claim every branch in @by_size { branch.chains == @chains and branch.agrees_from(0) }
+  claim every at in 0..@chains.size {
+    any branch in @by_size { branch.positions.has(at) }
+  }
+
+spec fn are_of_version(chains: [Chain], version: SeenIn) -> Bool {
+  every chain in chains {
+    every frame in chain { frame.seen_in == version or frame.seen_in is :both }
+  }
+}
 
 pub fn Index.new(take chains: List<Chain>, version: SeenIn) -> Index {
   require chains.all(chain => {
@@ -48,7 +65,11 @@ pub fn Index.new(take chains: List<Chain>, version: SeenIn) -> Index {
   claim result.chains == old chains and result.version == version
 
   positions: List<Size> = List.filled_by(chains.size, at => at)
-  by_size = positions.group_by(at => chains[at].size).map((_, part) => Branch.new(chains, part))
+  var by_size = List<Branch>()
+  for _, part in positions.group_by(at => chains[at].size) {
+    by_size.push(Branch.new(chains, part))
+  }
+
   Index { chains, version, by_size }
 }
 
@@ -60,42 +81,78 @@ pub fn Index.closest(self, chain: Chain) -> Match? {
 }
 
 // `scored` counts the scores that were worked out, which is how the tests measure a search's work.
-data Search { chain: Chain, keys: List<Key>, best: Match? = none, scored: Size = 0 }
+data Search { best: Match? = none, scored: Size = 0 }
+
+// The chain to look for, and each of its frames' keys once.
+data Wanted { chain: Chain, keys: List<FrameKey> }
 
 fn Index.search(self, chain: Chain) -> Search {
-  var search = Search { chain, keys: [] }
-  for frame in chain { search.keys.push_unique(key_of(frame)) }
-  search.try_each(@by_size.map(branch => branch), @chains)
+  require chain.all(frame => frame.seen_in != @version)
+  claim is_closest(result.best, chain, @chains)
+
+  var keys = List<FrameKey>(), search = Search {}
+  for frame in chain { keys.push_unique(key_of(frame)) }
+  wanted = Wanted { chain, keys }
+  @try_each(@by_size.map(branch => branch), wanted, edit search)
+  prove every at in 0..@chains.size { is_settled(at, search.best, chain, @chains) }
   search
 }
 
 // The most promising branch goes first, so that what's found in it rules out the others.
-fn Search.try_each(edit self, branches: [read Branch], chains: [Chain]) {
-  var hopes = branches.map(branch => (branch, hope_of(branch, @chain, chains)))
-  hopes.sort_by(((_, hope)) => -hope.percent)
-  @scored += hopes.size
-  for (branch, hope) in hopes {
-    if not hope.beats(@best) { continue }
-    if branch.depth == chains[hope.at].size {
-      @best = hope  // No frame was left to guess at, so that's the first chain's true score.
-    } else if branch.parts_for(@keys) is some(parts) {
-      @try_each(parts, chains)
-    } else {
-      @score_each(branch.positions, chains)
+fn Index.try_each(self, branches: [read Branch], wanted: Wanted, edit search: Search) {
+  proved require wanted.suits(self), every branch in branches { branch.chains == @chains }
+  claim has_improved(search.best, old search.best, wanted.chain, @chains)
+  claim every branch in branches { is_searched(branch, search.best, wanted, @chains) }
+
+  hopes = branches.map(branch => @hope_of(branch, wanted))
+  search.scored += hopes.size
+  var order = List.filled_by(hopes.size, at => at)
+  order.sort_by(at => -hopes[at].percent)
+  prove every at in 0..branches.size { order.has(at) }
+  for done, at in order {
+    invariant has_improved(search.best, old search.best, wanted.chain, @chains)
+    invariant every tried in order[..done] {
+      is_searched(branches[tried], search.best, wanted, @chains)
+    }
+
+    @try_one(branches[at], hopes[at], wanted, edit search)
+  }
+}
+
+fn Index.try_one(self, branch: Branch, hope: Match, wanted: Wanted, edit search: Search) {
+  proved require wanted.suits(self),
+    branch.chains == @chains,
+    is_hope_of(hope, branch, wanted.chain)
+  claim has_improved(search.best, old search.best, wanted.chain, @chains)
+  claim is_searched(branch, search.best, wanted, @chains)
+
+  proof no_chain_beats_the_hope(self, branch, hope, wanted)
+  if not hope.beats(search.best) { return }
+  if branch.depth == @chains[hope.at].size {
+    // No frame was left to guess at, so that's the first chain's true score.
+    proof all_known(wanted.chain, @chains[hope.at])
+    search.best = hope
+  } else if branch.parts_for(wanted.keys) is some(parts) {
+    @try_each(parts, wanted, edit search)
+  } else {
+    search.scored += branch.positions.size
+    for done, at in branch.positions {
+      invariant has_improved(search.best, old search.best, wanted.chain, @chains)
+      invariant every other in branch.positions[..done] {
+        is_settled(other, search.best, wanted.chain, @chains)
+      }
+
+      next = Match { at, percent: score(wanted.chain, @chains[at]) }
+      if next.beats(search.best) { search.best = next }
     }
   }
 }
 
-// No chain that has to be found in this branch is a better match than this.
-fn hope_of(branch: Branch, chain: Chain, chains: [Chain]) -> Match {
-  first = branch.positions[0]
-  Match { at: first, percent: highest_score(chain, chains[first], branch.depth) }
-}
+// None of the chains that the search counts on this branch for is a better match than this.
+fn Index.hope_of(self, branch: Branch, wanted: Wanted) -> Match {
+  proved require branch.chains == @chains
+  claim is_hope_of(result, branch, wanted.chain)
 
-fn Search.score_each(edit self, positions: [Size], chains: [Chain]) {
-  @scored += positions.size
-  for at in positions {
-    next = Match { at, percent: score(@chain, chains[at]) }
-    if next.beats(@best) { @best = next }
-  }
+  percent = highest_score(wanted.chain, @chains[branch.first], branch.depth)
+  Match { at: branch.first, percent }
 }

@@ -141,22 +141,74 @@ pub spec fn plain_score(a: [Frame], b: [Frame]) -> Int {
   percent_paired(a.size, b.size, (i, j) => credit_at(a, i, b, j))
 }
 
+spec fn hoped_credit_at(a: [Frame], i: Int, b: [Frame], j: Int, known: Int) -> Int {
+  if j < known { credit_at(a, i, b, j) } else { 100 }
+}
+
+spec fn best_of(a: [Frame], i: Int, b: [Frame], j: Int, known: Int) -> Int {
+  best_pairing(i, j, (x, y) => hoped_credit_at(a, x, b, y, known))
+}
+
+pub spec fn hoped_score(a: [Frame], b: [Frame], known: Int) -> Int {
+  opaque
+  percent_paired(a.size, b.size, (i, j) => hoped_credit_at(a, i, b, j, known))
+}
+
+pub proof fn all_known(a: Chain, b: Chain) {
+  claim hoped_score(a, b, b.size) == plain_score(a, b)
+
+  same_credits(
+    a.size,
+    b.size,
+    (i, j) => hoped_credit_at(a, i, b, j, b.size),
+    (i, j) => credit_at(a, i, b, j),
+  )
+}
+
+pub proof fn no_score_is_above_its_hope(a: Chain, b: Chain, other: Chain, known: Int) {
+  require other.size == b.size
+  require every j, frame in b {
+    j >= known or every own in a {
+      likeness(own, other[j]).percent <= likeness(own, frame).percent
+    }
+  }
+
+  claim plain_score(a, other) <= hoped_score(a, b, known)
+
+  resemblance.no_lower_with_more_credit(
+    a.size,
+    b.size,
+    (i, j) => credit_at(a, i, other, j),
+    (i, j) => hoped_credit_at(a, i, b, j, known),
+  )
+}
+
 // Pairs up the frames of two chains in order, in the way that matches the most weight, and returns
 // that as a percentage of all their weight. A frame that was added or inlined is left unpaired.
 pub fn score(a: Chain, b: Chain) -> Int {
   claim result == plain_score(a, b)
 
+  proof all_known(a, b)
   highest_score(a, b, b.size)
 }
 
 // The most that `a` could score against `b`, if only the first `known` frames of `b` stayed as they
 // are. Each of the others is taken to be the same as whichever frame it's paired with.
 pub fn highest_score(a: Chain, b: Chain, known: Int) -> Int {
+  claim result == hoped_score(a, b, known)
+
   // best[j] is the most that the frames of `a` so far can match with the first j frames of `b`.
   var best = [0; max_depth + 1]
   for i, frame in a {
+    invariant every k in 0..=b.size { best[k] == best_of(a, i, b, k, known) }
+
     var without_either = 0
     for j, other in b {
+      invariant without_either == best_of(a, i, b, j, known)
+      invariant every k in 0..=b.size {
+        best[k] == best_of(a, if k <= j { i + 1 } else { i }, b, k, known)
+      }
+
       credit = if j < known { likeness(frame, other) } else { Likeness.same }
       paired = without_either + (weights[i] + weights[j]) * credit.percent
       without_either = best[j + 1]

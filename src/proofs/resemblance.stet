@@ -15,6 +15,36 @@ pub proof fn same_credits(a: Int, b: Int, f: fn(Int, Int) -> Int, g: fn(Int, Int
   }
 }
 
+pub proof fn no_lower_with_more_credit(
+  a: Int,
+  b: Int,
+  f: fn(Int, Int) -> Int,
+  g: fn(Int, Int) -> Int,
+) {
+  require every i in 0..a {
+    every j in 0..b { f(i, j) <= g(i, j) }
+  }
+
+  claim percent_paired(a, b, f) <= percent_paired(a, b, g)
+
+  more_credit(a, b, f, g)
+}
+
+proof fn more_credit(a: Int, b: Int, f: fn(Int, Int) -> Int, g: fn(Int, Int) -> Int) {
+  require every i in 0..a {
+    every j in 0..b { f(i, j) <= g(i, j) }
+  }
+
+  claim best_pairing(a, b, f) <= best_pairing(a, b, g)
+  decreases a + b
+
+  if a > 0 and b > 0 {
+    more_credit(a - 1, b - 1, f, g)
+    more_credit(a - 1, b, f, g)
+    more_credit(a, b - 1, f, g)
+  }
+}
+
 // One way to pair two stacks is frame by frame.
 proof fn at_least_in_step(frames: Int, credit: fn(Int, Int) -> Int, except: Int) {
   require every depth in 0..frames {
