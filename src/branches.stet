@@ -67,17 +67,9 @@ pub fn Branch.new(chains: [Chain], positions: [Size], depth: Size = 0) -> Branch
   }
 
   prove every at in positions { depth < chains[at].size }
-  prove every at in positions {
-    by_key.get(key_of(chains[at][depth])) is some(part) and part.positions.has(at)
-  }
-
-  prove every at in positions {
-    by_version.get(chains[at][depth].seen_in) is some(part) and part.positions.has(at)
-  }
 
   prove Parts { by_key, by_version }.are_of(chains, positions, depth)
   parts = Box.of(Parts { by_key, by_version })
-  prove parts.are_of(chains, positions, depth)
   Branch { chains: proof_only(chains), positions: copy positions, first, depth, parts }
 }
 
@@ -94,14 +86,7 @@ fn branches_of<K: Key + Copy>(
 
   var branches = Map<K, Branch>()
   branches.reserve(groups.size)
-  for key, group in groups {
-    invariant every done, _ in groups { _rest.has(done) or branches.has(done) }
-    invariant every done, branch in branches {
-      groups.get(done) == branch.positions and branch.chains == chains and branch.agrees_from(depth)
-    }
-
-    branches[key] = Branch.new(chains, group, depth)
-  }
+  for key, group in groups { branches[key] = Branch.new(chains, group, depth) }
 
   branches
 }

@@ -136,12 +136,7 @@ fn Index.try_one(self, branch: Branch, hope: Match, wanted: Wanted, edit search:
     @try_each(parts, wanted, edit search)
   } else {
     search.scored += branch.positions.size
-    for done, at in branch.positions {
-      invariant has_improved(search.best, old search.best, wanted.chain, @chains)
-      invariant every other in branch.positions[..done] {
-        is_settled(other, search.best, wanted.chain, @chains)
-      }
-
+    for at in branch.positions {
       next = Match { at, percent: score(wanted.chain, @chains[at]) }
       if next.beats(search.best) { search.best = next }
     }

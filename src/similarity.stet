@@ -154,16 +154,7 @@ pub spec fn hoped_score(a: [Frame], b: [Frame], known: Int) -> Int {
   percent_paired(a.size, b.size, (i, j) => hoped_credit_at(a, i, b, j, known))
 }
 
-pub proof fn all_known(a: Chain, b: Chain) {
-  claim hoped_score(a, b, b.size) == plain_score(a, b)
-
-  same_credits(
-    a.size,
-    b.size,
-    (i, j) => hoped_credit_at(a, i, b, j, b.size),
-    (i, j) => credit_at(a, i, b, j),
-  )
-}
+pub proof fn all_known(a: Chain, b: Chain) { claim hoped_score(a, b, b.size) == plain_score(a, b) }
 
 pub proof fn no_score_is_above_its_hope(a: Chain, b: Chain, other: Chain, known: Int) {
   require other.size == b.size

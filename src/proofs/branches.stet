@@ -62,8 +62,6 @@ proof fn the_parts_answer(branch: Branch, parts: Parts, keys: [FrameKey]) {
         part.answers_for(at, keys)
       }
     }
-  } by {
-    a_part_answers(branch, part, at, keys)
   }
 
   claim every at in branch.positions {
