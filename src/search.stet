@@ -1,10 +1,10 @@
 // Finds the chain that's most like a given one, without scoring them all.
 part proofs/search
 
-import ./branches { Branch, FrameKey, key_of, stands_in }
+import ./branches { Branch, FrameKey, key_of }
 import ./similarity {
-  Chain, SeenIn, all_known, highest_score, hoped_score, likeness, no_score_is_above_its_hope,
-  plain_score, score, threshold,
+  Chain, SeenIn, all_known, highest_score, hoped_score, no_score_is_above_its_hope, plain_score,
+  score, threshold,
 }
 
 // `at` is a position in the chains that were searched.

@@ -17,7 +17,8 @@ start = time.monotonic()
 with Screen("watch", "feed", "--old", "1", "--new", "2") as screen:
     screen.wait_for("CARRY", seconds=10)
     print(f"The first screen took {time.monotonic() - start:.1f} s")
-    for words in ["All (32,000)", "New or worse (32,000)", "NEW"]:
-        screen.press("\f")
+    # A list's name is only sent in one piece while it's chosen.
+    for key, words in [("\f", "All (32,000)"), ("\t", "New or worse (32,000)"), ("\f", "NEW")]:
+        screen.press(key)
         screen.wait_for(words)
     screen.quit()
