@@ -1,6 +1,6 @@
 // Takes off what a debugger writes around a frame, as in `#1  0x7f04 in Paint (n=3) at a.cpp:14`.
 import ./symbols {
-  begins_with_folder, decimal_digits, ends_in_address, hex_digits, without_endings,
+  begins_with_folder, decimal_digits, ends_in_address, hex_digits, last_separator, without_endings,
 }
 
 // `text` is read as any other frame. `from` is the library that followed it, with its folder.
@@ -35,10 +35,46 @@ fn after_number(frame: Str, mark: Str, digits: AsciiSet) -> Str? {
 }
 
 // The arguments are the first parentheses after a space that end the frame, or that have only a
-// file or a library after them. Their strings and characters may hold brackets.
+// file or a library after them.
 fn without_arguments(frame: Str) -> Call {
   text = without_endings(frame)
-  var start = 0, depth = 0, is_quoted = false, is_escaped = false
+  has_line = ends_in_line(text)
+  if not has_line and not text.ends_with(")") and not text.contains(") from ") {
+    return Call { text: frame }
+  }
+
+  folder_end = if begins_with_folder(text.trim_start()) { last_separator(text) } else { -1 }
+  for (start, end) in parentheses_in(text) {
+    (through, after) = (text.first_bytes(end), text.last_bytes(text.size - end))
+
+    // An operator's `()` may be the end of its own name.
+    called = if through.ends_with("operator ()") { through } else { text.first_bytes(start) }
+
+    // The address in `browser(f+0x1c) (inlined) [0x7f04]` is what marks glibc's form.
+    if after.is_empty() and not ends_in_address(frame) { return Call { text: called } }
+    if has_line and after.starts_with(" at ") { return Call { text: called } }
+
+    // In `C:\Copy (2) from old\a.dll!f`, they're a part of the folder.
+    if after.strip_prefix(" from ") is some(from)
+        and (end > folder_end or begins_with_folder(from)) {
+      return Call { text: called, from }
+    }
+  }
+
+  Call { text: frame }
+}
+
+fn ends_in_line(text: Str) -> Bool {
+  before_number = text.trim_end_chars(decimal_digits)
+  before_number.size < text.size and before_number.ends_with(":")
+}
+
+// Where each ` (…)` starts and ends, unless it's inside another or in an ending's square brackets.
+// A string or a character in it may hold any brackets.
+fn parentheses_in(text: Str) -> List<(Size, Size)> {
+  claim every span in result { span.0 <= span.1 <= text.size }
+
+  var found = List<(Size, Size)>(), start = 0, depth = 0, is_quoted = false, is_escaped = false
   for at, byte in text.bytes {
     if is_quoted {
       (is_quoted, is_escaped) = (is_escaped or byte != '"', not is_escaped and byte == '\\')
@@ -48,47 +84,16 @@ fn without_arguments(frame: Str) -> Call {
     previous = text.get(at - 1)
     if previous == '\'' and text.get(at + 1) == '\'' { continue }
     match byte {
-      '(' | '[' if depth == 0 => if previous == ' ' { (start, depth) = (at - 1, 1) }
-      '(' | '[' => depth += 1
+      '(' | '[' if depth > 0 => depth += 1
+      '(' | '[' if previous == ' ' => (start, depth) = (at - 1, 1)
       '"' if depth > 0 => is_quoted = true
-      ')' if depth == 1 => {
-        depth = 0
-        if cut_out(text, start, at + 1) is some(call) {
-          // The address in `browser(f+0x1c) (inlined) [0x7f04]` is what marks glibc's form.
-          return if at + 1 == text.size and ends_in_address(frame) {
-            Call { text: frame }
-          } else {
-            call
-          }
-        }
+      ')' | ']' if depth > 0 => {
+        depth -= 1
+        if depth == 0 and byte == ')' { found.push((start, at + 1)) }
       }
-      ')' | ']' if depth > 0 => depth -= 1
       else => {}
     }
   }
 
-  Call { text: frame }
-}
-
-// The call, if the parentheses from `start` to `end` are its arguments.
-fn cut_out(frame: Str, start: Int, end: Int) -> Call? {
-  (through, after) = (frame.first_bytes(end), frame.last_bytes(frame.size - end))
-
-  // These may be the end of the function's own name.
-  text = if through.ends_with("operator ()") { through } else { frame.first_bytes(start) }
-  if after.is_empty() or after.starts_with(" at ") and ends_in_line(after) { return Call { text } }
-  from = try after.strip_prefix(" from ")
-  if continues_folder(frame, from) { none } else { Call { text, from } }
-}
-
-fn ends_in_line(text: Str) -> Bool {
-  before_number = text.trim_end_chars(decimal_digits)
-  before_number.size < text.size and before_number.ends_with(":")
-}
-
-// As `old\a.dll!f` does in `C:\Copy (2) from old\a.dll!f`.
-fn continues_folder(frame: Str, rest: Str) -> Bool {
-  begins_with_folder(frame.trim_start())
-    and not begins_with_folder(rest)
-    and (rest.has('/') or rest.has('\\'))
+  found
 }

@@ -212,3 +212,14 @@ test "a frame that names two libraries is skipped for either" {
 test "a note doesn't hide the address that marks glibc's form" {
   expect reduce(["browser(Paint+0x1c) (inlined) [0x7f04]"], []) == ["Paint"]
 }
+
+// Anyone can send a report. If the work grew with the square of these, it would pass the time
+// limit.
+test "a very long frame is read in one pass" {
+  frame = each(
+    "/" + "a () from b ".repeat(300_000) + "x/y",
+    "f" + " () at x".repeat(300_000) + "1".repeat(1_000_000),
+    "/a".repeat(1_000_000),
+  )
+  expect reduce([frame], []) == [frame]
+}

@@ -126,7 +126,7 @@ fn split_folder(path: Str) -> (Str, Str) {
   (path.first_bytes(folder_size), path.last_bytes(path.size - folder_size))
 }
 
-fn last_separator(path: Str) -> Int {
+pub fn last_separator(path: Str) -> Int {
   max(path.find_last('/') else -1, path.find_last('\\') else -1)
 }
 
