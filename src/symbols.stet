@@ -56,17 +56,14 @@ pub fn begins_with_folder(text: Str) -> Bool {
 fn split_only_library(text: Str) -> Symbol? {
   if not begins_with_folder(text) { return none }
   located = without_location(text)
-  library_after_folder(text, cut_last_brackets(located, '(', ')')?.0 else located)
-    else library_after_folder(text, without_offset(located))
+  (folder, _) = split_folder(cut_last_brackets(located, '(', ')')?.0 else located)
+  if split_at_mark(text.trim_prefix(folder)) is not none { return none }
+  library_after(folder, text) else library_after(split_folder(without_offset(located)).0, text)
 }
 
-// `start` is as much of the text as its folder may be in.
-fn library_after_folder(text: Str, start: Str) -> Symbol? {
-  (folder, _) = split_folder(start)
-  rest = try text.strip_prefix(folder)
-  if split_at_mark(rest) is not none { return none }
-  file = function_name(rest)
-  if not is_library(file.lower_ascii()) { return none }
+fn library_after(folder: Str, text: Str) -> Symbol? {
+  file = function_name(try text.strip_prefix(folder))
+  if not is_library(file.lower_ascii()) or split_at_mark(file) is not none { return none }
   Symbol { folder, function: file, is_only_library: true }
 }
 
