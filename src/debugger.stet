@@ -22,9 +22,13 @@ pub spec fn is_plain(frame: Str) -> Bool {
 
 fn without_address(frame: Str) -> Str {
   rest = after_number(frame, "0x", hex_digits) else return frame
-  after_in = rest.trim_start().strip_prefix("in") else return rest
-  if after_in.is_empty() or after_in.starts_with(" ") { after_in } else { rest }
+  text = if first_word(rest) == "in" { rest.trim_start().trim_prefix("in") } else { rest }
+
+  // With no function, it's generic even if what follows is in no known form.
+  if first_word(text) is "??" | "<unknown>" | "()" { "" } else { text }
 }
+
+fn first_word(text: Str) -> Str { text.trim_start().cut(' ').0 }
 
 // What follows a first word such as `#1`. It keeps its spaces, which show that the `+ 8` of
 // `0x7f02 + 8` is an offset and not a function.

@@ -200,6 +200,9 @@ test "an address with no function is generic, whatever is written with it" {
       " 0x7f00 + 4",
       " in  () from /lib/a.so",
       " in ?? () at a.cpp:14",
+      " in ?? () at /lib/libc.so.6",
+      " in  () at /lib/libc.so.6",
+      " in <unknown> ??:0",
     )
   expect reduce([frame, "paint"], []) == ["paint"]
 }
