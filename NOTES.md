@@ -19,6 +19,8 @@
 12. Giving reports their periods changes no count, verdict or advice for the whole feed.
 13. Each period of the window, or of the whole feed, is in exactly one row of the trend.
 14. `g` changes nothing but the trend. With 1 period in a row, each row has the figures of that period alone.
+15. A closure in any form that README.md lists goes by the function that it came from, so two are never alike just for being closures.
+16. A search for a similar stack finds what scoring every stack would, so making it faster changes no fault, count, verdict or advice.
 
 ## Other rules
 - Repeats of a function are dropped from a stack. Crashes with nothing but generic frames are one fault, "(no usable frames)".
@@ -26,12 +28,17 @@
 - Endings in square brackets may stand on either side of an offset, or before the parameters. An address only marks glibc's form if it's the very last thing in the frame.
 - In glibc's form, a library's name may have any characters but `!:()<>[]`, so `bin/browser(f+0x1c) [0x7f04]` is `f`.
 - A drive may also be written `C:/`. A folder may have a `!` in it, so if a frame that begins with one could be split at several libraries, it's split at the last that isn't inside an earlier one's brackets.
-- A library with no function loses its folder in glibc's form, and keeps it in any other, as in `/lib/nv.so+0x1c`.
+- A name that doesn't stand for a library keeps its folder, as in `/opt/browser+0x1c`, unless it's in glibc's form.
+- A debugger's arguments are the first parentheses after a space that end the frame, or that have only a file or a library after them. Endings in square brackets may follow. Brackets in their strings and characters don't count, and the `()` of `Task::operator ()` stays in its name.
+- A frame that begins with a folder has no ` from LIBRARY` inside that folder, so `C:\Copy (2) from old\a.dll!f` is `f`.
+- A frame with a library on both sides, as in `xul.dll!Paint () from libxul.so`, is skipped by a pattern for either.
+- A compiler's piece may have its ending before or after the parameters and a build's ending.
 - A `--skip` pattern that gives a folder skips only frames that are written with that folder.
 - `--skip 'NAME!*'` skips a frame with no function only if that's read as a library: its name stands for one, or it's in glibc's form. So `'browser!*'` skips `browser(+0x1c) [0x7f04]`, and not the function `browser+0x1c`.
 - A library with nothing after its `!` is a frame with no symbol, and is skipped.
 - A library that has kept another folder, or is in other capitals, is as alike as a function that moved to another namespace. `libc.so.6` and `libc.so.7` are different libraries.
-- A function has only moved if it keeps its own name and its template's arguments, less their namespaces. A closure, or a compiler's piece such as `f.cold`, goes by the function that it came from.
+- A function has only moved if it keeps its own name and its template's arguments, less their namespaces. A piece with an unlisted ending after a listed one, such as `f.part.0.lto_priv.0`, goes by the function that it came from.
+- Any name that ends in `.func` and a number is taken for a closure of what's before it.
 - Only faults that the new version has are listed. The order of the crash reports makes no difference to them.
 - An old stack counts toward the old rate of one fault at most, the one that it's most like. Another fault that resembles it isn't new, but may have an old rate of 0.
 - An installation that fails at startup in two different faults is in the STUCK line, but in neither fault's own count.
@@ -50,4 +57,5 @@
 - `g` scrolls the trend back to its latest row. It also changes the choice while the trend only says that reports have no period.
 - While the feed can't be read, the window moves over what was last read whole.
 - The details list all of a fault's stacks in any window, in the whole feed's order.
+- A control character in a frame or a period is shown as `?`.
 - The exit code is 0 after q, 130 after Ctrl-C, 2 for a wrong command line, and 1 if the feed or the terminal can't be opened.

@@ -74,17 +74,36 @@ A window has two limits:
 | As glibc writes it | `libxul.so(Paint+0x1c)`, `browser(Paint+0x1c) [0x7f04]` | `Paint` |
 | With its library's folder | `C:\Program Files\xul.dll!Paint`, `/lib/libxul.so(Paint+0x1c)` | `Paint` |
 | With a build's ending | `wr::draw::h0123456789abcdef` | `wr::draw` |
-| A library with no function | `nv.dll`, `nv.dll+0x51`, `nv.dll@0x51`, `nv.dll(+0x51)` | the library `nv.dll` |
+| As a compiler's piece | `Paint.cold`, `Paint.cold.1`, `Paint.part.0`, `Paint.isra.0`, `Paint.constprop.0`, `Paint.llvm.123`, `Paint.part.0.cold` | `Paint` |
+| After a number or an address | `#1  Paint`, `0x7f04 Paint`, `#1  0x7f04 in Paint` | `Paint` |
+| With a debugger's arguments | `Paint (n=3)`, `Paint (n=3) at a.cpp:14`, `Paint(int) () from /lib/libxul.so` | `Paint` |
+| A library with no function | `nv.dll`, `nv.dll+0x51`, `nv.dll@0x51`, `nv.dll(+0x51)`, `C:\Users\ann\nv.dll+0x51` | the library `nv.dll` |
 
 The forms may come together, as in `libstdc++.so.6!Sort(int)+0x1c`. **In any other form, a generic frame isn't recognized,** so different faults can be taken for one. Name such frames with `--skip`.
 - The library is what stands before the first `!`, if that's one or more ASCII letters, digits, spaces, `.`, `_`, `-` or `+`, and its last word isn't `operator`. So `bool operator!=` and `Vec::operator!` are functions.
 - `library(function+0x1c)` means `library!function` if that name stands for a library, as below, or if the frame ends in an address such as `[0x7f04]`. With no function, it means `library+0x1c`. Any other such parentheses are parameters, so `Fill(a+0x10)` is `Fill`.
-- In both forms, a library may follow a folder. That begins with `/`, `./`, `../` or a drive such as `C:\`, and runs to the last `/` or `\` before the library.
+- A frame's number and its address each come first, in that order, and have spaces after them. An address with no function is generic, as in `0x7f04 + 8` and `0x7f04 in ?? ()`.
+- A debugger's arguments are in parentheses after a space. They end the frame, or stand before ` at FILE:LINE` or ` from LIBRARY`, which means `LIBRARY!function`.
+- In every form, a library may follow a folder, which is dropped. That begins with `/`, `./`, `../` or a drive such as `C:\`, and runs to the last `/` or `\` before the library. A library with no function keeps any other, such as `\\host\ann\`, and can then be a fault for each user.
 - A decimal offset ends the frame, or stands before a last note in parentheses, which goes with it. So `Row<N + 1>::Get` has none.
 - An ending in square brackets follows a space, and isn't empty. So `-[View draw:]` and `Vec::operator []` have none.
 - A build's ending is `::h` and exactly 16 lower-case hexadecimal digits.
+- A piece's numbers are decimal, and it may have several endings. `Row.part` and `Row.colder` have none.
 - A name stands for a library if it ends in `.dll`, `.exe`, `.dylib` or `.so` in either case, or in `.so` and numbers, as `libc.so.6` does. Two different libraries are no more alike than two unrelated functions.
-- A generic frame is skipped whichever library it's in. A `--skip` pattern is matched against the name as it's read, with its library and without. It may give the folder or leave it out. So `Die`, `'libc.so.6!*'` and `'/lib/libc.so.6!*'` all skip both `/lib/libc.so.6!Die(int)+0x1c` and `/lib/libc.so.6(Die+0x10)`. A library with no function is skipped by its own name, as in `--skip libc.so.6`, and by `'libc.so.6!*'`.
+- A generic frame is skipped whichever library it's in. A `--skip` pattern is matched against the name as it's read, with its library and without. It may leave out the folder, and if it gives one, it skips only frames that are written with it. So `Die`, `'libc.so.6!*'` and `'/lib/libc.so.6!*'` all skip both `/lib/libc.so.6!Die(int)+0x1c` and `/lib/libc.so.6(Die+0x10)`. A library with no function is skipped by its own name, as in `--skip libc.so.6`, and by `'libc.so.6!*'`.
+
+### Closures
+A closure is a frame of its own, but it goes by the function that it came from. So closures of `net::Evict` and `disk::Evict` can be one that moved, and a closure of `media::Decode` is as unlike them as that function is. These are the forms for a function `F`, with any numbers and parameters:
+
+| From | Written |
+|-|-|
+| GCC | `F()::{lambda()#1}::operator()` |
+| LLVM | `F()::'lambda'()::operator()`, `F()::'lambda0'(int)::operator()`, `F()::$_0::operator()` |
+| Windows | `F::<lambda_1>::operator()`, `F::__l2::<lambda_1>::operator()`, ``` `F'::`2'::<lambda_1>::operator() ``` |
+| Rust | `F::{{closure}}`, `F::{closure#0}`, `F::closure$0` |
+| Go | `F.func1`, `F.func1.2` |
+
+**A closure in any other form can hide a new fault,** since it may pass for an unrelated one that moved.
 
 ## How it decides
 - **A stack** is its six innermost functions that aren't generic, as `abort`, `memcpy` and bare addresses are. **A fault** is a group of similar stacks that crash in the same function.
@@ -118,13 +137,14 @@ The proofs start at a line of the feed that has been parsed, and end at the repo
 
 **Stacks**
 - A stack is the first six different functions that no generic or `--skip` pattern names.
-- Writing `library!` before a function that had none changes no stack, unless a `--skip` pattern matches it with that library. So a generic frame is still skipped. That's only so if the library's name has just the characters that "Forms of frame" lists: `Browser Helper (GPU)!abort` isn't skipped.
+- Writing `library!` before a function that had none changes no stack, unless a `--skip` pattern matches it with that library. So a generic frame is still skipped. That's only so if the library's name has just the characters that "Forms of frame" lists: `Browser Helper (GPU)!abort` isn't skipped. If a frame begins with `#` or `0x`, or has a space before a `(`, it's proved just of what's left once a debugger's parts are taken off.
 - A fault's stacks all crash in one function, and are similar to its first stack. No two faults' first stacks could have been joined by that rule.
 
 **NEW**
 - A fault is NEW exactly when none of its stacks is 70% similar to any of the old version's. "Similar" has a plain definition of its own in src/resemblance.stet, but that relies on short names, which are only tested. A short name is a function's name without its namespace, class or style of spelling.
 - A stack that the old version had, unchanged, is never in a NEW fault. Nor is a stack in which just one function was renamed, if it has at least one other, and neither version has the other's name for that function.
 - A fault is always NEW if it shares no function with the old version, even by its short name.
+- A search for a similar stack finds just what scoring every stack would: the best score of 70% or more, and the earliest stack in a tie.
 - A fault that isn't NEW comes with one of its stacks, a similar old one and their true score.
 
 **WORSE**
@@ -159,20 +179,22 @@ The proofs start at a line of the feed that has been parsed, and end at the repo
 - The trend's figures, including that an installation counts once in a row, the order of its rows, and that `g` changes nothing else.
 - That giving reports their periods changes no verdict or advice for the whole feed.
 - Following the file, parsing its lines, the command line, and the screen with its keys. That includes the figures under Rate and Was, which the screen works out from the proved counts and hours.
-- Which functions are on the generic list, reading glibc's form and a library's folder, telling which frames are a library with no function, and dropping a frame's offsets, parameters and endings. The claims take each frame's folder, library and function as the program reads them.
-- Finding a function's short name. A possible rename earns 90% of the credit if it keeps that name, and 55% if not. So a wrong short name can make a new fault pass for a known one, or the reverse, with every proof still true.
+- Which functions are on the generic list, reading glibc's form and a library's folder, telling which frames are a library with no function, and dropping a frame's offsets, parameters and endings, and all that a debugger writes around it. The claims take each frame's folder, library and function as the program reads them.
+- Finding a function's short name, and the function that a closure came from. A possible rename earns 90% of the credit if it keeps that name, and 55% if not. So a wrong short name can make a new fault pass for a known one, or the reverse, with every proof still true.
 - Which stack is first in a fault, which fault gets a stack that could go to several, and that the order of the reports makes no difference.
+- That a search is quick, however many functions share a short name.
 - The "repeating" label, and the most crashes on any one installation.
 
 ## Size
-Everything is kept in memory, and is assessed again when the feed grows, while the keys keep working. On test/large.py's feed, the first screen took 1.4 s for 200,000 reports drawn from 20,000 stacks, and 30 to 40 s and over 400 MB for a million drawn from 100,000. The time depends mostly on the number of different stacks, and grows with its square if they share one of their three innermost functions. With the same innermost function on 8,000 stacks in each version it was 8 s, and on 16,000 it was 32 s, so name such a function with `--skip`. Periods on the reports add little time, but nearly double the memory: a million over 28 periods took 1 GB, and 1.4 GB as the feed grew. Moving the window doesn't assess the feed again, or wait for that. It took 0.4 s for 200,000 reports, and about 2 s for a million. `g` goes through no reports, and showed no delay on a million. Whenever the file changes, all of it is read to see whether it was rewritten.
+Everything is kept in memory, and is assessed again when the feed grows, while the keys keep working. On test/large.py's feed, the first screen took 2.5 s for 200,000 reports drawn from 20,000 stacks, and 12 s and 600 MB for a million drawn from 100,000. It takes as long if every fifth method is named `Run`, which slow/same_names.py checks. If nearly every frame has one of a few dozen method names, and each class is in just one version, it can take five times as long. The time grows with the square of the number of faults that crash in one function. With 16,000 of them it was 15 s, so name such a function with `--skip`. Periods on the reports add little time, but nearly double the memory: a million over 28 periods took 1 GB, and 1.4 GB as the feed grew. Moving the window doesn't assess the feed again, or wait for that. It took 0.4 s for 200,000 reports, and about 2 s for a million. `g` goes through no reports, and showed no delay on a million. Whenever the file changes, all of it is read to see whether it was rewritten.
 
 ## The code
 | In src/ | What it does |
 |-|-|
 | feed, ledger, timeline | Follow the file, and record its lines, in all and by period |
-| symbols, stacks, tally, impact | Read a frame, reduce a call stack, and count installations |
-| similarity, short_names, search | Score two stacks, and find the closest |
+| debugger, symbols, stacks, tally, impact | Read a frame, reduce a call stack, and count installations |
+| similarity, short_names, closures | Score two stacks |
+| branches, search | Arrange a version's stacks in a tree, and find the closest |
 | faults, report | Group, rank, compare and advise |
 | calendar, grouping, survey | Say where a window starts, cut its periods into rows, and count it and the trends from the whole feed's faults |
 | promises, window_promises, resemblance, proofs/ | State what users rely on and what "similar" means, and hold the lemmas. None of it runs |
