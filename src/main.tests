@@ -5,6 +5,7 @@ import system { FakeDisk, FakeEnv, FakeLog, FakeStdin, FakeStdout }
 import unix { FakeTerminal }
 import extra/tui
 import ./ledger { Crash, Entry, Name, Usage }
+import ./view { words_on }
 
 with Env = FakeEnv { vars: Map(), arguments: ["watch", "feed", "--old", "1", "--new", "2"] },
   Fs, Disk, FileInfo = FakeDisk.new(),
@@ -18,13 +19,25 @@ fn usage(version: Str, hours: Size, period: Str = "mon") -> Text {
   json.encode(Entry.usage(Usage { version, period, hours })) + "\n"
 }
 
-// Each report is from a different installation.
-fn crashes(version: Str, installs: Int, stack: [Text]) -> Text {
+// Each of this many installations crashes `times` times. They're numbered from `first`, and are the
+// same ones for the same stack.
+fn crashes(
+  version: Str,
+  installs: Int,
+  stack: [Text],
+  period: Name? = none,
+  first: Int = 1,
+  times: Int = 1,
+  uptime: Size = 900,
+) -> Text {
   var lines = ""
-  for number in 0..installs {
-    id = "{version} {stack.join(" ")} {number}"
-    crash = Crash { id, version, install: id, uptime: 900, stack }
-    lines.add(json.encode(Entry.crash(crash)) + "\n")
+  for number in first..first + installs {
+    install = "{stack.join(" ")} {number}"
+    for time in 0..times {
+      id = "{install} {period else "none"} {time}"
+      crash = Crash { id, version, install, uptime, stack, period }
+      lines.add(json.encode(Entry.crash(crash)) + "\n")
+    }
   }
 
   lines
@@ -33,17 +46,18 @@ fn crashes(version: Str, installs: Int, stack: [Text]) -> Text {
 fn append(lines: Str) { io.open_to_write("feed").add(lines) }
 
 // What the terminal shows two seconds from now.
-fn screen() -> Text {
+fn next_frame() -> tui.Frame {
   _ = tasks.sleep(2s)
   var pane = tui.Pane.new(80, 24, 0)
   _ = pane.push(Stdout.out)
-  pane.frame(0).text()
+  pane.frame(0)
 }
 
-// The screen after these keys, with each run of spaces made into one.
+fn screen() -> Text { next_frame().text() }
+
 fn screen_words(keys: Str = "") -> Text {
   if not keys.is_empty() { Stdin.after(1s, keys) }
-  screen().lines().map(line => line.words().list().join(" ")).join("\n")
+  words_on(next_frame())
 }
 
 // Runs the program beside these steps, and then quits it.
@@ -392,34 +406,12 @@ test "one more installation doesn't lift a hold" {
   })
 }
 
-// One crash on each of the installations `first` to `last`, which are the same for the same stack.
-fn crashes_in(
-  period: Name?,
-  version: Str,
-  first: Int,
-  last: Int,
-  frames: Str,
-  uptime: Size = 900,
-) -> Text {
-  var lines = ""
-  for number in first..=last {
-    install = "{frames} {number}"
-    stack = frames.words().map(name => Text(name))
-    id = "{install} {period else "none"} {uptime}"
-    lines.add(
-      json.encode(Entry.crash(Crash { id, version, install, uptime, stack, period })) + "\n"
-    )
-  }
-
-  lines
-}
-
 // An unchanged fault, with four days of the old version beside one of the new.
 fn steady_feed() -> Text {
   days: List<Text> = ["d1", "d2", "d3", "d4"]
-  days.map(day => usage("1", 100_000, day) + crashes_in(day, "1", 1, 100, "Draw")).join("")
+  days.map(day => usage("1", 100_000, day) + crashes("1", 100, ["Draw"], day)).join("")
     + usage("2", 50_000, "d4")
-    + crashes_in("d4", "2", 1, 50, "Draw")
+    + crashes("2", 50, ["Draw"], "d4")
 }
 
 fn is_steady_since_release(text: Str) -> Bool {
@@ -457,10 +449,10 @@ test "w goes to the whole feed and back, and the brackets move the start" {
 // A new fault that has stopped.
 fn fading_feed() -> Text {
   ["d1", "d2", "d3"].map(day => usage("1", 100_000, day) + usage("2", 100_000, day)).join("")
-    + crashes_in("d3", "1", 1, 25, "Draw")
-    + crashes_in("d3", "2", 1, 25, "Draw")
-    + crashes_in("d1", "2", 1, 60, "Av1")
-    + crashes_in("d2", "2", 41, 70, "Av1")
+    + crashes("1", 25, ["Draw"], "d3")
+    + crashes("2", 25, ["Draw"], "d3")
+    + crashes("2", 60, ["Av1"], "d1")
+    + crashes("2", 30, ["Av1"], "d2", first: 41)
 }
 
 test "a fault that has stopped leaves the list as the start moves on" {
@@ -496,11 +488,11 @@ test "a new fault's trend shows that it has stopped, and has no old rates" {
 // The old version is steady, and the new has as many crashes as the period's number.
 fn growing_period(number: Int) -> Text {
   period: Name = "p{number.zero_pad(2)}"
-  first = number * 100
+  first = number * 100 + 1
   usage("1", 100_000, period)
-    + crashes_in(period, "1", first + 1, first + 10, "Draw")
+    + crashes("1", 10, ["Draw"], period, first)
     + usage("2", 10_000, period)
-    + crashes_in(period, "2", first + 1, first + number, "Draw")
+    + crashes("2", number, ["Draw"], period, first)
 }
 
 fn growing_feed() -> Text { List.filled_by(14, at => growing_period(at + 1)).join("") }
@@ -557,12 +549,12 @@ test "a new period joins the latest row, and leaves the others alone" {
 }
 
 test "a row's rates come from its totals, and need hours in only one of its periods" {
-  var feed = usage("2", 1_000, "p07") + crashes_in("p07", "2", 1, 5, "Draw")
-  feed += usage("2", 19_000, "p08") + crashes_in("p08", "2", 6, 24, "Draw")
+  var feed = usage("2", 1_000, "p07") + crashes("2", 5, ["Draw"], "p07")
+  feed += usage("2", 19_000, "p08") + crashes("2", 19, ["Draw"], "p08", first: 6)
   for number in 1..=9 {
     period: Name = "p0{number}"
     feed += usage("1", 100_000, period)
-    feed += crashes_in(period, "1", number * 10, number * 10 + 9, "Draw")
+    feed += crashes("1", 10, ["Draw"], period, first: number * 10)
   }
 
   watch(feed, () => {
@@ -573,7 +565,7 @@ test "a row's rates come from its totals, and need hours in only one of its peri
 }
 
 test "a new fault on another list has the same rows, with no old rates" {
-  watch(growing_feed() + crashes_in("p08", "2", 1, 12, "Av1"), () => {
+  watch(growing_feed() + crashes("2", 12, ["Av1"], "p08"), () => {
     expect screen_words("tg").contains("\nDraw\nBy 6 periods ")
     expect screen_words("\x1b").contains("\nNEW Av1 12 ")
     text = screen_words("\t\x1b[Bt")
@@ -598,7 +590,8 @@ test "rows have no rates before there's enough use" {
 }
 
 test "a crash whose period is null has none, and a usage line's is a bad line" {
-  watch(growing_feed() + crashes_in("p01", "2", 0, 0, "Draw").replace(`"p01"`, "null"), () => {
+  line = crashes("2", 1, ["Draw"], "p01", first: 0).replace(`"p01"`, "null")
+  watch(growing_feed() + line, () => {
     expect not screen().contains("bad line")
     expect screen_words().contains("WAIT No comparison in a window: 1 report has no period.\n")
     for key in ["t", "g"] {
@@ -615,8 +608,8 @@ test "installations that crash in every period count once in each row, in both v
   var feed = ""
   for number in 1..=8 {
     period: Name = "p{number}"
-    feed += usage("1", 10_000, period) + crashes_in(period, "1", 1, 6, "Draw")
-    feed += usage("2", 10_000, period) + crashes_in(period, "2", 1, 3, "Draw")
+    feed += usage("1", 10_000, period) + crashes("1", 6, ["Draw"], period)
+    feed += usage("2", 10_000, period) + crashes("2", 3, ["Draw"], period)
   }
 
   watch(feed, () => {
@@ -655,7 +648,7 @@ test "a window may start after the last period" {
 test "while the feed can't be read, the window moves over what was last read whole" {
   watch(steady_feed(), () => {
     expect is_steady_since_release(screen_words())
-    append(crashes_in("d4", "2", 1, 25, "Av1"))
+    append(crashes("2", 25, ["Av1"], "d4"))
     io.rename("feed", "feed.1")
     text = screen_words("[")
     expect text.contains("Not up to date")
@@ -666,8 +659,8 @@ test "while the feed can't be read, the window moves over what was last read who
 
 test "a renamed fault that the old version had only before the window is worse, and not new" {
   feed = steady_feed()
-    + crashes_in("d1", "1", 1, 30, "Flush Paint Tick")
-    + crashes_in("d4", "2", 1, 40, "Submit Paint Tick")
+    + crashes("1", 30, ["Flush", "Paint", "Tick"], "d1")
+    + crashes("2", 40, ["Submit", "Paint", "Tick"], "d4")
   watch(feed, () => {
     expect screen_words().contains("HOLD 1 old fault much worse\n")
     expect screen_words()
@@ -679,11 +672,11 @@ test "a renamed fault that the old version had only before the window is worse, 
 // This is one of the limits on changed stacks, which README.md gives.
 test "a fault from before the window can supply a renamed fault's record" {
   feed = steady_feed()
-    + crashes_in("d4", "1", 1, 100, "Flush Paint Tick")
-    + crashes_in("d4", "2", 1, 50, "Submit Paint Tick")
+    + crashes("1", 100, ["Flush", "Paint", "Tick"], "d4")
+    + crashes("2", 50, ["Submit", "Paint", "Tick"], "d4")
   watch(feed, () => {
     expect screen_words().contains("known Submit 50 10.0 10.0 ")
-    append(crashes_in("d1", "1", 1, 300, "Fixed Paint Tick"))
+    append(crashes("1", 300, ["Fixed", "Paint", "Tick"], "d1"))
     expect screen_words().contains("WORSE Submit 50 10.0 0.0 ")
   })
 }
@@ -691,10 +684,10 @@ test "a fault from before the window can supply a renamed fault's record" {
 // One installation is stuck in d1, one in d2, and one only in both together.
 fn stuck_feed() -> Text {
   ["d1", "d2"].map(day => usage("1", 100_000, day) + usage("2", 9_000, day)).join("")
-    + crashes_in("d1", "2", 1, 2, "Migrate", uptime: 2)
-    + crashes_in("d1", "2", 1, 1, "Migrate", uptime: 2).replace(`"id":"`, `"id":"again `)
-    + crashes_in("d2", "2", 2, 3, "Migrate", uptime: 2)
-    + crashes_in("d2", "2", 3, 3, "Migrate", uptime: 2).replace(`"id":"`, `"id":"again `)
+    + crashes("2", 1, ["Migrate"], "d1", first: 1, times: 2, uptime: 2)
+    + crashes("2", 1, ["Migrate"], "d2", first: 2, times: 2, uptime: 2)
+    + crashes("2", 1, ["Migrate"], "d1", first: 3, uptime: 2)
+    + crashes("2", 1, ["Migrate"], "d2", first: 3, uptime: 2)
 }
 
 test "an installation is stuck over all of a window's periods together" {
@@ -728,7 +721,7 @@ test "stuck installations are called out even if the window has none" {
 
 test "one report with no period stops the comparison in a window" {
   (version, more) = each(("2", " 1 report of the new version is left out."), ("1", ""))
-  watch(steady_feed() + crashes_in(none, version, 0, 0, "Draw"), () => {
+  watch(steady_feed() + crashes(version, 1, ["Draw"], first: 0), () => {
     expect screen_words().contains("Since d4 (1 period).{more}\n")
     expect screen_words().contains("WAIT No comparison in a window: 1 report has no period.\n")
     expect screen_words("\t").contains("This waits until every report has a period.")
@@ -736,7 +729,7 @@ test "one report with no period stops the comparison in a window" {
 }
 
 test "a report whose period is empty or isn't text is a bad line" {
-  line = crashes_in("d4", "2", 0, 0, "Draw").replace(`"d4"`, each(`""`, "4"))
+  line = crashes("2", 1, ["Draw"], "d4", first: 0).replace(`"d4"`, each(`""`, "4"))
   watch(steady_feed() + line, () => {
     expect is_steady_since_release(screen_words()) and screen().contains("Skipped 1 bad line")
   })

@@ -38,9 +38,11 @@ fn Tester.press(edit self, keys: Str) -> Frame {
   })
 }
 
-// The screen after these keys, with each run of spaces made into one.
-fn Tester.text(edit self, keys: Str = "") -> Text {
-  @press(keys).text().lines().map(line => line.words().list().join(" ")).join("\n")
+fn Tester.text(edit self, keys: Str = "") -> Text { words_on(@press(keys)) }
+
+// The screen's text, with each run of spaces made into one.
+pub fn words_on(screen: Frame) -> Text {
+  screen.text().lines().map(line => line.words().list().join(" ")).join("\n")
 }
 
 fn rollout() -> Sample {
