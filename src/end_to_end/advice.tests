@@ -28,6 +28,18 @@ test "one more installation doesn't lift a hold" {
   })
 }
 
+test "the details of a repeating fault give its most crashes on one installation, and its stuck" {
+  feed = crashes("2", 1, ["Migrate", "Open"], first: 1, times: 5, uptime: 2)
+    + crashes("2", 1, ["Migrate", "Open"], first: 2, uptime: 2)
+  watch(ample_use() + feed, () => {
+    list = screen_words()
+    expect list.contains("All (1)") and list.contains("\nNEW Migrate 2 0.2 - 6 1 repeating\n")
+    expect screen_words("\r")
+      .contains("\n6 crashes on 2 installations, at most 5 on any one. 1 stuck at startup.\n")
+    expect screen_words("\r").contains("\nNEW Migrate 2 0.2 - 6 1 repeating\n")
+  })
+}
+
 test "a newline in a frame breaks no line of the details" {
   watch(ample_use() + crashes("2", 1, ["Paint\nTile", "Loop"]), () => {
     text = screen_words("\r")

@@ -1,5 +1,6 @@
 // What the program shows while its feed grows, changes or can't be read.
 import io
+import tasks
 import ../main { append, screen, screen_words, watch }
 import ./feeds { ample_use, crashes, usage }
 
@@ -51,5 +52,37 @@ test "the screen says so from when the feed is cut short, but not if it's rename
     append(crashes("2", 30, ["Run"]))
     expect screen_words().contains("new 2 100,000 42 4.2 42\n")
     expect screen_words("\r").contains(warning) == is_cut
+  })
+}
+
+test "an empty feed has no data yet, and then the top line gives the age of the last" {
+  watch("", () => {
+    expect screen().lines()[0].contains("no data yet")
+    expect screen_words()
+      .replace("\n", " ")
+      .contains("WAIT No comparison yet: 1 needs 10,000 more hours, and 2 needs 10,000 more hours.")
+
+    append(usage("1", 9_999))
+    text = screen_words()
+    expect text.starts_with("crashwatch feed last data 1s ago\n")
+    expect text.contains("1 needs 1 more hour, and 2 needs 10,000 more hours.\n")
+
+    _ = tasks.sleep(90s)
+    expect screen_words().starts_with("crashwatch feed last data 1m ago\n")
+  })
+}
+
+test "identical bad lines count once, and the last of them is named" {
+  watch(ample_use() + "oops\noops\nnope\noops\n", () => {
+    expect screen().contains("Skipped 2 bad lines, last at line 6: ")
+  })
+}
+
+test "a file that's rewritten in place has its last total for a period, even an older one" {
+  (older, first, second) = (usage("1", 100_000), usage("2", 20_000), usage("2", 30_000))
+  watch(older + first + second, () => {
+    expect screen_words().contains("\nnew 2 30,000 ")
+    io.open_to_write("feed").write_at(0, older + second + first)
+    expect screen_words().contains("\nnew 2 20,000 ")
   })
 }

@@ -40,6 +40,16 @@ test "a crash in a library that never crashed before is new" {
   })
 }
 
+test "a library is new if only its version differs, or if its frame was cut short" {
+  (older, newer, site) = each(
+    ("libc.so.6+0x10", "libc.so.7+0x10", "libc.so.7"),
+    ("liba.so(+0x1c", "libb.so(+0x1c", "libb.so("),
+  )
+  watch(ample_use() + crashes("1", 100, [older]) + crashes("2", 100, [newer]), () => {
+    expect screen_words().contains("HOLD") and screen_words().contains("\nNEW {site} 100 10.0 - ")
+  })
+}
+
 test "an old fault is known after its addresses move" {
   mark = each("@", "+")
   older = ["11", "22", "33"].map(at => "nv.dll{mark}0x{at}") + ["Draw", "Paint", "Run"]
@@ -249,6 +259,17 @@ test "a library in each user's own folder is one fault, and --skip may give one 
   })
 }
 
+test "a folder's drive may be written C:/, in a frame and in --skip" {
+  (pattern, stack) = each(
+    ("", "Paint < nv.dll < Loop"),
+    ("C:/B/xul.dll!*", "nv.dll < Loop"),
+    ("C:/A/xul.dll!*", "Paint < nv.dll < Loop"),
+  )
+  if not pattern.is_empty() { Env.arguments += ["--skip", pattern] }
+  feed = crashes("2", 1, ["C:/B/xul.dll!Paint", "C:/Users/ann/nv.dll+0x51", "Loop"])
+  watch(ample_use() + feed, () => { expect screen_words("\r").contains("\n1. {stack}\n") })
+}
+
 test "a steady fault is known once it crashes in a piece of its function" {
   feed = crashes("1", 100, ["Paint", "Tick", "Loop"])
     + crashes("2", 100, ["Paint.cold", "Tick", "Loop"])
@@ -264,5 +285,19 @@ test "a new fault isn't split between its function and a piece of it" {
   feed = ["Av1", "Av1.cold"].map(site => crashes("2", 15, [site, "Decode", "Play"])).join("")
   watch(ample_use() + steady_crashes() + feed, () => {
     expect screen_words().contains("HOLD") and screen_words().contains("NEW Av1 30 3.0 - ")
+  })
+}
+
+test "a piece with an unlisted ending goes by the function that it came from" {
+  (older, advice, verdict, was, evidence) = each(
+    ("Paint", "CARRY ON", "known", "10.0", "An old stack is 90% similar."),
+    ("Draw.part.0.lto_priv.0", "HOLD", "NEW", "-", "New: no stack in 1 is 70% similar or more."),
+  )
+  feed = crashes("1", 100, [older]) + crashes("2", 100, ["Paint.part.0.lto_priv.0"])
+  watch(ample_use() + feed, () => {
+    text = screen_words()
+    expect text.contains("\n{advice} ")
+    expect text.contains("\n{verdict} Paint.part.0.lto_priv.0 100 10.0 {was} 100 ")
+    expect screen_words("\r").contains("\n{evidence}")
   })
 }

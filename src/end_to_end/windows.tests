@@ -84,6 +84,23 @@ test "a window may start after the last period" {
   })
 }
 
+test "the details count the window's crashes, and list all of the fault's stacks" {
+  Env.arguments += ["--since", "d2"]
+  feed = ["d1", "d2"].map(day => usage("1", 100_000, day) + usage("2", 100_000, day)).join("")
+    + crashes("2", 3, ["A", "B", "C", "D", "E", "F"], "d1")
+    + crashes("2", 1, ["A", "B", "C", "D", "E", "G"], "d2")
+  watch(feed, () => {
+    expect screen_words().contains("All (1)") and screen_words().contains("\nNEW A 1 0.1 - 1\n")
+    details = screen_words("\r")
+    expect details.contains("\n1 crash on 1 installation, at most 1 on any one.\n")
+    expect details.contains("""
+      2 stacks in 2, the widest first
+      1. A < B < C < D < E < F
+      2. A < B < C < D < E < G
+      """)
+  })
+}
+
 test "while the feed can't be read, the window moves over what was last read whole" {
   watch(steady_feed(), () => {
     expect is_steady_since_release(screen_words())
