@@ -11,14 +11,14 @@ fn four_days() -> Sample {
     sample.set_hours_in(period, version, hours)
   }
 
-  sample.crash("1", "ann", "f", period: "d1")
+  sample.crash("1", "ann", ["f"], period: "d1")
   sample
 }
 
 test "the periods are those that the counted lines name, sorted as text" {
   var sample = four_days()
-  sample.crash("2", "ann", "f", period: "d10")
-  sample.crash("3", "ann", "f", period: "d5")
+  sample.crash("2", "ann", ["f"], period: "d10")
+  sample.crash("3", "ann", ["f"], period: "d5")
   sample.set_hours_in("d6", "3", 9)
   expect sample.calendar().periods == ["d1", "d10", "d2", "d3", "d4"]
 }
@@ -35,7 +35,7 @@ test "the release is the first period in which the new version has hours, by its
 test "it's the whole feed until a report has a period, unless a window was asked for" {
   var sample = samples.new()
   sample.set_hours_in("d1", "2", 5)
-  sample.crash("2", "ann", "f")
+  sample.crash("2", "ann", ["f"])
   calendar = sample.calendar()
   expect calendar.start(:usual) is none and calendar.start(:since("a")) == "a"
   expect calendar.start(calendar.moved(:usual, :toggle)) == "d1"
@@ -68,7 +68,7 @@ test "each move goes where it should, or leaves the choice alone" {
 
 test "with no release, or only one period, a move leaves the start following the release" {
   var sample = samples.new()
-  sample.crash("2", "ann", "f", period: "d1")
+  sample.crash("2", "ann", ["f"], period: "d1")
   expect sample.calendar().moved(:usual, each(Move.all)) is :usual
   sample.set_hours_in("d1", "2", 5)
   expect sample.calendar().moved(:usual, each(Move.add_earlier, Move.drop_first)) is :usual

@@ -1,5 +1,4 @@
 import random
-import ./ledger { Crash }
 import ./samples { Sample }
 import ./spellings
 
@@ -8,15 +7,15 @@ fn Sample.report(self) -> Report { assess(@ledger, 10_000) }
 fn verdict(older: Int, older_hours: Size, newer: Int, newer_hours: Size) -> Verdict? {
   var sample = samples.new()
   sample.set_hours(older_hours, newer_hours)
-  sample.spread("1", older, "a b c")
-  sample.spread("2", newer, "a b c")
+  sample.spread("1", older, ["a", "b", "c"])
+  sample.spread("2", newer, ["a", "b", "c"])
   sample.report().rows[0].comparison?.verdict
 }
 
 test "nothing is compared until both versions have enough use" {
   (older, newer) = each((9_999, 50_000), (50_000, 9_999), (0, 0))
   var sample = samples.new()
-  sample.spread("2", 100, "a b c")
+  sample.spread("2", 100, ["a", "b", "c"])
   sample.set_hours(older, newer)
   report = sample.report()
   expect report.advice() is :wait and report.rows[0].comparison is none
@@ -29,8 +28,8 @@ test "nothing is compared until both versions have enough use" {
 test "a few installations that keep crashing rank below a wider fault, and hold nothing" {
   var sample = samples.new()
   sample.set_hours(10_000, 10_000)
-  for number in 0..600 { sample.crash("2", "{number % 3}", "loop") }
-  sample.spread("2", 4, "wider")
+  for number in 0..600 { sample.crash("2", "{number % 3}", ["loop"]) }
+  sample.spread("2", 4, ["wider"])
   report = sample.report()
   expect report.rows.map(row => (row.site(), row.is_repeating()))
     == [("wider", false), ("loop", true)]
@@ -40,7 +39,7 @@ test "a few installations that keep crashing rank below a wider fault, and hold 
 test "a fault is repeating on under 20 installations, from three crashes each" {
   (installs, crashes, is_repeating) = each((19, 57, true), (19, 56, false), (20, 200, false))
   var sample = samples.new()
-  for number in 0..crashes { sample.crash("2", "{number % installs}", "loop") }
+  for number in 0..crashes { sample.crash("2", "{number % installs}", ["loop"]) }
   expect sample.report().rows[0].is_repeating() == is_repeating
 }
 
@@ -49,8 +48,8 @@ test "a new fault holds the release from 20 installations and 1 in 10,000 hours"
     each((20, 200_000, Advice.hold), (20, 200_001, Advice.carry_on), (19, 10_000, Advice.carry_on))
   var sample = samples.new()
   sample.set_hours(hours, hours)
-  sample.spread("1", 30, "fixed")
-  sample.spread("2", installs, "fresh")
+  sample.spread("1", 30, ["fixed"])
+  sample.spread("2", installs, ["fresh"])
   expect sample.report().advice() == advice
 }
 
@@ -74,9 +73,9 @@ test "the allowance for chance is rounded down as a whole, for the old count too
 test "an old fault that's much worse holds the release, even if the total is steady" {
   var sample = samples.new()
   sample.set_hours(10_000, 10_000)
-  sample.spread("1", 5, "a")
-  sample.spread("1", 60, "fixed")
-  sample.spread("2", 60, "a")
+  sample.spread("1", 5, ["a"])
+  sample.spread("1", 60, ["fixed"])
+  sample.spread("2", 60, ["a"])
   expect sample.report().advice() is :hold and not sample.report().is_worse_overall()
 }
 
@@ -84,47 +83,47 @@ test "an old fault that's much worse holds the release, even if the total is ste
 test "one report of a renamed function's old name turns a steady fault into a cause to hold" {
   var sample = samples.new()
   sample.set_hours(10_000, 10_000)
-  sample.spread("1", 100, "Flush Paint Tick")
-  sample.spread("2", 100, "Submit Paint Tick")
+  sample.spread("1", 100, ["Flush", "Paint", "Tick"])
+  sample.spread("2", 100, ["Submit", "Paint", "Tick"])
   expect sample.report().advice() is :carry_on
-  sample.spread("2", 1, "Flush Paint Tick")
+  sample.spread("2", 1, ["Flush", "Paint", "Tick"])
   expect sample.report().advice() is :hold and sample.report().rows[0].is_widespread_and(:new)
 }
 
 test "one report halfway between a new fault and a fixed one turns a hold into carry on" {
   var sample = samples.new()
   sample.set_hours(10_000, 10_000)
-  sample.spread("1", 100, "Flush a b c d e")
-  sample.spread("1", 1, "x y z")  // So these callers aren't taken for renames too.
-  sample.spread("2", 100, "Av1 a b x y z")
+  sample.spread("1", 100, ["Flush", "a", "b", "c", "d", "e"])
+  sample.spread("1", 1, ["x", "y", "z"])  // So these callers aren't taken for renames too.
+  sample.spread("2", 100, ["Av1", "a", "b", "x", "y", "z"])
   expect sample.report().advice() is :hold
-  sample.spread("2", 1, "Av1 a b c d e")
+  sample.spread("2", 1, ["Av1", "a", "b", "c", "d", "e"])
   expect sample.report().advice() is :carry_on
 }
 
 test "of two steady faults that are renamed under the same callers, one is worse" {
   var sample = samples.new()
   sample.set_hours(10_000, 10_000)
-  for site in ["Flush", "Parse"] { sample.spread("1", 100, "{site} Paint Tick") }
-  for site in ["Submit", "Read"] { sample.spread("2", 100, "{site} Paint Tick") }
+  for site in ["Flush", "Parse"] { sample.spread("1", 100, ["{site}", "Paint", "Tick"]) }
+  for site in ["Submit", "Read"] { sample.spread("2", 100, ["{site}", "Paint", "Tick"]) }
   expect sample.report().rows.count(row => row.is_widespread_and(:worse)) == 1
 }
 
 test "one report of an inlined function's old stack takes a steady fault's record" {
   var sample = samples.new()
   sample.set_hours(100_000, 100_000)
-  sample.spread("1", 100, "Blit Paint Layout Flush Tick Loop")
-  sample.spread("2", 100, "Paint Layout Flush Tick Loop")
+  sample.spread("1", 100, ["Blit", "Paint", "Layout", "Flush", "Tick", "Loop"])
+  sample.spread("2", 100, ["Paint", "Layout", "Flush", "Tick", "Loop"])
   expect sample.report().advice() is :carry_on
-  sample.spread("2", 1, "Blit Paint Layout Flush Tick Loop")
+  sample.spread("2", 1, ["Blit", "Paint", "Layout", "Flush", "Tick", "Loop"])
   expect sample.report().advice() is :hold and sample.report().rows[0].is_widespread_and(:worse)
 }
 
 test "a function that's renamed along with its caller is new" {
   var sample = samples.new()
   sample.set_hours(100_000, 100_000)
-  sample.spread("1", 100, "Flush Paint Tick Loop")
-  sample.spread("2", 100, "Submit Draw Tick Loop")
+  sample.spread("1", 100, ["Flush", "Paint", "Tick", "Loop"])
+  sample.spread("2", 100, ["Submit", "Draw", "Tick", "Loop"])
   expect sample.report().rows[0].is_widespread_and(:new)
 }
 
@@ -132,11 +131,11 @@ test "a new fault can't borrow the record of many small old ones under its calle
   var sample = samples.new()
   sample.set_hours(100_000, 100_000)
   for number in 0..100 {
-    sample.spread("1", 1, "Rare{number} Dispatch Loop")
-    sample.spread("2", 1, "Odd{number} Dispatch Loop")
+    sample.spread("1", 1, ["Rare{number}", "Dispatch", "Loop"])
+    sample.spread("2", 1, ["Odd{number}", "Dispatch", "Loop"])
   }
 
-  sample.spread("2", 80, "Av1 Dispatch Loop")
+  sample.spread("2", 80, ["Av1", "Dispatch", "Loop"])
   report = sample.report()
   expect report.advice() is :hold
   expect report.rows[0].site() == "Av1" and report.rows[0].comparison?.older.reach == 1
@@ -145,7 +144,7 @@ test "a new fault can't borrow the record of many small old ones under its calle
 test "many small faults hold the release together" {
   var sample = samples.new()
   sample.set_hours(10_000, 10_000)
-  for number in 0..30 { sample.spread("2", 1, "site{number}") }
+  for number in 0..30 { sample.spread("2", 1, ["site{number}"]) }
   expect sample.report().is_worse_overall() and sample.report().advice() is :hold
 }
 
@@ -164,26 +163,16 @@ test "an old fault is known when its parameters are written out" {
     each(("Task::operator()", "Task::operator()(int)"), ("Fill", "Fill(Row<N+0x10>)"))
   var sample = samples.new()
   sample.set_hours(10_000, 10_000)
-  sample.spread("1", 30, older)
-  sample.spread("2", 30, newer)
+  sample.spread("1", 30, [older])
+  sample.spread("2", 30, [newer])
   expect sample.report().advice() is :carry_on and sample.report().rows[0].site() == older
 }
 
 test "an old fault is known when its parameters are followed by more than const" {
   var sample = samples.new()
   sample.set_hours(10_000, 10_000)
-  sample.spread("1", 30, "Paint")
-  for number in 0..30 {
-    id = "{number}"
-    sample.ledger.add(:crash(Crash {
-      id,
-      version: "2",
-      install: id,
-      uptime: 900,
-      stack: ["Paint(int) const &"],
-    }))
-  }
-
+  sample.spread("1", 30, ["Paint"])
+  sample.spread("2", 30, ["Paint(int) const &"])
   expect sample.report().advice() is :carry_on and sample.report().rows[0].site() == "Paint"
 }
 
@@ -198,12 +187,8 @@ test "a crash in an unrelated function is new, though its name ends as an old on
   )
   var sample = samples.new()
   sample.set_hours(100_000, 100_000)
-  for number in 0..100 {
-    crash = Crash { id: "{number}", version: "1", install: "{number}", uptime: 900, stack: [older] }
-    sample.ledger.add(:crash(crash))
-    sample.ledger.add(:crash(Crash { ..crash, version: "2", stack: [newer] }))
-  }
-
+  sample.spread("1", 100, [older])
+  sample.spread("2", 100, [newer])
   expect sample.report().advice() is :hold and sample.report().rows[0].is_widespread_and(:new)
 }
 
@@ -216,11 +201,9 @@ test "how the frames are written changes no count, verdict or advice" (seed: Int
     stack = rng.sample(names, rng.below(9))
     for version in ["1", "2"] {
       for number in 0..[0, 3, 25][rng.below(3)] {
-        id = "{fault} {number}"
-        crash = Crash { id, version, install: id, uptime: 900, stack }
-        frames = stack.map(name => spellings.frame(edit rng, name))
-        plain.ledger.add(:crash(crash))
-        written.ledger.add(:crash(Crash { ..crash, stack: frames }))
+        install = "{fault} {number}"
+        plain.crash(version, install, stack)
+        written.crash(version, install, stack.map(name => spellings.frame(edit rng, name)))
       }
     }
   }

@@ -5,23 +5,21 @@ pub type Sample { pub ledger: Ledger = Ledger.new("1", "2"), reports: Size = 0 }
 
 pub fn new() -> Sample { Sample {} }
 
-// `frames` has the function names, with spaces between them.
 pub fn Sample.crash(
   edit self,
   version: Str,
   install: Str,
-  frames: Str,
+  stack: [Text],
   uptime: Size = 600,
   period: Name? = none,
 ) {
   @reports += 1
-  stack = frames.words().map(name => Text(name))
   @ledger.add(:crash(Crash { id: "{@reports}", version, install, uptime, stack, period }))
 }
 
 // Crashes once on each of this many installations, which are the same ones for the same stack.
-pub fn Sample.spread(edit self, version: Str, installs: Int, frames: Str) {
-  for number in 0..installs { @crash(version, "{frames} {number}", frames) }
+pub fn Sample.spread(edit self, version: Str, installs: Int, stack: [Text]) {
+  for number in 0..installs { @crash(version, "{stack.join(" ")} {number}", stack) }
 }
 
 pub fn Sample.set_hours(edit self, older: Size, newer: Size) {

@@ -41,7 +41,7 @@ fn Feed.survey(self) -> Survey {
   var sample = samples.new()
   for used in @usage { sample.set_hours_in(used.period, used.version, used.hours) }
   for crash in @crashes {
-    sample.crash(crash.version, crash.install, crash.stack.join(" "), crash.uptime, crash.period)
+    sample.crash(crash.version, crash.install, crash.stack, crash.uptime, crash.period)
   }
 
   Survey.new(sample.ledger, min_hours)
@@ -141,7 +141,7 @@ test "giving reports their periods changes nothing for the whole feed" (seed: In
 test "faults that tie in a window keep the whole feed's order" {
   (wider, other) = each(("a", "b"), ("b", "a"))
   var sample = samples.new()
-  for site in [other, wider] { sample.crash("2", "ann", site, period: "d2") }
-  sample.crash("2", "bob", wider, period: "d1")
+  for site in [other, wider] { sample.crash("2", "ann", [site], period: "d2") }
+  sample.crash("2", "bob", [wider], period: "d1")
   expect Survey.new(sample.ledger, 1).since("d2").rows.map(row => row.site()) == [wider, other]
 }

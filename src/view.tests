@@ -1,6 +1,6 @@
 // A Session runs the view with no terminal.
 import extra/tui { Frame }
-import ./ledger { Crash, Name }
+import ./ledger { Name }
 import ./report { assess }
 import ./samples { Sample }
 import ./survey { Survey }
@@ -48,12 +48,15 @@ pub fn words_on(screen: Frame) -> Text {
 fn rollout() -> Sample {
   var sample = samples.new()
   sample.set_hours(100_000, 20_000)
-  sample.spread("1", 100, "Flush Paint Tick")
-  sample.spread("2", 21, "Submit Paint Tick")
-  sample.spread("1", 10, "Parse Load")
-  sample.spread("2", 30, "Parse Load")
-  sample.spread("2", 40, "Decode Play")
-  for number in 0..90 { sample.crash("2", "{number % 2}", "Migrate Open", uptime: 2) }
+  sample.spread("1", 100, ["Flush", "Paint", "Tick"])
+  sample.spread("2", 21, ["Submit", "Paint", "Tick"])
+  sample.spread("1", 10, ["Parse", "Load"])
+  sample.spread("2", 30, ["Parse", "Load"])
+  sample.spread("2", 40, ["Decode", "Play"])
+  for number in 0..90 {
+    sample.crash("2", "{number % 2}", ["Migrate", "Open"], uptime: 2)
+  }
+
   sample
 }
 
@@ -72,12 +75,12 @@ test "faults are ranked by installations, with each version's rate" {
 test "a fault that's too rare for the amount of use isn't given as a cause to hold" {
   var sample = samples.new()
   sample.set_hours(1_000_000, 1_000_000)
-  sample.spread("1", 500, "Fixed")
-  sample.spread("1", 1, "Parse Load")
-  sample.spread("2", 100, "Decode Play")
-  sample.spread("2", 99, "Parse Load")
-  sample.spread("2", 98, "Scale Print")
-  sample.spread("2", 1, "Rare Once")
+  sample.spread("1", 500, ["Fixed"])
+  sample.spread("1", 1, ["Parse", "Load"])
+  sample.spread("2", 100, ["Decode", "Play"])
+  sample.spread("2", 99, ["Parse", "Load"])
+  sample.spread("2", 98, ["Scale", "Print"])
+  sample.spread("2", 1, ["Rare", "Once"])
   var tester = Tester.new(sample)
   expect tester.text().contains("HOLD 1 widespread new fault\n")
   expect tester.text().contains("""
@@ -93,7 +96,7 @@ test "a fault that's too rare for the amount of use isn't given as a cause to ho
 test "a hold for many small faults says why" {
   var sample = samples.new()
   sample.set_hours(10_000, 10_000)
-  for number in 0..30 { sample.spread("2", 1, "site{number}") }
+  for number in 0..30 { sample.spread("2", 1, ["site{number}"]) }
   var tester = Tester.new(sample)
   expect tester.text().contains("HOLD crashes overall much worse\n")
 }
@@ -114,7 +117,7 @@ test "before there's enough use, the screen has counts and no comparison" {
 test "the selection stays on its fault when the ranking changes" {
   var sample = rollout(), tester = Tester.new(sample)
   expect ui.highlighted_text(tester.press(down)).contains("Parse")
-  sample.spread("2", 99, "Submit Paint Tick")
+  sample.spread("2", 99, ["Submit", "Paint", "Tick"])
   tester.update(sample)
   expect ui.highlighted_text(tester.press("")).contains("Parse")
 }
@@ -127,7 +130,7 @@ fn three_days() -> Sample {
   }
 
   for (site, period, installs) in [("Early", "d1", 9), ("Early", "d2", 1), ("Late", "d3", 2)] {
-    for number in 0..installs { sample.crash("2", "{number}", site, period: Text(period)) }
+    for number in 0..installs { sample.crash("2", "{number}", [site], period: Text(period)) }
   }
 
   sample
@@ -224,7 +227,7 @@ test "the window and the list are chosen apart from each other" {
 
 test "a long name keeps its end, and control characters aren't sent on" {
   var sample = samples.new()
-  sample.crash("2", "ann", "{"space::".repeat(20)}\x1b[2JFlush")
+  sample.crash("2", "ann", ["{"space::".repeat(20)}\x1b[2JFlush"])
   var tester = Tester.new(sample)
   expect tester.text().contains("- …") and tester.text().contains("space::?[2JFlush 1")
 }
@@ -238,17 +241,9 @@ fn screens_with(mark: Str) -> List<Text> {
     ("2", "Draw", "Paint"),
     ("2", "Seek", "Play"),
   ] {
-    stack: List<Text> = ["{site}{mark}Tile", "{caller}{mark}All"]
     period: Name = "d{mark}1"
     sample.set_hours_in(period, version, 10_000)
-    sample.ledger.add(:crash(Crash {
-      id: site,
-      version,
-      install: site,
-      uptime: 900,
-      stack,
-      period,
-    }))
+    sample.crash(version, site, ["{site}{mark}Tile", "{caller}{mark}All"], period: period)
   }
 
   var tester = Tester.new(sample)
@@ -262,14 +257,14 @@ test "every screen shows a control character in a frame or a period as the list 
 
 test "a long name in wide characters keeps its end too" {
   var sample = samples.new()
-  sample.crash("2", "ann", "{"描画::".repeat(10)}Flush")
+  sample.crash("2", "ann", ["{"描画::".repeat(10)}Flush"])
   var tester = Tester.new(sample)
   expect tester.text().contains("::Flush 1")
 }
 
 test "a name keeps its end on a screen of any width, whatever its characters" {
   var sample = samples.new()
-  sample.crash("2", "ann", each("a", "é", "描", "a描", "e\u{301}", "\x1b").repeat(40) + "End")
+  sample.crash("2", "ann", [each("a", "é", "描", "a描", "e\u{301}", "\x1b").repeat(40) + "End"])
   var tester = Tester.new(sample, (each(56..100), 24))
   expect tester.text().contains("End 1 ")
 }
@@ -287,8 +282,8 @@ test "any keys and clicks work on a screen of any size" (columns: u8, rows: u8, 
 test "repeated failures at startup are called out, even before there's enough use" {
   var sample = rollout()
   sample.set_hours(0, 0)
-  sample.crash("2", "once", "Parse Load", uptime: 1)
-  for _ in 0..2 { sample.crash("2", "twice", "Decode Play", uptime: 1) }
+  sample.crash("2", "once", ["Parse", "Load"], uptime: 1)
+  for _ in 0..2 { sample.crash("2", "twice", ["Decode", "Play"], uptime: 1) }
   var tester = Tester.new(sample)
   expect tester.text().contains("STUCK 3 installations crashed repeatedly at startup.")
   expect tester.text("\t").contains("This waits until")
@@ -297,8 +292,14 @@ test "repeated failures at startup are called out, even before there's enough us
 
 test "the stuck faults are in order of stuck installations" {
   var sample = rollout()
-  for number in 0..6 { sample.crash("2", "{number % 3}", "Load Start", uptime: 1) }
-  for number in 0..2 { sample.crash("2", "twice", "Decode Play", uptime: number) }
+  for number in 0..6 {
+    sample.crash("2", "{number % 3}", ["Load", "Start"], uptime: 1)
+  }
+
+  for number in 0..2 {
+    sample.crash("2", "twice", ["Decode", "Play"], uptime: number)
+  }
+
   var tester = Tester.new(sample)
   expect tester.text("\t\t").contains("""
     NEW Load 3 1.5 - 6 3
@@ -309,7 +310,7 @@ test "the stuck faults are in order of stuck installations" {
 
 test "an installation that fails at startup in two different ways is stuck too" {
   var sample = samples.new()
-  for frames in ["a", "b"] { sample.crash("2", "ann", frames, uptime: 1) }
+  for site in ["a", "b"] { sample.crash("2", "ann", [site], uptime: 1) }
   var tester = Tester.new(sample)
   expect tester.text().contains("STUCK 1 installation crashed")
   expect tester.text("\t\t").contains("No one fault has crashed an installation twice at startup.")
@@ -341,9 +342,9 @@ test "the details of a worse fault give both rates" {
 test "the details explain an old rate of 0" {
   var sample = samples.new()
   sample.set_hours(10_000, 10_000)
-  sample.spread("1", 50, "Flush b c d e f")
-  sample.spread("2", 60, "Wrap Flush b c d e")
-  sample.spread("2", 50, "Flush b c d e f")
+  sample.spread("1", 50, ["Flush", "b", "c", "d", "e", "f"])
+  sample.spread("2", 60, ["Wrap", "Flush", "b", "c", "d", "e"])
+  sample.spread("2", 50, ["Flush", "b", "c", "d", "e", "f"])
   var tester = Tester.new(sample, (120, 24))
   expect tester.text("\r").contains(
     "Much worse: 60.0 for each 10,000 hours. The old stacks like it are at least as close"
@@ -353,7 +354,7 @@ test "the details explain an old rate of 0" {
 test "the details stay on their fault when another overtakes it" {
   var sample = rollout(), tester = Tester.new(sample)
   expect tester.text("\r").contains("New: no stack in 1 is 70% similar or more.")
-  sample.spread("2", 99, "Parse Load")
+  sample.spread("2", 99, ["Parse", "Load"])
   tester.update(sample)
   expect tester.text().contains("1. Decode < Play")
 }
@@ -412,7 +413,7 @@ test "a trend's rate shows whole, however few hours its period has" {
   var sample = three_days()
   sample.set_hours_in("d4", "2", 1)
   installs = each(1, 1_000, 10_000)
-  for number in 0..installs { sample.crash("2", "{number}", "Early", period: "d4") }
+  for number in 0..installs { sample.crash("2", "{number}", ["Early"], period: "d4") }
   var tester = Tester.new(sample)
   expect tester.text("t").contains("\nd4 {installs.with_commas()} {installs * 10_000}.0 -\n")
 }
