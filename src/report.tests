@@ -1,6 +1,6 @@
 import random
 import ./samples { Sample }
-import ./spellings
+import ./frames/spellings
 
 fn Sample.report(self) -> Report { assess(@ledger, 10_000) }
 

@@ -2,7 +2,7 @@
 // apart from the code in similarity.stet, which is proved to agree with it.
 part proofs/resemblance
 
-import ./short_names { short_name_of }
+import ./frames/short_names { short_name_of }
 import ./stacks { Stack }
 
 // All the stacks of both versions, which decide what can pass for a rename.

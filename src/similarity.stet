@@ -1,6 +1,6 @@
 // How alike two stacks are, allowing for functions that were renamed between the versions.
 import ./resemblance { Seen, best_pairing, has_name, percent_paired, same_credits }
-import ./short_names { short_name_of }
+import ./frames/short_names { short_name_of }
 import ./stacks { Stack, max_depth }
 
 // Stacks are sufficiently similar if they score this many percent.

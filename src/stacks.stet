@@ -1,8 +1,8 @@
 // Reduces a report's call stack to the few frames that say where the fault is.
 part proofs/stacks
 
-import ./debugger { Call, call_in }
-import ./symbols {
+import ./frames/debugger { Call, call_in }
+import ./frames/symbols {
   Symbol, bare_library, begins_with_folder, function_name, in_library, split_library,
 }
 

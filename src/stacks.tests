@@ -1,5 +1,5 @@
 import random
-import ./spellings
+import ./frames/spellings
 
 test "generic frames are skipped wherever they are" {
   frames: List<Text> = ["raise", "abort", "paint", "__memcpy_avx", "0x7ffe12", "draw", "main"]

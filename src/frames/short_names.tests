@@ -1,6 +1,6 @@
 // A function that keeps its short name has moved, and scores 90. Any other rename scores 55.
 import random
-import ./similarity { score_of, score_of_names }
+import ../similarity { score_of, score_of_names }
 import ./spellings
 
 // How compilers write a function, for which NAME stands. Its namespace or class is HOME.
