@@ -2,9 +2,8 @@
 part proofs/stacks
 
 import ./frames/debugger { Call, call_in }
-import ./frames/symbols {
-  Symbol, bare_library, begins_with_folder, function_name, in_library, split_library,
-}
+import ./frames/paths { begins_with_folder }
+import ./frames/symbols { Symbol, bare_library, function_name, in_library, split_library }
 
 pub const max_depth = 6
 

@@ -1,7 +1,7 @@
 // Takes off what a debugger writes around a frame, as in `#1  0x7f04 in Paint (n=3) at a.cpp:14`.
-import ./symbols {
-  begins_with_folder, decimal_digits, ends_in_address, hex_digits, last_separator, without_endings,
-}
+import ./paths { begins_with_folder, cut_after_last_separator }
+import ./scanning { before_last_number, decimal_digits, ends_in_address, hex_digits }
+import ./symbols { without_endings }
 
 // `text` is read as any other frame. `from` is the library that followed it, with its folder.
 pub data Call { text: Str, from: Str? = none }
@@ -42,12 +42,13 @@ fn after_number(frame: Str, mark: Str, digits: AsciiSet) -> Str? {
 // file or a library after them.
 fn without_arguments(frame: Str) -> Call {
   text = without_endings(frame)
-  has_line = ends_in_line(text)
+  has_line = before_last_number(text, ":") is not none
   if not has_line and not text.ends_with(")") and not text.contains(") from ") {
     return Call { text: frame }
   }
 
-  folder_end = if begins_with_folder(text.trim_start()) { last_separator(text) } else { -1 }
+  has_folder = begins_with_folder(text.trim_start())
+  folder_size = if has_folder { cut_after_last_separator(text).0.size } else { 0 }
   for (start, end) in parentheses_in(text) {
     (through, after) = (text.first_bytes(end), text.last_bytes(text.size - end))
 
@@ -60,17 +61,12 @@ fn without_arguments(frame: Str) -> Call {
 
     // In `C:\Copy (2) from old\a.dll!f`, they're a part of the folder.
     if after.strip_prefix(" from ") is some(from)
-        and (end > folder_end or begins_with_folder(from)) {
+        and (end >= folder_size or begins_with_folder(from)) {
       return Call { text: called, from }
     }
   }
 
   Call { text: frame }
-}
-
-fn ends_in_line(text: Str) -> Bool {
-  before_number = text.trim_end_chars(decimal_digits)
-  before_number.size < text.size and before_number.ends_with(":")
 }
 
 // Where each ` (…)` starts and ends, unless it's inside another or in an ending's square brackets.

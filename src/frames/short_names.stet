@@ -1,5 +1,7 @@
 // What's left of a function's name if it moves to another namespace, class or style of spelling.
 import ./closures { origin_of }
+import ./paths { cut_after_last_separator, is_library }
+import ./pieces { starts_with_piece }
 
 // Both `gfx::Tiles::FlushAll` and `render.flush_all` are `flushall`. A library's is the whole name
 // of its file, since what follows its last dot is only an extension. A closure's is its function's.
@@ -7,12 +9,10 @@ pub fn short_name_of(name: Str) -> List<u8> {
   claim never panics
   claim terminates
 
-  lower = name.lower_ascii()
-
   // `nv.so(` is what's left of a frame that was cut short, as `nv.so(+0x1c` is.
-  if is_library(lower.trim_suffix("(")) {
-    in_folder = lower.cut_last('/').1 else lower
-    return copy (in_folder.cut_last('\\').1 else in_folder).bytes
+  if is_library(name.trim_suffix("(")) {
+    (_, file) = cut_after_last_separator(name)
+    return file.lower_ascii().into_bytes()
   }
 
   function = origin_of(name).lower_ascii()
@@ -24,15 +24,6 @@ pub fn short_name_of(name: Str) -> List<u8> {
 
   own_name.filter(byte => byte != '_')
 }
-
-// Whether a name in lower case is like `nv.dll` or `libc.so.6`.
-pub fn is_library(file: Str) -> Bool {
-  if [".dll", ".exe", ".dylib", ".so"].any(ending => file.ends_with(ending)) { return true }
-  version = file.cut_last_text(".so.").1 else return false
-  version.split('.').all(is_number)
-}
-
-pub fn is_number(word: Str) -> Bool { not word.is_empty() and word.bytes.all(c => c.is_digit()) }
 
 // The `draw:with:` of Objective-C's `-[View draw:with:]`, whose colons are a part of its name.
 fn selector_of(name: Str) -> Str? {
@@ -66,15 +57,6 @@ fn unqualified(name: Str) -> List<u8> {
 
 // As in `parse::<T>` and `View.<init>`, where what comes first is no namespace.
 const before_arguments: List<Text> = ["::<", ":<", ".<"]
-
-const numbered_copies: List<Text> = [".cold.", ".constprop.", ".isra.", ".llvm.", ".part."]
-
-// A piece or a copy that the compiler made goes by the function that it came from.
-fn starts_with_piece(text: [u8]) -> Bool {
-  text == ".cold" or numbered_copies.any(mark => {
-    text.strip_prefix(mark) is some([first, ..]) and first.is_digit()
-  })
-}
 
 fn starts_with_any(text: [u8], starts: [Text]) -> Bool {
   starts.any(start => text.starts_with(start))

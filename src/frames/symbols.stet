@@ -1,5 +1,9 @@
 // Finds the function in a frame, whatever is written around it.
-import ./short_names { is_library }
+import ./paths { begins_with_folder, is_library, split_folder }
+import ./pieces { without_pieces }
+import ./scanning {
+  before_last_number, cut_at_opening, cut_last_brackets, ends_in_address, hex_digits,
+}
 
 // The parts of `folder/library!function`. A frame that has no library is all function.
 pub data Symbol {
@@ -44,13 +48,6 @@ fn ends_in_operator(name: Str) -> Bool {
   words == "operator" or words.ends_with(" operator")
 }
 
-pub fn begins_with_folder(text: Str) -> Bool {
-  text.bytes is ['/', ..]
-    | ['.', '/', ..]
-    | ['.', '.', '/', ..]
-    | ['a'..='z' | 'A'..='Z', ':', '\\' | '/', ..]
-}
-
 // Splits `folder/library+0x1c`. A folder may seem to have an offset, and what follows the real one
 // may have a folder, so it runs to the last separator before the notes, or else before any offset.
 fn split_only_library(text: Str) -> Symbol? {
@@ -63,7 +60,7 @@ fn split_only_library(text: Str) -> Symbol? {
 
 fn library_after(folder: Str, text: Str) -> Symbol? {
   file = function_name(try text.strip_prefix(folder))
-  if not is_library(file.lower_ascii()) or split_at_mark(file) is not none { return none }
+  if not is_library(file) or split_at_mark(file) is not none { return none }
   Symbol { folder, function: file, is_only_library: true }
 }
 
@@ -95,7 +92,7 @@ fn split_glibc(text: Str) -> Symbol? {
   (folder, library) = split_folder(path)
   if library.is_empty() or library.ends_with(" ") or ends_in_operator(library) { return none }
   if library.find_in(function_characters) is not none { return none }
-  if not ends_in_address(text) and not is_library(library.lower_ascii()) { return none }
+  if not ends_in_address(text) and not is_library(library) { return none }
   if function.is_empty() {
     return Symbol { folder, function: library, is_only_library: true }
   }
@@ -109,22 +106,13 @@ pub fn bare_library(symbol: Symbol, name: Str) -> (Str, Str)? {
   claim never panics
 
   if symbol.is_only_library { return (symbol.folder, symbol.function) }
-  if is_library(name.lower_ascii()) { split_folder(name) } else { none }
+  if is_library(name) { split_folder(name) } else { none }
 }
 
 // What `path!function` means, whatever characters the library's name has.
 pub fn in_library(path: Str, function: Str) -> Symbol {
   (folder, library) = split_folder(path)
   Symbol { folder, library, function }
-}
-
-fn split_folder(path: Str) -> (Str, Str) {
-  folder_size = if begins_with_folder(path) { last_separator(path) + 1 } else { 0 }
-  (path.first_bytes(folder_size), path.last_bytes(path.size - folder_size))
-}
-
-pub fn last_separator(path: Str) -> Int {
-  max(path.find_last('/') else -1, path.find_last('\\') else -1)
 }
 
 // Finds the last `(inside+0x1c)`, and returns what's before it and inside it.
@@ -136,25 +124,6 @@ fn cut_at_offset_in_parentheses(text: Str) -> (Str, Str)? {
     }
 
     rest = before
-  }
-
-  none
-}
-
-pub fn ends_in_address(text: Str) -> Bool {
-  unclosed = text.trim_end().strip_suffix("]") else return false
-  unclosed.trim_end_chars(hex_digits).ends_with("[0x")
-}
-
-// Cuts at the innermost bracket that's still open at the end of the text.
-fn cut_at_opening(text: Str, open: u8, close: u8) -> (Str, Str)? {
-  var depth = 1
-  for at, byte in reverse text.bytes {
-    if byte == close { depth += 1 }
-    if byte == open { depth -= 1 }
-    if depth == 0 {
-      return (text.first_bytes(at), text.last_bytes(text.size - at - 1))
-    }
   }
 
   none
@@ -188,16 +157,11 @@ pub fn without_endings(frame: Str) -> Str {
   name
 }
 
-pub const decimal_digits = ascii_set("0123456789")
-
 // Drops an offset that ends the frame, or that has only a note after it, as in `f + 32 (a.cpp:14)`.
 // Nowhere else is a decimal number an offset, or `Row<N + 1>::Get` would have one.
 fn without_last_offset(frame: Str) -> Str {
   end = cut_last_brackets(frame, '(', ')')?.0 else frame
-  before_number = end.trim_end_chars(decimal_digits)
-  if before_number.size < end.size and before_number.strip_suffix(" + ") is some(name) {
-    return name
-  }
+  if before_last_number(end, " + ") is some(name) { return name }
 
   // In `f [a.cpp : 14 + 0x5]+0x1c`, `without_offset` would stop at the ending's own offset.
   (_, some(after)) = end.cut_last(']') else return frame
@@ -205,31 +169,7 @@ fn without_last_offset(frame: Str) -> Str {
   if is_offset { end.first_bytes(end.size - after.size) } else { frame }
 }
 
-// If the text ends in brackets that follow a space, returns what's before that and inside them.
-fn cut_last_brackets(text: Str, open: u8, close: u8) -> (Str, Str)? {
-  if text.bytes.last() != close { return none }
-  (before, inside) = try cut_at_opening(text.first_bytes(text.size - 1), open, close)
-  (try before.strip_suffix(" "), inside)
-}
-
 fn without_build(name: Str) -> Str { without_pieces(without_hash(without_pieces(name))) }
-
-// The endings of a piece or a copy that the compiler made, as in `Paint.part.0.cold`.
-fn without_pieces(name: Str) -> Str {
-  var function = name
-  while (function.strip_suffix(".cold") else before_numbered_piece(function)) is some(before) {
-    function = before
-  }
-
-  function
-}
-
-fn before_numbered_piece(name: Str) -> Str? {
-  before_number = name.trim_end_chars(decimal_digits)
-  if before_number.size == name.size { return none }
-  (function, kind) = (try before_number.strip_suffix(".")).cut_last('.')
-  if kind is some("cold" | "part" | "isra" | "constprop" | "llvm") { function } else { none }
-}
 
 // A build's ending, as in `wr::draw::h0123456789abcdef`.
 fn without_hash(name: Str) -> Str {
@@ -254,8 +194,6 @@ fn without_offset(frame: Str) -> Str {
 
   frame
 }
-
-pub const hex_digits = ascii_set("0123456789abcdefABCDEF")
 
 fn starts_with_offset(text: [u8]) -> Bool {
   // `Task<lambda@0x10>::Run` has no offset.

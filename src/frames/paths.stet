@@ -1,0 +1,39 @@
+// Tells a library's name from a function's, and its file from its folder.
+import ./scanning { before_last_number }
+
+// Whether a name is like `nv.dll`, `NV.DLL` or `libc.so.6`.
+pub fn is_library(name: Str) -> Bool {
+  var stem = name
+  while before_last_number(stem, ".") is some(before) {
+    decreases stem.size
+
+    stem = before
+  }
+
+  has_extension(stem, ".so")
+    or has_extension(name, ".dll")
+    or has_extension(name, ".exe")
+    or has_extension(name, ".dylib")
+}
+
+inline fn has_extension(name: Str, extension: Str) -> Bool {
+  name.bytes.last_items(extension.size).equals_no_case_ascii(extension)
+}
+
+pub fn begins_with_folder(text: Str) -> Bool {
+  text.bytes is ['/', ..]
+    | ['.', '/', ..]
+    | ['.', '.', '/', ..]
+    | ['a'..='z' | 'A'..='Z', ':', '\\' | '/', ..]
+}
+
+// Only a folder that README.md lists is split off. Any other stays a part of the file's name.
+pub fn split_folder(path: Str) -> (Str, Str) {
+  if begins_with_folder(path) { cut_after_last_separator(path) } else { ("", path) }
+}
+
+// Splits off any folder, however it begins.
+pub fn cut_after_last_separator(path: Str) -> (Str, Str) {
+  folder_size = max(path.find_last('/') else -1, path.find_last('\\') else -1) + 1
+  (path.first_bytes(folder_size), path.last_bytes(path.size - folder_size))
+}
