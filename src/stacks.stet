@@ -2,8 +2,9 @@
 part proofs/stacks
 
 import ./frames/debugger { Call, call_in }
+import ./frames/function_names { function_name }
 import ./frames/paths { begins_with_folder }
-import ./frames/symbols { Symbol, bare_library, function_name, in_library, split_library }
+import ./frames/symbols { Symbol, bare_library, in_library, split_library }
 
 pub const max_depth = 6
 

@@ -1,6 +1,6 @@
 // Finds the function that a closure came from, in each form that README.md lists.
+import ./function_names { without_qualifiers }
 import ./scanning { decimal_digits, is_number }
-import ./symbols { without_qualifiers }
 
 // Any other name is its own origin.
 pub fn origin_of(name: Str) -> Str {

@@ -1,7 +1,7 @@
 // Takes off what a debugger writes around a frame, as in `#1  0x7f04 in Paint (n=3) at a.cpp:14`.
+import ./function_names { without_endings }
 import ./paths { begins_with_folder, cut_after_last_separator }
 import ./scanning { before_last_number, decimal_digits, ends_in_address, hex_digits }
-import ./symbols { without_endings }
 
 // `text` is read as any other frame. `from` is the library that followed it, with its folder.
 pub data Call { text: Str, from: Str? = none }

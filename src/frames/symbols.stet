@@ -1,9 +1,9 @@
 // Finds the function in a frame, whatever is written around it.
-import ./paths { begins_with_folder, is_library, split_folder }
-import ./pieces { without_pieces }
-import ./scanning {
-  before_last_number, cut_at_opening, cut_last_brackets, ends_in_address, hex_digits,
+import ./function_names {
+  function_name, undecorated, up_to_hex_offset, without_endings, without_tail,
 }
+import ./paths { begins_with_folder, is_library, split_folder }
+import ./scanning { cut_at_opening, cut_last_brackets, ends_in_address, hex_digits }
 
 // The parts of `folder/library!function`. A frame that has no library is all function.
 pub data Symbol {
@@ -17,7 +17,7 @@ pub data Symbol {
 pub fn Symbol.name(self) -> Str {
   claim never panics
 
-  if @is_only_library { located_name(@function) } else { function_name(@function) }
+  if @is_only_library { undecorated(@function) } else { function_name(@function) }
 }
 
 pub fn split_library(frame: Str) -> Symbol {
@@ -52,10 +52,10 @@ fn ends_in_operator(name: Str) -> Bool {
 // may have a folder, so it runs to the last separator before the notes, or else before any offset.
 fn split_only_library(text: Str) -> Symbol? {
   if not begins_with_folder(text) { return none }
-  located = without_location(text)
-  (folder, _) = split_folder(cut_last_brackets(located, '(', ')')?.0 else located)
+  shortened = without_tail(text)
+  (folder, _) = split_folder(cut_last_brackets(shortened, '(', ')')?.0 else shortened)
   if split_at_mark(text.trim_prefix(folder)) is not none { return none }
-  library_after(folder, text) else library_after(split_folder(without_offset(located)).0, text)
+  library_after(folder, text) else library_after(split_folder(up_to_hex_offset(shortened)).0, text)
 }
 
 fn library_after(folder: Str, text: Str) -> Symbol? {
@@ -127,98 +127,4 @@ fn cut_at_offset_in_parentheses(text: Str) -> (Str, Str)? {
   }
 
   none
-}
-
-// Drops all that can change with each build.
-pub fn function_name(frame: Str) -> Str {
-  claim never panics
-
-  located_name(without_location(frame))
-}
-
-// A hash or a piece's ending may come before the parameters or after them.
-fn located_name(located: Str) -> Str {
-  name = without_build(without_endings(without_offset(located)).trim())
-  without_build(without_endings(without_parameters(without_qualifiers(name))).trim())
-}
-
-// Endings go first, since one may have an offset in it, and then wherever they come to light.
-fn without_location(frame: Str) -> Str {
-  without_endings(without_last_offset(without_endings(frame)))
-}
-
-// Drops each ending such as ` [clone .cold]`. `Vec::operator []` and `-[View draw:]` have none.
-pub fn without_endings(frame: Str) -> Str {
-  var name = frame.trim_end()
-  while cut_last_brackets(name, '[', ']') is some((before, inside)) and not inside.is_empty() {
-    name = before.trim_end()
-  }
-
-  name
-}
-
-// Drops an offset that ends the frame, or that has only a note after it, as in `f + 32 (a.cpp:14)`.
-// Nowhere else is a decimal number an offset, or `Row<N + 1>::Get` would have one.
-fn without_last_offset(frame: Str) -> Str {
-  end = cut_last_brackets(frame, '(', ')')?.0 else frame
-  if before_last_number(end, " + ") is some(name) { return name }
-
-  // In `f [a.cpp : 14 + 0x5]+0x1c`, `without_offset` would stop at the ending's own offset.
-  (_, some(after)) = end.cut_last(']') else return frame
-  is_offset = after.trim_end_chars(hex_digits) is "+0x" | " + 0x" | "@0x"
-  if is_offset { end.first_bytes(end.size - after.size) } else { frame }
-}
-
-fn without_build(name: Str) -> Str { without_pieces(without_hash(without_pieces(name))) }
-
-// A build's ending, as in `wr::draw::h0123456789abcdef`.
-fn without_hash(name: Str) -> Str {
-  (function, some(hash)) = name.cut_last_text("::h") else return name
-  if hash.size == 16 and hash.bytes.all(c => c is '0'..='9' | 'a'..='f') { function } else { name }
-}
-
-// Whatever follows an offset is dropped with it. `f(tile=@0x7ffe)` and `f(a+0x10)` have none.
-fn without_offset(frame: Str) -> Str {
-  last_close = frame.find_last(')') else 0
-  var depth = 0
-  for at, byte in frame.bytes {
-    match byte {
-      '(' => depth += 1
-      ')' => depth -= 1
-      ' ' | '+' | '@' if depth <= 0 or at >= last_close => {
-        if starts_with_offset(frame.bytes[at..]) { return frame.first_bytes(at) }
-      }
-      else => {}
-    }
-  }
-
-  frame
-}
-
-fn starts_with_offset(text: [u8]) -> Bool {
-  // `Task<lambda@0x10>::Run` has no offset.
-  if text.strip_prefix("@0x") is some(digits) {
-    return digits.get(digits.skip(0, hex_digits)) is none | some(' ')
-  }
-
-  text.starts_with("+0x") or text.starts_with(" + 0x")
-}
-
-const qualifier_gaps = ascii_set(" &")
-
-// What may follow the parameters, as in `f(int) const &`.
-pub fn without_qualifiers(name: Str) -> Str {
-  close = name.find_last(')') else return name
-  words = name[close + 1..].split_in(qualifier_gaps)
-  are_qualifiers = words.all(word => word is "" | "const" | "volatile" | "noexcept")
-  if are_qualifiers { name.first_bytes(close + 1) } else { name }
-}
-
-// Parentheses may nest, and may also be a part of the name, as in `(anonymous namespace)::f(int)`
-// and `Task::operator()`.
-fn without_parameters(name: Str) -> Str {
-  unclosed = name.strip_suffix(")") else return name
-  if (name.cut_last(':').1 else name) is "operator()" | "operator ()" { return name }
-  (function, _) = cut_at_opening(unclosed, '(', ')') else return name
-  function
 }
