@@ -3,8 +3,8 @@ part proofs/stacks
 
 import ./frames/debugger { Call, call_in }
 import ./frames/function_names { function_name }
-import ./frames/paths { begins_with_folder }
-import ./frames/symbols { Symbol, bare_library, in_library, split_library }
+import ./frames/paths { FilePath, begins_with_folder }
+import ./frames/symbols { Symbol, cut_at_mark, named, split_library, symbol_in }
 
 pub const max_depth = 6
 
@@ -58,11 +58,10 @@ fn usable_name(frame: Str, skipped: [Text]) -> Str? {
   claim if result is some(name) { name == name_in(frame) }
 
   call = call_in(frame)
-  symbol = split_library(call.text)
-  name = symbol.name()
-  if is_skipped(symbol, name, skipped) { return none }
-  if call.from is some(path) and is_skipped(in_library(path, name), name, skipped) { return none }
-  name
+  symbol = symbol_in(call.text)
+  if is_skipped(symbol, skipped) { return none }
+  if call.from is some(path) and is_skipped(symbol.in_library(path), skipped) { return none }
+  symbol.name
 }
 
 // The names of the frames that aren't skipped, in order, each where it first appears.
@@ -76,23 +75,25 @@ spec fn usable_names(frames: [Text], skipped: [Text]) -> [Text] {
   }
 }
 
-spec fn name_in(frame: Str) -> Text { split_library(call_in(frame).text).name() }
+spec fn name_in(frame: Str) -> Text { symbol_in(call_in(frame).text).name }
 
 spec fn is_usable(frame: Str, skipped: [Text]) -> Bool {
   opaque
-  (call, name) = (call_in(frame), name_in(frame))
-  is_kept(split_library(call.text), name, skipped)
-    and if call.from is some(path) { is_kept(in_library(path, name), name, skipped) } else { true }
+  call = call_in(frame)
+  symbol = symbol_in(call.text)
+  is_kept(symbol, skipped)
+    and if call.from is some(path) { is_kept(symbol.in_library(path), skipped) } else { true }
 }
 
-spec fn is_kept(symbol: Symbol, name: Str, skipped: [Text]) -> Bool {
+spec fn is_kept(symbol: Symbol, skipped: [Text]) -> Bool {
+  name = symbol.name
   with_library = if symbol.library is some(library) { library + "!" + name } else { name }
   not is_named_by(name, generic_frames)
     and not is_named_by(name, skipped)
     and not is_named_by(with_library, skipped)
     and (symbol.folder == ""
       or not is_named_by(symbol.folder + with_library, skipped.filter(begins_with_folder)))
-    and not (bare_library(symbol, name) is some((folder, file))
+    and not (symbol.bare_library is some(FilePath { folder, file })
       and (skipped.has(file + "!*") or skipped.has(folder + file + "!*")))
 }
 
@@ -146,7 +147,7 @@ pub proof fn a_library_changes_nothing_unless_it_is_skipped(
     every other in 0..plain.size { other == at or written[other] == plain[other] }
   require has_library(call_in(written[at]).text, library, call_in(plain[at]).text),
     call_in(written[at]).from == call_in(plain[at]).from,
-    split_library(call_in(plain[at]).text) == Symbol { function: call_in(plain[at]).text }
+    split_library(call_in(plain[at]).text) is none
   require not is_named_by(library + "!" + name_in(plain[at]), skipped)
   claim reduce(written, skipped) == reduce(plain, skipped)
 
@@ -156,9 +157,10 @@ pub proof fn a_library_changes_nothing_unless_it_is_skipped(
 
 // Only the user's patterns see the library, or `mozalloc_*` would skip all of `mozalloc_hooks.dll`.
 // Only those that give a folder see the folder, or `C*` would skip all that's on the drive `C:\`.
-fn is_skipped(symbol: Symbol, name: Str, skipped: [Text]) -> Bool {
-  claim result == not is_kept(symbol, name, skipped)
+fn is_skipped(symbol: Symbol, skipped: [Text]) -> Bool {
+  claim result == not is_kept(symbol, skipped)
 
+  name = symbol.name
   if matches_any(name, generic_frames) { return true }
   if skipped.is_empty() { return false }
   with_library = if symbol.library is some(library) { "{library}!{name}" } else { Text(name) }
@@ -166,7 +168,7 @@ fn is_skipped(symbol: Symbol, name: Str, skipped: [Text]) -> Bool {
     or matches_any(with_library, skipped)
     or (symbol.folder != ""
       and matches_any(symbol.folder + with_library, skipped.filter(begins_with_folder)))
-    or (bare_library(symbol, name) is some((folder, file))
+    or (symbol.bare_library is some(FilePath { folder, file })
       and (skipped.has("{file}!*") or skipped.has("{folder}{file}!*")))
 }
 

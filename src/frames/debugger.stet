@@ -48,7 +48,7 @@ fn without_arguments(frame: Str) -> Call {
   }
 
   has_folder = begins_with_folder(text.trim_start())
-  folder_size = if has_folder { cut_after_last_separator(text).0.size } else { 0 }
+  folder_size = if has_folder { cut_after_last_separator(text).folder.size } else { 0 }
   for (start, end) in parentheses_in(text) {
     (through, after) = (text.first_bytes(end), text.last_bytes(text.size - end))
 

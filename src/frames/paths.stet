@@ -1,6 +1,9 @@
 // Tells a library's name from a function's, and its file from its folder.
 import ./scanning { before_last_number }
 
+// The folder has its last separator, and is empty if there is none.
+pub data FilePath { folder: Str = "", file: Str }
+
 // Whether a name is like `nv.dll`, `NV.DLL` or `libc.so.6`.
 pub fn is_library(name: Str) -> Bool {
   var stem = name
@@ -28,12 +31,12 @@ pub fn begins_with_folder(text: Str) -> Bool {
 }
 
 // Only a folder that README.md lists is split off. Any other stays a part of the file's name.
-pub fn split_folder(path: Str) -> (Str, Str) {
-  if begins_with_folder(path) { cut_after_last_separator(path) } else { ("", path) }
+pub fn split_folder(path: Str) -> FilePath {
+  if begins_with_folder(path) { cut_after_last_separator(path) } else { FilePath { file: path } }
 }
 
 // Splits off any folder, however it begins.
-pub fn cut_after_last_separator(path: Str) -> (Str, Str) {
+pub fn cut_after_last_separator(path: Str) -> FilePath {
   folder_size = max(path.find_last('/') else -1, path.find_last('\\') else -1) + 1
-  (path.first_bytes(folder_size), path.last_bytes(path.size - folder_size))
+  FilePath { folder: path.first_bytes(folder_size), file: path.last_bytes(path.size - folder_size) }
 }

@@ -11,8 +11,7 @@ pub fn short_name_of(name: Str) -> List<u8> {
 
   // `nv.so(` is what's left of a frame that was cut short, as `nv.so(+0x1c` is.
   if is_library(name.trim_suffix("(")) {
-    (_, file) = cut_after_last_separator(name)
-    return file.lower_ascii().into_bytes()
+    return cut_after_last_separator(name).file.lower_ascii().into_bytes()
   }
 
   function = origin_of(name).lower_ascii()

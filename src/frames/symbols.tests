@@ -1,4 +1,4 @@
-pub fn name_of(frame: Str) -> Str { split_library(frame).name() }
+pub fn name_of(frame: Str) -> Str { symbol_in(frame).name }
 
 test "an offset is dropped from parentheses that were cut short" {
   expect name_of("libxul.so(f+0x1c [xul]") == "libxul.so(f"

@@ -7,7 +7,9 @@ proof fn later_frames_come_after(frames: [Text], at: Int, skipped: [Text]) {
 
 proof fn the_library_is_split_off(frame: Str, library: Str, function: Str) {
   require has_library(frame.trim_start(), library, function)
-  claim split_library(frame) == Symbol { library, function }
+  claim symbol_in(frame) == named(function_name(function), library: library)
+
+  prove cut_at_mark(frame.trim_start()) == (library, function)
 }
 
 proof fn an_unusable_frame_is_left_out(frames: [Text], at: Int, skipped: [Text]) {
