@@ -1,7 +1,7 @@
 // What the user has chosen to look at. It knows nothing about the screen.
 import ./calendar { Calendar, Choice, Move }
 import ./grouping { Grouping }
-import ./report { Report, Row }
+import ./assessment { Assessment, Row }
 import ./stacks { Stack }
 
 pub type Tab = everything | new_or_worse | startup
@@ -32,34 +32,34 @@ fn Tab.includes(self, row: Row) -> Bool {
   }
 }
 
-// The positions in the report of the rows that this tab lists.
-pub fn Tab.listed(self, report: Report) -> List<Size> {
+// The positions in the assessment of the rows that this tab lists.
+pub fn Tab.listed(self, assessment: Assessment) -> List<Size> {
   var listed = List<Size>()
-  for at, row in report.rows {
+  for at, row in assessment.rows {
     if @includes(row) { listed.push(at) }
   }
 
-  if self is :startup { listed.sort_by(at => -report.rows[at].impact.stuck) }
+  if self is :startup { listed.sort_by(at => -assessment.rows[at].impact.stuck) }
   listed
 }
 
 // Where the selected fault is in `listed`.
-pub fn App.selection(self, report: Report, listed: [Size]) -> Size {
+pub fn App.selection(self, assessment: Assessment, listed: [Size]) -> Size {
   stack = @selected else return 0
-  listed.find_where(at => report.rows[at].stacks.has(stack)) else 0
+  listed.find_where(at => assessment.rows[at].stacks.has(stack)) else 0
 }
 
-pub fn App.select(edit self, report: Report, position: Size) {
-  @selected = report.rows[position].stacks[0]
+pub fn App.select(edit self, assessment: Assessment, position: Size) {
+  @selected = assessment.rows[position].stacks[0]
 }
 
-pub fn App.open(edit self, report: Report, position: Size) {
-  @select(report, position)
+pub fn App.open(edit self, assessment: Assessment, position: Size) {
+  @select(assessment, position)
   @shows_details = true
 }
 
-pub fn App.open_trend(edit self, report: Report, position: Size) {
-  @select(report, position)
+pub fn App.open_trend(edit self, assessment: Assessment, position: Size) {
+  @select(assessment, position)
   @shows_trend = true
 }
 
@@ -73,21 +73,22 @@ pub fn App.close(edit self) { (@shows_details, @shows_trend) = (false, false) }
 
 fn App.is_open(self) -> Bool { @shows_details or @shows_trend }
 
-// The position in the report of the fault whose details or trend are open. It stays open even if a
-// later report takes it off this tab.
-pub fn App.opened(self, report: Report) -> Size? {
+// The position in the assessment of the fault whose details or trend are open. It stays open even
+// if a later assessment takes it off this tab.
+pub fn App.opened(self, assessment: Assessment) -> Size? {
   if not @is_open() { return none }
   stack = try @selected
-  report.rows.find_where(row => row.stacks.has(stack))
+  assessment.rows.find_where(row => row.stacks.has(stack))
 }
 
-// `report` is the one on the screen. Its selected fault stays selected, even if it was only first.
-pub fn App.move_window(edit self, move: Move, calendar: Calendar, report: Report) {
+// `assessment` is the one on the screen. Its selected fault stays selected, even if it was only
+// first.
+pub fn App.move_window(edit self, move: Move, calendar: Calendar, assessment: Assessment) {
   moved = calendar.moved(@window, move)
   if moved == @window { return }
   @window = moved
-  listed = @tab.listed(report)
+  listed = @tab.listed(assessment)
   if not @is_open() and not listed.is_empty() {
-    @select(report, listed[@selection(report, listed)])
+    @select(assessment, listed[@selection(assessment, listed)])
   }
 }

@@ -3,7 +3,7 @@ import extra/term_ui as ui
 import extra/tui { Style }
 import ./faults { Precedent }
 import ./ranking { name_label }
-import ./report { Comparison, Hours, Row }
+import ./assessment { Comparison, Hours, Row }
 import ./similarity { threshold }
 import ./stacks { Stack }
 import ./status { Release }

@@ -1,7 +1,7 @@
 // What the words on the screen mean.
 import extra/term_ui as ui
 import extra/tui { Style }
-import ./report { many_installs }
+import ./assessment { many_installs }
 import ./similarity { threshold }
 import ./tally { startup_seconds }
 

@@ -13,7 +13,7 @@ import ./demo
 import ./feed { Follower }
 import ./ledger { Ledger, Name }
 import ./monitor { Board, Latest, Source }
-import ./report { MinHours }
+import ./assessment { MinHours }
 import ./status { Release }
 import ./view
 

@@ -5,7 +5,7 @@ import tasks
 import ./calendar { Choice }
 import ./demo { Rollout }
 import ./feed { Follower, Lines, Trouble }
-import ./report { MinHours }
+import ./assessment { MinHours }
 import ./status { Figures, Status }
 import ./survey { Survey }
 
@@ -101,7 +101,7 @@ fn publish(lines: Lines, min_hours: MinHours, edit assessed_bytes: Size?) {
 // Runs until it's canceled.
 pub fn count_windows(changes: tasks.Notify) {
   while changes.wait_for_item(() => Board.take_request()) is :ok((survey, choice)) {
-    report = cores.compute(() => survey.report(choice)) else return
-    Board.post_figures(Figures { survey, report })
+    assessment = cores.compute(() => survey.assessment(choice)) else return
+    Board.post_figures(Figures { survey, assessment })
   }
 }

@@ -7,7 +7,7 @@ import ./samples
 with Fs, Disk, FileInfo = FakeDisk.new()
 
 // The feed takes several reads.
-test "a report is never of part of the feed, whichever read fails" {
+test "an assessment is never of part of the feed, whichever read fails" {
   var feed = ""
   for number in 0..40 {
     crash = Crash {
@@ -69,7 +69,7 @@ test "the figures end up with the last survey and the last choice, however those
       )
     )
 
-    report = Board.status().figures?.report else panic("no window was counted")
-    expect report.window?.start == "d3" and report.hours.newer == 3
+    assessment = Board.status().figures?.assessment else panic("no window was counted")
+    expect assessment.window?.start == "d3" and assessment.hours.newer == 3
   }
 }

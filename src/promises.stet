@@ -1,6 +1,6 @@
 // What a release manager relies on. The numbers are written out, so that a slip in a constant
 // can't change the code and its claim together.
-part of report
+part of assessment
 
 spec fn reaches_many(reach: Int, hours: Int) -> Bool { reach >= 20 and reach * 10_000 >= hours }
 
@@ -22,11 +22,11 @@ spec fn has_doubled_beyond_chance(newer: Size, older: Size, hours: Hours) -> Boo
     and least_newer * hours.older > most_older * hours.newer
 }
 
-// Whether a report's verdicts and advice are what the rules make of its own counts and hours.
-pub spec fn is_judged_by_the_rules(report: Report) -> Bool {
-  overall = report.overall else return report.advice() is :wait
-  hours = report.hours
-  are_verdicts_right = every row in report.rows {
+// Whether the verdicts and the advice are what the rules make of an assessment's counts and hours.
+pub spec fn is_judged_by_the_rules(assessment: Assessment) -> Bool {
+  overall = assessment.overall else return assessment.advice() is :wait
+  hours = assessment.hours
+  are_verdicts_right = every row in assessment.rows {
     row.comparison is some(comparison)
       and comparison.is_widespread == reaches_many(row.impact.reach, hours.newer)
       and (comparison.verdict is :new) == (comparison.precedent is none)
@@ -35,33 +35,37 @@ pub spec fn is_judged_by_the_rules(report: Report) -> Bool {
           and has_doubled_beyond_chance(row.impact.reach, comparison.older.reach, hours))
   }
 
-  one_fault_holds = any row in report.rows {
+  one_fault_holds = any row in assessment.rows {
     reaches_many(row.impact.reach, hours.newer) and row.comparison?.verdict is some(:new | :worse)
   }
 
-  all_crashes_hold = reaches_many(report.impact.reach, hours.newer)
-    and has_doubled_beyond_chance(report.impact.reach, overall.older.reach, hours)
+  all_crashes_hold = reaches_many(assessment.impact.reach, hours.newer)
+    and has_doubled_beyond_chance(assessment.impact.reach, overall.older.reach, hours)
   are_verdicts_right
-    and report.advice() == if one_fault_holds or all_crashes_hold { :hold } else { :carry_on }
+    and assessment.advice() == if one_fault_holds or all_crashes_hold { :hold } else { :carry_on }
 }
 
 pub proof fn the_advice_follows_the_rule(ledger: Ledger, min_hours: MinHours) {
-  claim if assess(ledger, min_hours) returns report {
-    (report.advice() is :wait) == (min(ledger.older.hours, ledger.newer.hours) < min_hours)
+  claim if assess(ledger, min_hours) returns assessment {
+    (assessment.advice() is :wait) == (min(ledger.older.hours, ledger.newer.hours) < min_hours)
   }
 
-  claim if assess(ledger, min_hours) returns report {
-    if report.overall is some(overall) {
-      one_fault_holds = any row in report.rows {
+  claim if assess(ledger, min_hours) returns assessment {
+    if assessment.overall is some(overall) {
+      one_fault_holds = any row in assessment.rows {
         reaches_many(row.impact.reach, ledger.newer.hours)
           and row.comparison is some(comparison)
           and (comparison.verdict is :new
-            or has_doubled_beyond_chance(row.impact.reach, comparison.older.reach, report.hours))
+            or has_doubled_beyond_chance(
+              row.impact.reach, comparison.older.reach, assessment.hours,
+            ))
       }
 
-      all_crashes_hold = reaches_many(report.impact.reach, ledger.newer.hours)
-        and has_doubled_beyond_chance(report.impact.reach, overall.older.reach, report.hours)
-      (report.advice() is :hold) == (one_fault_holds or all_crashes_hold)
+      all_crashes_hold = reaches_many(assessment.impact.reach, ledger.newer.hours)
+        and has_doubled_beyond_chance(
+          assessment.impact.reach, overall.older.reach, assessment.hours,
+        )
+      (assessment.advice() is :hold) == (one_fault_holds or all_crashes_hold)
     }
   }
 }
@@ -94,20 +98,20 @@ pub proof fn whatever_is_worse_is_worse_on_more_installations(
 }
 
 pub proof fn a_few_installations_never_hold_a_release(ledger: Ledger, min_hours: MinHours) {
-  claim if assess(ledger, min_hours) returns report {
-    if report.impact.reach < 20 { report.advice() is not :hold }
+  claim if assess(ledger, min_hours) returns assessment {
+    if assessment.impact.reach < 20 { assessment.advice() is not :hold }
   }
 
   no_fault_reaches_more_than_all_crashes(ledger, min_hours)
 }
 
 pub proof fn no_fault_reaches_more_than_all_crashes(ledger: Ledger, min_hours: MinHours) {
-  claim if assess(ledger, min_hours) returns report {
-    every row in report.rows { row.impact.reach <= report.impact.reach }
+  claim if assess(ledger, min_hours) returns assessment {
+    every row in assessment.rows { row.impact.reach <= assessment.impact.reach }
   }
 
-  if assess(ledger, min_hours) returns report {
-    prove every row in report.rows { row.impact.reach <= report.impact.reach } by {
+  if assess(ledger, min_hours) returns assessment {
+    prove every row in assessment.rows { row.impact.reach <= assessment.impact.reach } by {
       more_stacks_hit_no_fewer(ledger.newer, row.stacks, ledger.newer.crashes.keys())
     }
   }
@@ -119,13 +123,13 @@ pub proof fn a_stuck_installation_is_always_called_out(
   install: Text,
 ) {
   require startup_crashes_by(ledger.newer, ledger.newer.crashes.keys(), install) >= 2
-  claim if assess(ledger, min_hours) returns report {
-    1 <= report.impact.stuck <= report.impact.reach
+  claim if assess(ledger, min_hours) returns assessment {
+    1 <= assessment.impact.stuck <= assessment.impact.reach
   }
 
-  if assess(ledger, min_hours) returns report {
+  if assess(ledger, min_hours) returns assessment {
     a_stuck_installation_is_counted(
-      report.impact,
+      assessment.impact,
       ledger.newer,
       ledger.newer.crashes.keys(),
       install,
@@ -134,25 +138,25 @@ pub proof fn a_stuck_installation_is_always_called_out(
 }
 
 pub proof fn a_widespread_new_fault_holds_the_release(ledger: Ledger, min_hours: MinHours) {
-  claim if assess(ledger, min_hours) returns report {
-    every row in report.rows {
+  claim if assess(ledger, min_hours) returns assessment {
+    every row in assessment.rows {
       if row.comparison?.verdict == :new
           and row.impact.reach >= 20
           and row.impact.reach * 10_000 >= ledger.newer.hours {
-        report.advice() is :hold
+        assessment.advice() is :hold
       }
     }
   }
 }
 
-// Whether the report calls the fault that has this stack new.
-spec fn calls_new(report: Report, stack: Stack) -> Bool {
-  any row in report.rows { row.stacks.has(stack) and row.comparison?.verdict == :new }
+// Whether the assessment calls the fault that has this stack new.
+spec fn calls_new(assessment: Assessment, stack: Stack) -> Bool {
+  any row in assessment.rows { row.stacks.has(stack) and row.comparison?.verdict == :new }
 }
 
 pub proof fn an_unchanged_stack_is_never_new(ledger: Ledger, min_hours: MinHours, stack: Stack) {
   require ledger.older.crashes.has(stack)
-  claim if assess(ledger, min_hours) returns report { not calls_new(report, stack) }
+  claim if assess(ledger, min_hours) returns assessment { not calls_new(assessment, stack) }
 
   resemblance.equal_stacks_are_just_alike(seen_in(ledger), stack, stack)
 }
@@ -165,14 +169,14 @@ pub proof fn one_renamed_function_makes_nothing_new(
   depth: Int,
 ) {
   require ledger.older.crashes.has(was), seen_in(ledger).is_one_rename(was, now, depth)
-  claim if assess(ledger, min_hours) returns report { not calls_new(report, now) }
+  claim if assess(ledger, min_hours) returns assessment { not calls_new(assessment, now) }
 
   resemblance.one_rename_leaves_a_stack_similar(seen_in(ledger), was, now, depth)
 }
 
 pub proof fn a_fault_in_unheard_of_functions_is_new(ledger: Ledger, min_hours: MinHours) {
-  claim if assess(ledger, min_hours) returns report {
-    every row in report.rows {
+  claim if assess(ledger, min_hours) returns assessment {
+    every row in assessment.rows {
       is_unheard_of = every stack in row.stacks {
         every was, _ in ledger.older.crashes { share_no_short_name(stack, was) }
       }
@@ -198,30 +202,30 @@ pub proof fn an_unchanged_stack_keeps_its_record(
   stack: Stack,
 ) {
   require ledger.older.crashes.has(stack)
-  claim if assess(ledger, min_hours) returns report {
-    every row in report.rows {
+  claim if assess(ledger, min_hours) returns assessment {
+    every row in assessment.rows {
       if row.stacks.has(stack) { row.past.counted(row.stacks[0][0]).has(stack) }
     }
   }
 
   seen = seen_in(ledger)
-  if assess(ledger, min_hours) returns report and ledger.newer.crashes.has(stack) {
+  if assess(ledger, min_hours) returns assessment and ledger.newer.crashes.has(stack) {
     resemblance.equal_stacks_are_just_alike(seen, stack, stack)
     prove lives_on(stack, seen)
-    prove every row in report.rows {
+    prove every row in assessment.rows {
       if row.past.lookalikes.has(stack) { row.stacks.has(stack) }
     } by {
       faults.its_twin_is_closest(stack, row.stacks, seen)
     }
 
-    prove every row in report.rows {
+    prove every row in assessment.rows {
       row.past.lookalikes.count_of(stack) <= row.stacks.count_of(stack)
     } by {
       count_of_positive(row.past.lookalikes, stack)
       count_of_positive(row.stacks, stack)
     }
 
-    prove every row in report.rows {
+    prove every row in assessment.rows {
       row.past.lookalikes.count_of(stack) == row.stacks.count_of(stack)
     }
   }
@@ -229,8 +233,8 @@ pub proof fn an_unchanged_stack_keeps_its_record(
 
 // However the old stacks are shared out, a fault is only WORSE if its own stacks' rate has doubled.
 pub proof fn a_steady_fault_is_never_worse(ledger: Ledger, min_hours: MinHours) {
-  claim if assess(ledger, min_hours) returns report {
-    every row in report.rows {
+  claim if assess(ledger, min_hours) returns assessment {
+    every row in assessment.rows {
       if row.comparison?.verdict == :worse {
         installs_hit(ledger.newer, row.stacks).size * ledger.older.hours
           >= 2 * installs_hit(ledger.older, row.stacks).size * ledger.newer.hours
@@ -238,8 +242,8 @@ pub proof fn a_steady_fault_is_never_worse(ledger: Ledger, min_hours: MinHours) 
     }
   }
 
-  if assess(ledger, min_hours) returns report {
-    prove every row in report.rows {
+  if assess(ledger, min_hours) returns assessment {
+    prove every row in assessment.rows {
       installs_hit(ledger.older, row.stacks).size
         <= installs_hit(ledger.older, row.past.counted(row.stacks[0][0])).size
     } by {
@@ -266,21 +270,21 @@ pub proof fn a_new_site_has_no_more_of_a_past_than_one_old_site(
     installs_hit(ledger.older, at_site(older, was[0])).size <= most
   }
 
-  claim if assess(ledger, min_hours) returns report {
-    every row in report.rows {
+  claim if assess(ledger, min_hours) returns assessment {
+    every row in assessment.rows {
       is_new_site = every was in older { was[0] != row.stacks[0][0] }
       if is_new_site and row.comparison is some(comparison) { comparison.older.reach <= most }
     }
   }
 
-  if assess(ledger, min_hours) returns report {
-    prove every row in report.rows {
+  if assess(ledger, min_hours) returns assessment {
+    prove every row in assessment.rows {
       every was in row.past.lookalikes { ledger.older.crashes.has(was) }
     } by {
       count_of_positive(row.past.lookalikes, was)
     }
 
-    prove every row in report.rows {
+    prove every row in assessment.rows {
       if every was in older { was[0] != row.stacks[0][0] } {
         installs_hit(ledger.older, row.past.counted(row.stacks[0][0])).size <= most
       }
@@ -291,16 +295,16 @@ pub proof fn a_new_site_has_no_more_of_a_past_than_one_old_site(
 }
 
 pub proof fn a_stack_is_listed_if_it_crashed(ledger: Ledger, min_hours: MinHours, stack: Stack) {
-  claim if assess(ledger, min_hours) returns report {
-    report.rows.any(row => row.stacks.has(stack)) == ledger.newer.crashes.has(stack)
+  claim if assess(ledger, min_hours) returns assessment {
+    assessment.rows.any(row => row.stacks.has(stack)) == ledger.newer.crashes.has(stack)
   }
 
-  if assess(ledger, min_hours) returns report {
-    prove every row in report.rows { (row.stacks.count_of(stack) > 0) == row.stacks.has(stack) }
+  if assess(ledger, min_hours) returns assessment {
+    prove every row in assessment.rows { (row.stacks.count_of(stack) > 0) == row.stacks.has(stack) }
   }
 }
 
-// This starts from the crashes and not from the rows, so a report can't meet it by leaving one out.
+// This starts from the crashes and not from the rows, so leaving a row out can't meet it.
 pub proof fn a_widespread_crash_at_a_new_site_holds_the_release(
   ledger: Ledger,
   min_hours: MinHours,
@@ -312,13 +316,13 @@ pub proof fn a_widespread_crash_at_a_new_site_holds_the_release(
     if other[0] == stack[0] { is_unprecedented([other], seen_in(ledger)) }
   }
 
-  claim if assess(ledger, min_hours) returns report { report.advice() is :hold }
+  claim if assess(ledger, min_hours) returns assessment { assessment.advice() is :hold }
 
   prove ledger.newer.tally(stack).has(installs_hit(ledger.newer, [stack])[0])
   prove ledger.newer.crashes.has(stack)
 
-  if assess(ledger, min_hours) returns report {
-    if report.rows.first_where(row => row.stacks.has(stack)) is some(row) {
+  if assess(ledger, min_hours) returns assessment {
+    if assessment.rows.first_where(row => row.stacks.has(stack)) is some(row) {
       prove every other in row.stacks { ledger.newer.crashes.has(other) }
 
       prove every other in row.stacks { other[0] == stack[0] }

@@ -2,7 +2,7 @@
 import unicode
 import extra/term_ui as ui
 import extra/tui { Style }
-import ./report { Report, Row, Verdict }
+import ./assessment { Assessment, Row, Verdict }
 import ./summary { printable, rate }
 
 table Column | title: Str   | width: ui.Length | align: ui.Align {
@@ -22,19 +22,19 @@ table word(verdict: Verdict) -> Str {
   :known => "known"
 }
 
-// Draws the rows at these positions in the report, and returns which of them is selected.
-pub fn show(report: Report, positions: [Size], selected: Size) -> Size {
+// Draws the rows at these positions in the assessment, and returns which of them is selected.
+pub fn show(assessment: Assessment, positions: [Size], selected: Size) -> Size {
   var after = selected
   ui.with_size((width, _) => {
     // On a narrow screen, the room goes to the function's name.
     shown = Column.all.filter(column => width >= 76 or column is not :pattern)
-    after = table_of(shown, report, positions, selected)
+    after = table_of(shown, assessment, positions, selected)
   })
 
   after
 }
 
-fn table_of(shown: [Column], report: Report, positions: [Size], selected: Size) -> Size {
+fn table_of(shown: [Column], assessment: Assessment, positions: [Size], selected: Size) -> Size {
   columns = shown.map(column => ui.TableColumn {
     title: column.title,
     width: column.width,
@@ -42,22 +42,26 @@ fn table_of(shown: [Column], report: Report, positions: [Size], selected: Size) 
   })
 
   ui.table_list("faults", columns, positions.size, selected, (at, column_at) => {
-    row = report.rows[positions[at]]
+    row = assessment.rows[positions[at]]
     column = shown[column_at]
-    text = cell(report, row, column)
+    text = cell(assessment, row, column)
     if column is :site { return name_label(text, style(row)) }
     ui.label(text, style: style(row), align: column.align)
   })
 }
 
-fn cell(report: Report, row: Row, column: Column) -> Text {
+fn cell(assessment: Assessment, row: Row, column: Column) -> Text {
   match column {
     :verdict => if row.comparison is some(comparison) { word(comparison.verdict) } else { "-" }
     :site => row.site()
     :installs => row.impact.reach.with_commas()
-    :rate => if row.comparison is none { "-" } else { rate(row.impact.reach, report.hours.newer) }
+    :rate => if row.comparison is none {
+      "-"
+    } else {
+      rate(row.impact.reach, assessment.hours.newer)
+    }
     :old_rate => if row.comparison is some(comparison) and comparison.verdict is not :new {
-      rate(comparison.older.reach, report.hours.older)
+      rate(comparison.older.reach, assessment.hours.older)
     } else {
       "-"
     }

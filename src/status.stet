@@ -1,7 +1,7 @@
 // What the task that reads the feed hands to the screen.
 import ./calendar { Choice }
 import ./feed { Trouble }
-import ./report { MinHours, Report }
+import ./assessment { MinHours, Assessment }
 import ./survey { Survey }
 
 // What the user asked to watch.
@@ -13,8 +13,8 @@ pub data Release {
   first_window: Choice = :usual,
 }
 
-// A report, and the survey that it was counted from.
-pub data Figures { survey: Frozen<Survey>, report: Frozen<Report> }
+// An assessment, and the survey that it was counted from.
+pub data Figures { survey: Frozen<Survey>, assessment: Frozen<Assessment> }
 
 pub data Status {
   // This is none until the whole feed has been read, since a fault would look new if the older

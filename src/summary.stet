@@ -2,7 +2,7 @@
 import printf
 import extra/term_ui as ui
 import extra/tui { Color, Run, Style }
-import ./report { Report, rate_hours }
+import ./assessment { Assessment, rate_hours }
 import ./status { Release, Status }
 import ./tally { Impact }
 
@@ -43,8 +43,8 @@ fn ago(age: Duration) -> Text {
   if age < 1m { "{age.seconds()}s" } else if age < 1h { "{age / 1m}m" } else { "{age / 1h}h" }
 }
 
-pub fn window(report: Report) {
-  shown = report.window else return
+pub fn window(assessment: Assessment) {
+  shown = assessment.window else return
   var line = "Since {printable(shown.start)} ({count(shown.periods, "period")})."
   if shown.left_out > 0 {
     verb = if shown.left_out == 1 { "is" } else { "are" }
@@ -60,12 +60,17 @@ pub fn no_period(reports: Size) -> Text {
 
 const usual_width = 13
 
-pub fn totals(release: Release, report: Report) {
-  can_compare = report.overall is not none
+pub fn totals(release: Release, assessment: Assessment) {
+  can_compare = assessment.overall is not none
   rows: List<List<Text>> = [
     ["Version", "Hours of use", "Installs hit", "Per 10,000 h", "Crashes"],
-    version_cells("old {release.older}", report.hours.older, report.overall?.older, can_compare),
-    version_cells("new {release.newer}", report.hours.newer, report.impact, can_compare),
+    version_cells(
+      "old {release.older}",
+      assessment.hours.older,
+      assessment.overall?.older,
+      can_compare,
+    ),
+    version_cells("new {release.newer}", assessment.hours.newer, assessment.impact, can_compare),
   ]
 
   // If a figure is too long for the usual width, each column takes just the room that it needs.
@@ -88,10 +93,10 @@ fn version_cells(name: Str, hours: Size, impact: Impact?, has_rate: Bool) -> Lis
   [name, hours.with_commas(), shown.reach.with_commas(), per_use, shown.crashes.with_commas()]
 }
 
-pub fn advice(release: Release, report: Report) {
-  match report.advice() {
-    :wait => banner("WAIT", :cyan, why_wait(release, report))
-    :hold => banner("HOLD", :red, causes(report))
+pub fn advice(release: Release, assessment: Assessment) {
+  match assessment.advice() {
+    :wait => banner("WAIT", :cyan, why_wait(release, assessment))
+    :hold => banner("HOLD", :red, causes(assessment))
     :carry_on => banner("CARRY ON", :green, "No widespread fault is new or much worse.")
   }
 }
@@ -103,31 +108,31 @@ fn banner(word: Str, color: Color, reason: Str) {
   ])
 }
 
-fn why_wait(release: Release, report: Report) -> Text {
-  if report.window is some(shown) and shown.undated > 0 {
+fn why_wait(release: Release, assessment: Assessment) -> Text {
+  if assessment.window is some(shown) and shown.undated > 0 {
     return "No comparison in a window: {no_period(shown.undated)}"
   }
 
-  needs = [(release.older, report.hours.older), (release.newer, report.hours.newer)]
+  needs = [(release.older, assessment.hours.older), (release.newer, assessment.hours.newer)]
     .filter(((_, hours)) => hours < release.min_hours)
     .map(((name, hours)) => "{name} needs {count(release.min_hours - hours, "more hour")}")
   "No comparison yet: {needs.join(", and ")}."
 }
 
-fn causes(report: Report) -> Text {
-  new = report.rows.count(row => row.is_widespread_and(:new))
-  worse = report.rows.count(row => row.is_widespread_and(:worse))
+fn causes(assessment: Assessment) -> Text {
+  new = assessment.rows.count(row => row.is_widespread_and(:new))
+  worse = assessment.rows.count(row => row.is_widespread_and(:worse))
   var parts = List<Text>()
   if new > 0 { parts.push(count(new, "widespread new fault")) }
   if worse > 0 { parts.push("{count(worse, "old fault")} much worse") }
-  if report.is_worse_overall() { parts.push("crashes overall much worse") }
+  if assessment.is_worse_overall() { parts.push("crashes overall much worse") }
   parts.join(", ")
 }
 
 // This needs no comparison, so it's shown from the first report on.
-pub fn startup(report: Report) {
-  stuck = report.impact.stuck
-  in_all = report.window?.stuck_in_whole_feed else stuck
+pub fn startup(assessment: Assessment) {
+  stuck = assessment.impact.stuck
+  in_all = assessment.window?.stuck_in_whole_feed else stuck
   if in_all == 0 { return }
 
   // Stuck installations give up and go quiet, so a window doesn't hide those that it leaves out.

@@ -4,7 +4,9 @@ part window_promises
 import ./calendar { Calendar, Choice }
 import ./faults { Fault }
 import ./ledger { Ledger }
-import ./report { Hours, MinHours, Report, Row, Window, assess, is_judged_by_the_rules, report_of }
+import ./assessment {
+  Hours, MinHours, Assessment, Row, Window, assess, is_judged_by_the_rules, assessment_of,
+}
 import ./stacks { Stack }
 import ./tally { Impact }
 import ./timeline { Reach, Timeline, adds_up, more_stacks_reach_no_fewer }
@@ -17,7 +19,7 @@ pub data Point { reach: Size, hours: Size }
 
 // It has its own copy of the timelines, since the ledger moves on while it's still on the screen.
 pub type Survey {
-  pub readonly whole: Frozen<Report>,
+  pub readonly whole: Frozen<Assessment>,
   pub readonly calendar: Calendar,
   older: Timeline,
   newer: Timeline,
@@ -60,7 +62,7 @@ pub fn Survey.new(ledger: Ledger, min_hours: MinHours) -> Survey {
 // Both versions' reports that have no period.
 pub fn Survey.undated(self) -> Size { @older.undated + @newer.undated }
 
-pub fn Survey.report(self, choice: Choice) -> Frozen<Report> {
+pub fn Survey.assessment(self, choice: Choice) -> Frozen<Assessment> {
   claim if @calendar.start(choice) is some(start) {
     if @since(start) returns window { identical(result.value, window) }
   } else {
@@ -79,7 +81,7 @@ spec fn is_same_fault(row: Row, source: Row) -> Bool {
         and (row.comparison?.verdict == :new) == (source.comparison?.verdict == :new))
 }
 
-fn Survey.since(self, start: Str) -> Report {
+fn Survey.since(self, start: Str) -> Assessment {
   spec has_comparison = @older.undated == 0
     and @newer.undated == 0
     and min(@older.use_since(start), @newer.use_since(start)) >= @min_hours
@@ -130,7 +132,7 @@ fn Survey.since(self, start: Str) -> Report {
   impact = @newer.total_since(start)
   older: Impact? = if can_compare { @older.total_since(start) } else { none }
 
-  var narrowed = report_of(@faults_since(start), hours, impact, older)
+  var narrowed = assessment_of(@faults_since(start), hours, impact, older)
   narrowed.window = Window {
     start,
     periods: @calendar.since(start).size,
@@ -187,7 +189,7 @@ fn Survey.faults_since(self, start: Str) -> List<Fault> {
   found
 }
 
-// The row may be from any of this survey's reports.
+// The row may be from any of this survey's assessments.
 pub fn Survey.trend_of(self, row: Row) -> read Trend {
   at = @whole.rows.find_where(other => other.stacks[0] == row.stacks[0])
     else panic("a window's faults are the whole feed's")

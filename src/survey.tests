@@ -1,6 +1,6 @@
 import random { Rng }
 import ./ledger { Name }
-import ./report { Row, Verdict }
+import ./assessment { Row, Verdict }
 import ./samples
 
 // A plain model: it keeps the feed's lines, and counts a window by looking at every one.
@@ -128,14 +128,14 @@ test "a window that has every period judges as the whole feed does" (seed: Int) 
   var rng = random.new(seed), feed = random_feed(edit rng)
   feed.crashes.retain(crash => crash.period is not none)
   survey = feed.survey()
-  expect Report { ..survey.since(""), window: none } == survey.whole.value
+  expect Assessment { ..survey.since(""), window: none } == survey.whole.value
 }
 
 test "giving reports their periods changes nothing for the whole feed" (seed: Int) {
   var rng = random.new(seed)
   feed = random_feed(edit rng)
   undated = Feed { ..feed, crashes: feed.crashes.map(crash => Crashed { ..crash, period: none }) }
-  expect feed.survey().report(:whole_feed) == undated.survey().report(:usual)
+  expect feed.survey().assessment(:whole_feed) == undated.survey().assessment(:usual)
 }
 
 test "faults that tie in a window keep the whole feed's order" {

@@ -3,18 +3,18 @@ import extra/term_ui as ui
 import extra/tui { Style }
 import ./grouping { Grouping }
 import ./ranking { name_label }
-import ./report { Report, Row }
+import ./assessment { Assessment, Row }
 import ./summary { muted, no_period, rate }
 import ./survey { Point, Survey, Trend }
 
-pub fn show(survey: Survey, report: Report, row: Row, grouping: Grouping) {
+pub fn show(survey: Survey, assessment: Assessment, row: Row, grouping: Grouping) {
   name_label(row.site(), Style { ..ranking.style(row), bold: true })
   if survey.undated() > 0 {
     ui.label(no_period(survey.undated()))
     return ui.spacer()
   }
 
-  periods = survey.calendar.since(report.window?.start else "")
+  periods = survey.calendar.since(assessment.window?.start else "")
   trend = survey.trend_of(row)
   ui.with_size((columns, _) => {
     // The scroll bar has room of its own, so that the titles stay over their columns.

@@ -5,7 +5,7 @@ import ./calendar { Calendar }
 import ./details
 import ./help
 import ./ranking
-import ./report { Report }
+import ./assessment { Assessment }
 import ./status { Figures, Release, Status }
 import ./summary
 import ./survey { Survey }
@@ -15,15 +15,15 @@ pub fn show(edit app: App, release: Release, status: Status, now: Moment) {
   ui.column(padding: (1, 0), () => {
     summary.title(release, status, now)
     ui.separator()
-    if status.figures is some(Figures { survey, report }) {
-      summary.window(report.value)
-      summary.totals(release, report.value)
+    if status.figures is some(Figures { survey, assessment }) {
+      summary.window(assessment.value)
+      summary.totals(release, assessment.value)
       ui.separator()
-      summary.advice(release, report.value)
-      summary.startup(report.value)
+      summary.advice(release, assessment.value)
+      summary.startup(assessment.value)
       ui.separator()
-      body(edit app, release, survey.value, report.value)
-      window_keys(edit app, survey.calendar, report.value)
+      body(edit app, release, survey.value, assessment.value)
+      window_keys(edit app, survey.calendar, assessment.value)
     } else {
       ui.spinner(title: "Reading the feed")
       ui.spacer()
@@ -47,31 +47,31 @@ fn help_dialog(edit app: App) {
   })
 }
 
-fn window_keys(edit app: App, calendar: Calendar, report: Report) {
-  if ui.is_pressed(:char('w'), help: "window") { app.move_window(:toggle, calendar, report) }
-  if ui.is_pressed(:char('[')) { app.move_window(:add_earlier, calendar, report) }
-  if ui.is_pressed(:char(']')) { app.move_window(:drop_first, calendar, report) }
+fn window_keys(edit app: App, calendar: Calendar, assessment: Assessment) {
+  if ui.is_pressed(:char('w'), help: "window") { app.move_window(:toggle, calendar, assessment) }
+  if ui.is_pressed(:char('[')) { app.move_window(:add_earlier, calendar, assessment) }
+  if ui.is_pressed(:char(']')) { app.move_window(:drop_first, calendar, assessment) }
 }
 
-fn body(edit app: App, release: Release, survey: Survey, report: Report) {
-  position = app.opened(report) else {
+fn body(edit app: App, release: Release, survey: Survey, assessment: Assessment) {
+  position = app.opened(assessment) else {
     // The window may have left an open fault behind. The next one to be selected mustn't open.
     app.close()
-    tabs(edit app, report)
-    return faults(edit app, report)
+    tabs(edit app, assessment)
+    return faults(edit app, assessment)
   }
 
   if app.shows_trend {
-    trend.show(survey, report, report.rows[position], app.grouping)
+    trend.show(survey, assessment, assessment.rows[position], app.grouping)
     if ui.is_pressed(:escape, help: "back") { app.go_back() }
     if ui.is_pressed(:char('g'), help: "group periods") {
       app.regroup()
       trend.scroll_to_latest()
     }
   } else {
-    details.show(release, report.hours, report.rows[position])
+    details.show(release, assessment.hours, assessment.rows[position])
     if ui.is_pressed(:escape, help: "back") or ui.is_pressed(:enter) { app.go_back() }
-    if ui.is_pressed(:char('t'), help: "trend") { app.open_trend(report, position) }
+    if ui.is_pressed(:char('t'), help: "trend") { app.open_trend(assessment, position) }
   }
 }
 
@@ -81,13 +81,13 @@ table title(tab: Tab) -> Str {
   :startup      => "Stuck at startup"
 }
 
-fn tabs(edit app: App, report: Report) {
+fn tabs(edit app: App, assessment: Assessment) {
   titles = Tab.all.map(tab => {
-    is_withheld = tab is :new_or_worse and report.overall is none
+    is_withheld = tab is :new_or_worse and assessment.overall is none
     if is_withheld {
       Text(title(tab))
     } else {
-      "{title(tab)} ({tab.listed(report).size.with_commas()})"
+      "{title(tab)} ({tab.listed(assessment).size.with_commas()})"
     }
   })
 
@@ -97,14 +97,14 @@ fn tabs(edit app: App, report: Report) {
   app.switch_to(Tab.all[at])
 }
 
-fn why_empty(tab: Tab, report: Report) -> Str {
-  is_window = report.window is not none
+fn why_empty(tab: Tab, assessment: Assessment) -> Str {
+  is_window = assessment.window is not none
   match tab {
     :everything if is_window => "No crashes of the new version are in this window."
     :everything => "No crashes have been reported in the new version."
-    :new_or_worse if report.window?.undated is some(1..) =>
+    :new_or_worse if assessment.window?.undated is some(1..) =>
       "This waits until every report has a period."
-    :new_or_worse if report.overall is none => "This waits until both versions have enough use."
+    :new_or_worse if assessment.overall is none => "This waits until both versions have enough use."
     :new_or_worse => "No fault is new or much worse."
     :startup if is_window =>
       "No one fault has crashed an installation twice at startup in this window."
@@ -112,16 +112,16 @@ fn why_empty(tab: Tab, report: Report) -> Str {
   }
 }
 
-fn faults(edit app: App, report: Report) {
-  listed = app.tab.listed(report)
+fn faults(edit app: App, assessment: Assessment) {
+  listed = app.tab.listed(assessment)
   if listed.is_empty() {
-    ui.label(why_empty(app.tab, report), style: summary.muted)
+    ui.label(why_empty(app.tab, assessment), style: summary.muted)
     return ui.spacer()
   }
 
-  before = app.selection(report, listed)
-  after = ranking.show(report, listed, before)
-  if after != before { app.select(report, listed[after]) }
-  if ui.is_pressed(:enter, help: "details") { app.open(report, listed[after]) }
-  if ui.is_pressed(:char('t'), help: "trend") { app.open_trend(report, listed[after]) }
+  before = app.selection(assessment, listed)
+  after = ranking.show(assessment, listed, before)
+  if after != before { app.select(assessment, listed[after]) }
+  if ui.is_pressed(:enter, help: "details") { app.open(assessment, listed[after]) }
+  if ui.is_pressed(:char('t'), help: "trend") { app.open_trend(assessment, listed[after]) }
 }

@@ -1,7 +1,7 @@
 // A Session runs the view with no terminal.
 import extra/tui { Frame }
 import ./ledger { Name }
-import ./report { assess }
+import ./assessment { assess }
 import ./samples { Sample }
 import ./survey { Survey }
 
@@ -21,7 +21,7 @@ fn Tester.update(edit self, sample: Sample) {
 }
 
 fn Tester.count(edit self, survey: Frozen<Survey>) {
-  @status.figures = Figures { survey, report: survey.report(@app.window) }
+  @status.figures = Figures { survey, assessment: survey.assessment(@app.window) }
 }
 
 // The screen once the figures have caught up with these keys.

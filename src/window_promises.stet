@@ -39,7 +39,7 @@ pub proof fn a_steady_fault_is_never_worse_in_a_window(
       prove every stack in row.stacks {
         if ledger.older.crashes.has(stack) { row.past.counted(row.stacks[0][0]).has(stack) }
       } by {
-        report.an_unchanged_stack_keeps_its_record(ledger, min_hours, stack)
+        assessment.an_unchanged_stack_keeps_its_record(ledger, min_hours, stack)
       }
 
       more_stacks_reach_no_fewer(older, row.stacks, row.past.counted(row.stacks[0][0]), start)
@@ -72,7 +72,7 @@ pub proof fn a_crash_in_the_window_is_listed(
     shown.rows.any(row => row.stacks.has(stack))
   }
 
-  report.a_stack_is_listed_if_it_crashed(ledger, min_hours, stack)
+  assessment.a_stack_is_listed_if_it_crashed(ledger, min_hours, stack)
   if Survey.new(ledger, min_hours) returns survey and survey.since(start) returns shown {
     prove ledger.newer.crashes.has(stack)
     prove every row in survey.whole.rows {

@@ -16,7 +16,7 @@ test "no fault is called new while the older version's reports are still being r
   )
 }
 
-test "the last whole report stays up while the feed can't be read" {
+test "the last whole assessment stays up while the feed can't be read" {
   watch(ample_use(), () => {
     expect screen().contains("CARRY ON")
     append(crashes("2", 25, ["paint"]))

@@ -37,7 +37,7 @@ pub data Overall { older: Impact, is_worse: Bool }
 
 pub data Hours { older: Size, newer: Size }
 
-// The part of the feed that a report is of, and what it leaves out.
+// The part of the feed that an assessment is of, and what it leaves out.
 pub data Window {
   start: Text,
   periods: Size,
@@ -46,7 +46,7 @@ pub data Window {
   stuck_in_whole_feed: Size,
 }
 
-pub data Report {
+pub data Assessment {
   window: Window? = none,  // The whole feed has none.
   hours: Hours,
   impact: Impact,  // Of all the newer version's crashes.
@@ -54,7 +54,7 @@ pub data Report {
   rows: List<Row>,
 }
 
-pub fn assess(ledger: Ledger, min_hours: MinHours) -> Report {
+pub fn assess(ledger: Ledger, min_hours: MinHours) -> Assessment {
   spec has_enough_use = ledger.older.hours >= min_hours and ledger.newer.hours >= min_hours
   claim result.hours.older == ledger.older.hours and result.hours.newer == ledger.newer.hours
   claim (result.overall is not none) == has_enough_use
@@ -153,22 +153,27 @@ pub fn assess(ledger: Ledger, min_hours: MinHours) -> Report {
   proof all_stacks_have_every_report(ledger.newer)
 
   older: Impact? = if can_compare { total_impact(ledger.older) } else { none }
-  report_of(faults.find(ledger), hours, total_impact(ledger.newer), older)
+  assessment_of(faults.find(ledger), hours, total_impact(ledger.newer), older)
 }
 
 // `newer` and `older` are of all each version's crashes. Without `older`, nothing is compared.
 // Faults that tie stay in the order that they're given in.
-pub fn report_of(take found: List<Fault>, hours: Hours, newer: Impact, older: Impact?) -> Report {
+pub fn assessment_of(
+  take found: List<Fault>,
+  hours: Hours,
+  newer: Impact,
+  older: Impact?,
+) -> Assessment {
   // All the rows share one amount of use, so to rank by reach is to rank by rate.
   var ranked = found
   ranked.sort_by(fault => -fault.newer.reach)
 
   rows = rows_of(ranked, hours, older is not none)
   overall: Overall? = if older is some(total) { compare_all(newer, total, hours) } else { none }
-  Report { hours, impact: newer, overall, rows }
+  Assessment { hours, impact: newer, overall, rows }
 }
 
-// The stacks are moved and not copied, since they're most of a large report.
+// The stacks are moved and not copied, since they're most of a large assessment.
 fn rows_of(take ranked: List<Fault>, hours: Hours, can_compare: Bool) -> List<Row> {
   spec all = old ranked
   claim result.size == all.size
@@ -262,11 +267,11 @@ pub fn Row.is_repeating(self) -> Bool {
   @impact.reach < many_installs and @impact.crashes >= 3 * @impact.reach
 }
 
-pub fn Report.is_worse_overall(self) -> Bool {
+pub fn Assessment.is_worse_overall(self) -> Bool {
   @overall is some(overall) and overall.is_worse and is_widespread(@impact.reach, @hours.newer)
 }
 
-pub fn Report.advice(self) -> Advice {
+pub fn Assessment.advice(self) -> Advice {
   if @overall is none { return :wait }
   if @rows.any(row => row.holds_release()) or @is_worse_overall() { :hold } else { :carry_on }
 }

@@ -2,14 +2,14 @@ import random
 import ./samples { Sample }
 import ./frames/spellings
 
-fn Sample.report(self) -> Report { assess(@ledger, 10_000) }
+fn Sample.assessment(self) -> Assessment { assess(@ledger, 10_000) }
 
 fn verdict(older: Int, older_hours: Size, newer: Int, newer_hours: Size) -> Verdict? {
   var sample = samples.new()
   sample.set_hours(older_hours, newer_hours)
   sample.spread("1", older, ["a", "b", "c"])
   sample.spread("2", newer, ["a", "b", "c"])
-  sample.report().rows[0].comparison?.verdict
+  sample.assessment().rows[0].comparison?.verdict
 }
 
 test "nothing is compared until both versions have enough use" {
@@ -17,12 +17,12 @@ test "nothing is compared until both versions have enough use" {
   var sample = samples.new()
   sample.spread("2", 100, ["a", "b", "c"])
   sample.set_hours(older, newer)
-  report = sample.report()
-  expect report.advice() is :wait and report.rows[0].comparison is none
-  expect report.rows[0].impact.reach == 100
+  assessment = sample.assessment()
+  expect assessment.advice() is :wait and assessment.rows[0].comparison is none
+  expect assessment.rows[0].impact.reach == 100
 
   sample.set_hours(10_000, 10_000)
-  expect sample.report().advice() is :hold
+  expect sample.assessment().advice() is :hold
 }
 
 test "a few installations that keep crashing rank below a wider fault, and hold nothing" {
@@ -30,17 +30,17 @@ test "a few installations that keep crashing rank below a wider fault, and hold 
   sample.set_hours(10_000, 10_000)
   for number in 0..600 { sample.crash("2", "{number % 3}", ["loop"]) }
   sample.spread("2", 4, ["wider"])
-  report = sample.report()
-  expect report.rows.map(row => (row.site(), row.is_repeating()))
+  assessment = sample.assessment()
+  expect assessment.rows.map(row => (row.site(), row.is_repeating()))
     == [("wider", false), ("loop", true)]
-  expect report.advice() is :carry_on
+  expect assessment.advice() is :carry_on
 }
 
 test "a fault is repeating on under 20 installations, from three crashes each" {
   (installs, crashes, is_repeating) = each((19, 57, true), (19, 56, false), (20, 200, false))
   var sample = samples.new()
   for number in 0..crashes { sample.crash("2", "{number % installs}", ["loop"]) }
-  expect sample.report().rows[0].is_repeating() == is_repeating
+  expect sample.assessment().rows[0].is_repeating() == is_repeating
 }
 
 test "a new fault holds the release from 20 installations and 1 in 10,000 hours" {
@@ -50,7 +50,7 @@ test "a new fault holds the release from 20 installations and 1 in 10,000 hours"
   sample.set_hours(hours, hours)
   sample.spread("1", 30, ["fixed"])
   sample.spread("2", installs, ["fresh"])
-  expect sample.report().advice() == advice
+  expect sample.assessment().advice() == advice
 }
 
 test "an old fault is judged by its rate, and not by its count" {
@@ -76,7 +76,7 @@ test "an old fault that's much worse holds the release, even if the total is ste
   sample.spread("1", 5, ["a"])
   sample.spread("1", 60, ["fixed"])
   sample.spread("2", 60, ["a"])
-  expect sample.report().advice() is :hold and not sample.report().is_worse_overall()
+  expect sample.assessment().advice() is :hold and not sample.assessment().is_worse_overall()
 }
 
 // This test and the next four show the limits on changed stacks, which README.md gives.
@@ -85,9 +85,10 @@ test "one report of a renamed function's old name turns a steady fault into a ca
   sample.set_hours(10_000, 10_000)
   sample.spread("1", 100, ["Flush", "Paint", "Tick"])
   sample.spread("2", 100, ["Submit", "Paint", "Tick"])
-  expect sample.report().advice() is :carry_on
+  expect sample.assessment().advice() is :carry_on
   sample.spread("2", 1, ["Flush", "Paint", "Tick"])
-  expect sample.report().advice() is :hold and sample.report().rows[0].is_widespread_and(:new)
+  expect sample.assessment().advice() is :hold
+    and sample.assessment().rows[0].is_widespread_and(:new)
 }
 
 test "one report halfway between a new fault and a fixed one turns a hold into carry on" {
@@ -96,9 +97,9 @@ test "one report halfway between a new fault and a fixed one turns a hold into c
   sample.spread("1", 100, ["Flush", "a", "b", "c", "d", "e"])
   sample.spread("1", 1, ["x", "y", "z"])  // So these callers aren't taken for renames too.
   sample.spread("2", 100, ["Av1", "a", "b", "x", "y", "z"])
-  expect sample.report().advice() is :hold
+  expect sample.assessment().advice() is :hold
   sample.spread("2", 1, ["Av1", "a", "b", "c", "d", "e"])
-  expect sample.report().advice() is :carry_on
+  expect sample.assessment().advice() is :carry_on
 }
 
 test "of two steady faults that are renamed under the same callers, one is worse" {
@@ -106,7 +107,7 @@ test "of two steady faults that are renamed under the same callers, one is worse
   sample.set_hours(10_000, 10_000)
   for site in ["Flush", "Parse"] { sample.spread("1", 100, ["{site}", "Paint", "Tick"]) }
   for site in ["Submit", "Read"] { sample.spread("2", 100, ["{site}", "Paint", "Tick"]) }
-  expect sample.report().rows.count(row => row.is_widespread_and(:worse)) == 1
+  expect sample.assessment().rows.count(row => row.is_widespread_and(:worse)) == 1
 }
 
 test "one report of an inlined function's old stack takes a steady fault's record" {
@@ -114,9 +115,10 @@ test "one report of an inlined function's old stack takes a steady fault's recor
   sample.set_hours(100_000, 100_000)
   sample.spread("1", 100, ["Blit", "Paint", "Layout", "Flush", "Tick", "Loop"])
   sample.spread("2", 100, ["Paint", "Layout", "Flush", "Tick", "Loop"])
-  expect sample.report().advice() is :carry_on
+  expect sample.assessment().advice() is :carry_on
   sample.spread("2", 1, ["Blit", "Paint", "Layout", "Flush", "Tick", "Loop"])
-  expect sample.report().advice() is :hold and sample.report().rows[0].is_widespread_and(:worse)
+  expect sample.assessment().advice() is :hold
+    and sample.assessment().rows[0].is_widespread_and(:worse)
 }
 
 test "a function that's renamed along with its caller is new" {
@@ -124,7 +126,7 @@ test "a function that's renamed along with its caller is new" {
   sample.set_hours(100_000, 100_000)
   sample.spread("1", 100, ["Flush", "Paint", "Tick", "Loop"])
   sample.spread("2", 100, ["Submit", "Draw", "Tick", "Loop"])
-  expect sample.report().rows[0].is_widespread_and(:new)
+  expect sample.assessment().rows[0].is_widespread_and(:new)
 }
 
 test "a new fault can't borrow the record of many small old ones under its callers" {
@@ -136,22 +138,22 @@ test "a new fault can't borrow the record of many small old ones under its calle
   }
 
   sample.spread("2", 80, ["Av1", "Dispatch", "Loop"])
-  report = sample.report()
-  expect report.advice() is :hold
-  expect report.rows[0].site() == "Av1" and report.rows[0].comparison?.older.reach == 1
+  assessment = sample.assessment()
+  expect assessment.advice() is :hold
+  expect assessment.rows[0].site() == "Av1" and assessment.rows[0].comparison?.older.reach == 1
 }
 
 test "many small faults hold the release together" {
   var sample = samples.new()
   sample.set_hours(10_000, 10_000)
   for number in 0..30 { sample.spread("2", 1, ["site{number}"]) }
-  expect sample.report().is_worse_overall() and sample.report().advice() is :hold
+  expect sample.assessment().is_worse_overall() and sample.assessment().advice() is :hold
 }
 
 test "no crashes and the most hours are no cause to hold" {
   var sample = samples.new()
   sample.set_hours(Size.largest(), Size.largest())
-  expect sample.report().advice() is :carry_on
+  expect sample.assessment().advice() is :carry_on
 }
 
 test "no counts are too large to compare" (newer: Size, older: Size, hours: Hours) {
@@ -165,7 +167,7 @@ test "an old fault is known when its parameters are written out" {
   sample.set_hours(10_000, 10_000)
   sample.spread("1", 30, [older])
   sample.spread("2", 30, [newer])
-  expect sample.report().advice() is :carry_on and sample.report().rows[0].site() == older
+  expect sample.assessment().advice() is :carry_on and sample.assessment().rows[0].site() == older
 }
 
 test "an old fault is known when its parameters are followed by more than const" {
@@ -173,7 +175,7 @@ test "an old fault is known when its parameters are followed by more than const"
   sample.set_hours(10_000, 10_000)
   sample.spread("1", 30, ["Paint"])
   sample.spread("2", 30, ["Paint(int) const &"])
-  expect sample.report().advice() is :carry_on and sample.report().rows[0].site() == "Paint"
+  expect sample.assessment().advice() is :carry_on and sample.assessment().rows[0].site() == "Paint"
 }
 
 test "a crash in an unrelated function is new, though its name ends as an old one's did" {
@@ -189,7 +191,8 @@ test "a crash in an unrelated function is new, though its name ends as an old on
   sample.set_hours(100_000, 100_000)
   sample.spread("1", 100, [older])
   sample.spread("2", 100, [newer])
-  expect sample.report().advice() is :hold and sample.report().rows[0].is_widespread_and(:new)
+  expect sample.assessment().advice() is :hold
+    and sample.assessment().rows[0].is_widespread_and(:new)
 }
 
 test "how the frames are written changes no count, verdict or advice" (seed: Int) {
@@ -208,6 +211,6 @@ test "how the frames are written changes no count, verdict or advice" (seed: Int
     }
   }
 
-  expect written.report() == plain.report()
-  expect written.report().advice() == plain.report().advice()
+  expect written.assessment() == plain.assessment()
+  expect written.assessment().advice() == plain.assessment().advice()
 }
