@@ -3,7 +3,7 @@ part promises
 
 import ./faults {
   Fault, Past, Precedent, Stacks, belongs_with, has_closest_to, is_evidence, is_unprecedented,
-  lives_on, seen_in,
+  lives_on, corpus_of,
 }
 import ./impact {
   a_stuck_installation_is_counted, all_stacks_have_every_report, at_site, impact_of, installs_hit,
@@ -62,14 +62,14 @@ pub fn assess(ledger: Ledger, min_hours: MinHours) -> Assessment {
 
   claim every row in result.rows {
     if row.comparison is some(comparison) {
-      (comparison.verdict is :new) == is_unprecedented(row.stacks, seen_in(ledger))
+      (comparison.verdict is :new) == is_unprecedented(row.stacks, corpus_of(ledger))
     }
   }
 
   claim every row in result.rows {
     if row.comparison is some(comparison) {
       if comparison.precedent is some(found) {
-        is_evidence(found, row.stacks, seen_in(ledger).older, seen_in(ledger))
+        is_evidence(found, row.stacks, corpus_of(ledger).older, corpus_of(ledger))
       } else {
         comparison.verdict is :new
       }
@@ -87,12 +87,12 @@ pub fn assess(ledger: Ledger, min_hours: MinHours) -> Assessment {
 
   // Unlike stacks aren't joined, and no two faults should have been one.
   claim every row in result.rows {
-    every stack in row.stacks { belongs_with(stack, row.stacks[0], seen_in(ledger)) }
+    every stack in row.stacks { belongs_with(stack, row.stacks[0], corpus_of(ledger)) }
   }
 
   claim every a in result.rows {
     every b in result.rows {
-      a.stacks[0] == b.stacks[0] or not belongs_with(a.stacks[0], b.stacks[0], seen_in(ledger))
+      a.stacks[0] == b.stacks[0] or not belongs_with(a.stacks[0], b.stacks[0], corpus_of(ledger))
     }
   }
 
@@ -101,11 +101,11 @@ pub fn assess(ledger: Ledger, min_hours: MinHours) -> Assessment {
   // An old stack that's similar to a new one goes to one fault, its closest.
   claim every was: Stack {
     result.rows.sum(row => row.past.lookalikes.count_of(was))
-      == Int(ledger.older.crashes.has(was) and lives_on(was, seen_in(ledger)))
+      == Int(ledger.older.crashes.has(was) and lives_on(was, corpus_of(ledger)))
   }
 
   claim every row in result.rows {
-    every was in row.past.lookalikes { has_closest_to(was, row.stacks, seen_in(ledger)) }
+    every was in row.past.lookalikes { has_closest_to(was, row.stacks, corpus_of(ledger)) }
   }
 
   claim every row in result.rows {

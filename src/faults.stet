@@ -6,7 +6,7 @@ import ./impact {
   more_stacks_hit_no_fewer,
 }
 import ./ledger { Ledger, Version }
-import ./resemblance { Seen }
+import ./resemblance { Corpus }
 import ./search { Index, closest_of }
 import ./similarity { Chain, Functions, chains_score_as_their_stacks, likeness, plain_score }
 import ./stacks { Stack }
@@ -51,41 +51,46 @@ pub spec fn Past.has_widest_former_site(self, site: Str, older: Version) -> Bool
 // Why a fault isn't new: one of its stacks, and a similar one from the older version.
 pub data Precedent { newer: Stack, older: Stack, percent: Int, is_renamed: Bool }
 
-pub spec fn seen_in(ledger: Ledger) -> Seen {
-  Seen { older: ledger.older.crashes.keys(), newer: ledger.newer.crashes.keys() }
+pub spec fn corpus_of(ledger: Ledger) -> Corpus {
+  Corpus { older: ledger.older.crashes.keys(), newer: ledger.newer.crashes.keys() }
 }
 
 // Whether the older version has no stack that's sufficiently similar to any of these.
-pub spec fn is_unprecedented(stacks: [Stack], seen: Seen) -> Bool {
+pub spec fn is_unprecedented(stacks: [Stack], corpus: Corpus) -> Bool {
   every stack in stacks {
-    every other in seen.older { seen.percent_alike(stack, other) < 70 }
+    every other in corpus.older { corpus.percent_alike(stack, other) < 70 }
   }
 }
 
 // Whether a precedent names one of these stacks and a similar old one, with their true score.
-pub spec fn is_evidence(precedent: Precedent, stacks: [Stack], older: [Stack], seen: Seen) -> Bool {
+pub spec fn is_evidence(
+  precedent: Precedent,
+  stacks: [Stack],
+  older: [Stack],
+  corpus: Corpus,
+) -> Bool {
   stacks.has(precedent.newer)
     and older.has(precedent.older)
-    and precedent.percent == seen.percent_alike(precedent.newer, precedent.older) >= 70
+    and precedent.percent == corpus.percent_alike(precedent.newer, precedent.older) >= 70
 }
 
 // Whether a stack may be in the fault that `first` leads.
-pub spec fn belongs_with(stack: Stack, first: Stack, seen: Seen) -> Bool {
-  stack[0] == first[0] and seen.percent_alike(stack, first) >= 70
+pub spec fn belongs_with(stack: Stack, first: Stack, corpus: Corpus) -> Bool {
+  stack[0] == first[0] and corpus.percent_alike(stack, first) >= 70
 }
 
 // Whether one of these stacks is sufficiently similar to `was`, and no new stack is more like it.
-pub spec fn has_closest_to(was: Stack, stacks: [Stack], seen: Seen) -> Bool {
+pub spec fn has_closest_to(was: Stack, stacks: [Stack], corpus: Corpus) -> Bool {
   any now in stacks {
-    seen.percent_alike(was, now) >= 70 and every other in seen.newer {
-      seen.percent_alike(was, other) <= seen.percent_alike(was, now)
+    corpus.percent_alike(was, now) >= 70 and every other in corpus.newer {
+      corpus.percent_alike(was, other) <= corpus.percent_alike(was, now)
     }
   }
 }
 
-pub spec fn lives_on(was: Stack, seen: Seen) -> Bool {
+pub spec fn lives_on(was: Stack, corpus: Corpus) -> Bool {
   opaque
-  any now in seen.newer { seen.percent_alike(was, now) >= 70 }
+  any now in corpus.newer { corpus.percent_alike(was, now) >= 70 }
 }
 
 pub fn find(ledger: Ledger) -> List<Fault> {
@@ -96,22 +101,22 @@ pub fn find(ledger: Ledger) -> List<Fault> {
   claim result.sum(fault => fault.newer.crashes) == ledger.newer.reports()
 
   claim every fault in result {
-    (fault.precedent is none) == is_unprecedented(fault.stacks, seen_in(ledger))
+    (fault.precedent is none) == is_unprecedented(fault.stacks, corpus_of(ledger))
   }
 
   claim every fault in result {
     if fault.precedent is some(found) {
-      is_evidence(found, fault.stacks, seen_in(ledger).older, seen_in(ledger))
+      is_evidence(found, fault.stacks, corpus_of(ledger).older, corpus_of(ledger))
     }
   }
 
   claim every fault in result {
-    every stack in fault.stacks { belongs_with(stack, fault.stacks[0], seen_in(ledger)) }
+    every stack in fault.stacks { belongs_with(stack, fault.stacks[0], corpus_of(ledger)) }
   }
 
   claim every a in result {
     every b in result {
-      a.stacks[0] == b.stacks[0] or not belongs_with(a.stacks[0], b.stacks[0], seen_in(ledger))
+      a.stacks[0] == b.stacks[0] or not belongs_with(a.stacks[0], b.stacks[0], corpus_of(ledger))
     }
   }
 
@@ -122,12 +127,12 @@ pub fn find(ledger: Ledger) -> List<Fault> {
   }
 
   claim every fault in result {
-    every was in fault.past.lookalikes { has_closest_to(was, fault.stacks, seen_in(ledger)) }
+    every was in fault.past.lookalikes { has_closest_to(was, fault.stacks, corpus_of(ledger)) }
   }
 
   claim every was: Stack {
     result.sum(fault => fault.past.lookalikes.count_of(was))
-      == Int(ledger.older.crashes.has(was) and lives_on(was, seen_in(ledger)))
+      == Int(ledger.older.crashes.has(was) and lives_on(was, corpus_of(ledger)))
   }
 
   functions = Functions.new(ledger.older.crashes.keys(), ledger.newer.crashes.keys())
@@ -186,20 +191,20 @@ fn group(stacks: [Stack], functions: Functions) -> List<Stacks> {
   }
 
   claim every group in result {
-    every stack in group { belongs_with(stack, group[0], functions.seen) }
+    every stack in group { belongs_with(stack, group[0], functions.corpus) }
   }
 
-  claim are_apart(result.map(group => group[0]), functions.seen)
+  claim are_apart(result.map(group => group[0]), functions.corpus)
 
   var groups = List<Stacks>(), by_site = Map<Text, Leaders>()
   spec var firsts: [Stack] = []
   for stack in stacks {
     invariant firsts.size == groups.size and every at, group in groups { group[0] == firsts[at] }
     invariant every group in groups {
-      every member in group { belongs_with(member, group[0], functions.seen) }
+      every member in group { belongs_with(member, group[0], functions.corpus) }
     }
 
-    invariant are_apart(firsts, functions.seen)
+    invariant are_apart(firsts, functions.corpus)
     invariant every first in firsts { by_site.has(first[0]) }
     invariant every site, leaders in by_site { leaders.are_those_at(site, firsts, functions) }
 
@@ -209,10 +214,10 @@ fn group(stacks: [Stack], functions: Functions) -> List<Stacks> {
     prove leaders.are_those_at(stack[0], firsts, functions)
     proof leaders_score_as_their_stacks(leaders, firsts, functions, chain, stack)
     if closest_of(chain, leaders.chains) is some(found) {
-      prove belongs_with(stack, firsts[leaders.groups[found.at]], functions.seen)
+      prove belongs_with(stack, firsts[leaders.groups[found.at]], functions.corpus)
       groups[leaders.groups[found.at]].push(stack)
     } else {
-      proof one_more_leader(firsts, stack, functions.seen)
+      proof one_more_leader(firsts, stack, functions.corpus)
       spec firsts = firsts + [stack]
       leaders.chains.push(chain)
       leaders.groups.push(groups.size)
@@ -226,19 +231,19 @@ fn group(stacks: [Stack], functions: Functions) -> List<Stacks> {
 // Gives each old stack to the one group that it's most like. If every similar group had it, a fresh
 // fault could pass for steady by leaning on the record of its neighbor.
 fn share_out(older: [Stack], groups: [Stacks], functions: Functions) -> List<List<Stack>> {
-  spec seen = functions.seen
+  spec corpus = functions.corpus
   proved require every stack: Stack {
-    seen.newer.has(stack) == groups.any(group => group.has(stack))
+    corpus.newer.has(stack) == groups.any(group => group.has(stack))
   }
 
   claim result.size == groups.size
   claim every at, share in result {
-    every was in share { has_closest_to(was, groups[at], seen) }
+    every was in share { has_closest_to(was, groups[at], corpus) }
   }
 
   claim every was: Stack {
     result.sum(share => share.count_of(was))
-      == if lives_on(was, seen) { older.count_of(was) } else { 0 }
+      == if lives_on(was, corpus) { older.count_of(was) } else { 0 }
   }
 
   var chains = List<Chain>(), group_of = List<Size>()
@@ -263,26 +268,32 @@ fn share_out(older: [Stack], groups: [Stacks], functions: Functions) -> List<Lis
     }
   }
 
-  prove every stack: Stack { indexed.has(stack) == seen.newer.has(stack) }
+  prove every stack: Stack { indexed.has(stack) == corpus.newer.has(stack) }
   index = Index.new(chains, :newer)
   var shares = List.filled(groups.size, List<Stack>())
   for done, stack in older {
     invariant shares.size == groups.size
     invariant every at, share in shares {
-      every was in share { has_closest_to(was, groups[at], seen) }
+      every was in share { has_closest_to(was, groups[at], corpus) }
     }
 
     invariant every was: Stack {
       shares.sum(share => share.count_of(was))
-        == if lives_on(was, seen) { older[..done].count_of(was) } else { 0 }
+        == if lives_on(was, corpus) { older[..done].count_of(was) } else { 0 }
     }
 
     chain = functions.chain(stack)
     proof index_scores_as_its_stacks(index, indexed, functions, chain, stack)
     closest = index.closest(chain)
-    prove (closest is not none) == lives_on(stack, seen)
+    prove (closest is not none) == lives_on(stack, corpus)
     if closest is some(found) {
-      proof best_of_the_index_is_closest(stack, indexed, found.at, groups[group_of[found.at]], seen)
+      proof best_of_the_index_is_closest(
+        stack,
+        indexed,
+        found.at,
+        groups[group_of[found.at]],
+        corpus,
+      )
       shares[group_of[found.at]].push(stack)
     }
   }
@@ -327,10 +338,10 @@ fn find_precedent(
 ) -> Precedent? {
   proved require are_chains_of(older_index.chains, older, functions)
   claim (result is none) == every stack in stacks {
-    every other in older { functions.seen.percent_alike(stack, other) < 70 }
+    every other in older { functions.corpus.percent_alike(stack, other) < 70 }
   }
 
-  claim if result is some(found) { is_evidence(found, stacks, older, functions.seen) }
+  claim if result is some(found) { is_evidence(found, stacks, older, functions.corpus) }
 
   for stack in stacks {
     chain = functions.chain(stack)

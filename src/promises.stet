@@ -158,7 +158,7 @@ pub proof fn an_unchanged_stack_is_never_new(ledger: Ledger, min_hours: MinHours
   require ledger.older.crashes.has(stack)
   claim if assess(ledger, min_hours) returns assessment { not calls_new(assessment, stack) }
 
-  resemblance.equal_stacks_are_just_alike(seen_in(ledger), stack, stack)
+  resemblance.equal_stacks_are_just_alike(corpus_of(ledger), stack, stack)
 }
 
 pub proof fn one_renamed_function_makes_nothing_new(
@@ -168,10 +168,10 @@ pub proof fn one_renamed_function_makes_nothing_new(
   now: Stack,
   depth: Int,
 ) {
-  require ledger.older.crashes.has(was), seen_in(ledger).is_one_rename(was, now, depth)
+  require ledger.older.crashes.has(was), corpus_of(ledger).is_one_rename(was, now, depth)
   claim if assess(ledger, min_hours) returns assessment { not calls_new(assessment, now) }
 
-  resemblance.one_rename_leaves_a_stack_similar(seen_in(ledger), was, now, depth)
+  resemblance.one_rename_leaves_a_stack_similar(corpus_of(ledger), was, now, depth)
 }
 
 pub proof fn a_fault_in_unheard_of_functions_is_new(ledger: Ledger, min_hours: MinHours) {
@@ -185,13 +185,13 @@ pub proof fn a_fault_in_unheard_of_functions_is_new(ledger: Ledger, min_hours: M
     }
   }
 
-  seen = seen_in(ledger)
+  corpus = corpus_of(ledger)
   prove every stack: Stack {
-    every was in seen.older {
-      if share_no_short_name(stack, was) { seen.percent_alike(stack, was) < 70 }
+    every was in corpus.older {
+      if share_no_short_name(stack, was) { corpus.percent_alike(stack, was) < 70 }
     }
   } by {
-    resemblance.renames_alone_make_nothing_similar(seen, stack, was)
+    resemblance.renames_alone_make_nothing_similar(corpus, stack, was)
   }
 }
 
@@ -208,14 +208,14 @@ pub proof fn an_unchanged_stack_keeps_its_record(
     }
   }
 
-  seen = seen_in(ledger)
+  corpus = corpus_of(ledger)
   if assess(ledger, min_hours) returns assessment and ledger.newer.crashes.has(stack) {
-    resemblance.equal_stacks_are_just_alike(seen, stack, stack)
-    prove lives_on(stack, seen)
+    resemblance.equal_stacks_are_just_alike(corpus, stack, stack)
+    prove lives_on(stack, corpus)
     prove every row in assessment.rows {
       if row.past.lookalikes.has(stack) { row.stacks.has(stack) }
     } by {
-      faults.its_twin_is_closest(stack, row.stacks, seen)
+      faults.its_twin_is_closest(stack, row.stacks, corpus)
     }
 
     prove every row in assessment.rows {
@@ -313,7 +313,7 @@ pub proof fn a_widespread_crash_at_a_new_site_holds_the_release(
   require min(ledger.older.hours, ledger.newer.hours) >= min_hours
   require reaches_many(installs_hit(ledger.newer, [stack]).size, ledger.newer.hours)
   require every other, _ in ledger.newer.crashes {
-    if other[0] == stack[0] { is_unprecedented([other], seen_in(ledger)) }
+    if other[0] == stack[0] { is_unprecedented([other], corpus_of(ledger)) }
   }
 
   claim if assess(ledger, min_hours) returns assessment { assessment.advice() is :hold }
@@ -326,8 +326,8 @@ pub proof fn a_widespread_crash_at_a_new_site_holds_the_release(
       prove every other in row.stacks { ledger.newer.crashes.has(other) }
 
       prove every other in row.stacks { other[0] == stack[0] }
-      prove every other in row.stacks { is_unprecedented([other], seen_in(ledger)) }
-      prove is_unprecedented(row.stacks, seen_in(ledger))
+      prove every other in row.stacks { is_unprecedented([other], corpus_of(ledger)) }
+      prove is_unprecedented(row.stacks, corpus_of(ledger))
       more_stacks_hit_no_fewer(ledger.newer, [stack], row.stacks)
       prove row.holds_release()
     }

@@ -6,27 +6,27 @@ import ./frames/short_names { short_name_of }
 import ./stacks { Stack }
 
 // All the stacks of both versions, which decide what can pass for a rename.
-pub spec data Seen { older: [Stack], newer: [Stack] }
+pub spec data Corpus { older: [Stack], newer: [Stack] }
 
 pub spec fn has_name(stacks: [Stack], name: Str) -> Bool {
   any stack in stacks { stack.has(name) }
 }
 
-spec fn Seen.could_be_renamed(self, from: Str, to: Str) -> Bool {
+spec fn Corpus.could_be_renamed(self, from: Str, to: Str) -> Bool {
   not has_name(@newer, from) and not has_name(@older, to)
 }
 
-pub spec fn Seen.credit(self, a: Str, b: Str) -> Int {
+pub spec fn Corpus.credit(self, a: Str, b: Str) -> Int {
   if a == b { return 100 }
   if not @could_be_renamed(a, b) and not @could_be_renamed(b, a) { return 0 }
   if short_name_of(a) == short_name_of(b) { 90 } else { 55 }
 }
 
-pub spec fn Seen.credit_at(self, a: Stack, i: Int, b: Stack, j: Int) -> Int {
+pub spec fn Corpus.credit_at(self, a: Stack, i: Int, b: Stack, j: Int) -> Int {
   if a.get(i) is some(name) and b.get(j) is some(other) { @credit(name, other) } else { 0 }
 }
 
-pub spec fn Seen.percent_alike(self, a: Stack, b: Stack) -> Int {
+pub spec fn Corpus.percent_alike(self, a: Stack, b: Stack) -> Int {
   opaque
   percent_paired(a.size, b.size, (i, j) => @credit_at(a, i, b, j))
 }
@@ -63,46 +63,46 @@ pub spec fn percent_paired(a: Int, b: Int, credit: fn(Int, Int) -> Int) -> Int {
   }
 }
 
-pub proof fn equal_stacks_are_just_alike(seen: Seen, a: Stack, b: Stack) {
+pub proof fn equal_stacks_are_just_alike(corpus: Corpus, a: Stack, b: Stack) {
   require a == b
-  claim seen.percent_alike(a, b) == 100
+  claim corpus.percent_alike(a, b) == 100
 
-  all_in_step(a.size, (i, j) => seen.credit_at(a, i, b, j))
+  all_in_step(a.size, (i, j) => corpus.credit_at(a, i, b, j))
 }
 
-pub proof fn only_equal_stacks_are_just_alike(seen: Seen, a: Stack, b: Stack) {
-  require seen.percent_alike(a, b) >= 100
+pub proof fn only_equal_stacks_are_just_alike(corpus: Corpus, a: Stack, b: Stack) {
+  require corpus.percent_alike(a, b) >= 100
   claim a == b
 
-  only_in_step(a.size, b.size, (i, j) => seen.credit_at(a, i, b, j))
+  only_in_step(a.size, b.size, (i, j) => corpus.credit_at(a, i, b, j))
   prove a.size == b.size
-  prove every at in 0..a.size { seen.credit_at(a, at, b, at) == 100 }
+  prove every at in 0..a.size { corpus.credit_at(a, at, b, at) == 100 }
 }
 
-pub proof fn either_stack_may_come_first(seen: Seen, a: Stack, b: Stack) {
-  claim seen.percent_alike(a, b) == seen.percent_alike(b, a)
+pub proof fn either_stack_may_come_first(corpus: Corpus, a: Stack, b: Stack) {
+  claim corpus.percent_alike(a, b) == corpus.percent_alike(b, a)
 
   mirrored(
     a.size,
     b.size,
-    (i, j) => seen.credit_at(a, i, b, j),
-    (i, j) => seen.credit_at(b, i, a, j),
+    (i, j) => corpus.credit_at(a, i, b, j),
+    (i, j) => corpus.credit_at(b, i, a, j),
   )
 }
 
 // Whether `now` is `was` with one function renamed, and at least one other left as it was.
-pub spec fn Seen.is_one_rename(self, was: Stack, now: Stack, depth: Int) -> Bool {
+pub spec fn Corpus.is_one_rename(self, was: Stack, now: Stack, depth: Int) -> Bool {
   was.size == now.size >= 2
     and 0 <= depth < was.size
     and @could_be_renamed(was[depth], now[depth])
     and every at, name in was { at == depth or now[at] == name }
 }
 
-pub proof fn one_rename_leaves_a_stack_similar(seen: Seen, was: Stack, now: Stack, depth: Int) {
-  require seen.is_one_rename(was, now, depth)
-  claim seen.percent_alike(now, was) >= 70
+pub proof fn one_rename_leaves_a_stack_similar(corpus: Corpus, was: Stack, now: Stack, depth: Int) {
+  require corpus.is_one_rename(was, now, depth)
+  claim corpus.percent_alike(now, was) >= 70
 
-  at_least_in_step(now.size, (i, j) => seen.credit_at(now, i, was, j), depth)
+  at_least_in_step(now.size, (i, j) => corpus.credit_at(now, i, was, j), depth)
 }
 
 pub spec fn share_no_short_name(a: Stack, b: Stack) -> Bool {
@@ -111,9 +111,9 @@ pub spec fn share_no_short_name(a: Stack, b: Stack) -> Bool {
   }
 }
 
-pub proof fn renames_alone_make_nothing_similar(seen: Seen, a: Stack, b: Stack) {
+pub proof fn renames_alone_make_nothing_similar(corpus: Corpus, a: Stack, b: Stack) {
   require share_no_short_name(a, b)
-  claim seen.percent_alike(a, b) < 70
+  claim corpus.percent_alike(a, b) < 70
 
-  at_most(a.size, b.size, (i, j) => seen.credit_at(a, i, b, j), 55)
+  at_most(a.size, b.size, (i, j) => corpus.credit_at(a, i, b, j), 55)
 }

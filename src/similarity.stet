@@ -1,5 +1,5 @@
 // How alike two stacks are, allowing for functions that were renamed between the versions.
-import ./resemblance { Seen, best_pairing, has_name, percent_paired, same_credits }
+import ./resemblance { Corpus, best_pairing, has_name, percent_paired, same_credits }
 import ./frames/short_names { short_name_of }
 import ./stacks { Stack, max_depth }
 
@@ -27,10 +27,10 @@ pub data Frame { name: Size, short_name: Size, seen_in: SeenIn }
 pub type Chain = List<Frame> where 1 <= it.size <= max_depth
 
 // The functions in both versions' stacks.
-pub type Functions { names: Names, pub readonly seen: ProofOnly<Seen> }
+pub type Functions { names: Names, pub readonly corpus: ProofOnly<Corpus> }
   claim every name: Text {
-    @names.is_in(:older, name) == has_name(@seen.older, name)
-      and @names.is_in(:newer, name) == has_name(@seen.newer, name)
+    @names.is_in(:older, name) == has_name(@corpus.older, name)
+      and @names.is_in(:newer, name) == has_name(@corpus.newer, name)
   }
 
 // Gives each name and each short name a number of its own.
@@ -49,12 +49,12 @@ pub spec fn Functions.is_chain_of(self, chain: [Frame], stack: Stack) -> Bool {
 }
 
 pub fn Functions.new(older: [Stack], newer: [Stack]) -> Functions {
-  claim identical(result.seen, Seen { older, newer })
+  claim identical(result.corpus, Corpus { older, newer })
 
   var names = Names {}
   names.add_all(older, :older)
   names.add_all(newer, :newer)
-  Functions { names, seen: proof_only(Seen { older, newer }) }
+  Functions { names, corpus: proof_only(Corpus { older, newer }) }
 }
 
 fn Names.add_all(edit self, stacks: [Stack], seen_in: SeenIn) {
@@ -110,13 +110,13 @@ pub proof fn chains_score_as_their_stacks(
   chain_b: [Frame],
 ) {
   require functions.is_chain_of(chain_a, a), functions.is_chain_of(chain_b, b)
-  claim plain_score(chain_a, chain_b) == functions.seen.percent_alike(a, b)
+  claim plain_score(chain_a, chain_b) == functions.corpus.percent_alike(a, b)
 
   same_credits(
     a.size,
     b.size,
     (i, j) => credit_at(chain_a, i, chain_b, j),
-    (i, j) => functions.seen.credit_at(a, i, b, j),
+    (i, j) => functions.corpus.credit_at(a, i, b, j),
   )
 }
 

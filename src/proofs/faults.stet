@@ -51,7 +51,7 @@ proof fn index_scores_as_its_stacks(
 ) {
   require are_chains_of(index.chains, stacks, functions), functions.is_chain_of(chain, stack)
   claim every at, other in stacks {
-    plain_score(chain, index.chains[at]) == functions.seen.percent_alike(stack, other)
+    plain_score(chain, index.chains[at]) == functions.corpus.percent_alike(stack, other)
   } by {
     chains_score_as_their_stacks(functions, stack, other, chain, index.chains[at])
   }
@@ -68,43 +68,44 @@ proof fn best_of_the_index_is_closest(
   indexed: [Stack],
   best: Int,
   group: [Stack],
-  seen: Seen,
+  corpus: Corpus,
 ) {
   require 0 <= best < indexed.size, group.has(indexed[best])
-  require every stack: Stack { indexed.has(stack) == seen.newer.has(stack) }
-  require seen.percent_alike(was, indexed[best]) >= 70
+  require every stack: Stack { indexed.has(stack) == corpus.newer.has(stack) }
+  require corpus.percent_alike(was, indexed[best]) >= 70
   require every other in indexed {
-    seen.percent_alike(was, other) <= seen.percent_alike(was, indexed[best])
+    corpus.percent_alike(was, other) <= corpus.percent_alike(was, indexed[best])
   }
 
-  claim has_closest_to(was, group, seen)
+  claim has_closest_to(was, group, corpus)
 }
 
-pub proof fn its_twin_is_closest(was: Stack, stacks: [Stack], seen: Seen) {
-  require seen.newer.has(was), has_closest_to(was, stacks, seen)
+pub proof fn its_twin_is_closest(was: Stack, stacks: [Stack], corpus: Corpus) {
+  require corpus.newer.has(was), has_closest_to(was, stacks, corpus)
   claim stacks.has(was)
 
-  resemblance.equal_stacks_are_just_alike(seen, was, was)
+  resemblance.equal_stacks_are_just_alike(corpus, was, was)
   prove every now in stacks {
-    if seen.percent_alike(was, now) >= 100 { now == was }
+    if corpus.percent_alike(was, now) >= 100 { now == was }
   } by {
-    resemblance.only_equal_stacks_are_just_alike(seen, was, now)
+    resemblance.only_equal_stacks_are_just_alike(corpus, was, now)
   }
 }
 
-spec fn are_apart(firsts: [Stack], seen: Seen) -> Bool {
+spec fn are_apart(firsts: [Stack], corpus: Corpus) -> Bool {
   every a in firsts {
-    every b in firsts { a == b or not belongs_with(a, b, seen) }
+    every b in firsts { a == b or not belongs_with(a, b, corpus) }
   }
 }
 
-proof fn one_more_leader(firsts: [Stack], stack: Stack, seen: Seen) {
-  require are_apart(firsts, seen), every first in firsts { not belongs_with(stack, first, seen) }
-  claim are_apart(firsts + [stack], seen) and belongs_with(stack, stack, seen)
+proof fn one_more_leader(firsts: [Stack], stack: Stack, corpus: Corpus) {
+  require are_apart(firsts, corpus),
+    every first in firsts { not belongs_with(stack, first, corpus) }
+  claim are_apart(firsts + [stack], corpus) and belongs_with(stack, stack, corpus)
 
-  resemblance.equal_stacks_are_just_alike(seen, stack, stack)
-  prove every first in firsts { not belongs_with(first, stack, seen) } by {
-    resemblance.either_stack_may_come_first(seen, first, stack)
+  resemblance.equal_stacks_are_just_alike(corpus, stack, stack)
+  prove every first in firsts { not belongs_with(first, stack, corpus) } by {
+    resemblance.either_stack_may_come_first(corpus, first, stack)
   }
 }
 
@@ -128,7 +129,7 @@ proof fn leaders_score_as_their_stacks(
 ) {
   require leaders.are_those_at(stack[0], firsts, functions), functions.is_chain_of(chain, stack)
   claim every at, group in leaders.groups {
-    plain_score(chain, leaders.chains[at]) == functions.seen.percent_alike(stack, firsts[group])
+    plain_score(chain, leaders.chains[at]) == functions.corpus.percent_alike(stack, firsts[group])
   } by {
     chains_score_as_their_stacks(functions, stack, firsts[group], chain, leaders.chains[at])
   }
