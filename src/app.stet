@@ -1,6 +1,6 @@
 // What the user has chosen to look at. It knows nothing about the screen.
 import ./calendar { Calendar, Choice, Move }
-import ./grouping { Grouping }
+import ./row_span { RowSpan }
 import ./assessment { Assessment, Row }
 import ./stacks { Stack }
 
@@ -14,14 +14,14 @@ pub type App {
   selected: Stack? = none,
   shows_details: Bool = false,
   pub readonly shows_trend: Bool = false,  // It covers the details, if those are open too.
-  pub readonly grouping: Grouping = :single,
+  pub readonly span: RowSpan = :single,
   pub shows_help: Bool = false,
 }
 
 pub fn App.new(window: Choice) -> App { App { window } }
 
 pub fn App.switch_to(edit self, tab: Tab) {
-  if tab != @tab { self = App { window: @window, tab, grouping: @grouping } }
+  if tab != @tab { self = App { window: @window, tab, span: @span } }
 }
 
 fn Tab.includes(self, row: Row) -> Bool {
@@ -63,7 +63,7 @@ pub fn App.open_trend(edit self, assessment: Assessment, position: Size) {
   @shows_trend = true
 }
 
-pub fn App.regroup(edit self) { @grouping = @grouping.next() }
+pub fn App.next_span(edit self) { @span = @span.next() }
 
 pub fn App.go_back(edit self) {
   if @shows_trend { @shows_trend = false } else { @close() }

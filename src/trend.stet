@@ -1,13 +1,13 @@
 // One fault's installations and rates, with one period or several in each row.
 import extra/term_ui as ui
 import extra/tui { Style }
-import ./grouping { Grouping }
+import ./row_span { RowSpan }
 import ./ranking { name_label }
 import ./assessment { Assessment, Row }
 import ./summary { muted, no_period, rate }
 import ./survey { Point, Survey, Trend }
 
-pub fn show(survey: Survey, assessment: Assessment, row: Row, grouping: Grouping) {
+pub fn show(survey: Survey, assessment: Assessment, row: Row, span: RowSpan) {
   name_label(row.site(), Style { ..ranking.style(row), bold: true })
   if survey.undated() > 0 {
     ui.label(no_period(survey.undated()))
@@ -19,17 +19,17 @@ pub fn show(survey: Survey, assessment: Assessment, row: Row, grouping: Grouping
   ui.with_size((columns, _) => {
     // The scroll bar has room of its own, so that the titles stay over their columns.
     width = max(columns - 2, 0)
-    line([title(grouping), "Installs", "Rate", "Was"], width, muted)
-    ui.scroll_list("trend", grouping.row_count(periods), at => {
-      line(cells(survey, trend, row, grouping.row(periods, at)), width, Style {})
+    line([title(span), "Installs", "Rate", "Was"], width, muted)
+    ui.scroll_list("trend", span.row_count(periods), at => {
+      line(cells(survey, trend, row, span.row(periods, at)), width, Style {})
     })
   })
 }
 
 pub fn scroll_to_latest() { ui.scroll_to("trend", 0) }
 
-fn title(grouping: Grouping) -> Text {
-  if grouping is :single { "Period" } else { "By {grouping.per_row} periods" }
+fn title(span: RowSpan) -> Text {
+  if span is :single { "Period" } else { "By {span.per_row} periods" }
 }
 
 fn cells(survey: Survey, trend: Trend, row: Row, periods: [Text]) -> List<Text> {

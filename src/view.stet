@@ -62,10 +62,10 @@ fn body(edit app: App, release: Release, survey: Survey, assessment: Assessment)
   }
 
   if app.shows_trend {
-    trend.show(survey, assessment, assessment.rows[position], app.grouping)
+    trend.show(survey, assessment, assessment.rows[position], app.span)
     if ui.is_pressed(:escape, help: "back") { app.go_back() }
     if ui.is_pressed(:char('g'), help: "group periods") {
-      app.regroup()
+      app.next_span()
       trend.scroll_to_latest()
     }
   } else {
