@@ -3,8 +3,8 @@ part proofs/search
 
 import ./branches { Branch, FrameKey, key_of }
 import ./similarity {
-  Chain, SeenIn, all_known, highest_score, hoped_score, no_score_is_above_its_hope, plain_score,
-  score, threshold,
+  Chain, SeenIn, all_known, no_score_is_above_its_bound, plain_bound, plain_score, score,
+  score_bound, threshold,
 }
 
 // `at` is a position in the chains that were searched.
@@ -20,10 +20,11 @@ pub spec fn is_closest(answer: Match?, chain: Chain, chains: [Chain]) -> Bool {
     and every at in 0..found.at { plain_score(chain, chains[at]) < found.percent }
 }
 
-fn Match.beats(self, best: Match?) -> Bool {
-  if @percent < threshold { return false }
+// Whether the chain at `at` is a better match than `best`, if this is its score.
+fn would_beat(at: Size, percent: Int, best: Match?) -> Bool {
+  if percent < threshold { return false }
   found = best else return true
-  @percent > found.percent or @percent == found.percent and @at < found.at
+  percent > found.percent or percent == found.percent and at < found.at
 }
 
 // Scores every one of the chains, which may be of either version.
@@ -32,8 +33,8 @@ pub fn closest_of(chain: Chain, chains: [Chain]) -> Match? {
 
   var best: Match? = none
   for at, other in chains {
-    next = Match { at, percent: score(chain, other) }
-    if next.beats(best) { best = next }
+    percent = score(chain, other)
+    if would_beat(at, percent, best) { best = Match { at, percent } }
   }
 
   best
@@ -104,10 +105,10 @@ fn Index.try_each(self, branches: [read Branch], wanted: Wanted, edit search: Se
   claim has_improved(search.best, old search.best, wanted.chain, @chains)
   claim every branch in branches { is_searched(branch, search.best, wanted, @chains) }
 
-  hopes = branches.map(branch => @hope_of(branch, wanted))
-  search.scored += hopes.size
-  var order = List.filled_by(hopes.size, at => at)
-  order.sort_by(at => -hopes[at].percent)
+  bounds = branches.map(branch => @bound_of(branch, wanted))
+  search.scored += bounds.size
+  var order = List.filled_by(bounds.size, at => at)
+  order.sort_by(at => -bounds[at])
   prove every at in 0..branches.size { order.has(at) }
   for done, at in order {
     invariant has_improved(search.best, old search.best, wanted.chain, @chains)
@@ -115,39 +116,38 @@ fn Index.try_each(self, branches: [read Branch], wanted: Wanted, edit search: Se
       is_searched(branches[tried], search.best, wanted, @chains)
     }
 
-    @try_one(branches[at], hopes[at], wanted, edit search)
+    @try_one(branches[at], bounds[at], wanted, edit search)
   }
 }
 
-fn Index.try_one(self, branch: Branch, hope: Match, wanted: Wanted, edit search: Search) {
+fn Index.try_one(self, branch: Branch, bound: Int, wanted: Wanted, edit search: Search) {
   proved require wanted.suits(self),
     branch.chains == @chains,
-    is_hope_of(hope, branch, wanted.chain)
+    is_bound_of(bound, branch, wanted.chain)
   claim has_improved(search.best, old search.best, wanted.chain, @chains)
   claim is_searched(branch, search.best, wanted, @chains)
 
-  proof no_chain_beats_the_hope(self, branch, hope, wanted)
-  if not hope.beats(search.best) { return }
-  if branch.depth == @chains[hope.at].size {
-    // No frame was left to guess at, so that's the first chain's true score.
-    proof all_known(wanted.chain, @chains[hope.at])
-    search.best = hope
+  proof no_chain_is_above_the_bound(self, branch, bound, wanted)
+  if not would_beat(branch.first, bound, search.best) { return }
+  if branch.depth == @chains[branch.first].size {
+    // No frame was left to guess at, so the bound is the first chain's true score.
+    proof all_known(wanted.chain, @chains[branch.first])
+    search.best = Match { at: branch.first, percent: bound }
   } else if branch.parts_for(wanted.keys) is some(parts) {
     @try_each(parts, wanted, edit search)
   } else {
     search.scored += branch.positions.size
     for at in branch.positions {
-      next = Match { at, percent: score(wanted.chain, @chains[at]) }
-      if next.beats(search.best) { search.best = next }
+      percent = score(wanted.chain, @chains[at])
+      if would_beat(at, percent, search.best) { search.best = Match { at, percent } }
     }
   }
 }
 
-// None of the chains that the search counts on this branch for is a better match than this.
-fn Index.hope_of(self, branch: Branch, wanted: Wanted) -> Match {
+// None of the chains that the search counts on this branch for has a higher score than this.
+fn Index.bound_of(self, branch: Branch, wanted: Wanted) -> Int {
   proved require branch.chains == @chains
-  claim is_hope_of(result, branch, wanted.chain)
+  claim is_bound_of(result, branch, wanted.chain)
 
-  percent = highest_score(wanted.chain, @chains[branch.first], branch.depth)
-  Match { at: branch.first, percent }
+  score_bound(wanted.chain, @chains[branch.first], branch.depth)
 }

@@ -141,22 +141,23 @@ pub spec fn plain_score(a: [Frame], b: [Frame]) -> Int {
   percent_paired(a.size, b.size, (i, j) => credit_at(a, i, b, j))
 }
 
-spec fn hoped_credit_at(a: [Frame], i: Int, b: [Frame], j: Int, known: Int) -> Int {
+spec fn credit_bound_at(a: [Frame], i: Int, b: [Frame], j: Int, known: Int) -> Int {
   if j < known { credit_at(a, i, b, j) } else { 100 }
 }
 
 spec fn best_of(a: [Frame], i: Int, b: [Frame], j: Int, known: Int) -> Int {
-  best_pairing(i, j, (x, y) => hoped_credit_at(a, x, b, y, known))
+  best_pairing(i, j, (x, y) => credit_bound_at(a, x, b, y, known))
 }
 
-pub spec fn hoped_score(a: [Frame], b: [Frame], known: Int) -> Int {
+// What `score_bound` works out, as `plain_score` is what `score` does.
+pub spec fn plain_bound(a: [Frame], b: [Frame], known: Int) -> Int {
   opaque
-  percent_paired(a.size, b.size, (i, j) => hoped_credit_at(a, i, b, j, known))
+  percent_paired(a.size, b.size, (i, j) => credit_bound_at(a, i, b, j, known))
 }
 
-pub proof fn all_known(a: Chain, b: Chain) { claim hoped_score(a, b, b.size) == plain_score(a, b) }
+pub proof fn all_known(a: Chain, b: Chain) { claim plain_bound(a, b, b.size) == plain_score(a, b) }
 
-pub proof fn no_score_is_above_its_hope(a: Chain, b: Chain, other: Chain, known: Int) {
+pub proof fn no_score_is_above_its_bound(a: Chain, b: Chain, other: Chain, known: Int) {
   require other.size == b.size
   require every j, frame in b {
     j >= known or every own in a {
@@ -164,13 +165,13 @@ pub proof fn no_score_is_above_its_hope(a: Chain, b: Chain, other: Chain, known:
     }
   }
 
-  claim plain_score(a, other) <= hoped_score(a, b, known)
+  claim plain_score(a, other) <= plain_bound(a, b, known)
 
   resemblance.no_lower_with_more_credit(
     a.size,
     b.size,
     (i, j) => credit_at(a, i, other, j),
-    (i, j) => hoped_credit_at(a, i, b, j, known),
+    (i, j) => credit_bound_at(a, i, b, j, known),
   )
 }
 
@@ -180,13 +181,13 @@ pub fn score(a: Chain, b: Chain) -> Int {
   claim result == plain_score(a, b)
 
   proof all_known(a, b)
-  highest_score(a, b, b.size)
+  score_bound(a, b, b.size)
 }
 
 // The most that `a` could score against `b`, if only the first `known` frames of `b` stayed as they
 // are. Each of the others is taken to be the same as whichever frame it's paired with.
-pub fn highest_score(a: Chain, b: Chain, known: Int) -> Int {
-  claim result == hoped_score(a, b, known)
+pub fn score_bound(a: Chain, b: Chain, known: Int) -> Int {
+  claim result == plain_bound(a, b, known)
 
   // best[j] is the most that the frames of `a` so far can match with the first j frames of `b`.
   var best = [0; max_depth + 1]

@@ -4,9 +4,8 @@ spec fn Wanted.suits(self, index: Index) -> Bool {
   every frame in @chain { frame.seen_in != index.version and @keys.has(key_of(frame)) }
 }
 
-spec fn is_hope_of(hope: Match, branch: Branch, chain: Chain) -> Bool {
-  hope.at == branch.first
-    and hope.percent == hoped_score(chain, branch.chains[hope.at], branch.depth)
+spec fn is_bound_of(bound: Int, branch: Branch, chain: Chain) -> Bool {
+  bound == plain_bound(chain, branch.chains[branch.first], branch.depth)
 }
 
 // Whether `after` is `before`, or a true match that beats it.
@@ -15,7 +14,7 @@ spec fn has_improved(after: Match?, before: Match?, chain: Chain, chains: [Chain
     or after is some(found)
       and found.at < chains.size
       and found.percent == plain_score(chain, chains[found.at])
-      and found.beats(before)
+      and would_beat(found.at, found.percent, before)
 }
 
 // Whether the chain at `at` is no better a match than `best`.
@@ -33,13 +32,18 @@ spec fn is_searched(branch: Branch, best: Match?, wanted: Wanted, chains: [Chain
   }
 }
 
-proof fn no_chain_beats_the_hope(index: Index, branch: Branch, hope: Match, wanted: Wanted) {
-  require wanted.suits(index), branch.chains == index.chains, is_hope_of(hope, branch, wanted.chain)
+proof fn no_chain_is_above_the_bound(index: Index, branch: Branch, bound: Int, wanted: Wanted) {
+  require wanted.suits(index),
+    branch.chains == index.chains,
+    is_bound_of(bound, branch, wanted.chain)
   claim every at in branch.positions {
-    if branch.answers_for(at, wanted.keys) {
-      plain_score(wanted.chain, index.chains[at]) <= hope.percent
-    }
+    if branch.answers_for(at, wanted.keys) { plain_score(wanted.chain, index.chains[at]) <= bound }
   } by {
-    no_score_is_above_its_hope(wanted.chain, index.chains[hope.at], index.chains[at], branch.depth)
+    no_score_is_above_its_bound(
+      wanted.chain,
+      index.chains[branch.first],
+      index.chains[at],
+      branch.depth,
+    )
   }
 }
