@@ -10,7 +10,7 @@ import ./impact {
   is_impact_of, more_stacks_hit_no_fewer, startup_crashes_by,
 }
 import ./ledger { Ledger, Version }
-import ./resemblance { share_no_short_name }
+import ./resemblance { Corpus, share_no_short_name }
 import ./stacks { Stack }
 import ./tally { Impact }
 
@@ -54,98 +54,24 @@ pub data Assessment {
   rows: List<Row>,
 }
 
+// promises.stet spells out each of these claims.
 pub fn assess(ledger: Ledger, min_hours: MinHours) -> Assessment {
+  // Nothing is compared until both versions have enough use, and then everything is.
   spec has_enough_use = ledger.older.hours >= min_hours and ledger.newer.hours >= min_hours
-  claim result.hours.older == ledger.older.hours and result.hours.newer == ledger.newer.hours
+  claim (result.advice() is not :wait) == has_enough_use
   claim (result.overall is not none) == has_enough_use
   claim every row in result.rows { (row.comparison is not none) == has_enough_use }
 
-  claim every row in result.rows {
-    if row.comparison is some(comparison) {
-      (comparison.verdict is :new) == is_unprecedented(row.stacks, corpus_of(ledger))
-    }
-  }
+  // The faults are the right ones.
+  claim has_each_report_once(result, ledger)
+  claim groups_similar_stacks(result, corpus_of(ledger))
+  claim finds_every_precedent(result, corpus_of(ledger))
+  claim shares_out_old_stacks(result, ledger)
 
-  claim every row in result.rows {
-    if row.comparison is some(comparison) {
-      if comparison.precedent is some(found) {
-        is_evidence(found, row.stacks, corpus_of(ledger).older, corpus_of(ledger))
-      } else {
-        comparison.verdict is :new
-      }
-    }
-  }
-
-  // Each of the newer version's stacks is in exactly one fault, and so is each of its reports.
-  claim every stack: Stack {
-    result.rows.sum(row => row.stacks.count_of(stack)) == Int(ledger.newer.crashes.has(stack))
-  }
-
-  claim result.rows.sum(row => row.impact.crashes)
-    == result.impact.crashes
-    == ledger.newer.reports()
-
-  // Unlike stacks aren't joined, and no two faults should have been one.
-  claim every row in result.rows {
-    every stack in row.stacks { belongs_with(stack, row.stacks[0], corpus_of(ledger)) }
-  }
-
-  claim every a in result.rows {
-    every b in result.rows {
-      a.stacks[0] == b.stacks[0] or not belongs_with(a.stacks[0], b.stacks[0], corpus_of(ledger))
-    }
-  }
-
-  claim every row in result.rows { is_impact_of(row.impact, ledger.newer, row.stacks) }
-
-  // An old stack that's similar to a new one goes to one fault, its closest.
-  claim every was: Stack {
-    result.rows.sum(row => row.past.lookalikes.count_of(was))
-      == Int(ledger.older.crashes.has(was) and lives_on(was, corpus_of(ledger)))
-  }
-
-  claim every row in result.rows {
-    every was in row.past.lookalikes { has_closest_to(was, row.stacks, corpus_of(ledger)) }
-  }
-
-  claim every row in result.rows {
-    if row.comparison is some(comparison) {
-      is_impact_of(comparison.older, ledger.older, row.past.counted(row.stacks[0][0]))
-    }
-  }
-
-  claim every row in result.rows {
-    row.past.has_widest_former_site(row.stacks[0][0], ledger.older)
-  }
-
-  claim every at in 1..result.rows.size {
-    result.rows[at - 1].impact.reach >= result.rows[at].impact.reach
-  }
-
-  claim is_impact_of(result.impact, ledger.newer, ledger.newer.crashes.keys())
-  claim if result.overall is some(overall) {
-    is_impact_of(overall.older, ledger.older, ledger.older.crashes.keys())
-  }
-
-  claim every row in result.rows {
-    if row.comparison is some(comparison) {
-      comparison.is_widespread == reaches_many(row.impact.reach, ledger.newer.hours)
-        and (comparison.verdict is :worse)
-          == (comparison.verdict is not :new
-            and has_doubled_beyond_chance(row.impact.reach, comparison.older.reach, result.hours))
-    }
-  }
-
-  claim if result.overall is some(overall) {
-    overall.is_worse
-      == has_doubled_beyond_chance(result.impact.reach, overall.older.reach, result.hours)
-  }
-
-  claim every row in result.rows {
-    if row.comparison is some(comparison) and comparison.verdict is :worse {
-      row.impact.reach * ledger.older.hours > comparison.older.reach * ledger.newer.hours
-    }
-  }
+  // So are their figures, and what's made of those.
+  claim has_true_figures(result, ledger)
+  claim is_ranked_by_reach(result)
+  claim is_judged_by_the_rules(result)
 
   hours = Hours { older: ledger.older.hours, newer: ledger.newer.hours }
   can_compare = min(hours.older, hours.newer) >= min_hours
@@ -237,9 +163,6 @@ fn is_widespread(reach: Size, hours: Size) -> Bool {
 // Many installations, at twice the older rate or more, and by more than chance would explain.
 fn is_worse(newer: Size, older: Size, hours: Hours) -> Bool {
   claim result == has_doubled_beyond_chance(newer, older, hours)
-
-  // More use isn't mistaken for a worse fault.
-  claim if result { newer * hours.older > older * hours.newer }
 
   newer >= many_installs
     and i128(newer) * hours.older >= 2 * i128(older) * hours.newer

@@ -22,10 +22,87 @@ spec fn has_doubled_beyond_chance(newer: Size, older: Size, hours: Hours) -> Boo
     and least_newer * hours.older > most_older * hours.newer
 }
 
-// Whether the verdicts and the advice are what the rules make of an assessment's counts and hours.
+// No stack or report of the newer version is lost, or is in two faults.
+spec fn has_each_report_once(assessment: Assessment, ledger: Ledger) -> Bool {
+  rows = assessment.rows
+  has_each_stack = every stack: Stack {
+    rows.sum(row => row.stacks.count_of(stack)) == Int(ledger.newer.crashes.has(stack))
+  }
+
+  has_each_stack
+    and rows.sum(row => row.impact.crashes) == assessment.impact.crashes == ledger.newer.reports()
+}
+
+// Unlike stacks aren't joined, and no two faults should have been one.
+spec fn groups_similar_stacks(assessment: Assessment, corpus: Corpus) -> Bool {
+  every row in assessment.rows {
+    first = row.stacks[0]
+    (every stack in row.stacks { belongs_with(stack, first, corpus) })
+      and every other in assessment.rows {
+        first == other.stacks[0] or not belongs_with(first, other.stacks[0], corpus)
+      }
+  }
+}
+
+// A fault is new exactly when no old stack is similar, and any other comes with its evidence.
+spec fn finds_every_precedent(assessment: Assessment, corpus: Corpus) -> Bool {
+  every row in assessment.rows {
+    if row.comparison is some(comparison) {
+      (comparison.verdict is :new) == is_unprecedented(row.stacks, corpus)
+        and if comparison.precedent is some(found) {
+          is_evidence(found, row.stacks, corpus.older, corpus)
+        } else {
+          comparison.verdict is :new
+        }
+    }
+  }
+}
+
+// No fault leans on another's record. An old stack that's similar to a new one goes to just one
+// fault, its closest, and a fault was renamed from at most one function, the widest.
+spec fn shares_out_old_stacks(assessment: Assessment, ledger: Ledger) -> Bool {
+  corpus = corpus_of(ledger)
+  each_goes_to_one = every was: Stack {
+    assessment.rows.sum(row => row.past.lookalikes.count_of(was))
+      == Int(ledger.older.crashes.has(was) and lives_on(was, corpus))
+  }
+
+  each_goes_to_one and every row in assessment.rows {
+    row.past.has_widest_former_site(row.stacks[0][0], ledger.older)
+      and every was in row.past.lookalikes { has_closest_to(was, row.stacks, corpus) }
+  }
+}
+
+// The hours, the totals and each fault's counts are the ledger's. An installation counts once.
+spec fn has_true_figures(assessment: Assessment, ledger: Ledger) -> Bool {
+  (older, newer) = (ledger.older, ledger.newer)
+  are_rows_true = every row in assessment.rows {
+    is_impact_of(row.impact, newer, row.stacks)
+      and if row.comparison is some(comparison) {
+        is_impact_of(comparison.older, older, row.past.counted(row.stacks[0][0]))
+      }
+  }
+
+  are_rows_true
+    and assessment.hours.older == older.hours
+    and assessment.hours.newer == newer.hours
+    and is_impact_of(assessment.impact, newer, newer.crashes.keys())
+    and if assessment.overall is some(overall) {
+      is_impact_of(overall.older, older, older.crashes.keys())
+    }
+}
+
+// The fault on the most installations is first, however many reports the others sent.
+pub spec fn is_ranked_by_reach(assessment: Assessment) -> Bool {
+  rows = assessment.rows
+  every at in 1..rows.size { rows[at - 1].impact.reach >= rows[at].impact.reach }
+}
+
+// The verdicts and the advice are what the rules make of an assessment's own counts and hours. This
+// is the one statement of WORSE and HOLD, for the whole feed and for any window.
 pub spec fn is_judged_by_the_rules(assessment: Assessment) -> Bool {
   overall = assessment.overall else return assessment.advice() is :wait
-  hours = assessment.hours
+  (hours, reach) = (assessment.hours, assessment.impact.reach)
   are_verdicts_right = every row in assessment.rows {
     row.comparison is some(comparison)
       and comparison.is_widespread == reaches_many(row.impact.reach, hours.newer)
@@ -39,35 +116,16 @@ pub spec fn is_judged_by_the_rules(assessment: Assessment) -> Bool {
     reaches_many(row.impact.reach, hours.newer) and row.comparison?.verdict is some(:new | :worse)
   }
 
-  all_crashes_hold = reaches_many(assessment.impact.reach, hours.newer)
-    and has_doubled_beyond_chance(assessment.impact.reach, overall.older.reach, hours)
+  all_crashes_hold = reaches_many(reach, hours.newer) and overall.is_worse
   are_verdicts_right
+    and overall.is_worse == has_doubled_beyond_chance(reach, overall.older.reach, hours)
     and assessment.advice() == if one_fault_holds or all_crashes_hold { :hold } else { :carry_on }
 }
 
-pub proof fn the_advice_follows_the_rule(ledger: Ledger, min_hours: MinHours) {
-  claim if assess(ledger, min_hours) returns assessment {
-    (assessment.advice() is :wait) == (min(ledger.older.hours, ledger.newer.hours) < min_hours)
-  }
-
-  claim if assess(ledger, min_hours) returns assessment {
-    if assessment.overall is some(overall) {
-      one_fault_holds = any row in assessment.rows {
-        reaches_many(row.impact.reach, ledger.newer.hours)
-          and row.comparison is some(comparison)
-          and (comparison.verdict is :new
-            or has_doubled_beyond_chance(
-              row.impact.reach, comparison.older.reach, assessment.hours,
-            ))
-      }
-
-      all_crashes_hold = reaches_many(assessment.impact.reach, ledger.newer.hours)
-        and has_doubled_beyond_chance(
-          assessment.impact.reach, overall.older.reach, assessment.hours,
-        )
-      (assessment.advice() is :hold) == (one_fault_holds or all_crashes_hold)
-    }
-  }
+// More use isn't mistaken for a worse fault.
+pub proof fn whatever_is_worse_has_a_higher_rate(newer: Size, older: Size, hours: Hours) {
+  require has_doubled_beyond_chance(newer, older, hours)
+  claim newer * hours.older > older * hours.newer
 }
 
 // The allowance for chance can't grow until it hides a real rise.
@@ -137,18 +195,6 @@ pub proof fn a_stuck_installation_is_always_called_out(
   }
 }
 
-pub proof fn a_widespread_new_fault_holds_the_release(ledger: Ledger, min_hours: MinHours) {
-  claim if assess(ledger, min_hours) returns assessment {
-    every row in assessment.rows {
-      if row.comparison?.verdict == :new
-          and row.impact.reach >= 20
-          and row.impact.reach * 10_000 >= ledger.newer.hours {
-        assessment.advice() is :hold
-      }
-    }
-  }
-}
-
 // Whether the assessment calls the fault that has this stack new.
 spec fn calls_new(assessment: Assessment, stack: Stack) -> Bool {
   any row in assessment.rows { row.stacks.has(stack) and row.comparison?.verdict == :new }
@@ -209,9 +255,12 @@ pub proof fn an_unchanged_stack_keeps_its_record(
   }
 
   corpus = corpus_of(ledger)
+  a_stack_is_listed_if_it_crashed(ledger, min_hours, stack)
   if assess(ledger, min_hours) returns assessment and ledger.newer.crashes.has(stack) {
     resemblance.equal_stacks_are_just_alike(corpus, stack, stack)
     prove lives_on(stack, corpus)
+    prove assessment.rows.sum(row => row.stacks.count_of(stack)) == 1
+    prove assessment.rows.sum(row => row.past.lookalikes.count_of(stack)) == 1
     prove every row in assessment.rows {
       if row.past.lookalikes.has(stack) { row.stacks.has(stack) }
     } by {
@@ -323,7 +372,9 @@ pub proof fn a_widespread_crash_at_a_new_site_holds_the_release(
 
   if assess(ledger, min_hours) returns assessment {
     if assessment.rows.first_where(row => row.stacks.has(stack)) is some(row) {
-      prove every other in row.stacks { ledger.newer.crashes.has(other) }
+      prove every other in row.stacks { ledger.newer.crashes.has(other) } by {
+        a_stack_is_listed_if_it_crashed(ledger, min_hours, other)
+      }
 
       prove every other in row.stacks { other[0] == stack[0] }
       prove every other in row.stacks { is_unprecedented([other], corpus_of(ledger)) }

@@ -5,7 +5,8 @@ import ./calendar { Calendar, Choice }
 import ./faults { Fault }
 import ./ledger { Ledger }
 import ./assessment {
-  Hours, MinHours, Assessment, Row, Window, assess, is_judged_by_the_rules, assessment_of,
+  Hours, MinHours, Assessment, Row, Window, assess, is_judged_by_the_rules, is_ranked_by_reach,
+  assessment_of,
 }
 import ./stacks { Stack }
 import ./tally { Impact }
@@ -118,9 +119,7 @@ fn Survey.since(self, start: Str) -> Assessment {
     }
   }
 
-  claim every at in 1..result.rows.size {
-    result.rows[at - 1].impact.reach >= result.rows[at].impact.reach
-  }
+  claim is_ranked_by_reach(result)
 
   claim result.window is some(window)
     and window.start == start
