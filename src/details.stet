@@ -2,12 +2,11 @@
 import extra/term_ui as ui
 import extra/tui { Style }
 import ./faults { Precedent }
-import ./ranking { name_label }
 import ./assessment { Comparison, Hours, Row }
 import ./similarity { threshold }
 import ./stacks { Stack }
 import ./status { Release }
-import ./summary { count, muted, printable, rate }
+import ./display { count, fault_style, muted, name_label, printable, rate }
 import ./tally { Impact }
 
 pub fn show(release: Release, hours: Hours, row: Row) {
@@ -22,7 +21,7 @@ pub fn show(release: Release, hours: Hours, row: Row) {
 }
 
 fn overview(release: Release, hours: Hours, row: Row) {
-  ui.text(printable(row.site()), style: Style { ..ranking.style(row), bold: true })
+  ui.text(printable(row.site()), style: Style { ..fault_style(row), bold: true })
   ui.text(describe_impact(row.impact))
   if row.comparison is some(comparison) {
     ui.text(describe_verdict(release, hours, row, comparison))

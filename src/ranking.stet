@@ -1,9 +1,7 @@
 // The table of faults.
-import unicode
 import extra/term_ui as ui
-import extra/tui { Style }
 import ./assessment { Assessment, Row, Verdict }
-import ./summary { printable, rate }
+import ./display { fault_style, name_label, rate }
 
 table Column | title: Str   | width: ui.Length | align: ui.Align {
   verdict    | "Fault"      | :fixed(5)        | :left
@@ -45,8 +43,8 @@ fn table_of(shown: [Column], assessment: Assessment, positions: [Size], selected
     row = assessment.rows[positions[at]]
     column = shown[column_at]
     text = cell(assessment, row, column)
-    if column is :site { return name_label(text, style(row)) }
-    ui.label(text, style: style(row), align: column.align)
+    if column is :site { return name_label(text, fault_style(row)) }
+    ui.label(text, style: fault_style(row), align: column.align)
   })
 }
 
@@ -75,20 +73,4 @@ fn cell(assessment: Assessment, row: Row, column: Column) -> Text {
       ""
     }
   }
-}
-
-// Red is kept for the faults that hold the release.
-pub fn style(row: Row) -> Style {
-  if row.holds_release() { return Style { color: :red, bold: true } }
-  if row.is_new_or_worse() { return Style { color: :yellow } }
-  Style {}
-}
-
-// A function's name that doesn't fit loses its start, since its end says the most.
-pub fn name_label(name: Str, style: Style) {
-  // A control character has no width of its own, so it's replaced first.
-  shown = printable(name)
-  ui.with_size(height: :fixed(1), (columns, _) => {
-    ui.label(unicode.truncate_start(shown, columns), style: style)
-  })
 }

@@ -1,27 +1,10 @@
-// The top of the screen: each version's totals, the advice, and any trouble with the feed.
-import printf
+// The top of the screen: the feed's age, the window, each version's totals and the advice.
 import extra/term_ui as ui
 import extra/tui { Color, Run, Style }
-import ./assessment { Assessment, rate_hours }
+import ./assessment { Assessment }
+import ./display { count, muted, no_period, printable, rate }
 import ./status { Release, Status }
 import ./tally { Impact }
-
-pub const muted = Style { dim: true }
-
-// Installations for each 10,000 hours. A rate is only shown once there's use to divide by.
-pub fn rate(reach: Size, hours: Size) -> Text {
-  require hours > 0
-
-  value = F64(reach) * F64(rate_hours) / F64(hours)
-  if 0.0 < value < 0.05 { "<0.1" } else { value.to_fixed(1) }
-}
-
-pub fn count(number: Int, noun: Str) -> Text {
-  "{number.with_commas()} {noun}{if number == 1 { "" } else { "s" }}"
-}
-
-// A name from the feed, with a ? for each control character. A paragraph would obey a newline.
-pub fn printable(name: Str) -> Text { printf.replace_control_chars(name).replace("\u{fffd}", "?") }
 
 pub fn title(release: Release, status: Status, now: Moment) {
   // The timer's only job is to keep the age fresh.
@@ -52,10 +35,6 @@ pub fn window(assessment: Assessment) {
   }
 
   ui.text(line)
-}
-
-pub fn no_period(reports: Size) -> Text {
-  "{count(reports, "report")} {if reports == 1 { "has" } else { "have" }} no period."
 }
 
 const usual_width = 13
@@ -138,28 +117,4 @@ pub fn startup(assessment: Assessment) {
   // Stuck installations give up and go quiet, so a window doesn't hide those that it leaves out.
   more = if in_all > stuck { " ({in_all.with_commas()} in the whole feed)" } else { "" }
   banner("STUCK", :magenta, "{count(stuck, "installation")} crashed repeatedly at startup{more}.")
-}
-
-pub fn warnings(status: Status) {
-  trouble = status.trouble
-  if trouble.read_error is some(error) {
-    ui.text("Not up to date. Can't read {error}", style: Style { color: :red, bold: true })
-  }
-
-  if trouble.was_cut {
-    ui.text("The feed was cut short. Reports may be missing.", style: Style { color: :yellow })
-  }
-
-  if trouble.bad_lines > 0 {
-    message = "Skipped {count(trouble.bad_lines, "bad line")}, last at {trouble.last_bad_line}"
-    ui.label(message, style: Style { color: :yellow })
-  }
-
-  if not status.other_versions.is_empty() {
-    ui.label("Other versions, not counted: {status.other_versions.join(", ")}", style: muted)
-  }
-
-  if trouble.has_half_line {
-    ui.label("The feed's last line is unfinished.", style: muted)
-  }
 }

@@ -2,13 +2,12 @@
 import extra/term_ui as ui
 import extra/tui { Style }
 import ./row_span { RowSpan }
-import ./ranking { name_label }
 import ./assessment { Assessment, Row }
-import ./summary { muted, no_period, rate }
+import ./display { fault_style, muted, name_label, no_period, rate }
 import ./survey { Point, Survey, Trend }
 
 pub fn show(survey: Survey, assessment: Assessment, row: Row, span: RowSpan) {
-  name_label(row.site(), Style { ..ranking.style(row), bold: true })
+  name_label(row.site(), Style { ..fault_style(row), bold: true })
   if survey.undated() > 0 {
     ui.label(no_period(survey.undated()))
     return ui.spacer()

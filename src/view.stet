@@ -3,6 +3,7 @@ import extra/term_ui as ui
 import ./app { App, Tab }
 import ./calendar { Calendar }
 import ./details
+import ./display { muted }
 import ./help
 import ./ranking
 import ./assessment { Assessment }
@@ -10,6 +11,7 @@ import ./status { Figures, Release, Status }
 import ./summary
 import ./survey { Survey }
 import ./trend
+import ./warnings
 
 pub fn show(edit app: App, release: Release, status: Status, now: Moment) {
   ui.column(padding: (1, 0), () => {
@@ -29,7 +31,7 @@ pub fn show(edit app: App, release: Release, status: Status, now: Moment) {
       ui.spacer()
     }
 
-    summary.warnings(status)
+    warnings.show(status)
     ui.key_help()
   })
 
@@ -115,7 +117,7 @@ fn why_empty(tab: Tab, assessment: Assessment) -> Str {
 fn faults(edit app: App, assessment: Assessment) {
   listed = app.tab.listed(assessment)
   if listed.is_empty() {
-    ui.label(why_empty(app.tab, assessment), style: summary.muted)
+    ui.label(why_empty(app.tab, assessment), style: muted)
     return ui.spacer()
   }
 

@@ -2,6 +2,7 @@
 import extra/tui { Frame }
 import ./ledger { Name }
 import ./assessment { assess }
+import ./display { fault_style }
 import ./samples { Sample }
 import ./survey { Survey }
 
@@ -89,7 +90,7 @@ test "a fault that's too rare for the amount of use isn't given as a cause to ho
     NEW Scale 98 1.0 - 98
     NEW Rare 1 <0.1 - 1
     """)
-  expect assess(sample.ledger, 1).rows.map(row => ranking.style(row).color)
+  expect assess(sample.ledger, 1).rows.map(row => fault_style(row).color)
     == [:red, :yellow, :yellow, :yellow]
 }
 
