@@ -1,4 +1,5 @@
 // The top of the screen: the feed's age, the window, each version's totals and the advice.
+import arrays
 import extra/term_ui as ui
 import extra/tui { Color, Run, Style }
 import ./assessment { Assessment }
@@ -37,39 +38,52 @@ pub fn window(assessment: Assessment) {
   ui.text(line)
 }
 
-const usual_width = 13
+// A line of the totals: a name, which has the room that's left, and a figure for each column.
+data TotalsLine { name: Text, figures: [Text; 4], style: Style = Style {} }
 
 pub fn totals(release: Release, assessment: Assessment) {
-  can_compare = assessment.overall is not none
-  rows: List<List<Text>> = [
-    ["Version", "Hours of use", "Installs hit", "Per 10,000 h", "Crashes"],
-    version_cells(
-      "old {release.older}",
-      assessment.hours.older,
-      assessment.overall?.older,
-      can_compare,
-    ),
-    version_cells("new {release.newer}", assessment.hours.newer, assessment.impact, can_compare),
+  (hours, overall) = (assessment.hours, assessment.overall)
+  lines = [
+    TotalsLine {
+      name: "Version",
+      figures: ["Hours of use", "Installs hit", "Per 10,000 h", "Crashes"],
+      style: muted,
+    },
+    version_line("old {release.older}", hours.older, overall?.older, overall is not none),
+    version_line("new {release.newer}", hours.newer, assessment.impact, overall is not none),
   ]
-
-  // If a figure is too long for the usual width, each column takes just the room that it needs.
-  all_fit = rows.all(cells => cells[1..].all(cell => cell.size <= usual_width))
-  for at, cells in rows {
-    ui.row(style: if at == 0 { muted } else { Style {} }, () => {
-      ui.label(cells[0], width: :fill)
-      for column in 1..cells.size {
-        longest = max(rows[0][column].size, max(rows[1][column].size, rows[2][column].size))
-        width = if all_fit { usual_width } else { longest + 1 }
-        ui.label(cells[column], align: :right, width: :fixed(width))
+  widths = column_widths(lines)
+  for line in lines {
+    ui.row(style: line.style, () => {
+      ui.label(line.name, width: :fill)
+      for column, figure in line.figures {
+        ui.label(figure, align: :right, width: :fixed(widths[column]))
       }
     })
   }
 }
 
-fn version_cells(name: Str, hours: Size, impact: Impact?, has_rate: Bool) -> List<Text> {
-  shown = impact else return [name, hours.with_commas(), "-", "-", "-"]
+const usual_width = 13
+
+// If any figure is too long for the usual width, each column takes just the room that it needs.
+fn column_widths(lines: [TotalsLine]) -> [Size; 4] {
+  var longest: [Size; 4] = [0; 4]
+  for line in lines {
+    for column, figure in line.figures { longest[column] = max(longest[column], figure.size) }
+  }
+
+  all_fit = longest.all(size => size <= usual_width)
+  arrays.map(longest, size => if all_fit { usual_width } else { size + 1 })
+}
+
+fn version_line(name: Str, hours: Size, impact: Impact?, has_rate: Bool) -> TotalsLine {
+  used = hours.with_commas()
+  shown = impact else return TotalsLine { name, figures: [used, "-", "-", "-"] }
   per_use = if has_rate { rate(shown.reach, hours) } else { "-" }
-  [name, hours.with_commas(), shown.reach.with_commas(), per_use, shown.crashes.with_commas()]
+  TotalsLine {
+    name,
+    figures: [used, shown.reach.with_commas(), per_use, shown.crashes.with_commas()],
+  }
 }
 
 pub fn advice(release: Release, assessment: Assessment) {
