@@ -1,7 +1,7 @@
 // What the user has chosen to look at. It knows nothing about the screen.
+import ./assessment { Assessment, Row }
 import ./calendar { Calendar, Choice, Move }
 import ./row_span { RowSpan }
-import ./assessment { Assessment, Row }
 import ./stacks { Stack }
 
 pub type Tab = everything | new_or_worse | startup

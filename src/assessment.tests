@@ -1,6 +1,6 @@
 import random
-import ./samples { Sample }
 import ./frames/spellings
+import ./samples { Sample }
 
 fn Sample.assessment(self) -> Assessment { assess(@ledger, 10_000) }
 

@@ -1,12 +1,12 @@
 // One fault, with the evidence for its verdict.
 import extra/term_ui as ui
 import extra/tui { Style }
-import ./faults { Precedent }
 import ./assessment { Comparison, Hours, Row }
+import ./display { count, fault_style, muted, name_label, printable, rate }
+import ./faults { Precedent }
 import ./similarity { threshold }
 import ./stacks { Stack }
 import ./status { Release }
-import ./display { count, fault_style, muted, name_label, printable, rate }
 import ./tally { Impact }
 
 pub fn show(release: Release, hours: Hours, row: Row) {

@@ -9,11 +9,11 @@ import tasks
 import terminal
 import extra/term_ui as ui
 import ./app { App }
+import ./assessment { MinHours }
 import ./demo
 import ./feed { Follower }
 import ./ledger { Ledger, Name }
 import ./monitor { Board, Latest, Source }
-import ./assessment { MinHours }
 import ./status { Release }
 import ./view
 

@@ -2,10 +2,10 @@
 // other counts the chosen window, so that a window can move while a long survey is under way.
 import cores
 import tasks
+import ./assessment { MinHours }
 import ./calendar { Choice }
 import ./demo { Rollout }
 import ./feed { Follower, Lines, Trouble }
-import ./assessment { MinHours }
 import ./status { Figures, Status }
 import ./survey { Survey }
 

@@ -1,6 +1,6 @@
 // How alike two stacks are, allowing for functions that were renamed between the versions.
-import ./resemblance { Corpus, best_pairing, has_name, percent_paired, same_credits }
 import ./frames/short_names { short_name_of }
+import ./resemblance { Corpus, best_pairing, has_name, percent_paired, same_credits }
 import ./stacks { Stack, max_depth }
 
 // Stacks are sufficiently similar if they score this many percent.

@@ -1,7 +1,7 @@
 // What the task that reads the feed hands to the screen.
+import ./assessment { MinHours, Assessment }
 import ./calendar { Choice }
 import ./feed { Trouble }
-import ./assessment { MinHours, Assessment }
 import ./survey { Survey }
 
 // What the user asked to watch.

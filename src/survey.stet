@@ -1,13 +1,13 @@
 // One assessment of the whole feed, from which any window is counted without assessing it again.
 part window_promises
 
-import ./calendar { Calendar, Choice }
-import ./faults { Fault }
-import ./ledger { Ledger }
 import ./assessment {
   Hours, MinHours, Assessment, Row, Window, assess, is_judged_by_the_rules, is_ranked_by_reach,
   assessment_of,
 }
+import ./calendar { Calendar, Choice }
+import ./faults { Fault }
+import ./ledger { Ledger }
 import ./stacks { Stack }
 import ./tally { Impact }
 import ./timeline { Reach, Timeline, adds_up, more_stacks_reach_no_fewer }

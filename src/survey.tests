@@ -1,6 +1,6 @@
 import random { Rng }
-import ./ledger { Name }
 import ./assessment { Row, Verdict }
+import ./ledger { Name }
 import ./samples
 
 // A plain model: it keeps the feed's lines, and counts a window by looking at every one.

@@ -1,9 +1,9 @@
 // One fault's installations and rates, with one period or several in each row.
 import extra/term_ui as ui
 import extra/tui { Style }
-import ./row_span { RowSpan }
 import ./assessment { Assessment, Row }
 import ./display { fault_style, muted, name_label, no_period, rate }
+import ./row_span { RowSpan }
 import ./survey { Point, Survey, Trend }
 
 pub fn show(survey: Survey, assessment: Assessment, row: Row, span: RowSpan) {

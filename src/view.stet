@@ -1,12 +1,12 @@
 // What the screen shows, and what each key does.
 import extra/term_ui as ui
 import ./app { App, Tab }
+import ./assessment { Assessment }
 import ./calendar { Calendar }
 import ./details
 import ./display { muted }
 import ./help
 import ./ranking
-import ./assessment { Assessment }
 import ./status { Figures, Release, Status }
 import ./summary
 import ./survey { Survey }

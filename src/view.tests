@@ -1,8 +1,8 @@
 // A Session runs the view with no terminal.
 import extra/tui { Frame }
-import ./ledger { Name }
 import ./assessment { assess }
 import ./display { fault_style }
+import ./ledger { Name }
 import ./samples { Sample }
 import ./survey { Survey }
 

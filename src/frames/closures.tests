@@ -1,7 +1,7 @@
 // A closure's origin shows in how alike it is to another: 90 if it moved, and 55 if it's unrelated.
 import random
-import ./short_names { expect_to_go_by_its_own_name, shapes }
 import ../similarity { score_of_names }
+import ./short_names { expect_to_go_by_its_own_name, shapes }
 import ./spellings
 
 // Each form of closure that README.md lists. FROM stands for its function, and N for any number.
