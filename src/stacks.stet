@@ -60,6 +60,7 @@ fn usable_name(frame: Str, skipped: [Text]) -> Str? {
   call = call_in(frame)
   symbol = symbol_in(call.text)
   if is_skipped(symbol, skipped) { return none }
+  if skipped.is_empty() { return symbol.name }  // Only the user's patterns see a library.
   if call.from is some(path) and is_skipped(symbol.in_library(path), skipped) { return none }
   symbol.name
 }

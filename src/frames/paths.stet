@@ -5,7 +5,7 @@ import ./scanning { before_last_number }
 pub data FilePath { folder: Str = "", file: Str }
 
 // Whether a name is like `nv.dll`, `NV.DLL` or `libc.so.6`.
-pub fn is_library(name: Str) -> Bool {
+pub inline fn is_library(name: Str) -> Bool {
   var stem = name
   while before_last_number(stem, ".") is some(before) {
     decreases stem.size
@@ -19,8 +19,10 @@ pub fn is_library(name: Str) -> Bool {
     or has_extension(name, ".dylib")
 }
 
+// Every frame's name is tried, and looking for the dot first rules out most of them quickly.
 inline fn has_extension(name: Str, extension: Str) -> Bool {
-  name.bytes.last_items(extension.size).equals_no_case_ascii(extension)
+  name.get(name.size - extension.size) == '.'
+    and name.bytes.last_items(extension.size).equals_no_case_ascii(extension)
 }
 
 pub fn begins_with_folder(text: Str) -> Bool {

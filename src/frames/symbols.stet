@@ -20,7 +20,7 @@ pub fn symbol_in(frame: Str) -> Symbol {
 }
 
 // Only its name shows that a frame such as `nv.dll+0x51` is a library with no function.
-pub fn named(name: Str, folder: Str = "", library: Str? = none) -> Symbol {
+pub inline fn named(name: Str, folder: Str = "", library: Str? = none) -> Symbol {
   bare_library: FilePath? = if is_library(name) { split_folder(name) } else { none }
   Symbol { name, folder, library, bare_library }
 }
