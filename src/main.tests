@@ -3,6 +3,22 @@ import ./end_to_end/feeds { crashes, usage }
 
 with main
 
+const sample_feed: [u8] = embed "../sample/feed.jsonl"
+
+test "the example in README.md shows what it says" {
+  Env.arguments = ["watch", "feed", "--old", "128.0", "--new", "129.0"]
+  watch(sample_feed.utf8_lossy(), () => {
+    text = screen_words()
+    expect text.contains("old 128.0 40,000 16 4.0 16\nnew 129.0 20,000 31 15.5 53\n")
+    expect text.contains("HOLD 1 widespread new fault, crashes overall much worse\nSTUCK 2 ")
+    expect text.contains("""
+      NEW Av1::CopyPlane 21 10.5 - 21 widespread
+      known Tiles::Submit 8 4.0 4.0 8
+      NEW Store::Migrate 2 1.0 - 24 2 repeating
+      """)
+  })
+}
+
 test "the options set the use that's needed, and more generic frames" {
   Env.arguments += ["--min-hours", "5", "--skip", "Die*"]
   feed = usage("1", 5)

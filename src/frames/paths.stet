@@ -32,7 +32,7 @@ pub fn begins_with_folder(text: Str) -> Bool {
     | ['a'..='z' | 'A'..='Z', ':', '\\' | '/', ..]
 }
 
-// Only a folder that README.md lists is split off. Any other stays a part of the file's name.
+// Only a folder that NOTES.md lists is split off. Any other stays a part of the file's name.
 pub fn split_folder(path: Str) -> FilePath {
   if begins_with_folder(path) { cut_after_last_separator(path) } else { FilePath { file: path } }
 }
