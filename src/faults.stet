@@ -255,6 +255,7 @@ fn share_out(older: [Stack], groups: [Stacks], functions: Functions) -> List<Lis
     }
 
     for done, stack in stacks {
+      // The index has the earlier groups, and this one's stacks so far.
       invariant are_chains_of(chains, indexed, functions)
         and is_in_groups(indexed, group_of, groups)
       invariant every other: Stack {
@@ -272,6 +273,7 @@ fn share_out(older: [Stack], groups: [Stacks], functions: Functions) -> List<Lis
   index = Index.new(chains, :newer)
   var shares = List.filled(groups.size, List<Stack>())
   for done, stack in older {
+    // Each old stack so far has gone to its closest group, if it's similar to any.
     invariant shares.size == groups.size
     invariant every at, share in shares {
       every was in share { has_closest_to(was, groups[at], corpus) }

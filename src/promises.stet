@@ -368,7 +368,6 @@ pub proof fn a_widespread_crash_at_a_new_site_holds_the_release(
   claim if assess(ledger, min_hours) returns assessment { assessment.advice() is :hold }
 
   prove ledger.newer.tally(stack).has(installs_hit(ledger.newer, [stack])[0])
-  prove ledger.newer.crashes.has(stack)
 
   if assess(ledger, min_hours) returns assessment {
     if assessment.rows.first_where(row => row.stacks.has(stack)) is some(row) {
@@ -377,7 +376,6 @@ pub proof fn a_widespread_crash_at_a_new_site_holds_the_release(
       }
 
       prove every other in row.stacks { other[0] == stack[0] }
-      prove every other in row.stacks { is_unprecedented([other], corpus_of(ledger)) }
       prove is_unprecedented(row.stacks, corpus_of(ledger))
       more_stacks_hit_no_fewer(ledger.newer, [stack], row.stacks)
       prove row.holds_release()

@@ -111,6 +111,7 @@ fn Index.try_each(self, branches: [read Branch], wanted: Wanted, edit search: Se
   order.sort_by(at => -bounds[at])
   prove every at in 0..branches.size { order.has(at) }
   for done, at in order {
+    // The best match only gets better, so a branch that has been searched stays so.
     invariant has_improved(search.best, old search.best, wanted.chain, @chains)
     invariant every tried in order[..done] {
       is_searched(branches[tried], search.best, wanted, @chains)

@@ -74,7 +74,6 @@ pub proof fn a_crash_in_the_window_is_listed(
 
   assessment.a_stack_is_listed_if_it_crashed(ledger, min_hours, stack)
   if Survey.new(ledger, min_hours) returns survey and survey.since(start) returns shown {
-    prove ledger.newer.crashes.has(stack)
     prove every row in survey.whole.rows {
       if row.stacks.has(stack) {
         survey.has_report(row, start) and row.stacks.count_of(stack) > 0
