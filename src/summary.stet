@@ -1,5 +1,4 @@
 // The top of the screen: the feed's age, the window, each version's totals and the advice.
-import arrays
 import extra/term_ui as ui
 import extra/tui { Color, Run, Style }
 import ./assessment { Assessment }
@@ -66,14 +65,14 @@ pub fn totals(release: Release, assessment: Assessment) {
 const usual_width = 13
 
 // If any figure is too long for the usual width, each column takes just the room that it needs.
-fn column_widths(lines: [TotalsLine]) -> [Size; 4] {
+fn column_widths(lines: [TotalsLine]) -> List<Size> {
   var longest: [Size; 4] = [0; 4]
   for line in lines {
     for column, figure in line.figures { longest[column] = max(longest[column], figure.size) }
   }
 
   all_fit = longest.all(size => size <= usual_width)
-  arrays.map(longest, size => if all_fit { usual_width } else { size + 1 })
+  longest.map(size => if all_fit { usual_width } else { size + 1 })
 }
 
 fn version_line(name: Str, hours: Size, impact: Impact?, has_rate: Bool) -> TotalsLine {
